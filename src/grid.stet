@@ -1,0 +1,135 @@
+// The endless grid. Tiles are kept in square pages, which are made as the ant comes near them.
+import hint
+import ./ant { Bounds, Point }
+import ./tile { Layout, Tile, blank }
+
+const page_shift = 3
+const page_side = 1 << page_shift
+const page_tiles = page_side * page_side
+
+// A page's tiles, and its share of the list and the map, even while those are being regrown.
+const page_bytes = 8 * page_tiles + 128
+
+// The pages that were used last are found by position in a square of this side, without hashing.
+const recent_side = 16
+
+pub data OutOfMemory {}
+
+// Where a tile is kept. It stays good for the life of the grid.
+pub type Slot { page: Int, index: Int }
+
+type Page = Box<[Tile; page_tiles]>
+type Recent { place: Point, page: Int }
+
+pub type Grid {
+  pub readonly layout: Layout,
+  // Every cell outside these bounds is blank. They're not tight.
+  pub readonly extent: Bounds,
+  pages: List<Page>,
+  page_at: Map<Point, Int>,
+  recent: [Recent; recent_side * recent_side],
+  max_pages: Int,
+}
+
+pub fn Grid.new(layout: Layout, max_bytes: Int) -> Grid {
+  // No page is this far out, since its cells' coordinates wouldn't fit in an Int.
+  nowhere = Recent { place: Point { x: Int.min_value(), y: 0 }, page: 0 }
+  Grid {
+    layout,
+    extent: Bounds.of(ant.origin),
+    pages: [],
+    page_at: Map(),
+    recent: [nowhere; recent_side * recent_side],
+    max_pages: max_bytes / page_bytes,
+  }
+}
+
+// Finds the tile in this column and row of tiles, and makes its page if that's new.
+pub inline fn Grid.slot(edit self, column: Int, row: Int) -> Slot {
+  place = page_place(column, row)
+  at = (place.y & (recent_side - 1)) * recent_side + (place.x & (recent_side - 1))
+  if @recent[at].place != place {
+    @recent[at] = Recent { place, page: @find_or_add_page(place) }
+  }
+
+  Slot { page: @recent[at].page, index: index_in_page(column, row) }
+}
+
+pub inline fn Grid.load(self, slot: Slot) -> Tile { @pages[slot.page].value[slot.index] }
+
+pub inline fn Grid.store(edit self, slot: Slot, tile: Tile) {
+  @pages[slot.page].value[slot.index] = tile
+}
+
+pub fn Grid.color(self, cell: Point) -> u8 {
+  if not @extent.has(cell) { return 0 }
+  (column, row) = (cell.x >> @layout.x_shift, cell.y >> @layout.y_shift)
+  page = @page_at.get(page_place(column, row)) else return 0
+  @layout.color(@load(Slot { page, index: index_in_page(column, row) }), cell.x, cell.y)
+}
+
+// Calls `visit` with the cells that each tile covers, and the tile, leaving out blank ones.
+pub fn Grid.each_tile(self, visit: fn(Bounds, Tile)) {
+  for place, page in @page_at {
+    for index, tile in @pages[page].value {
+      if tile == blank { continue }
+      column = place.x * page_side + index % page_side
+      row = place.y * page_side + index / page_side
+      visit(@cells_of(column, row, 1), tile)
+    }
+  }
+}
+
+// Calls `visit` with each cell of a tile that isn't blank, and its color.
+pub inline fn Grid.each_painted(self, cells: Bounds, tile: Tile, visit: fn(Point, u8)) {
+  for y in cells.low.y..=cells.high.y {
+    for x in cells.low.x..=cells.high.x {
+      color = @layout.color(tile, x, y)
+      if color != 0 { visit(Point { x, y }, color) }
+    }
+  }
+}
+
+// How many cells aren't blank, and the least bounds that hold them and the origin.
+pub data Census { painted: Int, bounds: Bounds }
+
+pub fn Grid.census(self) -> Census {
+  var painted = 0, bounds = Bounds.of(ant.origin)
+  @each_tile((cells, tile) => {
+    painted += @layout.painted_count(tile)
+    if not (bounds.has(cells.low) and bounds.has(cells.high)) {
+      @each_painted(cells, tile, (cell, _) => { bounds = bounds.including(cell) })
+    }
+  })
+
+  Census { painted, bounds }
+}
+
+fn Grid.find_or_add_page(edit self, place: Point) -> Int {
+  hint.no_inline()
+  if @page_at.get(place) is some(page) { return page }
+  if @pages.size >= @max_pages { fail OutOfMemory {} }
+
+  cells = @cells_of(place.x * page_side, place.y * page_side, page_side)
+  @extent = @extent.including(cells.low).including(cells.high)
+  @page_at[place] = @pages.size
+  @pages.push(Box.of([blank; page_tiles]))
+  @pages.size - 1
+}
+
+// Returns the cells of a square of tiles, given its south-west tile and its side.
+fn Grid.cells_of(self, column: Int, row: Int, side: Int) -> Bounds {
+  (width, height) = (@layout.width(), @layout.height())
+  Bounds {
+    low: Point { x: column * width, y: row * height },
+    high: Point { x: (column + side) * width - 1, y: (row + side) * height - 1 },
+  }
+}
+
+inline fn page_place(column: Int, row: Int) -> Point {
+  Point { x: column >> page_shift, y: row >> page_shift }
+}
+
+inline fn index_in_page(column: Int, row: Int) -> Int {
+  (row & (page_side - 1)) * page_side + (column & (page_side - 1))
+}

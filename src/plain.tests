@@ -1,0 +1,32 @@
+// The plain version that the tests compare with: one step at a time, on a map of cells. It shares
+// only the rule's data with the real code.
+import ./rule { Rule }
+
+pub data Plain {
+  rule: Rule,
+  cells: Map<(Int, Int), u8> = Map(),
+  x: Int = 0,
+  y: Int = 0,
+  dx: Int = 0,
+  dy: Int = 1,
+  state: u8 = 0,
+}
+
+pub fn Plain.color(self) -> u8 { @cells.get((@x, @y)) else 0 }
+
+pub fn Plain.walk(edit self, steps: Int) {
+  for _ in 0..steps {
+    action = @rule.actions[Int(@state) * @rule.colors + @color()]
+    @cells[(@x, @y)] = action.paint
+    (@dx, @dy) = match action.turn {
+      :right => (@dy, -@dx)
+      :left => (-@dy, @dx)
+      :straight => (@dx, @dy)
+      :back => (-@dx, -@dy)
+    }
+
+    @x += @dx
+    @y += @dy
+    @state = action.state
+  }
+}
