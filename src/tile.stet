@@ -60,3 +60,13 @@ pub fn Layout.painted_count(self, tile: Tile) -> Int {
   for shift in 1..@bits { any_bit |= tile >> shift }
   (any_bit & (u64.max_value() / @mask())).count_ones()
 }
+
+// Returns a plane's eight cells, one in each byte.
+pub inline fn Layout.plane(self, tile: Tile, number: Int) -> u64 {
+  (tile >> (number * @bits)) & (lowest_bits * @mask())
+}
+
+// Returns the tile that has just this plane.
+pub inline fn Layout.of_plane(self, cells: u64, number: Int) -> Tile { cells << (number * @bits) }
+
+pub inline fn Layout.plane_count(self) -> Int { 8 / @bits }

@@ -1,6 +1,8 @@
 // An ant on its grid.
-import ./ant { Ant }
+import arrays
+import ./ant { Ant, Point }
 import ./grid { Grid }
+import ./patch { Bench, Patch }
 import ./rule { Rule }
 import ./tile { Layout }
 
@@ -10,10 +12,12 @@ pub type Walker {
   pub readonly grid: Grid,
   pub readonly ant: Ant = Ant {},
   pub readonly steps: Int = 0,
+  bench: Bench,
 }
 
 pub fn Walker.new(take rule: Rule, grid_bytes: Int) -> Walker {
-  Walker { grid: Grid.new(Layout.for_colors(rule.colors), grid_bytes), rule }
+  layout = Layout.for_colors(rule.colors)
+  Walker { grid: Grid.new(layout, grid_bytes), bench: Bench.new(rule, layout), rule }
 }
 
 // Takes one step, and returns the color that the ant read.
@@ -27,4 +31,35 @@ pub fn Walker.step(edit self) -> u8 {
   @ant = @ant.after(action)
   @steps += 1
   color
+}
+
+// Crosses the patch that has the ant nearest its middle, but stops when `steps` gets to
+// `last_step`.
+pub fn Walker.jump(edit self, last_step: Int) {
+  require @steps < last_step
+
+  layout = @grid.layout
+  column = (@ant.at.x - layout.width() / 2) >> layout.x_shift
+  row = (@ant.at.y - layout.height() / 2) >> layout.y_shift
+  corner = Point { x: column * layout.width(), y: row * layout.height() }
+  slots = [
+    @grid.slot(column, row),
+    @grid.slot(column + 1, row),
+    @grid.slot(column, row + 1),
+    @grid.slot(column + 1, row + 1),
+  ]
+
+  before = Patch {
+    tiles: arrays.map(slots, slot => @grid.load(slot)),
+    ant: patch.pose_of(@ant, corner),
+  }
+
+  crossing = @bench.cross(before, min(last_step - @steps, patch.max_steps))
+  for quarter in 0..4 { @grid.store(slots[quarter], crossing.after.tiles[quarter]) }
+  @ant = patch.ant_of(crossing.after.ant, corner)
+  @steps += crossing.steps
+}
+
+pub fn Walker.walk_to(edit self, last_step: Int) {
+  while @steps < last_step { @jump(last_step) }
 }

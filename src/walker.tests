@@ -41,3 +41,51 @@ test "a step that doesn't fit in memory isn't taken" {
   expect walker.steps == 192
   expect_plain_result(walker)
 }
+
+type Leg = step | walk(u8) | long_walk
+
+test "jumps and steps, in any mix, match the plain version" (recipe: Recipe, legs: [Leg; 6]) {
+  var walker = Walker.new(recipe.rule(), plenty), steps = 0
+  for leg in legs {
+    match leg {
+      :step => {
+        steps += 1
+        _ = walker.step()
+      }
+      :walk(length) => {
+        steps += length
+        walker.walk_to(steps)
+      }
+      :long_walk => {
+        steps += 1500
+        walker.walk_to(steps)
+      }
+    }
+
+    expect walker.steps == steps
+  }
+
+  expect_plain_result(walker)
+}
+
+test "an ant that never leaves its patch still stops on time" {
+  var walker = Walker.new(Rule.parse(each("R", "U", "RRR")), plenty)
+  walker.walk_to(3 * patch.max_steps + 1)
+  expect walker.steps == 3 * patch.max_steps + 1
+  expect_plain_result(walker)
+}
+
+test "the last color isn't taken for a wall, and the last state is kept" {
+  last_color = "R".repeat(254) + "N"
+  last_state = "\{" + `{{1,2,254},{0,2,254}},`.repeat(254) + `{{1,2,254},{0,8,254}}}`
+  var walker = Walker.new(Rule.parse(each(last_color, last_state)), plenty)
+  walker.walk_to(20_000)
+  expect_plain_result(walker)
+}
+
+test "a jump that doesn't fit in memory isn't made" {
+  var walker = Walker.new(Rule.parse("RL"), 5000)
+  expect walker.walk_to(1_000_000) fails grid.OutOfMemory {}
+  expect walker.steps > 10_000
+  expect_plain_result(walker)
+}
