@@ -2,7 +2,8 @@
 import arrays
 import ./ant { Ant, Point }
 import ./grid { Grid }
-import ./patch { Bench, Patch }
+import ./memo { Memo }
+import ./patch { Bench, Crossing, Patch }
 import ./rule { Rule }
 import ./tile { Layout }
 
@@ -12,12 +13,20 @@ pub type Walker {
   pub readonly grid: Grid,
   pub readonly ant: Ant = Ant {},
   pub readonly steps: Int = 0,
+  // How many of those steps were looked up, and not walked.
+  pub readonly recalled_steps: Int = 0,
   bench: Bench,
+  memo: Memo,
 }
 
 pub fn Walker.new(take rule: Rule, grid_bytes: Int) -> Walker {
   layout = Layout.for_colors(rule.colors)
-  Walker { grid: Grid.new(layout, grid_bytes), bench: Bench.new(rule, layout), rule }
+  Walker {
+    grid: Grid.new(layout, grid_bytes),
+    bench: Bench.new(rule, layout),
+    memo: Memo.new(),
+    rule,
+  }
 }
 
 // Takes one step, and returns the color that the ant read.
@@ -54,7 +63,7 @@ pub fn Walker.jump(edit self, last_step: Int) {
     ant: patch.pose_of(@ant, corner),
   }
 
-  crossing = @bench.cross(before, min(last_step - @steps, patch.max_steps))
+  crossing = @cross(before, min(last_step - @steps, patch.max_steps))
   for quarter in 0..4 { @grid.store(slots[quarter], crossing.after.tiles[quarter]) }
   @ant = patch.ant_of(crossing.after.ant, corner)
   @steps += crossing.steps
@@ -62,4 +71,17 @@ pub fn Walker.jump(edit self, last_step: Int) {
 
 pub fn Walker.walk_to(edit self, last_step: Int) {
   while @steps < last_step { @jump(last_step) }
+}
+
+inline fn Walker.cross(edit self, before: Patch, limit: Int) -> Crossing {
+  if @memo.recall(before) is some(known) and known.steps <= limit {
+    @recalled_steps += known.steps
+    return known
+  }
+
+  crossing = @bench.cross(before, limit)
+
+  // One that the caller's limit may have cut short is true, but would make later jumps short too.
+  if crossing.steps < limit or limit == patch.max_steps { @memo.remember(before, crossing) }
+  crossing
 }

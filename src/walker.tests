@@ -89,3 +89,22 @@ test "a jump that doesn't fit in memory isn't made" {
   expect walker.steps > 10_000
   expect_plain_result(walker)
 }
+
+test "familiar ground is looked up, with the same result, in each layout" {
+  var walker = Walker.new(Rule.parse(each("RL", "RLRL", "RL".repeat(8), "LLR".repeat(6))), plenty)
+  walker.walk_to(40_000)
+  expect walker.recalled_steps > 20_000
+  expect_plain_result(walker)
+}
+
+test "a walk can stop at any step of a crossing that's remembered" {
+  var walker = Walker.new(Rule.parse("RL"), plenty)
+  walker.walk_to(15_000)
+  for length in 1..=250 {
+    goal = walker.steps + length
+    walker.walk_to(goal)
+    expect walker.steps == goal
+  }
+
+  expect_plain_result(walker)
+}
