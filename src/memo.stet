@@ -1,6 +1,7 @@
 // Remembers crossings. Each has one slot, and a newer one that needs it takes its place, so
 // forgetting only costs time.
-import ./patch { Crossing, Patch, Pose }
+import ./bench { Pose }
+import ./patch { Crossing, Patch }
 import ./tile { Tile }
 
 const first_size = 256

@@ -8,7 +8,7 @@ pub type Tile = u64
 
 pub const blank: Tile = 0
 
-const lowest_bits: u64 = 0x0101_0101_0101_0101
+pub const lowest_bits: u64 = 0x0101_0101_0101_0101
 
 type CellBits = Int where 1 <= it <= 8
 type SideShift = Int where 1 <= it <= 3

@@ -1,9 +1,10 @@
 // An ant on its grid.
 import arrays
 import ./ant { Ant, Point }
+import ./bench { Bench }
 import ./grid { Grid }
 import ./memo { Memo }
-import ./patch { Bench, Crossing, Patch }
+import ./patch { Crossing, Patch }
 import ./rule { Rule }
 import ./tile { Layout }
 
@@ -42,15 +43,32 @@ pub fn Walker.step(edit self) -> u8 {
   color
 }
 
+pub fn Walker.walk_to(edit self, last_step: Int) {
+  while @steps < last_step { @jump(last_step) }
+}
+
 // Crosses the patch that has the ant nearest its middle, but stops when `steps` gets to
 // `last_step`.
 pub fn Walker.jump(edit self, last_step: Int) {
   require @steps < last_step
 
-  layout = @grid.layout
+  // Each layout gets its own copy of the code, with constant shifts and unrolled loops.
+  match @grid.layout {
+    :one_bit => @jump_as(:one_bit, last_step)
+    :two_bits => @jump_as(:two_bits, last_step)
+    :four_bits => @jump_as(:four_bits, last_step)
+    :eight_bits => @jump_as(:eight_bits, last_step)
+  }
+}
+
+inline fn Walker.jump_as(edit self, layout: Layout, last_step: Int) {
   column = (@ant.at.x - layout.width() / 2) >> layout.x_shift
   row = (@ant.at.y - layout.height() / 2) >> layout.y_shift
-  corner = Point { x: column * layout.width(), y: row * layout.height() }
+  anchor = Point {
+    x: column * layout.width() - patch.margin,
+    y: row * layout.height() - patch.margin,
+  }
+
   slots = [
     @grid.slot(column, row),
     @grid.slot(column + 1, row),
@@ -60,26 +78,22 @@ pub fn Walker.jump(edit self, last_step: Int) {
 
   before = Patch {
     tiles: arrays.map(slots, slot => @grid.load(slot)),
-    ant: patch.pose_of(@ant, corner),
+    ant: bench.pose_of(@ant, anchor),
   }
 
-  crossing = @cross(before, min(last_step - @steps, patch.max_steps))
+  crossing = @cross(layout, before, min(last_step - @steps, patch.max_steps))
   for quarter in 0..4 { @grid.store(slots[quarter], crossing.after.tiles[quarter]) }
-  @ant = patch.ant_of(crossing.after.ant, corner)
+  @ant = bench.ant_of(crossing.after.ant, anchor)
   @steps += crossing.steps
 }
 
-pub fn Walker.walk_to(edit self, last_step: Int) {
-  while @steps < last_step { @jump(last_step) }
-}
-
-inline fn Walker.cross(edit self, before: Patch, limit: Int) -> Crossing {
+inline fn Walker.cross(edit self, layout: Layout, before: Patch, limit: Int) -> Crossing {
   if @memo.recall(before) is some(known) and known.steps <= limit {
     @recalled_steps += known.steps
     return known
   }
 
-  crossing = @bench.cross(before, limit)
+  crossing = before.cross(edit @bench, layout, limit)
 
   // One that the caller's limit may have cut short is true, but would make later jumps short too.
   if crossing.steps < limit or limit == patch.max_steps { @memo.remember(before, crossing) }
