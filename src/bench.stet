@@ -1,5 +1,5 @@
 // The bench, where the ant takes its steps. Tiles are unpacked onto it, to a byte for each cell,
-// and everything else is wall. So a step is two loads and a store, with no shifts or coordinates.
+// and everything else is wall. So a step needs no coordinates.
 import ./ant { Ant, Heading, Point }
 import ./rule { Rule }
 import ./tile { Layout, Tile }
@@ -36,8 +36,11 @@ inline fn pose(at: Spot, stance: Int) -> Pose { u32(at | (stance << spot_bits)) 
 inline fn spot_of(pose: Pose) -> Spot { Int(pose) % (1 << spot_bits) }
 inline fn stance_of(pose: Pose) -> Int { Int(pose) >> spot_bits }
 
-// An action, worked out for one heading. `row` is where the moves for the next step begin.
-type Move { paint: u8 = 0, offset: i16 = 0, row: u32 = 0 }
+type Shift = u8 where it < 32
+
+// An action, worked out for one heading. `shift` picks the next cell from among the neighbors, and
+// `row` is where the moves for the next step begin.
+type Move { paint: u8 = 0, shift: Shift = 0, offset: i16 = 0, row: u32 = 0 }
 
 // The methods take the layout, though it never changes, so that a caller can pass a constant.
 pub type Bench { moves: List<Move>, cells: Box<[u8; side * side]> }
@@ -51,6 +54,7 @@ pub fn Bench.new(rule: Rule, layout: Layout) -> Bench {
         next = Ant { heading }.after(action)
         moves[(stance(u8(state), heading) << layout.bits) + color] = Move {
           paint: action.paint,
+          shift: u8(8 * Int(next.heading)),
           offset: i16(next.at.y * side + next.at.x),
           row: u32(stance(next.state, next.heading) << layout.bits),
         }
@@ -65,11 +69,15 @@ pub fn Bench.new(rule: Rule, layout: Layout) -> Bench {
 pub inline fn Bench.run(edit self, layout: Layout, start: Pose, limit: Int) -> (Pose, Int) {
   edit cells = @cells.value
   var at: Int = spot_of(start), row = stance_of(start) << layout.bits, steps = 0
-  while steps < limit {
-    color = cells[at]
-    if color == wall { break }
+  var color = cells[at]
+  while steps < limit and color != wall {
+    // Reading all four in advance is faster than waiting to learn which one is next.
+    neighbors = u32(cells[at + side])
+      | (u32(cells[at + 1]) << 8)
+      | ((u32(cells[at - side]) << 16) | (u32(cells[at - 1]) << 24))
     move = @moves[row + color]
     cells[at] = move.paint
+    color = u8.wrap(neighbors >> move.shift)
     at += move.offset
     row = move.row
     steps += 1

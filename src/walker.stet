@@ -6,7 +6,17 @@ import ./grid { Grid }
 import ./memo { Memo }
 import ./patch { Crossing, Patch }
 import ./rule { Rule }
+import ./stroll { stroll }
 import ./tile { Layout }
+
+// The memo has a balance, in steps' worth of time. It gains the steps that it recalls, and pays for
+// each lookup. When it's overdrawn the ant takes a stroll, and then the memo gets another trial.
+// These numbers only affect the speed.
+const hit_cost = 6
+const miss_cost = 16
+const trial_balance = 1 << 12
+const max_balance = 1 << 18
+const stroll_steps = 1 << 18
 
 // If a move fails for lack of memory, it has changed no cell, and the walker can still be read.
 pub type Walker {
@@ -18,6 +28,7 @@ pub type Walker {
   pub readonly recalled_steps: Int = 0,
   bench: Bench,
   memo: Memo,
+  balance: Int = 4 * trial_balance,
 }
 
 pub fn Walker.new(take rule: Rule, grid_bytes: Int) -> Walker {
@@ -85,14 +96,24 @@ inline fn Walker.jump_as(edit self, layout: Layout, last_step: Int) {
   for quarter in 0..4 { @grid.store(slots[quarter], crossing.after.tiles[quarter]) }
   @ant = bench.ant_of(crossing.after.ant, anchor)
   @steps += crossing.steps
+  if @balance < 0 { @take_stroll(layout, min(last_step - @steps, stroll_steps)) }
+}
+
+inline fn Walker.take_stroll(edit self, layout: Layout, limit: Int) {
+  (after, steps) = stroll(edit @bench, edit @grid, layout, @ant, limit)
+  @ant = after
+  @steps += steps
+  @balance = trial_balance
 }
 
 inline fn Walker.cross(edit self, layout: Layout, before: Patch, limit: Int) -> Crossing {
   if @memo.recall(before) is some(known) and known.steps <= limit {
     @recalled_steps += known.steps
+    @balance = min(@balance + known.steps - hit_cost, max_balance)
     return known
   }
 
+  @balance -= miss_cost
   crossing = before.cross(edit @bench, layout, limit)
 
   // One that the caller's limit may have cut short is true, but would make later jumps short too.

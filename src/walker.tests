@@ -108,3 +108,48 @@ test "a walk can stop at any step of a crossing that's remembered" {
 
   expect_plain_result(walker)
 }
+
+// Overdraws the memo's balance before each jump, so that every jump is followed by a stroll.
+fn Walker.stroll_to(edit self, last_step: Int) {
+  while @steps < last_step {
+    @balance = -max_balance
+    @jump(last_step)
+  }
+}
+
+test "strolls leave the bench clean for each other, and for jumps" (recipe: Recipe) {
+  var walker = Walker.new(recipe.rule(), plenty)
+  walker.stroll_to(700)
+  walker.walk_to(1000)
+  walker.stroll_to(3000)
+  expect walker.steps == 3000
+  expect_plain_result(walker)
+}
+
+test "a stroll stops at each edge of the bench, in each layout" {
+  // The ant turns once, or not at all, and then draws a straight line.
+  turn = each(1, 2, 4, 8)
+  colors = each(2, 4, 16, 17)
+  first = List.filled(colors, "\{1,{turn},1}").join(",")
+  later = List.filled(colors, "\{{colors - 1},1,1}").join(",")
+  var walker = Walker.new(Rule.parse("\{\{{first}},\{{later}}}"), plenty)
+  walker.stroll_to(1000)
+  expect_plain_result(walker)
+}
+
+test "a stroll that runs out of memory keeps what it has painted" {
+  var walker = Walker.new(Rule.parse("RLR"), 5000)
+  expect walker.stroll_to(10_000_000) fails grid.OutOfMemory {}
+  expect_plain_result(walker)
+}
+
+test "in disorder the memo is set aside" {
+  var walker = Walker.new(Rule.parse("RLR"), plenty), jumps = 0
+  while walker.steps < 500_000 {
+    walker.jump(500_000)
+    jumps += 1
+  }
+
+  expect jumps < 2000
+  expect_plain_result(walker)
+}
