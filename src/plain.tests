@@ -30,3 +30,16 @@ pub fn Plain.walk(edit self, steps: Int) {
     @state = action.state
   }
 }
+
+// Whether the ant's heading, state and color come round every `period` steps, for this many laps.
+pub fn Plain.repeats(take self, period: Int, laps: Int) -> Bool {
+  var walking = self, first_lap = List<(Int, Int, u8, u8)>()
+  for step in 0..period * laps {
+    seen = (walking.dx, walking.dy, walking.state, walking.color())
+    if step < period { first_lap.push(seen) }
+    if seen != first_lap[step % period] { return false }
+    walking.walk(1)
+  }
+
+  true
+}
