@@ -1,0 +1,34 @@
+import ./rule { Rule }
+
+const plenty = 1 << 30
+
+fn langton_at(steps: Int) -> Walker {
+  var walker = Walker.new(Rule.parse("RL"), plenty)
+  walker.walk_to(steps)
+  walker
+}
+
+test "a trace knows its shortest period" (bits: List<Bool>) {
+  var trace = Trace {}
+  for bit in bits {
+    trace.push(u32(Int(bit)))
+    items = trace.items
+    var shortest = 1
+    while items[shortest..] != items[..items.size - shortest] { shortest += 1 }
+    expect trace.period() == shortest
+  }
+}
+
+test "two laps are enough to find a highway" {
+  var walker = langton_at(9977)
+  expect scout(edit walker, 208, plenty)?.period == 104
+  expect walker.steps == 9977 + 208
+
+  walker = langton_at(9977)
+  expect scout(edit walker, 207, plenty) is none
+  expect walker.steps <= 9977 + 207
+}
+
+test "a multiple of the period is cut down to the period" {
+  expect shortest_repeat(langton_at(9977), 6 * 104, plenty)?.period == 104
+}

@@ -1,0 +1,47 @@
+// Follows an ant until its fate is proved, or its steps or its memory run out.
+import ./ant { Point }
+import ./budget { Budget }
+import ./grid { OutOfMemory }
+import ./repeat { Repeat }
+import ./rule { Rule }
+import ./scout { scout }
+import ./walker { Walker }
+
+pub type Fate = repeats(Repeat) | open | out_of_memory
+
+// The walker is left where the study ended.
+pub data Study { walker: Walker, fate: Fate }
+
+pub fn study(take rule: Rule, steps: Size, budget: Budget) -> Study {
+  var walker = Walker.new(rule, budget.grid_bytes)
+  fate = follow(edit walker, steps, budget) catch OutOfMemory(_) { Fate.out_of_memory }
+  Study { walker, fate }
+}
+
+// Returns how many steps to watch, for an ant of this age. Watching is slow, so it's a small share.
+pub fn window(age: Size, budget: Budget) -> Int { min(max(age / 16, 512), 2 * budget.max_period) }
+
+// The scout is sent out whenever the ant is twice as old or half as far out again, so a highway is
+// caught before it has eaten much memory. It also has the last steps.
+fn follow(edit walker: Walker, steps: Size, budget: Budget) -> Fate {
+  last_look = max(steps - window(steps, budget), 0)
+  var due_age = 0, due_distance = 64
+  while walker.steps < last_look {
+    walker.jump(last_look)
+    if walker.steps < due_age and distance(walker.ant.at) < due_distance { continue }
+
+    length = min(window(walker.steps, budget), last_look - walker.steps)
+    if scout(edit walker, length, budget.lap_bytes) is some(found) { return :repeats(found) }
+    due_age = 2 * walker.steps
+    due_distance = max(due_distance, distance(walker.ant.at) * 3 / 2)
+  }
+
+  if scout(edit walker, steps - last_look, budget.lap_bytes) is some(found) {
+    return :repeats(found)
+  }
+
+  walker.walk_to(steps)
+  :open
+}
+
+fn distance(cell: Point) -> Int { max(cell.x.abs(), cell.y.abs()) }

@@ -1,0 +1,56 @@
+import ./plain { Plain }
+import ./samples { Recipe }
+
+fn studied(rule: Str, steps: Size) -> Study {
+  study(Rule.parse(rule), steps, Budget.alone(1 << 30))
+}
+
+fn period_and_drift(rule: Str) -> (Int, Int, Int)? {
+  :repeats(found) = studied(rule, 500_000).fate else return none
+  (found.period, found.drift.x, found.drift.y)
+}
+
+test "well-known ants" {
+  expect period_and_drift("RL") == (104, -2, -2)
+  expect period_and_drift("LR") == (104, 2, -2)
+  expect period_and_drift("RRL")?.0 == 18
+  expect period_and_drift("LLRRRLRLRLLR") is not none
+  expect period_and_drift("N") == (1, 0, 1)
+  expect period_and_drift("RR") == (8, 0, 0)
+  expect period_and_drift(each("RLR", "LLRR")) is none
+}
+
+// Each of these repeats itself along an edge for many laps, until it comes to a corner.
+test "a long straight stretch isn't a highway" {
+  rule = each("LRRRRRLLR", "RRLLLRLLLRRR", `{{{1,8,1},{1,8,1}},{{1,2,1},{0,1,0}}}`)
+  expect period_and_drift(rule) is none
+}
+
+test "a highway is caught soon after it starts, even at the very end" {
+  expect studied("RL", 1 << 50).walker.steps < 15_000
+  expect studied("RL", 10_700).fate is :repeats(_)
+  expect studied("RL", 9976).fate is :open
+}
+
+test "what's said of an ant is what the plain ant does" (recipe: Recipe, length: u8) {
+  steps = Int(length) * 9
+  found = study(recipe.rule(), steps, Budget.alone(budget.min_limit))
+  var plain = Plain { rule: recipe.rule() }
+  plain.walk(found.walker.steps)
+  expect found.walker.ant.at == Point { x: plain.x, y: plain.y }
+  :repeats(repeat) = found.fate else {
+    expect found.fate is :open and found.walker.steps == steps
+    return
+  }
+
+  expect found.walker.steps <= steps
+  expect plain.repeats(repeat.period, 20)
+  for shorter in 1..repeat.period { expect not plain.repeats(shorter, 2 * repeat.period) }
+  plain.walk(repeat.period)
+  expect found.walker.ant.at.plus(repeat.drift) == Point { x: plain.x, y: plain.y }
+}
+
+test "an ant that outgrows its memory has no other fate" {
+  small = Budget { max_period: 1000, grid_bytes: 5000, lap_bytes: 1 << 20 }
+  expect study(Rule.parse("RLR"), 1 << 40, small).fate is :out_of_memory
+}
