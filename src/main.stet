@@ -1,32 +1,51 @@
-// ants run RULE
+// The command line. This is the only module that prints, or touches a file.
 import cli
 import io
 import system
+import ./amounts { Memory, Steps }
+import ./budget { Budget }
+import ./grid { OutOfMemory }
+import ./report
 import ./rule { Rule }
-import ./walker { Walker }
+import ./study { study }
 
-// A field guide to grid ants.
+// A field guide to grid ants. A RULE is a string of turns, such as RL or LLRR, or a table such as
+// '{{{1,8,1},{1,8,1}},{{1,2,1},{0,1,0}}}'.
 type Command = | run(rule: Text, Run)  // follow one ant
 
 Command is cli.Cli
 
 data Run {
-  steps: Size = 1_000_000,  // how far to follow it
+  steps: Steps = Steps { count: 10_000_000 },  // how far to follow it, such as 2e9
+  keep_going: Bool,                            // take all the steps, even once its fate is proved
+  memory: Memory = Memory { bytes: 1 << 30 },  // the memory limit
 }
 
-Run is cli.Cli { steps as "-n --steps N" }
+Run is cli.Cli { steps as "-n --steps N", memory as "-m --memory SIZE" }
+
+const bad_usage: u8 = 2
+const out_of_memory: u8 = 3
 
 fn main() -> u8 {
-  :run(text, options) = cli.read<Command>("ants") catch e { return cli.report(e) }
-  rule = Rule.parse(text) catch problem {
-    return io.report(2, "ants: {system.unquoted_line(problem.message)}")
+  command = cli.read<Command>("ants") catch e { return cli.report(e) }
+  match command {
+    :run(rule, options) => run(rule, options)
+  }
+}
+
+fn run(rule_text: Str, options: Run) -> u8 {
+  rule = Rule.parse(rule_text) catch problem { return complain(bad_usage, problem.message) }
+  var found = study(rule, options.steps.count, Budget.alone(options.memory.bytes))
+  var is_cut_short = found.fate is :out_of_memory
+  if options.keep_going and not is_cut_short {
+    found.walker.walk_to(options.steps.count) catch OutOfMemory(_) { is_cut_short = true }
   }
 
-  var walker = Walker.new(rule, 1 << 30)
-  walker.walk_to(options.steps) catch _ { return io.report(3, "ants: out of memory") }
-  Console.print("rule      {rule.name()}")
-  Console.print("steps     {walker.steps.with_commas()}")
-  Console.print("ant       at ({walker.ant.at.x}, {walker.ant.at.y}), facing {walker.ant.heading}")
-  Console.print("painted   {walker.grid.census().painted.with_noun("cell", "cells")}")
-  0
+  Console.print(report.entry(found, found.walker.grid.census()))
+  if not is_cut_short { return 0 }
+  complain(out_of_memory, "stopped early, as the ant needs more than --memory {options.memory}")
+}
+
+fn complain(exit_code: u8, message: Str) -> u8 {
+  io.report(exit_code, "ants: {system.unquoted_line(message)}")
 }

@@ -1,0 +1,46 @@
+// These tests run the real main on a simulated machine.
+import server/scenarios { CommandResult, run_command }
+
+fn with_tool(scene: fn()) { scenarios.run(main, autostart: false, scene) }
+
+fn has_line(result: CommandResult, line: Str) -> Bool { result.stdout.lines().has(line) }
+
+test "run names a highway or a loop" with scenarios {
+  with_tool(() => {
+    expect has_line(run_command("run RL"), "fate     highway, with period 104 and drift (-2, -2)")
+    expect has_line(run_command("run RR"), "fate     loop, with period 8")
+  })
+}
+
+test "--keep-going takes exactly the steps that were asked for" with scenarios {
+  with_tool(() => {
+    result = run_command("run NN --steps 2e3 --keep-going")
+    expect result.exit_code == 0
+    expect has_line(result, "fate     highway, with period 1 and drift (0, 1)")
+    expect has_line(result, "ant      at (0, 2000), facing north")
+    expect has_line(result, "painted  2,000 cells, from (0, 0) to (0, 1999)")
+    expect has_line(run_command("run RL --steps 0"), "steps    0 (0% looked up)")
+  })
+}
+
+test "running out of memory is said plainly, and a proved fate still stands" with scenarios {
+  with_tool(() => {
+    result = run_command("run NNNNN --steps 1e12 --keep-going --memory 32M")
+    expect result.exit_code == 3
+    expect result.stderr == "ants: stopped early, as the ant needs more than --memory 32M\n"
+    expect has_line(result, "fate     highway, with period 1 and drift (0, 1)")
+  })
+}
+
+test "a bad command line is refused" with scenarios {
+  with_tool(() => {
+    expect run_command("run RX") == CommandResult {
+      exit_code: 2,
+      stderr: "ants: a rule is a string of R, L, N and U, or a table in braces\n",
+    }
+
+    for arguments in ["", "run", "run RL -n x", "run RL -m 1M"] {
+      expect run_command(arguments).exit_code == 2
+    }
+  })
+}
