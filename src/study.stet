@@ -28,12 +28,13 @@ fn follow(edit walker: Walker, steps: Size, budget: Budget) -> Fate {
   var due_age = 0, due_distance = 64
   while walker.steps < last_look {
     walker.jump(last_look)
-    if walker.steps < due_age and distance(walker.ant.at) < due_distance { continue }
+    reach = distance(walker.ant.at)
+    if walker.steps < due_age and reach < due_distance { continue }
 
     length = min(window(walker.steps, budget), last_look - walker.steps)
     if scout(edit walker, length, budget.lap_bytes) is some(found) { return :repeats(found) }
     due_age = 2 * walker.steps
-    due_distance = max(due_distance, distance(walker.ant.at) * 3 / 2)
+    due_distance = max(due_distance, reach * 3 / 2)
   }
 
   if scout(edit walker, steps - last_look, budget.lap_bytes) is some(found) {

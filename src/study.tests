@@ -54,3 +54,8 @@ test "an ant that outgrows its memory has no other fate" {
   small = Budget { max_period: 1000, grid_bytes: 5000, lap_bytes: 1 << 20 }
   expect study(Rule.parse("RLR"), 1 << 40, small).fate is :out_of_memory
 }
+
+test "an ant that swings in and out isn't watched again at each swing" {
+  walker = studied(`{{{1,8,1},{1,8,1}},{{1,2,1},{0,1,0}}}`, 3_000_000).walker
+  expect walker.recalled_steps > walker.steps * 3 / 4
+}
