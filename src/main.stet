@@ -5,6 +5,7 @@ import system
 import ./amounts { Memory, Steps }
 import ./budget { Budget }
 import ./grid { OutOfMemory }
+import ./picture
 import ./report
 import ./rule { Rule }
 import ./study { study }
@@ -18,10 +19,16 @@ Command is cli.Cli
 data Run {
   steps: Steps = Steps { count: 10_000_000 },  // how far to follow it, such as 2e9
   keep_going: Bool,                            // take all the steps, even once its fate is proved
+  width: Width = 78,                           // the most columns for the picture, or 0 for none
   memory: Memory = Memory { bytes: 1 << 30 },  // the memory limit
 }
 
-Run is cli.Cli { steps as "-n --steps N", memory as "-m --memory SIZE" }
+Run is cli.Cli {
+  steps as "-n --steps N", width as "-w --width N", memory as "-m --memory SIZE"
+}
+
+// The widest picture, in color, has to fit in the memory that's set aside for pictures.
+type Width = Int where 0 <= it <= 400
 
 const bad_usage: u8 = 2
 const out_of_memory: u8 = 3
@@ -41,9 +48,21 @@ fn run(rule_text: Str, options: Run) -> u8 {
     found.walker.walk_to(options.steps.count) catch OutOfMemory(_) { is_cut_short = true }
   }
 
-  Console.print(report.entry(found, found.walker.grid.census()))
+  census = found.walker.grid.census()
+  Console.print(report.entry(found, census))
+  if options.width > 0 {
+    drawing =
+      picture.draw(found.walker.grid, found.walker.rule.colors, census.bounds, options.width)
+    Console.print("scale    1:{drawing.scale}\n\n{drawing.text(is_color_wanted())}")
+  }
+
   if not is_cut_short { return 0 }
   complain(out_of_memory, "stopped early, as the ant needs more than --memory {options.memory}")
+}
+
+fn is_color_wanted() -> Bool {
+  if Env.get("NO_COLOR") is some(value) and not value.is_empty() { return false }
+  Terminal.is_terminal(:output)
 }
 
 fn complain(exit_code: u8, message: Str) -> u8 {

@@ -44,3 +44,18 @@ test "a bad command line is refused" with scenarios {
     }
   })
 }
+
+test "run prints a whole entry, with a picture unless the width is 0" with scenarios {
+  entry = """
+    rule     RL
+    fate     no repeat was found
+    steps    6 (0% looked up)
+    ant      at (-1, 1), facing north
+    painted  4 cells, from (-1, -1) to (1, 0)
+
+    """
+  with_tool(() => {
+    expect run_command("run RL -n 6") == CommandResult { stdout: entry + "scale    1:1\n\n▀▄█\n" }
+    expect run_command("run RL -n 6 -w 0") == CommandResult { stdout: entry }
+  })
+}

@@ -70,3 +70,11 @@ pub inline fn Layout.plane(self, tile: Tile, number: Int) -> u64 {
 pub inline fn Layout.of_plane(self, cells: u64, number: Int) -> Tile { cells << (number * @bits) }
 
 pub inline fn Layout.plane_count(self) -> Int { 8 / @bits }
+
+// Returns the total of the cells' colors.
+pub fn Layout.color_sum(self, tile: Tile) -> Int {
+  lowest_of_cells = u64.max_value() / @mask()
+  var sum = 0
+  for bit in 0..@bits { sum += ((tile >> bit) & lowest_of_cells).count_ones() << bit }
+  sum
+}

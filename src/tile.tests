@@ -13,3 +13,7 @@ test "painting changes that cell and no other" (layout: Layout, tile: u64, x: i8
 test "painted cells are counted whichever of their bits are set" (layout: Layout, tile: u64) {
   expect layout.painted_count(tile) == cells(layout, tile).count(color => color != 0)
 }
+
+test "the colors are added up" (layout: Layout, tile: u64) {
+  expect layout.color_sum(tile) == cells(layout, tile).sum(color => Int(color))
+}
