@@ -6,6 +6,7 @@ import ./amounts { Memory, Steps }
 import ./budget { Budget }
 import ./grid { OutOfMemory }
 import ./picture
+import ./png
 import ./report
 import ./rule { Rule }
 import ./study { study }
@@ -20,6 +21,7 @@ data Run {
   steps: Steps = Steps { count: 10_000_000 },  // how far to follow it, such as 2e9
   keep_going: Bool,                            // take all the steps, even once its fate is proved
   width: Width = 78,                           // the most columns for the picture, or 0 for none
+  png: cli.File?,                              // also save a larger picture here
   memory: Memory = Memory { bytes: 1 << 30 },  // the memory limit
 }
 
@@ -30,6 +32,7 @@ Run is cli.Cli {
 // The widest picture, in color, has to fit in the memory that's set aside for pictures.
 type Width = Int where 0 <= it <= 400
 
+const not_saved: u8 = 1
 const bad_usage: u8 = 2
 const out_of_memory: u8 = 3
 
@@ -54,6 +57,11 @@ fn run(rule_text: Str, options: Run) -> u8 {
     drawing =
       picture.draw(found.walker.grid, found.walker.rule.colors, census.bounds, options.width)
     Console.print("scale    1:{drawing.scale}\n\n{drawing.text(is_color_wanted())}")
+  }
+
+  if options.png is some(file) {
+    drawing = picture.draw(found.walker.grid, found.walker.rule.colors, census.bounds, png.side)
+    io.save(file.path(), png.encode(drawing)) catch e { return io.report(not_saved, "ants: {e}") }
   }
 
   if not is_cut_short { return 0 }

@@ -1,5 +1,5 @@
 // These tests run the real main on a simulated machine.
-import server/scenarios { CommandResult, run_command }
+import server/scenarios { CommandResult, read_file_bytes, run_command }
 
 fn with_tool(scene: fn()) { scenarios.run(main, autostart: false, scene) }
 
@@ -57,5 +57,16 @@ test "run prints a whole entry, with a picture unless the width is 0" with scena
   with_tool(() => {
     expect run_command("run RL -n 6") == CommandResult { stdout: entry + "scale    1:1\n\n▀▄█\n" }
     expect run_command("run RL -n 6 -w 0") == CommandResult { stdout: entry }
+  })
+}
+
+test "--png saves an image, or says why it can't" with scenarios {
+  with_tool(() => {
+    expect run_command("run RL -n 6 --png ant.png").exit_code == 0
+    image = read_file_bytes("ant.png") else panic("it was just saved")
+    expect (image.be32(16), image.be32(20)) == (999, 666)
+
+    result = run_command("run RL -n 6 --png missing/ant.png")
+    expect result.exit_code == 1 and result.stderr.contains("missing/ant.png")
   })
 }
