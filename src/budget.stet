@@ -5,7 +5,7 @@ pub const min_limit = 32 << 20
 
 pub type Limit = Int where it >= min_limit
 
-// This is set aside for the program itself, and for pictures.
+// This is set aside for the program itself, for pictures, and for a survey's batch.
 const program_bytes = 16 << 20
 
 // What a walker holds besides its grid: the memo, the bench, and the moves of the largest rule.
@@ -17,13 +17,27 @@ const bytes_per_period = 1024
 // What one ant may use. Only `max_period` can change what's found, short of running out of memory.
 pub data Budget { max_period: Int, grid_bytes: Int, lap_bytes: Int }
 
-pub fn Budget.alone(limit: Limit) -> Budget {
-  spare = limit - program_bytes - fixed_bytes(limit)
+pub fn Budget.alone(limit: Limit) -> Budget { Budget.shared(limit, 1) }
+
+// Returns each ant's budget, when this many are followed at once.
+pub fn Budget.shared(limit: Limit, ants: Int) -> Budget {
+  require 1 <= ants <= max_ants(limit)
+  claim program_bytes + ants * (fixed_bytes(limit) + result.grid_bytes + result.lap_bytes) <= limit
+  claim result.grid_bytes >= 4 << 20 and result.lap_bytes > 0
+
+  spare = (limit - program_bytes) / ants - fixed_bytes(limit)
   Budget {
     max_period: limit / bytes_per_period,
     grid_bytes: spare - spare / 8,
     lap_bytes: spare / 8,
   }
+}
+
+// Returns how many ants can be followed at once, leaving each as much again as its fixed needs.
+pub fn max_ants(limit: Limit) -> Int {
+  claim result >= 1
+
+  (limit - program_bytes) / (2 * fixed_bytes(limit))
 }
 
 // What any ant needs, however little it paints. Two laps have to be watched to see a period.

@@ -1,19 +1,24 @@
 // The command line. This is the only module that prints, or touches a file.
 import cli
+import cores
 import io
 import system
 import ./amounts { Memory, Steps }
 import ./budget { Budget }
+import ./family { Family }
 import ./grid { OutOfMemory }
 import ./picture
 import ./png
 import ./report
 import ./rule { Rule }
 import ./study { study }
+import ./survey { Plan }
 
 // A field guide to grid ants. A RULE is a string of turns, such as RL or LLRR, or a table such as
 // '{{{1,8,1},{1,8,1}},{{1,2,1},{0,1,0}}}'.
-type Command = | run(rule: Text, Run)  // follow one ant
+type Command =
+  | run(rule: Text, Run)  // follow one ant
+  | survey(Survey)        // follow every ant of a family, listing mirror images once
 
 Command is cli.Cli
 
@@ -29,6 +34,23 @@ Run is cli.Cli {
   steps as "-n --steps N", width as "-w --width N", memory as "-m --memory SIZE"
 }
 
+data Survey {
+  colors: rule.Count,  // how many colors each rule has
+  // go through the full tables with this many states, and not strings of turns
+  states: rule.Count?,
+  all_turns: Bool,  // include N (no turn) and U (U-turn), as well as R and L
+  steps: Steps = Steps { count: 1_000_000 },  // how far to follow each ant
+  pictures: Bool,  // print a small picture of each
+  memory: Memory = Memory { bytes: 1 << 30 },  // the memory limit for the whole survey
+}
+
+Survey is cli.Cli {
+  colors as "-c --colors N",
+  states as "-s --states N",
+  steps as "-n --steps N",
+  memory as "-m --memory SIZE"
+}
+
 // The widest picture, in color, has to fit in the memory that's set aside for pictures.
 type Width = Int where 0 <= it <= 400
 
@@ -40,6 +62,7 @@ fn main() -> u8 {
   command = cli.read<Command>("ants") catch e { return cli.report(e) }
   match command {
     :run(rule, options) => run(rule, options)
+    :survey(options) => run_survey(options)
   }
 }
 
@@ -66,6 +89,37 @@ fn run(rule_text: Str, options: Run) -> u8 {
 
   if not is_cut_short { return 0 }
   complain(out_of_memory, "stopped early, as the ant needs more than --memory {options.memory}")
+}
+
+fn run_survey(options: Survey) -> u8 {
+  plan = Plan {
+    family: Family {
+      colors: options.colors,
+      states: options.states,
+      has_all_turns: options.all_turns,
+    },
+    steps: options.steps.count,
+    memory: options.memory.bytes,
+    has_pictures: options.pictures,
+  }
+
+  in_color = is_color_wanted()
+  var counts = Map<Text, Int>(), is_cut_short = false
+  Console.print(report.heading())
+  plan.carry_out(cores.count(), batch => {
+    for sighting in batch {
+      Console.print(report.row(sighting))
+      if sighting.picture is some(drawing) { Console.print("{drawing.text(in_color)}\n") }
+      counts.increment(report.label(sighting.fate))
+      if sighting.fate is :out_of_memory { is_cut_short = true }
+    }
+
+    _ = Stdout.flush()
+  })
+
+  io.print_error(report.summary(counts))
+  if not is_cut_short { return 0 }
+  complain(out_of_memory, "the ants marked too-big need more than --memory {options.memory}")
 }
 
 fn is_color_wanted() -> Bool {

@@ -70,3 +70,19 @@ test "--png saves an image, or says why it can't" with scenarios {
     expect result.exit_code == 1 and result.stderr.contains("missing/ant.png")
   })
 }
+
+test "survey prints a row for each rule, and then a summary" with scenarios {
+  rows = """
+    fate       period     drift       steps  rule
+    loop            8       0,0        4112  RR
+    highway       104     -2,-2       12998  RL
+
+    """
+  with_tool(() => {
+    expect run_command("survey --colors 2")
+      == CommandResult { stdout: rows, stderr: "2 tables: 1 highway, 1 loop\n" }
+    expect run_command("survey --colors 2 --steps 6 --pictures").stdout.ends_with("RL\n▀▄█\n\n")
+    expect run_command("survey -c 1 -s 2 --all-turns").stderr.starts_with("40 tables: ")
+    expect run_command(each("survey", "survey -c 0", "survey -c 2 -s 256")).exit_code == 2
+  })
+}

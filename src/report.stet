@@ -2,6 +2,7 @@
 import ./ant { Point }
 import ./grid { Census }
 import ./study { Fate, Study }
+import ./survey { Sighting }
 
 // Describes one ant in full.
 pub fn entry(study: Study, census: Census) -> Text {
@@ -15,6 +16,38 @@ pub fn entry(study: Study, census: Census) -> Text {
     ant      at {point_text(walker.ant.at)}, facing {walker.ant.heading}{state}
     painted  {census.painted.with_noun("cell")}, from {point_text(bounds.low)} to {point_text(bounds.high)}
     """
+}
+
+// The rule comes last, as it's the one column that can be of any width.
+pub fn heading() -> Text { columns("fate", "period", "drift", "steps", "rule") }
+
+// Describes one ant in a line of a survey.
+pub fn row(sighting: Sighting) -> Text {
+  (period, drift) = if sighting.fate is :repeats(found) {
+    ("{found.period}", "{found.drift.x},{found.drift.y}")
+  } else {
+    ("-", "-")
+  }
+
+  columns(label(sighting.fate), period, drift, "{sighting.steps}", sighting.rule.name())
+}
+
+fn columns(fate: Str, period: Str, drift: Str, steps: Str, rule: Str) -> Text {
+  "{fate.pad_end(9)} {period.pad_start(7)} {drift.pad_start(9)} {steps.pad_start(11)}  {rule}"
+}
+
+// `counts` has the number of tables with each label.
+pub fn summary(counts: Map<Text, Int>) -> Text {
+  parts = counts.keys().sorted().map(name => "{counts[name].with_commas()} {name}")
+  "{counts.values().sum().with_noun("table")}: {parts.join(", ")}"
+}
+
+pub fn label(fate: Fate) -> Text {
+  match fate {
+    :repeats(found) => if found.drift == ant.origin { "loop" } else { "highway" }
+    :open => "open"
+    :out_of_memory => "too-big"
+  }
 }
 
 fn fate_text(fate: Fate) -> Text {

@@ -1,0 +1,62 @@
+// Studies every rule of a family, on several cores, within one memory limit.
+import cores
+import parallel
+import ./budget { Budget, Limit }
+import ./family { Family }
+import ./picture { Picture }
+import ./rule { Rule }
+import ./study { Fate, study }
+
+const picture_side = 40
+
+// A batch has enough rules to keep the cores busy, unless they're so large as to strain the memory.
+const rules_per_core = 64
+const max_batch_actions = 1 << 18
+
+pub data Plan { family: Family, steps: Size, memory: Limit, has_pictures: Bool }
+
+// What's kept of a study, once its grid has been freed.
+pub data Sighting { rule: Rule, fate: Fate, steps: Int, picture: Picture? }
+
+// Passes the sightings to `deliver` in the family's order, a batch at a time.
+pub fn Plan.carry_out(self, core_count: Int, deliver: fn([Sighting])) {
+  ants = min(core_count, budget.max_ants(@memory))
+  cores.at_most(ants)
+
+  var batch = List<Rule>()
+  @family.each_rule(rule => {
+    batch.push(rule)
+    if batch.size >= ants * rules_per_core or batch.size * rule.actions.size >= max_batch_actions {
+      deliver(@sight_all(batch, ants))
+      batch.clear()
+    }
+  })
+
+  deliver(@sight_all(batch, ants))
+}
+
+// An ant that outgrows its share gets another try with all of the memory, so that the results don't
+// depend on the number of cores.
+fn Plan.sight_all(self, rules: [Rule], ants: Int) -> List<Sighting> {
+  share = Budget.shared(@memory, ants)
+  var sightings = parallel.map(rules, rule => @sight(rule, share))
+  for edit sighting in sightings {
+    if ants > 1 and sighting.fate is :out_of_memory {
+      sighting = @sight(sighting.rule, Budget.alone(@memory))
+    }
+  }
+
+  sightings
+}
+
+fn Plan.sight(self, rule: Rule, budget: Budget) -> Sighting {
+  found = study(rule, @steps, budget)
+  grid = found.walker.grid
+  drawing: Picture? = if @has_pictures {
+    picture.draw(grid, rule.colors, grid.census().bounds, picture_side)
+  } else {
+    none
+  }
+
+  Sighting { rule, fate: found.fate, steps: found.walker.steps, picture: drawing }
+}
