@@ -9,6 +9,9 @@ pub const origin = Point { x: 0, y: 0 }
 pub fn Point.plus(self, offset: Point) -> Point { Point { x: @x + offset.x, y: @y + offset.y } }
 pub fn Point.minus(self, offset: Point) -> Point { Point { x: @x - offset.x, y: @y - offset.y } }
 
+// Returns how far the cell is from the origin, in king's moves.
+pub fn Point.distance(self) -> Int { max(@x.abs(), @y.abs()) }
+
 // The cells from the south-west corner `low` to the north-east corner `high`, including both.
 pub data Bounds { low: Point, high: Point }
 

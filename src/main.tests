@@ -48,7 +48,7 @@ test "a bad command line is refused" with scenarios {
 test "run prints a whole entry, with a picture unless the width is 0" with scenarios {
   entry = """
     rule     RL
-    fate     no repeat was found
+    fate     disorder? This is a guess, as no repeat was found
     steps    6 (0% looked up)
     ant      at (-1, 1), facing north
     painted  4 cells, from (-1, -1) to (1, 0)

@@ -45,7 +45,7 @@ pub fn summary(counts: Map<Text, Int>) -> Text {
 pub fn label(fate: Fate) -> Text {
   match fate {
     :repeats(found) => if found.drift == ant.origin { "loop" } else { "highway" }
-    :open => "open"
+    :open(shape) => "{shape}?"
     :out_of_memory => "too-big"
   }
 }
@@ -55,7 +55,7 @@ fn fate_text(fate: Fate) -> Text {
     :repeats(found) if found.drift == ant.origin => "loop, with period {found.period.with_commas()}"
     :repeats(found) =>
       "highway, with period {found.period.with_commas()} and drift {point_text(found.drift)}"
-    :open => "no repeat was found"
+    :open(shape) => "{shape}? This is a guess, as no repeat was found"
     :out_of_memory => "unknown, as memory ran out"
   }
 }

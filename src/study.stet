@@ -1,13 +1,13 @@
 // Follows an ant until its fate is proved, or its steps or its memory run out.
-import ./ant { Point }
 import ./budget { Budget }
 import ./grid { OutOfMemory }
 import ./repeat { Repeat }
 import ./rule { Rule }
 import ./scout { scout }
+import ./shape { Shape, Track }
 import ./walker { Walker }
 
-pub type Fate = repeats(Repeat) | open | out_of_memory
+pub type Fate = repeats(Repeat) | open(Shape) | out_of_memory
 
 // The walker is left where the study ended.
 pub data Study { walker: Walker, fate: Fate }
@@ -25,10 +25,12 @@ pub fn window(age: Size, budget: Budget) -> Int { min(max(age / 16, 512), 2 * bu
 // caught before it has eaten much memory. It also has the last steps.
 fn follow(edit walker: Walker, steps: Size, budget: Budget) -> Fate {
   last_look = max(steps - window(steps, budget), 0)
-  var due_age = 0, due_distance = 64
+  var due_age = 0, due_distance = 64, track = Track.new()
   while walker.steps < last_look {
+    before = walker.steps
     walker.jump(last_look)
-    reach = distance(walker.ant.at)
+    track.note(walker.ant.at, walker.steps - before)
+    reach = walker.ant.at.distance()
     if walker.steps < due_age and reach < due_distance { continue }
 
     length = min(window(walker.steps, budget), last_look - walker.steps)
@@ -42,7 +44,5 @@ fn follow(edit walker: Walker, steps: Size, budget: Budget) -> Fate {
   }
 
   walker.walk_to(steps)
-  :open
+  :open(shape.guess(walker.grid, track, steps))
 }
-
-fn distance(cell: Point) -> Int { max(cell.x.abs(), cell.y.abs()) }

@@ -1,3 +1,4 @@
+import ./ant { Point }
 import ./plain { Plain }
 import ./samples { Recipe }
 
@@ -29,7 +30,7 @@ test "a long straight stretch isn't a highway" {
 test "a highway is caught soon after it starts, even at the very end" {
   expect studied("RL", 1 << 50).walker.steps < 15_000
   expect studied("RL", 10_700).fate is :repeats(_)
-  expect studied("RL", 9976).fate is :open
+  expect studied("RL", 9976).fate is :open(_)
 }
 
 test "what's said of an ant is what the plain ant does" (recipe: Recipe, length: u8) {
@@ -39,7 +40,7 @@ test "what's said of an ant is what the plain ant does" (recipe: Recipe, length:
   plain.walk(found.walker.steps)
   expect found.walker.ant.at == Point { x: plain.x, y: plain.y }
   :repeats(repeat) = found.fate else {
-    expect found.fate is :open and found.walker.steps == steps
+    expect found.fate is :open(_) and found.walker.steps == steps
     return
   }
 
@@ -58,4 +59,16 @@ test "an ant that outgrows its memory has no other fate" {
 test "an ant that swings in and out isn't watched again at each swing" {
   walker = studied(`{{{1,8,1},{1,8,1}},{{1,2,1},{0,1,0}}}`, 3_000_000).walker
   expect walker.recalled_steps > walker.steps * 3 / 4
+}
+
+test "the guesses at some well-known shapes" {
+  (rule, shape) = each<(Str, Shape)>(
+    ("RRRRRLRRRRRR", :spiral),
+    (`{{{1,8,1},{1,8,1}},{{1,2,1},{0,1,0}}}`, :spiral),
+    ("RRLLLRLLLRRR", :pattern),
+    (`{{{1,2,0},{0,1,0}}}`, :pattern),  // This one counts in binary.
+    ("RLR", :disorder),
+  )
+
+  expect studied(rule, 10_000_000).fate == :open(shape)
 }

@@ -1,0 +1,58 @@
+// Guesses at the shape that an ant makes when it doesn't repeat. None of this is a proof, and the
+// thresholds were chosen by looking at pictures.
+import ./ant { Point }
+import ./grid { Grid }
+import ./patch
+import ./tile { Tile }
+
+pub type Shape = spiral | pattern | disorder
+
+// How far the ant has gone round the origin since it was last near it. A spiral never comes back.
+pub type Track { last: Point = ant.origin, quarter_turns: Int = 0, farthest: Int = 0 }
+
+pub fn Track.new() -> Track { Track {} }
+
+// Records where the ant is after a jump of this many steps.
+pub inline fn Track.note(edit self, cell: Point, steps: Int) {
+  @quarter_turns += quarter_turns_between(@last, cell)
+  @last = cell
+  @farthest = max(@farthest, cell.distance())
+
+  // On a stroll, which it only takes in disorder, the ant may have been anywhere.
+  if cell.distance() < 16 + @farthest / 16 or steps > patch.max_steps { @quarter_turns = 0 }
+}
+
+// Returns how many axes lie between two cells, the short way round. Counterclockwise is positive.
+inline fn quarter_turns_between(from: Point, to: Point) -> Int {
+  axes = Int((from.x < 0) != (to.x < 0)) + Int((from.y < 0) != (to.y < 0))
+  if axes == 0 { return 0 }
+
+  // The axes run along the edges of cells, so this compares the cells' middles.
+  cross = i128(2 * from.x + 1) * (2 * to.y + 1) - i128(2 * from.y + 1) * (2 * to.x + 1)
+  if cross > 0 { axes } else { -axes }
+}
+
+const sample_size = 4096
+
+pub fn guess(grid: Grid, track: Track, steps: Int) -> Shape {
+  if track.quarter_turns.abs() >= 4 { return :spiral }
+
+  var tiles = 0, painted = 0
+  grid.each_tile((_, tile) => {
+    tiles += 1
+    painted += grid.layout.painted_count(tile)
+  })
+
+  // An ant that has hardly spread at all is counting, on too few tiles for any to be repeated.
+  if 4 * painted < steps.isqrt() { return :pattern }
+
+  // In disorder, few tiles are alike.
+  stride = tiles / sample_size + 1
+  var kinds = Set<Tile>(), seen = 0
+  grid.each_tile((_, tile) => {
+    if seen % stride == 0 { kinds.add(tile) }
+    seen += 1
+  })
+
+  if 2 * kinds.size * stride > tiles { :disorder } else { :pattern }
+}
