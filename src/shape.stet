@@ -2,28 +2,35 @@
 // thresholds were chosen by looking at pictures.
 import ./ant { Point }
 import ./grid { Grid }
-import ./patch
 import ./tile { Tile }
+import ./walker { Walker }
 
 pub type Shape = spiral | pattern | disorder
 
 // How far the ant has gone round the origin since it was last near it. A spiral never comes back.
-pub type Track { last: Point = ant.origin, quarter_turns: Int = 0, farthest: Int = 0 }
+pub type Track {
+  last: Point = ant.origin,
+  quarter_turns: Int = 0,
+  farthest: Int = 0,
+  strolls: Int = 0,
+}
 
 pub fn Track.new() -> Track { Track {} }
 
-// Records where the ant is after a jump of this many steps.
-pub inline fn Track.note(edit self, cell: Point, steps: Int) {
+// Records where the ant is now.
+pub fn Track.note(edit self, walker: Walker) {
+  cell = walker.ant.at
   @quarter_turns += quarter_turns_between(@last, cell)
   @last = cell
   @farthest = max(@farthest, cell.distance())
 
   // On a stroll, which it only takes in disorder, the ant may have been anywhere.
-  if cell.distance() < 16 + @farthest / 16 or steps > patch.max_steps { @quarter_turns = 0 }
+  if cell.distance() < 16 + @farthest / 16 or walker.strolls > @strolls { @quarter_turns = 0 }
+  @strolls = walker.strolls
 }
 
 // Returns how many axes lie between two cells, the short way round. Counterclockwise is positive.
-inline fn quarter_turns_between(from: Point, to: Point) -> Int {
+fn quarter_turns_between(from: Point, to: Point) -> Int {
   axes = Int((from.x < 0) != (to.x < 0)) + Int((from.y < 0) != (to.y < 0))
   if axes == 0 { return 0 }
 

@@ -27,9 +27,11 @@ fn follow(edit walker: Walker, steps: Size, budget: Budget) -> Fate {
   last_look = max(steps - window(steps, budget), 0)
   var due_age = 0, due_distance = 64, track = Track.new()
   while walker.steps < last_look {
-    before = walker.steps
-    walker.jump(last_look)
-    track.note(walker.ant.at, walker.steps - before)
+    // In so few steps the ant can't go round the origin unseen, or get much farther out.
+    next_note = min(walker.steps + 1 + walker.ant.at.distance() / 4, last_look)
+    while walker.steps < next_note { walker.jump(last_look) }
+    track.note(walker)
+
     reach = walker.ant.at.distance()
     if walker.steps < due_age and reach < due_distance { continue }
 

@@ -11,7 +11,7 @@ import ./tile { Layout }
 
 // The memo has a balance, in steps' worth of time. It gains the steps that it recalls, and pays for
 // each lookup. When it's overdrawn the ant takes a stroll, and then the memo gets another trial.
-// These numbers only affect the speed.
+// These numbers affect the speed and the guess at a shape, but never the grid.
 const hit_cost = 6
 const miss_cost = 16
 const trial_balance = 1 << 12
@@ -26,6 +26,7 @@ pub type Walker {
   pub readonly steps: Int = 0,
   // How many of those steps were looked up, and not walked.
   pub readonly recalled_steps: Int = 0,
+  pub readonly strolls: Int = 0,
   bench: Bench,
   memo: Memo,
   balance: Int = 4 * trial_balance,
@@ -58,8 +59,8 @@ pub fn Walker.walk_to(edit self, last_step: Int) {
   while @steps < last_step { @jump(last_step) }
 }
 
-// Crosses the patch that has the ant nearest its middle, but stops when `steps` gets to
-// `last_step`.
+// Crosses the patch that has the ant nearest its middle, and then strolls if the memo isn't paying
+// its way. It takes at least one step, and stops when `steps` gets to `last_step`.
 pub fn Walker.jump(edit self, last_step: Int) {
   require @steps < last_step
 
@@ -103,6 +104,7 @@ inline fn Walker.take_stroll(edit self, layout: Layout, limit: Int) {
   (after, steps) = stroll(edit @bench, edit @grid, layout, @ant, limit)
   @ant = after
   @steps += steps
+  @strolls += 1
   @balance = trial_balance
 }
 
