@@ -62,10 +62,21 @@ pub inline fn Grid.store(edit self, slot: Slot, tile: Tile) {
 }
 
 pub fn Grid.color(self, cell: Point) -> u8 {
+  claim result == if @extent.has(cell) { @stored_color(cell) } else { 0 }
+
   if not @extent.has(cell) { return 0 }
   (column, row) = (cell.x >> @layout.x_shift, cell.y >> @layout.y_shift)
   page = @page_at.get(page_place(column, row)) else return 0
   @layout.color(@load(Slot { page, index: index_in_page(column, row) }), cell.x, cell.y)
+}
+
+// What the pages hold for a cell, in a form that proofs can use.
+pub spec fn Grid.stored_color(self, cell: Point) -> u8 {
+  opaque
+  (column, row) = (cell.x >> @layout.x_shift, cell.y >> @layout.y_shift)
+  number = @page_at.get(page_place(column, row)) else return 0
+  page = @pages.get(number) else return 0
+  @layout.color(page.value[index_in_page(column, row)], cell.x, cell.y)
 }
 
 // Calls `visit` with the cells that each tile covers, and the tile, leaving out blank ones.

@@ -7,6 +7,10 @@
 //
 // This uses single steps, and nothing of the bench, the memo or the search that guessed the period.
 import ./ant { Ant, Bounds, Point }
+import ./future {
+  Cell, Scene, Whole, ant_at, cell_of, color_at, comes_round, ground, is_clear, is_clear_for,
+  is_visited, is_within, moved, place_of,
+}
 import ./grid { Grid, OutOfMemory }
 import ./rule { Rule }
 
@@ -20,24 +24,73 @@ pub type Repeat { pub readonly period: Int, pub readonly drift: Point }
 // those, and all of the grid's paint.
 type Lap { ant: Ant, painted: Map<Point, u8>, bounds: Bounds }
 
+// Whether the lap is a true record of the scene's first steps.
+spec fn Lap.is_true(self, scene: Scene, steps: Int) -> Bool {
+  place_of(@ant) == ant_at(scene, steps)
+    and (every cell: Cell {
+      if is_within(cell, scene.grid.extent) { is_within(cell, @bounds) }
+    })
+    and (every cell: Cell {
+      if is_visited(scene, steps, cell) { is_within(cell, @bounds) }
+    })
+    and (every cell: Point {
+      @painted.has(cell) == is_visited(scene, steps, cell_of(cell))
+    })
+    and (every cell, color in @painted { color == color_at(scene, steps, cell_of(cell)) })
+}
+
 // Returns none unless the ant, from now on, does the same every `period` steps.
 pub fn verify(rule: Rule, grid: Grid, start: Ant, period: Int, max_bytes: Int) -> Repeat? {
   require period > 0
+  claim if succeeds and result is some(found) {
+    found.period == period and every time: Whole {
+      if time.value >= 0 {
+        comes_round(Scene { rule, grid, start }, period, cell_of(found.drift), time.value)
+      }
+    }
+  }
 
+  spec scene = Scene { rule, grid, start }
   lap = walk_lap(rule, grid, start, period, max_bytes / cell_bytes)
   if lap.ant.heading != start.heading or lap.ant.state != start.state { return none }
 
   drift = lap.ant.at.minus(start.at)
   for cell, _ in lap.painted {
-    if not lap.is_clear_ahead(grid, cell, drift) { return none }
+    invariant every done, _ in lap.painted {
+      if not _rest.has(done) { is_clear(scene, period, cell_of(drift), cell_of(done)) }
+    }
+
+    if not lap.is_clear_ahead(grid, cell, drift, proof_only(scene), proof_only(period)) {
+      return none
+    }
+  }
+
+  prove every cell: Cell {
+    if is_visited(scene, period, cell) { is_clear(scene, period, cell_of(drift), cell) }
+  } by {
+    prove is_within(cell, lap.bounds)
+    prove lap.painted.has(Point { x: cell.x, y: cell.y })
+  }
+
+  prove every time: Whole {
+    if time.value >= 0 { comes_round(scene, period, cell_of(drift), time.value) }
+  } by {
+    future.good_lap_repeats(scene, period, cell_of(drift), time.value)
   }
 
   Repeat { period, drift }
 }
 
 fn walk_lap(rule: Rule, grid: Grid, start: Ant, period: Int, max_cells: Int) -> Lap {
+  require period > 0
+  claim if succeeds { result.is_true(Scene { rule, grid, start }, period) }
+
+  spec scene = Scene { rule, grid, start }
   var lap = Lap { ant: start, painted: Map(), bounds: grid.extent }
-  for _ in 0..period {
+  for step in 0..period {
+    invariant lap.is_true(scene, step)
+
+    proof color_is_true(lap, scene, step, lap.ant.at)
     cell = lap.ant.at
     action = rule.action(lap.ant.state, lap.color(grid, cell))
     lap.painted[cell] = action.paint
@@ -52,14 +105,70 @@ fn walk_lap(rule: Rule, grid: Grid, start: Ant, period: Int, max_cells: Int) -> 
 // Returns a cell's color after the lap.
 fn Lap.color(self, grid: Grid, cell: Point) -> u8 { @painted.get(cell) else grid.color(cell) }
 
+proof fn color_is_true(lap: Lap, scene: Scene, steps: Int, cell: Point) {
+  require lap.is_true(scene, steps)
+  claim (lap.painted.get(cell) else ground(scene.grid, cell_of(cell)))
+    == color_at(scene, steps, cell_of(cell))
+
+  if not lap.painted.has(cell) { future.unvisited_is_unchanged(scene, steps, cell_of(cell)) }
+}
+
 // Whether each later lap will find, where this one found `first`, the color that this one did.
-fn Lap.is_clear_ahead(self, grid: Grid, first: Point, drift: Point) -> Bool {
+fn Lap.is_clear_ahead(
+  self,
+  grid: Grid,
+  first: Point,
+  drift: Point,
+  scene: ProofOnly<Scene>,
+  period: ProofOnly<Int>,
+) -> Bool {
+  proved require identical(scene.grid, grid), @is_true(scene, period)
+  claim if result { is_clear(scene, period, cell_of(drift), cell_of(first)) }
+
   expected = grid.color(first)
   var cell = first
   loop {
-    cell = cell.plus(drift)
-    if @color(grid, cell) != expected { return false }
-    if @painted.has(cell) or is_past(@bounds, cell, drift) { return true }
+    invariant ground(grid, cell_of(cell)) == expected
+    invariant if is_clear(scene, period, cell_of(drift), cell_of(cell)) {
+      is_clear(scene, period, cell_of(drift), cell_of(first))
+    }
+
+    next = cell.plus(drift)
+    proof color_is_true(self, scene, period, next)
+    if @color(grid, next) != expected { return false }
+
+    proof future.clear_from_next(scene, period, cell_of(drift), cell_of(cell))
+    if @painted.has(next) { return true }
+    if is_past(@bounds, next, drift) {
+      prove is_clear(scene, period, cell_of(drift), cell_of(next)) by {
+        prove every count: Whole {
+          is_clear_for(scene, period, cell_of(drift), cell_of(next), count.value)
+        } by {
+          past_is_clear(self, scene, period, drift, cell_of(next), count.value)
+        }
+      }
+
+      return true
+    }
+
+    cell = next
+  }
+}
+
+proof fn past_is_clear(lap: Lap, scene: Scene, period: Int, drift: Point, cell: Cell, count: Int) {
+  require lap.is_true(scene, period)
+  require (drift.x > 0 and cell.x > lap.bounds.high.x)
+    or (drift.x < 0 and cell.x < lap.bounds.low.x)
+    or (drift.y > 0 and cell.y > lap.bounds.high.y)
+    or (drift.y < 0 and cell.y < lap.bounds.low.y)
+  decreases max(count, 0)
+  claim is_clear_for(scene, period, cell_of(drift), cell, count)
+
+  if count > 0 {
+    next = moved(cell, cell_of(drift))
+    prove not is_within(cell, lap.bounds) and not is_within(next, lap.bounds)
+    future.unvisited_is_unchanged(scene, period, next)
+    past_is_clear(lap, scene, period, drift, next, count - 1)
   }
 }
 

@@ -1,0 +1,177 @@
+// What an ant will do from now on, one step at a time and for ever, and why one lap with clear
+// ground ahead settles that. This is all proof, and none of it is built.
+import ./ant { Ant, Bounds, Heading, Point }
+import ./grid { Grid }
+import ./rule { Action, Rule }
+
+// A number of any size, where `every n: Int` would stop at 64 bits.
+pub spec data Whole { value: Int }
+
+// Unlike a Point, a Cell can be any distance away.
+pub spec data Cell { x: Int, y: Int }
+pub spec data Place { at: Cell, heading: Heading, state: u8 }
+pub spec data Scene { rule: Rule, grid: Grid, start: Ant }
+
+pub spec fn cell_of(point: Point) -> Cell { Cell { x: point.x, y: point.y } }
+
+pub spec fn place_of(ant: Ant) -> Place {
+  Place { at: cell_of(ant.at), heading: ant.heading, state: ant.state }
+}
+
+pub spec fn moved(cell: Cell, by_offset: Cell) -> Cell {
+  Cell { x: cell.x + by_offset.x, y: cell.y + by_offset.y }
+}
+
+pub spec fn is_within(cell: Cell, bounds: Bounds) -> Bool {
+  bounds.low.x <= cell.x <= bounds.high.x and bounds.low.y <= cell.y <= bounds.high.y
+}
+
+// The ant after `time` steps.
+pub spec fn ant_at(scene: Scene, time: Int) -> Place {
+  decreases max(time, 0)
+
+  if time <= 0 { return place_of(scene.start) }
+  before = ant_at(scene, time - 1)
+  stepped(before, action_for(scene.rule, before.state, color_at(scene, time - 1, before.at)))
+}
+
+// A cell's color after `time` steps.
+pub spec fn color_at(scene: Scene, time: Int, cell: Cell) -> u8 {
+  decreases max(time, 0)
+
+  if time <= 0 { return ground(scene.grid, cell) }
+  before = ant_at(scene, time - 1)
+  color = color_at(scene, time - 1, cell)
+  if before.at == cell { action_for(scene.rule, before.state, color).paint } else { color }
+}
+
+pub spec fn ground(grid: Grid, cell: Cell) -> u8 {
+  if is_within(cell, grid.extent) { grid.stored_color(Point { x: cell.x, y: cell.y }) } else { 0 }
+}
+
+pub spec fn action_for(rule: Rule, state: u8, color: u8) -> Action {
+  rule.actions.get(state * rule.colors + color) else Action { paint: 0, turn: :straight, state: 0 }
+}
+
+pub spec fn stepped(before: Place, action: Action) -> Place {
+  heading = before.heading.turned(action.turn)
+  Place {
+    at: moved(before.at, Cell { x: heading.dx, y: heading.dy }),
+    heading,
+    state: action.state,
+  }
+}
+
+// Whether, `period` steps after `time`, the ant is `drift` further on, with the same heading and
+// state, and on the same color.
+pub spec fn comes_round(scene: Scene, period: Int, drift: Cell, time: Int) -> Bool {
+  now = ant_at(scene, time)
+  later = ant_at(scene, time + period)
+  later == Place { ..now, at: moved(now.at, drift) }
+    and color_at(scene, time + period, later.at) == color_at(scene, time, now.at)
+}
+
+// Whether the ant reads the cell in its first `time` steps.
+pub spec fn is_visited(scene: Scene, time: Int, cell: Cell) -> Bool {
+  time > 0 and (ant_at(scene, time - 1).at == cell or is_visited(scene, time - 1, cell))
+}
+
+// Whether the first lap leaves the next `count` cells of the line from this one each with the color
+// that the cell before had. The line ends if it meets the lap.
+pub spec fn is_clear_for(scene: Scene, period: Int, drift: Cell, cell: Cell, count: Int) -> Bool {
+  if count <= 0 { return true }
+  next = moved(cell, drift)
+  color_at(scene, period, next) == ground(scene.grid, cell)
+    and (is_visited(scene, period, next) or is_clear_for(scene, period, drift, next, count - 1))
+}
+
+pub spec fn is_clear(scene: Scene, period: Int, drift: Cell, cell: Cell) -> Bool {
+  every count: Whole { is_clear_for(scene, period, drift, cell, count.value) }
+}
+
+// All that has to be verified: the first lap comes round, and the line from each of its cells is
+// clear.
+pub spec fn is_good_lap(scene: Scene, period: Int, drift: Cell) -> Bool {
+  first = place_of(scene.start)
+  period > 0
+    and ant_at(scene, period) == Place { ..first, at: moved(first.at, drift) }
+    and every cell: Cell {
+      if is_visited(scene, period, cell) { is_clear(scene, period, drift, cell) }
+    }
+}
+
+pub proof fn good_lap_repeats(scene: Scene, period: Int, drift: Cell, time: Int) {
+  require is_good_lap(scene, period, drift), time >= 0
+  claim comes_round(scene, period, drift, time)
+
+  clear_cells_repeat(scene, period, drift, time, ant_at(scene, time).at)
+}
+
+// The ant only ever stands on clear cells, and a lap later each of those is the same, moved along.
+proof fn clear_cells_repeat(scene: Scene, period: Int, drift: Cell, time: Int, cell: Cell) {
+  require is_good_lap(scene, period, drift), time >= 0
+  decreases time
+  claim ant_at(scene, time + period)
+    == Place { ..ant_at(scene, time), at: moved(ant_at(scene, time).at, drift) }
+  claim is_clear(scene, period, drift, ant_at(scene, time).at)
+  claim if is_clear(scene, period, drift, cell) {
+    color_at(scene, time + period, moved(cell, drift)) == color_at(scene, time, cell)
+  }
+
+  if time == 0 {
+    prove if is_clear(scene, period, drift, cell) { is_clear_for(scene, period, drift, cell, 1) }
+  } else {
+    clear_cells_repeat(scene, period, drift, time - 1, cell)
+    clear_cells_repeat(scene, period, drift, time - 1, ant_at(scene, time - 1).at)
+  }
+
+  if time < period {
+    path_is_visited(scene, time, period)
+  } else {
+    clear_cells_repeat(scene, period, drift, time - period, cell)
+    next_is_clear(scene, period, drift, ant_at(scene, time - period).at)
+  }
+}
+
+proof fn next_is_clear(scene: Scene, period: Int, drift: Cell, cell: Cell) {
+  require is_good_lap(scene, period, drift), is_clear(scene, period, drift, cell)
+  claim is_clear(scene, period, drift, moved(cell, drift))
+
+  if not is_visited(scene, period, moved(cell, drift)) {
+    prove every count: Whole {
+      is_clear_for(scene, period, drift, moved(cell, drift), count.value)
+    } by {
+      longer = Whole { value: count.value + 1 }
+      prove is_clear_for(scene, period, drift, cell, longer.value)
+    }
+  }
+}
+
+proof fn path_is_visited(scene: Scene, time: Int, until: Int) {
+  require 0 <= time < until
+  claim is_visited(scene, until, ant_at(scene, time).at)
+
+  if time < until - 1 { path_is_visited(scene, time, until - 1) }
+}
+
+pub proof fn unvisited_is_unchanged(scene: Scene, time: Int, cell: Cell) {
+  require not is_visited(scene, time, cell)
+  claim color_at(scene, time, cell) == ground(scene.grid, cell)
+
+  if time > 0 { unvisited_is_unchanged(scene, time - 1, cell) }
+}
+
+pub proof fn clear_from_next(scene: Scene, period: Int, drift: Cell, cell: Cell) {
+  require color_at(scene, period, moved(cell, drift)) == ground(scene.grid, cell)
+  claim if is_visited(scene, period, moved(cell, drift))
+      or is_clear(scene, period, drift, moved(cell, drift)) {
+    is_clear(scene, period, drift, cell)
+  }
+
+  if is_visited(scene, period, moved(cell, drift))
+      or is_clear(scene, period, drift, moved(cell, drift)) {
+    prove every count: Whole { is_clear_for(scene, period, drift, cell, count.value) } by {
+      unfold is_clear_for(scene, period, drift, cell, count.value) 1
+    }
+  }
+}
