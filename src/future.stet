@@ -167,11 +167,4 @@ pub proof fn clear_from_next(scene: Scene, period: Int, drift: Cell, cell: Cell)
       or is_clear(scene, period, drift, moved(cell, drift)) {
     is_clear(scene, period, drift, cell)
   }
-
-  if is_visited(scene, period, moved(cell, drift))
-      or is_clear(scene, period, drift, moved(cell, drift)) {
-    prove every count: Whole { is_clear_for(scene, period, drift, cell, count.value) } by {
-      unfold is_clear_for(scene, period, drift, cell, count.value) 1
-    }
-  }
 }

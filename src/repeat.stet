@@ -6,6 +6,7 @@
 // the drift, and check the colors until the line meets the lap again or is past all paint.
 //
 // This uses single steps, and nothing of the bench, the memo or the search that guessed the period.
+// future.stet has the proof that it's enough.
 import ./ant { Ant, Bounds, Point }
 import ./future {
   Cell, Scene, Whole, ant_at, cell_of, color_at, comes_round, ground, is_clear, is_clear_for,
@@ -24,21 +25,6 @@ pub type Repeat { pub readonly period: Int, pub readonly drift: Point }
 // those, and all of the grid's paint.
 type Lap { ant: Ant, painted: Map<Point, u8>, bounds: Bounds }
 
-// Whether the lap is a true record of the scene's first steps.
-spec fn Lap.is_true(self, scene: Scene, steps: Int) -> Bool {
-  place_of(@ant) == ant_at(scene, steps)
-    and (every cell: Cell {
-      if is_within(cell, scene.grid.extent) { is_within(cell, @bounds) }
-    })
-    and (every cell: Cell {
-      if is_visited(scene, steps, cell) { is_within(cell, @bounds) }
-    })
-    and (every cell: Point {
-      @painted.has(cell) == is_visited(scene, steps, cell_of(cell))
-    })
-    and (every cell, color in @painted { color == color_at(scene, steps, cell_of(cell)) })
-}
-
 // Returns none unless the ant, from now on, does the same every `period` steps.
 pub fn verify(rule: Rule, grid: Grid, start: Ant, period: Int, max_bytes: Int) -> Repeat? {
   require period > 0
@@ -56,10 +42,6 @@ pub fn verify(rule: Rule, grid: Grid, start: Ant, period: Int, max_bytes: Int) -
 
   drift = lap.ant.at.minus(start.at)
   for cell, _ in lap.painted {
-    invariant every done, _ in lap.painted {
-      if not _rest.has(done) { is_clear(scene, period, cell_of(drift), cell_of(done)) }
-    }
-
     if not lap.is_clear_ahead(grid, cell, drift, proof_only(scene), proof_only(period)) {
       return none
     }
@@ -68,7 +50,6 @@ pub fn verify(rule: Rule, grid: Grid, start: Ant, period: Int, max_bytes: Int) -
   prove every cell: Cell {
     if is_visited(scene, period, cell) { is_clear(scene, period, cell_of(drift), cell) }
   } by {
-    prove is_within(cell, lap.bounds)
     prove lap.painted.has(Point { x: cell.x, y: cell.y })
   }
 
@@ -104,14 +85,6 @@ fn walk_lap(rule: Rule, grid: Grid, start: Ant, period: Int, max_cells: Int) -> 
 
 // Returns a cell's color after the lap.
 fn Lap.color(self, grid: Grid, cell: Point) -> u8 { @painted.get(cell) else grid.color(cell) }
-
-proof fn color_is_true(lap: Lap, scene: Scene, steps: Int, cell: Point) {
-  require lap.is_true(scene, steps)
-  claim (lap.painted.get(cell) else ground(scene.grid, cell_of(cell)))
-    == color_at(scene, steps, cell_of(cell))
-
-  if not lap.painted.has(cell) { future.unvisited_is_unchanged(scene, steps, cell_of(cell)) }
-}
 
 // Whether each later lap will find, where this one found `first`, the color that this one did.
 fn Lap.is_clear_ahead(
@@ -155,6 +128,38 @@ fn Lap.is_clear_ahead(
   }
 }
 
+// Whether the cell is outside the bounds, on a side that the drift leads away from.
+fn is_past(bounds: Bounds, cell: Point, drift: Point) -> Bool {
+  (drift.x > 0 and cell.x > bounds.high.x)
+    or (drift.x < 0 and cell.x < bounds.low.x)
+    or (drift.y > 0 and cell.y > bounds.high.y)
+    or (drift.y < 0 and cell.y < bounds.low.y)
+}
+
+// Whether the lap is a true record of the scene's first steps.
+spec fn Lap.is_true(self, scene: Scene, steps: Int) -> Bool {
+  place_of(@ant) == ant_at(scene, steps)
+    and (every cell: Cell {
+      if is_within(cell, scene.grid.extent) { is_within(cell, @bounds) }
+    })
+    and (every cell: Cell {
+      if is_visited(scene, steps, cell) { is_within(cell, @bounds) }
+    })
+    and (every cell: Point {
+      @painted.has(cell) == is_visited(scene, steps, cell_of(cell))
+    })
+    and (every cell, color in @painted { color == color_at(scene, steps, cell_of(cell)) })
+}
+
+proof fn color_is_true(lap: Lap, scene: Scene, steps: Int, cell: Point) {
+  require lap.is_true(scene, steps)
+  claim (lap.painted.get(cell) else ground(scene.grid, cell_of(cell)))
+    == color_at(scene, steps, cell_of(cell))
+
+  if not lap.painted.has(cell) { future.unvisited_is_unchanged(scene, steps, cell_of(cell)) }
+}
+
+// A line that has left the bounds has only blank cells, before the lap and after it.
 proof fn past_is_clear(lap: Lap, scene: Scene, period: Int, drift: Point, cell: Cell, count: Int) {
   require lap.is_true(scene, period)
   require (drift.x > 0 and cell.x > lap.bounds.high.x)
@@ -166,16 +171,7 @@ proof fn past_is_clear(lap: Lap, scene: Scene, period: Int, drift: Point, cell: 
 
   if count > 0 {
     next = moved(cell, cell_of(drift))
-    prove not is_within(cell, lap.bounds) and not is_within(next, lap.bounds)
     future.unvisited_is_unchanged(scene, period, next)
     past_is_clear(lap, scene, period, drift, next, count - 1)
   }
-}
-
-// Whether the cell is outside the bounds, on a side that the drift leads away from.
-fn is_past(bounds: Bounds, cell: Point, drift: Point) -> Bool {
-  (drift.x > 0 and cell.x > bounds.high.x)
-    or (drift.x < 0 and cell.x < bounds.low.x)
-    or (drift.y > 0 and cell.y > bounds.high.y)
-    or (drift.y < 0 and cell.y < bounds.low.y)
 }
