@@ -1,9 +1,9 @@
 # Notes
 
 ## Open questions
-- **What is "a small table"?** We take both kinds that hobbyists use: a string of turns such as `RL`,
-  and a table with states (a turmite). A color and a state each fit in a byte, so there can be at
-  most 255 of either.
+- **What is "a small table"?** We take both kinds that hobbyists use: a string of turns such as
+  `RL`, and a table with states (a turmite). A color and a state each fit in a byte, so there can be
+  at most 255 of either.
 - **What makes a spiral, or disorder?** SPEC.md doesn't say, and no finite walk can settle either.
   So they are only guesses, and are always printed with a question mark.
 
@@ -18,5 +18,24 @@
 5. A table's fate is the same in a survey as on its own, on any number of cores.
 
 ## Other rules
-- The ant starts at (0, 0) in state 0, facing north, on a grid of color 0. x grows to the east, and y
-  to the north.
+- The ant starts at (0, 0) in state 0, facing north, on a grid of color 0. x grows to the east, and
+  y to the north.
+- Of two mirror images, a survey lists the one whose first turn to either side is to the right. No
+  other tables are merged, so `RLRL` is listed though it walks as `RL` does, and so are tables that
+  differ only in how their states are numbered.
+- A period counts steps until the ant has the same heading and state, and reads the same colors
+  again. An ant that travels without leaving any paint still counts as a highway.
+- A repeat is sure to be found if it begins before the last sixteenth of the steps (or the last
+  512), and two of its laps fit in those. The longest period that's looked for is the memory limit
+  over 1,024, so about a million by default.
+- `spiral?` means that the ant has gone right round the origin since it was last near it. Otherwise
+  `disorder?` means that most of its tiles differ, and `pattern?` that they don't, or that it has
+  hardly spread. A symmetric but speckled ant such as `LLRR` counts as disorder.
+- A run that's out of memory still prints what it has, with any fate that was already proved. A
+  survey tries such an ant again with the whole limit before it says `too-big`, and then goes on.
+- The memory limit is at least 32M, and K, M and G are powers of 1,024. `--steps` goes up to 2^56.
+- The bounds of the paint always include the origin, and so do pictures.
+- A picture that's scaled down shows the average color, and a pixel with any paint is never blank.
+  It's in color on a terminal, unless NO_COLOR is set. A PNG is at most 1,000 pixels on a side, and
+  replaces any file of that name.
+- A survey's summary goes to standard error, so that its rows can be piped.
