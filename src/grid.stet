@@ -1,5 +1,4 @@
 // The endless grid. Tiles are kept in square pages, which are made as the ant comes near them.
-import hint
 import ./ant { Bounds, Point }
 import ./tile { Layout, Tile, blank }
 
@@ -117,7 +116,6 @@ pub fn Grid.census(self) -> Census {
 }
 
 fn Grid.find_or_add_page(edit self, place: Point) -> Int {
-  hint.no_inline()
   if @page_at.get(place) is some(page) { return page }
   if @pages.size >= @max_pages { fail OutOfMemory {} }
 

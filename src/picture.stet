@@ -1,5 +1,4 @@
 // A picture of the grid, scaled down to fit, and its form as text.
-import arrays
 import ./ant { Bounds, Point }
 import ./grid { Grid }
 import ./rule
@@ -83,7 +82,10 @@ const inks: [[Int; 3]; 5] = [
 pub fn rgb(shade: u8) -> [u8; 3] {
   if shade == 0 { return paper }
   (from, part) = (shade / 64, Int(shade % 64))
-  arrays.map([0, 1, 2], channel => {
-    u8((inks[from][channel] * (64 - part) + inks[from + 1][channel] * part) / 64)
-  })
+  var mixed = [u8(0); 3]
+  for channel in 0..3 {
+    mixed[channel] = u8((inks[from][channel] * (64 - part) + inks[from + 1][channel] * part) / 64)
+  }
+
+  mixed
 }

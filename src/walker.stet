@@ -1,5 +1,4 @@
 // An ant on its grid.
-import arrays
 import ./ant { Ant, Point }
 import ./bench { Bench }
 import ./grid { Grid }
@@ -89,7 +88,7 @@ inline fn Walker.jump_as(edit self, layout: Layout, last_step: Int) {
   ]
 
   before = Patch {
-    tiles: arrays.map(slots, slot => @grid.load(slot)),
+    tiles: [@grid.load(slots[0]), @grid.load(slots[1]), @grid.load(slots[2]), @grid.load(slots[3])],
     ant: bench.pose_of(@ant, anchor),
   }
 
