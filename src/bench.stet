@@ -3,16 +3,22 @@
 import ./ant { Ant, Heading, Point }
 import ./rule { Rule }
 import ./tile { Layout, Tile }
+import ./zigzag { Zigzag }
 
 pub const side = 512
 
-const wall: u8 = rule.max_count
+pub const wall: u8 = rule.max_count
 const spot_bits = 18
 
 // A place on the bench, counted along its rows from the south-west.
 pub type Spot = Int where 0 <= it < side * side
 
 pub inline fn spot(x: Int, y: Int) -> Spot { y * side + x }
+
+// An ant never walks near the first or last row. Testing that once saves a guard on each read.
+pub inline fn check_inland(at: Int) {
+  if not (4 * side <= at < (side - 4) * side) { panic("the ant has got through a wall") }
+}
 
 // An ant on the bench: its spot in the low bits, then its heading, and then its state.
 pub type Pose = u32
@@ -32,9 +38,9 @@ pub inline fn ant_of(pose: Pose, anchor: Point) -> Ant {
 }
 
 inline fn stance(state: u8, heading: Heading) -> Int { Int(state) * 4 + Int(heading) }
-inline fn pose(at: Spot, stance: Int) -> Pose { u32(at | (stance << spot_bits)) }
-inline fn spot_of(pose: Pose) -> Spot { Int(pose) % (1 << spot_bits) }
-inline fn stance_of(pose: Pose) -> Int { Int(pose) >> spot_bits }
+pub inline fn pose(at: Spot, stance: Int) -> Pose { u32(at | (stance << spot_bits)) }
+pub inline fn spot_of(pose: Pose) -> Spot { Int(pose) % (1 << spot_bits) }
+pub inline fn stance_of(pose: Pose) -> Int { Int(pose) >> spot_bits }
 
 type Shift = u8 where it < 32
 
@@ -42,8 +48,12 @@ type Shift = u8 where it < 32
 // `row` is where the moves for the next step begin.
 type Move { paint: u8 = 0, shift: Shift = 0, offset: i16 = 0, row: u32 = 0 }
 
+// `paints` has what each color is painted with in state 0. It's kept beside the cells so that one
+// register finds both.
+pub data Surface { paints: [u8; 256], cells: [u8; side * side] }
+
 // The methods take the layout, though it never changes, so that a caller can pass a constant.
-pub type Bench { moves: List<Move>, cells: Box<[u8; side * side]> }
+pub type Bench { moves: List<Move>, zigzag: Zigzag?, surface: Box<Surface> }
 
 pub fn Bench.new(rule: Rule, layout: Layout) -> Bench {
   var moves = List.filled((rule.states * 4) << layout.bits, Move {})
@@ -62,12 +72,16 @@ pub fn Bench.new(rule: Rule, layout: Layout) -> Bench {
     }
   }
 
-  Bench { moves, cells: Box.of([wall; side * side]) }
+  var surface = Box.of(Surface { paints: [0; 256], cells: [wall; side * side] })
+  for color in 0..rule.colors { surface.value.paints[color] = rule.actions[color].paint }
+  Bench { moves, zigzag: Zigzag.of(rule), surface }
 }
 
 // Walks the ant until it stands on a wall, or has taken `limit` steps. Returns it, and its steps.
-pub inline fn Bench.run(edit self, layout: Layout, start: Pose, limit: Int) -> (Pose, Int) {
-  edit cells = @cells.value
+pub simd fn Bench.run(edit self, layout: Layout, start: Pose, limit: Int) -> (Pose, Int) {
+  if @zigzag is some(gait) { return gait.run(edit @surface.value, start, limit) }
+
+  edit cells = @surface.value.cells
   var at: Int = spot_of(start), row = stance_of(start) << layout.bits, steps = 0
   var color = cells[at]
   while steps < limit and color != wall {
@@ -112,16 +126,16 @@ pub inline fn Bench.wall_off(edit self, layout: Layout, start: Spot) {
 // A plane is one row of a wide tile, or two rows of a narrow one.
 inline fn Bench.store_plane(edit self, layout: Layout, start: Spot, number: Int, plane: u64) {
   if layout.width() == 8 {
-    @cells.value.store_le64(start + number * side, plane)
+    @surface.value.cells.store_le64(start + number * side, plane)
   } else {
-    @cells.value.store_le32(start + 2 * number * side, u32.wrap(plane))
-    @cells.value.store_le32(start + (2 * number + 1) * side, u32(plane >> 32))
+    @surface.value.cells.store_le32(start + 2 * number * side, u32.wrap(plane))
+    @surface.value.cells.store_le32(start + (2 * number + 1) * side, u32(plane >> 32))
   }
 }
 
 inline fn Bench.load_plane(self, layout: Layout, start: Spot, number: Int) -> u64 {
-  if layout.width() == 8 { return @cells.value.load_le64(start + number * side) }
-  south = @cells.value.load_le32(start + 2 * number * side)
-  north = @cells.value.load_le32(start + (2 * number + 1) * side)
+  if layout.width() == 8 { return @surface.value.cells.load_le64(start + number * side) }
+  south = @surface.value.cells.load_le32(start + 2 * number * side)
+  north = @surface.value.cells.load_le32(start + (2 * number + 1) * side)
   u64(south) | (u64(north) << 32)
 }

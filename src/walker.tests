@@ -1,5 +1,6 @@
 import ./ant { Point }
 import ./plain { Plain }
+import ./rule { Turn }
 import ./samples { Recipe }
 
 const plenty = 1 << 30
@@ -151,5 +152,22 @@ test "in disorder the memo is set aside" {
   }
 
   expect jumps < 2000
+  expect_plain_result(walker)
+}
+
+test "strings of left and right turns match the plain version" (
+  lefts: u64,
+  extra: u8,
+  legs: [u8; 4],
+) {
+  colors = each(3, 14, 64, 65)
+  turns = List<Turn>.filled_by(colors, color => {
+    if lefts.rotate_right(color) % 2 == 1 { :left } else { :right }
+  })
+
+  var walker = Walker.new(Rule.of_turns(turns), plenty)
+  walker.stroll_to(2000 + Int(extra))
+  for leg in legs { walker.walk_to(walker.steps + leg) }
+  expect walker.steps == 2000 + Int(extra) + legs.sum(leg => Int(leg))
   expect_plain_result(walker)
 }

@@ -1,0 +1,80 @@
+// The fast way to step an ant that has one state, and only ever turns left or right.
+//
+// Such an ant steps along a row and along a column by turns, so each step is a choice of two cells.
+// A step mostly waits for its cell to be read, and here it needn't: the four cells that the ant can
+// be on two steps from now are read in advance, and each choice halves them.
+import ./ant { Heading }
+import ./bench { Pose, Surface, check_inland, pose, side, spot_of, stance_of, wall }
+import ./rule { Rule }
+
+// `lefts` has a bit for each color that the ant turns left on.
+pub type Zigzag { lefts: u64 }
+
+pub fn Zigzag.of(rule: Rule) -> Zigzag? {
+  if rule.states > 1 or rule.colors > 64 { return none }
+  var lefts: u64 = 0
+  for color, action in rule.actions {
+    if action.turn is :straight | :back { return none }
+    if action.turn is :left { lefts |= u64(1) << color }
+  }
+
+  Zigzag { lefts }
+}
+
+// Does what `Bench.run` says.
+pub inline fn Zigzag.run(self, edit surface: Surface, start: Pose, limit: Int) -> (Pose, Int) {
+  (lefts, rights) = (@lefts, ~@lefts)
+  heading = Heading.all[stance_of(start)]
+  at = spot_of(start)
+  check_inland(at)
+  var ant = Runner {
+    at,
+    backs: if heading is :north | :west { lefts } else { rights },
+    color: surface.cells[at],
+    ahead: surface.cells[at + 1],
+    behind: surface.cells[at - 1],
+  }
+
+  var left = limit
+  if heading is :east | :west {
+    if left == 0 or ant.color == wall { return (start, 0) }
+    (ant.ahead, ant.behind) = (surface.cells[at + side], surface.cells[at - side])
+    ant.step(edit surface, side, 1, lefts)
+    left -= 1
+  }
+
+  while left > 0 and ant.color != wall {
+    check_inland(ant.at)
+    ant.step(edit surface, 1, side, rights)
+    if left == 1 or ant.color == wall {
+      facing: Heading = if ant.backs == rights { :east } else { :west }
+      return (pose(ant.at, Int(facing)), limit - left + 1)
+    }
+
+    ant.step(edit surface, side, 1, lefts)
+    left -= 2
+  }
+
+  facing: Heading = if ant.backs == lefts { :north } else { :south }
+  (pose(ant.at, Int(facing)), limit - left)
+}
+
+// The next step goes back (west or south) if `backs` has the bit for `color`, and finds the color
+// `behind` there. Otherwise it finds the color `ahead`.
+type Runner { at: Int, backs: u64, color: u8, ahead: u8, behind: u8 }
+
+// Steps `along` or back. `backs` is for the step after, if this one doesn't go back.
+inline fn Runner.step(edit self, edit surface: Surface, along: Int, across: Int, backs: u64) {
+  ahead_ahead = surface.cells[@at + (along + across)]
+  ahead_behind = surface.cells[@at + (along - across)]
+  behind_ahead = surface.cells[@at + (across - along)]
+  behind_behind = surface.cells[@at - (along + across)]
+  surface.cells[@at] = surface.paints[@color]
+
+  goes_back = (@backs >> Int(@color % 64)) & 1 != 0
+  @color = if goes_back { @behind } else { @ahead }
+  @at = if goes_back { @at - along } else { @at + along }
+  @backs = if goes_back { ~backs } else { backs }
+  @ahead = if goes_back { behind_ahead } else { ahead_ahead }
+  @behind = if goes_back { behind_behind } else { ahead_behind }
+}
