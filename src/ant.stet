@@ -23,6 +23,8 @@ pub fn Bounds.has(self, cell: Point) -> Bool {
   @low.x <= cell.x <= @high.x and @low.y <= cell.y <= @high.y
 }
 
+pub fn Bounds.holds(self, inner: Bounds) -> Bool { @has(inner.low) and @has(inner.high) }
+
 pub fn Bounds.including(self, cell: Point) -> Bounds {
   Bounds {
     low: Point { x: min(@low.x, cell.x), y: min(@low.y, cell.y) },

@@ -1,6 +1,7 @@
 // The bench, where the ant takes its steps. Tiles are unpacked onto it, to a byte for each cell,
 // and everything else is wall. So a step needs no coordinates.
 import ./ant { Ant, Heading, Point }
+import ./page { Page }
 import ./rule { Rule }
 import ./tile { Layout, Tile }
 import ./zigzag { Zigzag }
@@ -98,6 +99,25 @@ pub simd fn Bench.run(edit self, layout: Layout, start: Pose, limit: Int) -> (Po
   }
 
   (pose(at, row >> layout.bits), steps)
+}
+
+pub inline fn Bench.is_on_wall(self, ant: Pose) -> Bool {
+  @surface.value.cells[spot_of(ant)] == wall
+}
+
+// Unpacks a page, with its south-west cell at `start`.
+pub inline fn Bench.lay_page(edit self, layout: Layout, start: Spot, tiles: Page) {
+  page.unpack(layout, tiles, edit @surface.value.cells[start..], side)
+}
+
+// Packs the page that was laid at `start`, and walls it off.
+pub inline fn Bench.take_up_page(edit self, layout: Layout, start: Spot, edit tiles: Page) {
+  (width, height) = (page.side * layout.width(), page.side * layout.height())
+  edit cells = @surface.value.cells[start..start + (height - 1) * side + width]
+  page.pack(layout, edit tiles, cells, side)
+  for y in 0..height {
+    for x in 0..width { cells[y * side + x] = wall }
+  }
 }
 
 // Unpacks a tile, with its south-west cell at `start`.

@@ -1,10 +1,11 @@
 // The endless grid. Tiles are kept in square pages, which are made as the ant comes near them.
 import ./ant { Bounds, Point }
+import ./page as pages { Page }
 import ./tile { Layout, Tile, blank }
 
-const page_shift = 3
-const page_side = 1 << page_shift
-const page_tiles = page_side * page_side
+const page_shift = pages.shift
+const page_side = pages.side
+const page_tiles = pages.area
 
 // A page's tiles, and its share of the list and the map, even while those are being regrown.
 const page_bytes = 8 * page_tiles + 128
@@ -17,14 +18,13 @@ pub data OutOfMemory {}
 // Where a tile is kept. It stays good for the life of the grid.
 pub type Slot { page: Int, index: Int }
 
-type Page = Box<[Tile; page_tiles]>
 type Recent { place: Point, page: Int }
 
 pub type Grid {
   pub readonly layout: Layout,
   // Every cell outside these bounds is blank. They're not tight.
   pub readonly extent: Bounds,
-  pages: List<Page>,
+  pages: List<Box<Page>>,
   page_at: Map<Point, Int>,
   recent: [Recent; recent_side * recent_side],
   max_pages: Int,
@@ -45,13 +45,23 @@ pub fn Grid.new(layout: Layout, max_bytes: Int) -> Grid {
 
 // Finds the tile in this column and row of tiles, and makes its page if that's new.
 pub inline fn Grid.slot(edit self, column: Int, row: Int) -> Slot {
-  place = page_place(column, row)
+  Slot { page: @page_slot(page_place(column, row)), index: index_in_page(column, row) }
+}
+
+// Finds the page at this place, and makes it if it's new.
+pub inline fn Grid.page_slot(edit self, place: Point) -> Int {
   at = (place.y & (recent_side - 1)) * recent_side + (place.x & (recent_side - 1))
   if @recent[at].place != place {
     @recent[at] = Recent { place, page: @find_or_add_page(place) }
   }
 
-  Slot { page: @recent[at].page, index: index_in_page(column, row) }
+  @recent[at].page
+}
+
+pub inline fn Grid.page(self, slot: Int) -> read Page { @pages[slot].value }
+
+pub inline fn Grid.edit_page(edit self, slot: Int, change: fn(edit Page)) {
+  change(edit @pages[slot].value)
 }
 
 pub inline fn Grid.load(self, slot: Slot) -> Tile { @pages[slot.page].value[slot.index] }
@@ -85,7 +95,7 @@ pub fn Grid.each_tile(self, visit: fn(Bounds, Tile)) {
       if tile == blank { continue }
       column = place.x * page_side + index % page_side
       row = place.y * page_side + index / page_side
-      visit(@cells_of(column, row, 1), tile)
+      visit(pages.cells_of(@layout, Point { x: column, y: row }, 1), tile)
     }
   }
 }
@@ -119,20 +129,11 @@ fn Grid.find_or_add_page(edit self, place: Point) -> Int {
   if @page_at.get(place) is some(page) { return page }
   if @pages.size >= @max_pages { fail OutOfMemory {} }
 
-  cells = @cells_of(place.x * page_side, place.y * page_side, page_side)
+  cells = pages.cells_of(@layout, place, page_side)
   @extent = @extent.including(cells.low).including(cells.high)
   @page_at[place] = @pages.size
   @pages.push(Box.of([blank; page_tiles]))
   @pages.size - 1
-}
-
-// Returns the cells of a square of tiles, given its south-west tile and its side.
-fn Grid.cells_of(self, column: Int, row: Int, side: Int) -> Bounds {
-  (width, height) = (@layout.width(), @layout.height())
-  Bounds {
-    low: Point { x: column * width, y: row * height },
-    high: Point { x: (column + side) * width - 1, y: (row + side) * height - 1 },
-  }
 }
 
 inline fn page_place(column: Int, row: Int) -> Point {

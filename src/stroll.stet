@@ -1,9 +1,10 @@
 // Walking without the memo. In disorder no patch comes up twice, and packing, hashing and looking
-// up each one would double the time. A stroll unpacks each tile just once, when the ant first gets
+// up each one would triple the time. A stroll unpacks each page just once, when the ant first gets
 // to it, and packs them all at the end.
 import ./ant { Ant, Bounds, Point }
-import ./bench { Bench, Spot, ant_of, pose_of, side, spot }
-import ./grid { Grid, Slot }
+import ./bench { Bench, Pose, ant_of, pose_of, side, spot }
+import ./grid { Grid }
+import ./page
 import ./patch
 import ./tile { Layout }
 
@@ -14,34 +15,70 @@ const field = Bounds {
   high: Point { x: side - 9, y: side - 9 },
 }
 
-// Takes up to `limit` steps, and returns the ant and how many it took. It stops early at the edge
-// of the bench, or at a tile that there's no memory for.
-pub inline fn stroll(
-  edit bench: Bench,
-  edit grid: Grid,
-  layout: Layout,
-  start: Ant,
-  limit: Int,
-) -> (Ant, Int) {
+// Until it's finished, the grid is out of date on the pages that it has `laid`.
+pub type Stroll { pub pose: Pose, anchor: Point, laid: List<Point> = [] }
+
+pub fn Stroll.new(start: Ant) -> Stroll {
   middle = side / 2
   anchor = Point { x: (start.at.x & ~7) - middle, y: (start.at.y & ~7) - middle }
-  var walking = start, steps = 0, laid = List<(Slot, Spot)>()
-  while steps < limit and field.has(walking.at.minus(anchor)) {
-    (column, row) = (walking.at.x >> layout.x_shift, walking.at.y >> layout.y_shift)
-    slot = grid.slot(column, row) catch _ { break }
-    corner = spot(column * layout.width() - anchor.x, row * layout.height() - anchor.y)
-    bench.lay(layout, corner, grid.load(slot))
-    laid.push((slot, corner))
+  Stroll { pose: pose_of(start, anchor), anchor }
+}
 
-    (pose, taken) = bench.run(layout, pose_of(walking, anchor), limit - steps)
-    walking = ant_of(pose, anchor)
-    steps += taken
+// Sees that the ant's cell is on the bench. Returns false if the ant has left the field.
+pub simd fn Stroll.make_way(edit self, edit bench: Bench, edit grid: Grid) -> Bool {
+  if not bench.is_on_wall(@pose) { return true }
+  cell = ant_of(@pose, @anchor).at
+  if not field.has(cell.minus(@anchor)) { return false }
+
+  place = page.place_of(grid.layout, cell)
+  slot = grid.page_slot(place)
+  @laid.push(place)
+  grid.layout.as_constant(layout => {
+    cells = @on_bench(layout, place)
+    if field.holds(cells) {
+      bench.lay_page(layout, spot(cells.low.x, cells.low.y), grid.page(slot))
+    } else {
+      each_tile_in_field(layout, cells, (index, corner) => {
+        bench.lay(layout, corner, grid.page(slot)[index])
+      })
+    }
+  })
+
+  true
+}
+
+// Brings the grid up to date, clears the bench, and returns the ant.
+pub simd fn Stroll.finish(take self, edit bench: Bench, edit grid: Grid) -> Ant {
+  for place in @laid {
+    slot = grid.page_slot(place) catch _ { panic("the page was made before it was laid") }
+    kind = grid.layout
+    grid.edit_page(slot, (edit tiles) => kind.as_constant(layout => {
+      cells = @on_bench(layout, place)
+      if field.holds(cells) {
+        bench.take_up_page(layout, spot(cells.low.x, cells.low.y), edit tiles)
+      } else {
+        each_tile_in_field(layout, cells, (index, corner) => {
+          tiles[index] = bench.lift(layout, corner)
+          bench.wall_off(layout, corner)
+        })
+      }
+    }))
   }
 
-  for (slot, corner) in laid {
-    grid.store(slot, bench.lift(layout, corner))
-    bench.wall_off(layout, corner)
-  }
+  ant_of(@pose, @anchor)
+}
 
-  (walking, steps)
+inline fn Stroll.on_bench(self, layout: Layout, place: Point) -> Bounds {
+  cells = page.cells_of(layout, place, page.side)
+  Bounds { low: cells.low.minus(@anchor), high: cells.high.minus(@anchor) }
+}
+
+// Calls `visit` with the index and the spot of each of a page's tiles that's in the field.
+inline fn each_tile_in_field(layout: Layout, cells: Bounds, visit: fn(Int, bench.Spot)) {
+  for row in 0..page.side {
+    for column in 0..page.side {
+      corner = cells.low.plus(Point { x: column * layout.width(), y: row * layout.height() })
+      if field.has(corner) { visit(row * page.side + column, spot(corner.x, corner.y)) }
+    }
+  }
 }

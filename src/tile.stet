@@ -33,6 +33,16 @@ pub fn Layout.for_colors(colors: rule.Count) -> Layout {
   }
 }
 
+// Gives each layout its own copy of `work`, with constant shifts and unrolled loops.
+pub inline fn Layout.as_constant<T, E>(self, work: fn(Layout) -> T fails E) -> T {
+  match self {
+    :one_bit => work(:one_bit)
+    :two_bits => work(:two_bits)
+    :four_bits => work(:four_bits)
+    :eight_bits => work(:eight_bits)
+  }
+}
+
 pub inline fn Layout.width(self) -> Int { 1 << @x_shift }
 pub inline fn Layout.height(self) -> Int { 1 << @y_shift }
 inline fn Layout.mask(self) -> u64 { (u64(1) << @bits) - 1 }

@@ -5,7 +5,7 @@ import ./grid { Grid }
 import ./memo { Memo }
 import ./patch { Crossing, Patch }
 import ./rule { Rule }
-import ./stroll { stroll }
+import ./stroll { Stroll }
 import ./tile { Layout }
 
 // The memo has a balance, in steps' worth of time. It gains the steps that it recalls, and pays for
@@ -63,13 +63,7 @@ pub fn Walker.walk_to(edit self, last_step: Int) {
 pub fn Walker.jump(edit self, last_step: Int) {
   require @steps < last_step
 
-  // Each layout gets its own copy of the code, with constant shifts and unrolled loops.
-  match @grid.layout {
-    :one_bit => @jump_as(:one_bit, last_step)
-    :two_bits => @jump_as(:two_bits, last_step)
-    :four_bits => @jump_as(:four_bits, last_step)
-    :eight_bits => @jump_as(:eight_bits, last_step)
-  }
+  @grid.layout.as_constant(layout => @jump_as(layout, last_step))
 }
 
 inline fn Walker.jump_as(edit self, layout: Layout, last_step: Int) {
@@ -96,13 +90,20 @@ inline fn Walker.jump_as(edit self, layout: Layout, last_step: Int) {
   for quarter in 0..4 { @grid.store(slots[quarter], crossing.after.tiles[quarter]) }
   @ant = bench.ant_of(crossing.after.ant, anchor)
   @steps += crossing.steps
-  if @balance < 0 { @take_stroll(layout, min(last_step - @steps, stroll_steps)) }
+  if @balance < 0 { @take_stroll(min(last_step - @steps, stroll_steps)) }
 }
 
-inline fn Walker.take_stroll(edit self, layout: Layout, limit: Int) {
-  (after, steps) = stroll(edit @bench, edit @grid, layout, @ant, limit)
-  @ant = after
-  @steps += steps
+// It stops early at the edge of the bench, or at a page that there's no memory for.
+fn Walker.take_stroll(edit self, limit: Int) {
+  end = @steps + limit
+  var stroll = Stroll.new(@ant)
+  while @steps < end and (stroll.make_way(edit @bench, edit @grid) catch _ { false }) {
+    (pose, steps) = @bench.run(@grid.layout, stroll.pose, end - @steps)
+    stroll.pose = pose
+    @steps += steps
+  }
+
+  @ant = stroll.finish(edit @bench, edit @grid)
   @strolls += 1
   @balance = trial_balance
 }
