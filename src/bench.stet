@@ -4,6 +4,7 @@ import ./ant { Ant, Heading, Point }
 import ./page { Page }
 import ./rule { Rule }
 import ./tile { Layout, Tile }
+import ./trace { Sight, Trace }
 import ./zigzag { Zigzag }
 
 pub const side = 512
@@ -43,6 +44,10 @@ pub inline fn pose(at: Spot, stance: Int) -> Pose { u32(at | (stance << spot_bit
 pub inline fn spot_of(pose: Pose) -> Spot { Int(pose) % (1 << spot_bits) }
 pub inline fn stance_of(pose: Pose) -> Int { Int(pose) >> spot_bits }
 
+// An ant on the bench, and the steps that it has taken in its life.
+pub data Pacer { pose: Pose, steps: Int }
+
+type ColorBits = Int where 0 <= it <= 8
 type Shift = u8 where it < 32
 
 // An action, worked out for one heading. `shift` picks the next cell from among the neighbors, and
@@ -54,20 +59,21 @@ type Move { paint: u8 = 0, shift: Shift = 0, offset: i16 = 0, row: u32 = 0 }
 pub data Surface { paints: [u8; 256], cells: [u8; side * side] }
 
 // The methods take the layout, though it never changes, so that a caller can pass a constant.
-pub type Bench { moves: List<Move>, zigzag: Zigzag?, surface: Box<Surface> }
+pub type Bench { moves: List<Move>, color_bits: ColorBits, zigzag: Zigzag?, surface: Box<Surface> }
 
-pub fn Bench.new(rule: Rule, layout: Layout) -> Bench {
-  var moves = List.filled((rule.states * 4) << layout.bits, Move {})
+pub fn Bench.new(rule: Rule) -> Bench {
+  color_bits = (rule.colors - 1).bit_width()
+  var moves = List.filled((rule.states * 4) << color_bits, Move {})
   for state in 0..rule.states {
     for heading in Heading.all {
       for color in 0..rule.colors {
         action = rule.action(u8(state), u8(color))
         next = Ant { heading }.after(action)
-        moves[(stance(u8(state), heading) << layout.bits) + color] = Move {
+        moves[(stance(u8(state), heading) << color_bits) + color] = Move {
           paint: action.paint,
           shift: u8(8 * Int(next.heading)),
           offset: i16(next.at.y * side + next.at.x),
-          row: u32(stance(next.state, next.heading) << layout.bits),
+          row: u32(stance(next.state, next.heading) << color_bits),
         }
       }
     }
@@ -75,30 +81,68 @@ pub fn Bench.new(rule: Rule, layout: Layout) -> Bench {
 
   var surface = Box.of(Surface { paints: [0; 256], cells: [wall; side * side] })
   for color in 0..rule.colors { surface.value.paints[color] = rule.actions[color].paint }
-  Bench { moves, zigzag: Zigzag.of(rule), surface }
+  Bench { moves, color_bits, zigzag: Zigzag.of(rule), surface }
 }
 
-// Walks the ant until it stands on a wall, or has taken `limit` steps. Returns it, and its steps.
-pub simd fn Bench.run(edit self, layout: Layout, start: Pose, limit: Int) -> (Pose, Int) {
-  if @zigzag is some(gait) { return gait.run(edit @surface.value, start, limit) }
+// Every sight is below this.
+pub fn Bench.sight_kinds(self) -> Int {
+  if @zigzag is none { @moves.size } else { zigzag.sight_kinds }
+}
 
+// Walks the ant until it stands on a wall, or has taken `limit` more steps.
+pub simd fn Bench.run(edit self, edit ant: Pacer, limit: Int) { @watch(edit ant, limit, _ => true) }
+
+// Does the same, and adds each step to the trace.
+pub simd fn Bench.record(edit self, edit ant: Pacer, limit: Int, edit trace: Trace) {
+  trace.record(limit, see => @watch(edit ant, limit, sight => {
+    see(sight)
+    true
+  }))
+}
+
+// Does the same, and also stops after a step that breaks the trace's period.
+pub simd fn Bench.record_while_periodic(edit self, edit ant: Pacer, limit: Int, edit trace: Trace) {
+  @watch(edit ant, limit, sight => trace.goes_on_with(sight))
+}
+
+// Calls `see` at each step, which is the last if that returns false.
+inline fn Bench.watch(edit self, edit ant: Pacer, limit: Int, see: fn(Sight) -> Bool) {
+  (after, steps) = if @zigzag is some(gait) {
+    gait.run(edit @surface.value, ant.pose, limit, see)
+  } else {
+    @run_by_table(ant.pose, limit, see)
+  }
+
+  ant.pose = after
+  ant.steps += steps
+}
+
+inline fn Bench.run_by_table(
+  edit self,
+  start: Pose,
+  limit: Int,
+  see: fn(Sight) -> Bool,
+) -> (Pose, Int) {
   edit cells = @surface.value.cells
-  var at: Int = spot_of(start), row = stance_of(start) << layout.bits, steps = 0
+  var at: Int = spot_of(start), row = stance_of(start) << @color_bits, steps = 0
   var color = cells[at]
   while steps < limit and color != wall {
     // Reading all four in advance is faster than waiting to learn which one is next.
+    check_inland(at)
     neighbors = u32(cells[at + side])
       | (u32(cells[at + 1]) << 8)
       | ((u32(cells[at - side]) << 16) | (u32(cells[at - 1]) << 24))
-    move = @moves[row + color]
+    sight = row + color
+    move = @moves[sight]
     cells[at] = move.paint
     color = u8.wrap(neighbors >> move.shift)
     at += move.offset
     row = move.row
     steps += 1
+    if not see(u32(sight)) { break }
   }
 
-  (pose(at, row >> layout.bits), steps)
+  (pose(at, row >> @color_bits), steps)
 }
 
 pub inline fn Bench.is_on_wall(self, ant: Pose) -> Bool {

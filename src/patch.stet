@@ -2,7 +2,7 @@
 //
 // An ant enters a lone tile at its edge, and often steps straight back out. But patches overlap, so
 // there's always one that has the ant near its middle, and a crossing takes many times more steps.
-import ./bench { Bench, Pose, Spot }
+import ./bench { Bench, Pacer, Pose, Spot }
 import ./tile { Layout, Tile }
 
 // A crossing is cut off here, since an ant may never leave its patch.
@@ -23,13 +23,14 @@ pub inline fn Patch.cross(self, edit bench: Bench, layout: Layout, limit: Int) -
     bench.lay(layout, start_of(layout, quarter), @tiles[quarter])
   }
 
-  (ant, steps) = bench.run(layout, @ant, limit)
+  var ant = Pacer { pose: @ant, steps: 0 }
+  bench.run(edit ant, limit)
   var tiles = [tile.blank; 4]
   for quarter in 0..4 {
     tiles[quarter] = bench.lift(layout, start_of(layout, quarter))
   }
 
-  Crossing { after: Patch { tiles, ant }, steps }
+  Crossing { after: Patch { tiles, ant: ant.pose }, steps: ant.steps }
 }
 
 inline fn start_of(layout: Layout, quarter: Int) -> Spot {

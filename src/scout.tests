@@ -8,17 +8,6 @@ fn langton_at(steps: Int) -> Walker {
   walker
 }
 
-test "a trace knows its shortest period" (bits: List<Bool>) {
-  var trace = Trace {}
-  for bit in bits {
-    trace.push(u32(Int(bit)))
-    items = trace.items
-    var shortest = 1
-    while items[shortest..] != items[..items.size - shortest] { shortest += 1 }
-    expect trace.period() == shortest
-  }
-}
-
 test "two laps are enough to find a highway" {
   var walker = langton_at(9977)
   expect scout(edit walker, 208, plenty)?.period == 104

@@ -2,7 +2,7 @@
 // up each one would triple the time. A stroll unpacks each page just once, when the ant first gets
 // to it, and packs them all at the end.
 import ./ant { Ant, Bounds, Point }
-import ./bench { Bench, Pose, ant_of, pose_of, side, spot }
+import ./bench { Bench, Pacer, ant_of, pose_of, side, spot }
 import ./grid { Grid }
 import ./page
 import ./patch
@@ -16,18 +16,18 @@ const field = Bounds {
 }
 
 // Until it's finished, the grid is out of date on the pages that it has `laid`.
-pub type Stroll { pub pose: Pose, anchor: Point, laid: List<Point> = [] }
+pub type Stroll { pub ant: Pacer, anchor: Point, laid: List<Point> = [] }
 
-pub fn Stroll.new(start: Ant) -> Stroll {
+pub fn Stroll.new(start: Ant, steps: Int) -> Stroll {
   middle = side / 2
   anchor = Point { x: (start.at.x & ~7) - middle, y: (start.at.y & ~7) - middle }
-  Stroll { pose: pose_of(start, anchor), anchor }
+  Stroll { ant: Pacer { pose: pose_of(start, anchor), steps }, anchor }
 }
 
 // Sees that the ant's cell is on the bench. Returns false if the ant has left the field.
 pub simd fn Stroll.make_way(edit self, edit bench: Bench, edit grid: Grid) -> Bool {
-  if not bench.is_on_wall(@pose) { return true }
-  cell = ant_of(@pose, @anchor).at
+  if not bench.is_on_wall(@ant.pose) { return true }
+  cell = ant_of(@ant.pose, @anchor).at
   if not field.has(cell.minus(@anchor)) { return false }
 
   place = page.place_of(grid.layout, cell)
@@ -65,7 +65,7 @@ pub simd fn Stroll.finish(take self, edit bench: Bench, edit grid: Grid) -> Ant 
     }))
   }
 
-  ant_of(@pose, @anchor)
+  ant_of(@ant.pose, @anchor)
 }
 
 inline fn Stroll.on_bench(self, layout: Layout, place: Point) -> Bounds {

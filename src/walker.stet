@@ -1,6 +1,6 @@
 // An ant on its grid.
 import ./ant { Ant, Point }
-import ./bench { Bench }
+import ./bench { Bench, Pacer }
 import ./grid { Grid }
 import ./memo { Memo }
 import ./patch { Crossing, Patch }
@@ -33,25 +33,29 @@ pub type Walker {
 
 pub fn Walker.new(take rule: Rule, grid_bytes: Int) -> Walker {
   layout = Layout.for_colors(rule.colors)
-  Walker {
-    grid: Grid.new(layout, grid_bytes),
-    bench: Bench.new(rule, layout),
-    memo: Memo.new(),
-    rule,
-  }
+  Walker { grid: Grid.new(layout, grid_bytes), bench: Bench.new(rule), memo: Memo.new(), rule }
 }
 
-// Takes one step, and returns the color that the ant read.
-pub fn Walker.step(edit self) -> u8 {
-  (layout, at) = (@grid.layout, @ant.at)
-  slot = @grid.slot(at.x >> layout.x_shift, at.y >> layout.y_shift)
-  tile = @grid.load(slot)
-  color = layout.color(tile, at.x, at.y)
-  action = @rule.action(@ant.state, color)
-  @grid.store(slot, layout.painted(tile, at.x, at.y, action.paint))
-  @ant = @ant.after(action)
-  @steps += 1
-  color
+pub fn Walker.sight_kinds(self) -> Int { @bench.sight_kinds() }
+
+// Has `walk` move the ant on the bench, again and again until it returns false. The ant is never on
+// a wall when it's called.
+pub fn Walker.walk_on_bench(edit self, walk: fn(edit Bench, edit Pacer) -> Bool) {
+  var goes_on = true
+  while goes_on {
+    var stroll = Stroll.new(@ant, @steps)
+    while goes_on {
+      is_in_field = stroll.make_way(edit @bench, edit @grid) catch problem {
+        @finish(stroll)
+        fail problem
+      }
+
+      if not is_in_field { break }
+      goes_on = walk(edit @bench, edit stroll.ant)
+    }
+
+    @finish(stroll)
+  }
 }
 
 pub fn Walker.walk_to(edit self, last_step: Int) {
@@ -96,16 +100,19 @@ inline fn Walker.jump_as(edit self, layout: Layout, last_step: Int) {
 // It stops early at the edge of the bench, or at a page that there's no memory for.
 fn Walker.take_stroll(edit self, limit: Int) {
   end = @steps + limit
-  var stroll = Stroll.new(@ant)
-  while @steps < end and (stroll.make_way(edit @bench, edit @grid) catch _ { false }) {
-    (pose, steps) = @bench.run(@grid.layout, stroll.pose, end - @steps)
-    stroll.pose = pose
-    @steps += steps
+  var stroll = Stroll.new(@ant, @steps)
+  while stroll.ant.steps < end and (stroll.make_way(edit @bench, edit @grid) catch _ { false }) {
+    @bench.run(edit stroll.ant, end - stroll.ant.steps)
   }
 
-  @ant = stroll.finish(edit @bench, edit @grid)
+  @finish(stroll)
   @strolls += 1
   @balance = trial_balance
+}
+
+fn Walker.finish(edit self, take stroll: Stroll) {
+  @steps = stroll.ant.steps
+  @ant = stroll.finish(edit @bench, edit @grid)
 }
 
 inline fn Walker.cross(edit self, layout: Layout, before: Patch, limit: Int) -> Crossing {

@@ -28,16 +28,23 @@ fn expect_plain_result(walker: Walker) {
   expect census.bounds.high == Point { x: high.0, y: high.1 }
 }
 
+fn Walker.step(edit self) {
+  @walk_on_bench((edit bench, edit ant) => {
+    bench.run(edit ant, 1)
+    false
+  })
+}
+
 test "single steps match the plain version" (recipe: Recipe) {
   var walker = Walker.new(recipe.rule(), plenty)
-  for _ in 0..1500 { _ = walker.step() }
+  for _ in 0..1500 { walker.step() }
   expect walker.steps == 1500
   expect_plain_result(walker)
 }
 
 test "a step that doesn't fit in memory isn't taken" {
   var walker = Walker.new(Rule.parse("NN"), 2000)
-  for _ in 0..192 { _ = walker.step() }
+  for _ in 0..192 { walker.step() }
   expect walker.step() fails grid.OutOfMemory {}
   expect walker.steps == 192
   expect_plain_result(walker)
@@ -51,7 +58,7 @@ test "jumps and steps, in any mix, match the plain version" (recipe: Recipe, leg
     match leg {
       :step => {
         steps += 1
-        _ = walker.step()
+        walker.step()
       }
       :walk(length) => {
         steps += length

@@ -6,12 +6,17 @@
 import ./ant { Heading }
 import ./bench { Pose, Surface, check_inland, pose, side, spot_of, stance_of, wall }
 import ./rule { Rule }
+import ./trace { Sight }
+
+const max_colors = 64
+
+pub const sight_kinds = 4 * max_colors
 
 // `lefts` has a bit for each color that the ant turns left on.
 pub type Zigzag { lefts: u64 }
 
 pub fn Zigzag.of(rule: Rule) -> Zigzag? {
-  if rule.states > 1 or rule.colors > 64 { return none }
+  if rule.states > 1 or rule.colors > max_colors { return none }
   var lefts: u64 = 0
   for color, action in rule.actions {
     if action.turn is :straight | :back { return none }
@@ -21,8 +26,14 @@ pub fn Zigzag.of(rule: Rule) -> Zigzag? {
   Zigzag { lefts }
 }
 
-// Does what `Bench.run` says.
-pub inline fn Zigzag.run(self, edit surface: Surface, start: Pose, limit: Int) -> (Pose, Int) {
+// Does what `Bench.watch` says, and returns the ant and its steps.
+pub inline fn Zigzag.run(
+  self,
+  edit surface: Surface,
+  start: Pose,
+  limit: Int,
+  see: fn(Sight) -> Bool,
+) -> (Pose, Int) {
   (lefts, rights) = (@lefts, ~@lefts)
   heading = Heading.all[stance_of(start)]
   at = spot_of(start)
@@ -35,33 +46,40 @@ pub inline fn Zigzag.run(self, edit surface: Surface, start: Pose, limit: Int) -
     behind: surface.cells[at - 1],
   }
 
-  var left = limit
+  var left = limit, goes_on = true
   if heading is :east | :west {
     if left == 0 or ant.color == wall { return (start, 0) }
     (ant.ahead, ant.behind) = (surface.cells[at + side], surface.cells[at - side])
+    goes_on = see(ant.sight(ant.east_or_west(rights)))
     ant.step(edit surface, side, 1, lefts)
     left -= 1
   }
 
-  while left > 0 and ant.color != wall {
+  while goes_on and left > 0 and ant.color != wall {
     check_inland(ant.at)
+    goes_on = see(ant.sight(ant.north_or_south(lefts)))
     ant.step(edit surface, 1, side, rights)
-    if left == 1 or ant.color == wall {
-      facing: Heading = if ant.backs == rights { :east } else { :west }
-      return (pose(ant.at, Int(facing)), limit - left + 1)
+    if not goes_on or left == 1 or ant.color == wall {
+      return (pose(ant.at, ant.east_or_west(rights)), limit - left + 1)
     }
 
+    goes_on = see(ant.sight(ant.east_or_west(rights)))
     ant.step(edit surface, side, 1, lefts)
     left -= 2
   }
 
-  facing: Heading = if ant.backs == lefts { :north } else { :south }
-  (pose(ant.at, Int(facing)), limit - left)
+  (pose(ant.at, ant.north_or_south(lefts)), limit - left)
 }
 
 // The next step goes back (west or south) if `backs` has the bit for `color`, and finds the color
 // `behind` there. Otherwise it finds the color `ahead`.
 type Runner { at: Int, backs: u64, color: u8, ahead: u8, behind: u8 }
+
+// These return the heading's number, which `backs` gives away.
+inline fn Runner.north_or_south(self, lefts: u64) -> Int { Int((@backs ^ lefts) & 2) }
+inline fn Runner.east_or_west(self, rights: u64) -> Int { Int((@backs ^ rights) & 2) + 1 }
+
+inline fn Runner.sight(self, heading: Int) -> Sight { u32(4 * Int(@color) + heading) }
 
 // Steps `along` or back. `backs` is for the step after, if this one doesn't go back.
 inline fn Runner.step(edit self, edit surface: Surface, along: Int, across: Int, backs: u64) {
