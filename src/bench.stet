@@ -1,6 +1,7 @@
 // The bench, where the ant takes its steps. Tiles are unpacked onto it, to a byte for each cell,
 // and everything else is wall. So a step needs no coordinates.
 import ./ant { Ant, Heading, Point }
+import ./compass { Compass }
 import ./page { Page }
 import ./rule { Rule }
 import ./tile { Layout, Tile }
@@ -47,19 +48,24 @@ pub inline fn stance_of(pose: Pose) -> Int { Int(pose) >> spot_bits }
 // An ant on the bench, and the steps that it has taken in its life.
 pub data Pacer { pose: Pose, steps: Int }
 
-type ColorBits = Int where 0 <= it <= 8
+pub type ColorBits = Int where 0 <= it <= 8
 type Shift = u8 where it < 32
 
 // An action, worked out for one heading. `shift` picks the next cell from among the neighbors, and
 // `row` is where the moves for the next step begin.
-type Move { paint: u8 = 0, shift: Shift = 0, offset: i16 = 0, row: u32 = 0 }
+pub type Move { pub readonly paint: u8 = 0, shift: Shift = 0, offset: i16 = 0, row: u32 = 0 }
 
-// `paints` has what each color is painted with in state 0. It's kept beside the cells so that one
-// register finds both.
-pub data Surface { paints: [u8; 256], cells: [u8; side * side] }
+pub fn Move.heading(self) -> Heading { Heading.all[@shift / 8] }
+
+// `paints` and `rows` repeat those fields of the first moves. They're kept beside the cells so that
+// one register finds all three.
+pub data Surface { paints: [u8; 256], rows: [u8; 256], cells: [u8; side * side] }
+
+// A rule is stepped in the first of these ways that suits it.
+type Gait = zigzag(Zigzag) | compass(Compass) | by_table
 
 // The methods take the layout, though it never changes, so that a caller can pass a constant.
-pub type Bench { moves: List<Move>, color_bits: ColorBits, zigzag: Zigzag?, surface: Box<Surface> }
+pub type Bench { moves: List<Move>, color_bits: ColorBits, gait: Gait, surface: Box<Surface> }
 
 pub fn Bench.new(rule: Rule) -> Bench {
   color_bits = (rule.colors - 1).bit_width()
@@ -79,15 +85,26 @@ pub fn Bench.new(rule: Rule) -> Bench {
     }
   }
 
-  var surface = Box.of(Surface { paints: [0; 256], cells: [wall; side * side] })
-  for color in 0..rule.colors { surface.value.paints[color] = rule.actions[color].paint }
-  Bench { moves, color_bits, zigzag: Zigzag.of(rule), surface }
+  gait = gait_for(rule, moves)
+  var surface = Box.of(Surface { paints: [0; 256], rows: [0; 256], cells: [wall; side * side] })
+  if gait is not :by_table {
+    for sight, move in moves {
+      surface.value.paints[sight] = move.paint
+      surface.value.rows[sight] = u8(move.row)
+    }
+  }
+
+  Bench { moves, color_bits, gait, surface }
+}
+
+fn gait_for(rule: Rule, moves: [Move]) -> Gait {
+  if Zigzag.of(rule) is some(gait) { return :zigzag(gait) }
+  gait = Compass.of(moves) else return :by_table
+  :compass(gait)
 }
 
 // Every sight is below this.
-pub fn Bench.sight_kinds(self) -> Int {
-  if @zigzag is none { @moves.size } else { zigzag.sight_kinds }
-}
+pub fn Bench.sight_kinds(self) -> Int { @moves.size }
 
 // Walks the ant until it stands on a wall, or has taken `limit` more steps.
 pub simd fn Bench.run(edit self, edit ant: Pacer, limit: Int) { @watch(edit ant, limit, _ => true) }
@@ -107,10 +124,11 @@ pub simd fn Bench.record_while_periodic(edit self, edit ant: Pacer, limit: Int, 
 
 // Calls `see` at each step, which is the last if that returns false.
 inline fn Bench.watch(edit self, edit ant: Pacer, limit: Int, see: fn(Sight) -> Bool) {
-  (after, steps) = if @zigzag is some(gait) {
-    gait.run(edit @surface.value, ant.pose, limit, see)
-  } else {
-    @run_by_table(ant.pose, limit, see)
+  (after, steps) = match @gait {
+    :zigzag(gait) => gait.run(edit @surface.value, ant.pose, limit, see)
+    :compass(gait) if @color_bits == 1 => gait.run(edit @surface.value, 1, ant.pose, limit, see)
+    :compass(gait) => gait.run(edit @surface.value, @color_bits, ant.pose, limit, see)
+    :by_table => @run_by_table(ant.pose, limit, see)
   }
 
   ant.pose = after

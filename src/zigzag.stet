@@ -8,15 +8,11 @@ import ./bench { Pose, Surface, check_inland, pose, side, spot_of, stance_of, wa
 import ./rule { Rule }
 import ./trace { Sight }
 
-const max_colors = 64
-
-pub const sight_kinds = 4 * max_colors
-
 // `lefts` has a bit for each color that the ant turns left on.
 pub type Zigzag { lefts: u64 }
 
 pub fn Zigzag.of(rule: Rule) -> Zigzag? {
-  if rule.states > 1 or rule.colors > max_colors { return none }
+  if rule.states > 1 or rule.colors > 64 { return none }
   var lefts: u64 = 0
   for color, action in rule.actions {
     if action.turn is :straight | :back { return none }
