@@ -1,103 +1,123 @@
 // The endless grid. Tiles are kept in square pages, which are made as the ant comes near them.
+//
+// The pages are the leaves of four trees, one for each quadrant. A page is at level 0, and a node
+// at any other level is a square of 8 by 8 parts from the level below. Orderly ground has few kinds
+// of page or node, so now and then they're all shared, and one is copied again when it's to be
+// edited.
 import ./ant { Bounds, Point }
-import ./page as pages { Page }
+import ./chronicle { Chronicle }
+import ./page { Page }
+import ./pool { Id, Marks, Pool, is_owned, nothing }
 import ./tile { Layout, Tile, blank }
 
-const page_shift = pages.shift
-const page_side = pages.side
-const page_tiles = pages.area
+// A page's tiles, and its share of the nodes and the lists. It's counted even if it gets shared.
+const page_bytes = 8 * page.area + 128
 
-// A page's tiles, and its share of the list and the map, even while those are being regrown.
-const page_bytes = 8 * page_tiles + 128
+// On the lowest levels, the owned parts that were used last are found by position in a square of
+// this side, without going down the tree.
+const recent_side = 4
+const recent_levels = 3
 
-// The pages that were used last are found by position in a square of this side, without hashing.
-const recent_side = 16
+// The grid is tidied once it has grown by at least this many blocks.
+const min_slack = 256
 
 pub data OutOfMemory {}
 
-// Where a tile is kept. It stays good for the life of the grid.
-pub type Slot { page: Int, index: Int }
+// Where a tile is kept. It stays good until its page is next shared.
+pub type Slot { page: Id, index: Int }
 
-type Recent { place: Point, page: Int }
+type Node = [Id; page.area]
+type Recent { place: Point, id: Id }
+
+// No part is this far out, since its cells' coordinates wouldn't fit in an Int.
+const no_recents =
+  [Recent { place: Point { x: Int.min_value(), y: 0 }, id: nothing }; recent_side * recent_side]
 
 pub type Grid {
   pub readonly layout: Layout,
   // Every cell outside these bounds is blank. They're not tight.
-  pub readonly extent: Bounds,
-  pages: List<Box<Page>>,
-  page_at: Map<Point, Int>,
-  recent: [Recent; recent_side * recent_side],
+  pub readonly extent: Bounds = Bounds.of(ant.origin),
+  // The places of the pages, in the order that they were made.
+  pub readonly made: Chronicle,
+  pages: Pool<Page>,
+  nodes: Pool<Node>,
+  // The roots are at this level, in columns and rows -1 and 0. Only an owned node has owned parts.
+  height: Int = 1,
+  roots: [Id; 4] = [nothing; 4],
+  recent: [[Recent; recent_side * recent_side]; recent_levels] = [no_recents; recent_levels],
   max_pages: Int,
+  blocks_at_next_sweep: Int = min_slack,
+  pages_at_next_sharing: Int = 0,
 }
 
 pub fn Grid.new(layout: Layout, max_bytes: Int) -> Grid {
-  // No page is this far out, since its cells' coordinates wouldn't fit in an Int.
-  nowhere = Recent { place: Point { x: Int.min_value(), y: 0 }, page: 0 }
   Grid {
     layout,
-    extent: Bounds.of(ant.origin),
-    pages: [],
-    page_at: Map(),
-    recent: [nowhere; recent_side * recent_side],
+    made: Chronicle.new(),
+    pages: Pool.new([blank; page.area]),
+    nodes: Pool.new([nothing; page.area]),
     max_pages: max_bytes / page_bytes,
   }
 }
 
 // Finds the tile in this column and row of tiles, and makes its page if that's new.
 pub inline fn Grid.slot(edit self, column: Int, row: Int) -> Slot {
-  Slot { page: @page_slot(page_place(column, row)), index: index_in_page(column, row) }
+  place = Point { x: column, y: row }
+  Slot { page: @own_page(above(place, 1)), index: index_in_parent(place) }
 }
 
-// Finds the page at this place, and makes it if it's new.
-pub inline fn Grid.page_slot(edit self, place: Point) -> Int {
-  at = (place.y & (recent_side - 1)) * recent_side + (place.x & (recent_side - 1))
-  if @recent[at].place != place {
-    @recent[at] = Recent { place, page: @find_or_add_page(place) }
-  }
-
-  @recent[at].page
-}
-
-pub inline fn Grid.page(self, slot: Int) -> read Page { @pages[slot].value }
-
-pub inline fn Grid.edit_page(edit self, slot: Int, change: fn(edit Page)) {
-  change(edit @pages[slot].value)
-}
-
-pub inline fn Grid.load(self, slot: Slot) -> Tile { @pages[slot.page].value[slot.index] }
+pub inline fn Grid.load(self, slot: Slot) -> Tile { @pages.block(slot.page)[slot.index] }
 
 pub inline fn Grid.store(edit self, slot: Slot, tile: Tile) {
-  @pages[slot.page].value[slot.index] = tile
+  @pages.block(slot.page)[slot.index] = tile
+}
+
+// Gets the page at this place ready to be edited, and makes it if it's new.
+pub inline fn Grid.own_page(edit self, place: Point) -> Id {
+  at = index_in_recent(place)
+  if @recent[0][at].place != place { @recent[0][at] = Recent { place, id: @fetch_page(place) } }
+  @recent[0][at].id
+}
+
+pub inline fn Grid.page(self, id: Id) -> read Page { @pages.block(id) }
+
+pub inline fn Grid.edit_page(edit self, id: Id, change: fn(edit Page)) {
+  require is_owned(id)
+
+  change(edit @pages.block(id))
 }
 
 pub fn Grid.color(self, cell: Point) -> u8 {
-  claim result == if @extent.has(cell) { @stored_color(cell) } else { 0 }
+  tested claim result == if @extent.has(cell) { @stored_color(cell) } else { 0 }
 
-  if not @extent.has(cell) { return 0 }
-  (column, row) = (cell.x >> @layout.x_shift, cell.y >> @layout.y_shift)
-  page = @page_at.get(page_place(column, row)) else return 0
-  @layout.color(@load(Slot { page, index: index_in_page(column, row) }), cell.x, cell.y)
+  if @extent.has(cell) { @read_color(cell) } else { 0 }
 }
 
 // What the pages hold for a cell, in a form that proofs can use.
 pub spec fn Grid.stored_color(self, cell: Point) -> u8 {
   opaque
-  (column, row) = (cell.x >> @layout.x_shift, cell.y >> @layout.y_shift)
-  number = @page_at.get(page_place(column, row)) else return 0
-  page = @pages.get(number) else return 0
-  @layout.color(page.value[index_in_page(column, row)], cell.x, cell.y)
+  @read_color(cell)
+}
+
+fn Grid.read_color(self, cell: Point) -> u8 {
+  place = Point { x: cell.x >> @layout.x_shift, y: cell.y >> @layout.y_shift }
+  @layout.color(@page(@find_page(above(place, 1)))[index_in_parent(place)], cell.x, cell.y)
+}
+
+// The place has to be within the extent.
+pub fn Grid.find_page(self, place: Point) -> Id {
+  var id = @roots[index_in_roots(above(place, @height))]
+  for level in reverse 0..@height { id = @nodes.block(id)[index_in_parent(above(place, level))] }
+  id
 }
 
 // Calls `visit` with the cells that each tile covers, and the tile, leaving out blank ones.
 pub fn Grid.each_tile(self, visit: fn(Bounds, Tile)) {
-  for place, page in @page_at {
-    for index, tile in @pages[page].value {
-      if tile == blank { continue }
-      column = place.x * page_side + index % page_side
-      row = place.y * page_side + index / page_side
-      visit(pages.cells_of(@layout, Point { x: column, y: row }, 1), tile)
+  @made.each(place => {
+    for index, tile in @page(@find_page(place)) {
+      if tile != blank { visit(page.cells_of(@layout, below(place, index), 1), tile) }
     }
-  }
+  })
 }
 
 // Calls `visit` with each cell of a tile that isn't blank, and its color.
@@ -125,21 +145,137 @@ pub fn Grid.census(self) -> Census {
   Census { painted, bounds }
 }
 
-fn Grid.find_or_add_page(edit self, place: Point) -> Int {
-  if @page_at.get(place) is some(page) { return page }
-  if @pages.size >= @max_pages { fail OutOfMemory {} }
+// Saves memory, if the grid has grown enough for that to be worth the time.
+pub inline fn Grid.tidy(edit self) {
+  if @block_count() >= @blocks_at_next_sweep { @share_and_sweep() }
+}
 
-  cells = pages.cells_of(@layout, place, page_side)
+inline fn Grid.block_count(self) -> Int { @pages.size() + @nodes.size() }
+
+fn Grid.share_and_sweep(edit self) {
+  // In disorder, pages that are shared only have to be copied again, so this waits for new ones.
+  if @made.size() >= @pages_at_next_sharing {
+    for quadrant in 0..4 { @roots[quadrant] = @share(@height, @roots[quadrant]) }
+    @recent = [no_recents; recent_levels]
+    @pages_at_next_sharing = @made.size() + min_slack / 2
+  }
+
+  var pages = @pages.marks(), nodes = @nodes.marks()
+  for root in @roots { @mark(@height, root, edit pages, edit nodes) }
+  @pages.sweep(pages)
+  @nodes.sweep(nodes)
+  @blocks_at_next_sweep = @block_count() + max(min_slack, @block_count() / 32)
+}
+
+fn Grid.mark(self, level: Int, node: Id, edit pages: Marks, edit nodes: Marks) {
+  if not nodes.add(node) { return }
+  if level == 1 {
+    for id in @nodes.block(node) { _ = pages.add(id) }
+  } else {
+    for id in @nodes.block(node) { @mark(level - 1, id, edit pages, edit nodes) }
+  }
+}
+
+// Shares a part and all that's below it, and returns its new id.
+simd fn Grid.share(edit self, level: Int, id: Id) -> Id {
+  if not is_owned(id) { return id }
+  if level == 0 {
+    return @pages.share(id, hash_of(index => @pages.block(id)[index]))
+  }
+
+  for index in 0..page.area {
+    part = @nodes.block(id)[index]
+    if not is_owned(part) { continue }
+    shared_part = @share(level - 1, part)
+    @nodes.block(id)[index] = shared_part
+  }
+
+  // The same ids mean other things on another level, so the level is kept whole in the hash.
+  @nodes.share(id, (hash_of(index => @nodes.block(id)[index]) & ~u32(31)) | u32(level))
+}
+
+inline fn hash_of(item: fn(Int) -> u64) -> u32 {
+  var hash: u64 = 0, factor: u64 = 0x9e37_79b9_7f4a_7c15
+  for index in 0..page.area {
+    word = item(index)
+    hash +%= (word *% factor) ^ word.mul_high(factor)
+    factor +%= 0xc2b2_ae3d_27d4_eb4e
+  }
+
+  u32(hash >> 32)
+}
+
+simd fn Grid.fetch_page(edit self, place: Point) -> Id {
+  parent = @own_node(1, above(place, 1))
+  id = @nodes.block(parent)[index_in_parent(place)]
+  if is_owned(id) { return id }
+  if id == nothing { @count_page(place) }
+  owned = @pages.own(id)
+  @nodes.block(parent)[index_in_parent(place)] = owned
+  owned
+}
+
+fn Grid.count_page(edit self, place: Point) {
+  if @made.size() >= @max_pages { fail OutOfMemory {} }
+  cells = page.cells_of(@layout, place, page.side)
   @extent = @extent.including(cells.low).including(cells.high)
-  @page_at[place] = @pages.size
-  @pages.push(Box.of([blank; page_tiles]))
-  @pages.size - 1
+  @made.push(place)
 }
 
-inline fn page_place(column: Int, row: Int) -> Point {
-  Point { x: column >> page_shift, y: row >> page_shift }
+inline fn Grid.own_node(edit self, level: Int, place: Point) -> Id {
+  if level >= recent_levels { return @fetch_node(level, place) }
+  at = index_in_recent(place)
+  if @recent[level][at].place != place {
+    @recent[level][at] = Recent { place, id: @fetch_node(level, place) }
+  }
+
+  @recent[level][at].id
 }
 
-inline fn index_in_page(column: Int, row: Int) -> Int {
-  (row & (page_side - 1)) * page_side + (column & (page_side - 1))
+simd fn Grid.fetch_node(edit self, level: Int, place: Point) -> Id {
+  while level > @height or not root_places.has(above(place, @height - level)) { @add_level() }
+  if level == @height {
+    quadrant = index_in_roots(place)
+    if not is_owned(@roots[quadrant]) { @roots[quadrant] = @nodes.own(@roots[quadrant]) }
+    return @roots[quadrant]
+  }
+
+  parent = @own_node(level + 1, above(place, 1))
+  id = @nodes.block(parent)[index_in_parent(place)]
+  if is_owned(id) { return id }
+  owned = @nodes.own(id)
+  @nodes.block(parent)[index_in_parent(place)] = owned
+  owned
+}
+
+fn Grid.add_level(edit self) {
+  for quadrant in 0..4 {
+    root = @nodes.own(nothing)
+    @nodes.block(root)[index_in_parent(root_place(quadrant))] = @roots[quadrant]
+    @roots[quadrant] = root
+  }
+
+  @height += 1
+}
+
+const root_places = Bounds { low: Point { x: -1, y: -1 }, high: ant.origin }
+
+inline fn root_place(quadrant: Int) -> Point { Point { x: quadrant % 2 - 1, y: quadrant / 2 - 1 } }
+inline fn index_in_roots(place: Point) -> Int { 2 * (place.y + 1) + place.x + 1 }
+
+// Returns the place of the part that holds this one, so many levels up.
+inline fn above(place: Point, levels: Int) -> Point {
+  Point { x: place.x >> (levels * page.shift), y: place.y >> (levels * page.shift) }
+}
+
+inline fn below(place: Point, index: Int) -> Point {
+  Point { x: place.x * page.side + index % page.side, y: place.y * page.side + index / page.side }
+}
+
+inline fn index_in_parent(place: Point) -> Int {
+  (place.y & (page.side - 1)) * page.side + (place.x & (page.side - 1))
+}
+
+inline fn index_in_recent(place: Point) -> Int {
+  (place.y & (recent_side - 1)) * recent_side + (place.x & (recent_side - 1))
 }

@@ -31,15 +31,15 @@ pub simd fn Stroll.make_way(edit self, edit bench: Bench, edit grid: Grid) -> Bo
   if not field.has(cell.minus(@anchor)) { return false }
 
   place = page.place_of(grid.layout, cell)
-  slot = grid.page_slot(place)
+  id = grid.own_page(place)
   @laid.push(place)
   grid.layout.as_constant(layout => {
     cells = @on_bench(layout, place)
     if field.holds(cells) {
-      bench.lay_page(layout, spot(cells.low.x, cells.low.y), grid.page(slot))
+      bench.lay_page(layout, spot(cells.low.x, cells.low.y), grid.page(id))
     } else {
       each_tile_in_field(layout, cells, (index, corner) => {
-        bench.lay(layout, corner, grid.page(slot)[index])
+        bench.lay(layout, corner, grid.page(id)[index])
       })
     }
   })
@@ -50,9 +50,9 @@ pub simd fn Stroll.make_way(edit self, edit bench: Bench, edit grid: Grid) -> Bo
 // Brings the grid up to date, clears the bench, and returns the ant.
 pub simd fn Stroll.finish(take self, edit bench: Bench, edit grid: Grid) -> Ant {
   for place in @laid {
-    slot = grid.page_slot(place) catch _ { panic("the page was made before it was laid") }
+    id = grid.own_page(place) catch _ { panic("the page was made before it was laid") }
     kind = grid.layout
-    grid.edit_page(slot, (edit tiles) => kind.as_constant(layout => {
+    grid.edit_page(id, (edit tiles) => kind.as_constant(layout => {
       cells = @on_bench(layout, place)
       if field.holds(cells) {
         bench.take_up_page(layout, spot(cells.low.x, cells.low.y), edit tiles)

@@ -67,6 +67,7 @@ pub fn Walker.walk_to(edit self, last_step: Int) {
 pub fn Walker.jump(edit self, last_step: Int) {
   require @steps < last_step
 
+  @grid.tidy()
   @grid.layout.as_constant(layout => @jump_as(layout, last_step))
 }
 
@@ -113,6 +114,7 @@ fn Walker.take_stroll(edit self, limit: Int) {
 fn Walker.finish(edit self, take stroll: Stroll) {
   @steps = stroll.ant.steps
   @ant = stroll.finish(edit @bench, edit @grid)
+  @grid.tidy()
 }
 
 inline fn Walker.cross(edit self, layout: Layout, before: Patch, limit: Int) -> Crossing {

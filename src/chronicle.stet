@@ -1,0 +1,47 @@
+// A list of places that takes two bytes for each, if it's near the one before.
+import ./ant { Point }
+
+// This stands for a move that's kept among the `long_moves`. No short move is written as this one.
+const long_move: (i8, i8) = (0, 0)
+
+pub type Chronicle {
+  moves: List<(i8, i8)> = [],
+  long_moves: List<Point> = [],
+  last: Point = ant.origin,
+}
+
+pub fn Chronicle.new() -> Chronicle { Chronicle {} }
+
+pub fn Chronicle.size(self) -> Int { @moves.size }
+
+pub fn Chronicle.push(edit self, place: Point) {
+  move = place.minus(replace(edit @last, place))
+  if i8.of(move.x) is some(x) and i8.of(move.y) is some(y) and (x, y) != long_move {
+    @moves.push((x, y))
+  } else {
+    @moves.push(long_move)
+    @long_moves.push(move)
+  }
+}
+
+pub fn Chronicle.each(self, visit: fn(Point)) {
+  var place = ant.origin, long_count = 0
+  for (x, y) in @moves {
+    if (x, y) == long_move {
+      place = place.plus(@long_moves[long_count])
+      long_count += 1
+    } else {
+      place = place.plus(Point { x, y })
+    }
+
+    visit(place)
+  }
+}
+
+test "a chronicle gives back its places" (pairs: List<(i16, i8)>) {
+  places = pairs.map(((x, y)) => Point { x, y })
+  var chronicle = Chronicle.new(), found = List<Point>()
+  for place in places { chronicle.push(place) }
+  chronicle.each(place => found.push(place))
+  expect found == places
+}
