@@ -24,7 +24,7 @@ pub fn Chronicle.push(edit self, place: Point) {
   }
 }
 
-pub fn Chronicle.each(self, visit: fn(Point)) {
+pub inline fn Chronicle.each(self, visit: fn(Point)) {
   var place = ant.origin, long_count = 0
   for (x, y) in @moves {
     if (x, y) == long_move {

@@ -26,6 +26,9 @@ pub data OutOfMemory {}
 // Where a tile is kept. It stays good until its page is next shared.
 pub type Slot { page: Id, index: Int }
 
+// A page or a node. Its place is its column and row among the parts of its level.
+pub data Part { level: Int, place: Point, id: Id }
+
 type Node = [Id; page.area]
 type Recent { place: Point, id: Id }
 
@@ -111,38 +114,25 @@ pub fn Grid.find_page(self, place: Point) -> Id {
   id
 }
 
-// Calls `visit` with the cells that each tile covers, and the tile, leaving out blank ones.
-pub fn Grid.each_tile(self, visit: fn(Bounds, Tile)) {
-  @made.each(place => {
-    for index, tile in @page(@find_page(place)) {
-      if tile != blank { visit(page.cells_of(@layout, below(place, index), 1), tile) }
-    }
-  })
-}
-
-// Calls `visit` with each cell of a tile that isn't blank, and its color.
-pub inline fn Grid.each_painted(self, cells: Bounds, tile: Tile, visit: fn(Point, u8)) {
-  for y in cells.low.y..=cells.high.y {
-    for x in cells.low.x..=cells.high.x {
-      color = @layout.color(tile, x, y)
-      if color != 0 { visit(Point { x, y }, color) }
+// These two leave out the parts that haven't been made.
+pub inline fn Grid.each_root(self, visit: fn(Part)) {
+  for quadrant, id in @roots {
+    if id != nothing {
+      visit(Part { level: @height, place: root_place(quadrant), id })
     }
   }
 }
 
-// How many cells aren't blank, and the least bounds that hold them and the origin.
-pub data Census { painted: Int, bounds: Bounds }
-
-pub fn Grid.census(self) -> Census {
-  var painted = 0, bounds = Bounds.of(ant.origin)
-  @each_tile((cells, tile) => {
-    painted += @layout.painted_count(tile)
-    if not (bounds.has(cells.low) and bounds.has(cells.high)) {
-      @each_painted(cells, tile, (cell, _) => { bounds = bounds.including(cell) })
+pub inline fn Grid.each_part(self, node: Part, visit: fn(Part)) {
+  for index, id in @nodes.block(node.id) {
+    if id != nothing {
+      visit(Part { level: node.level - 1, place: below(node.place, index), id })
     }
-  })
+  }
+}
 
-  Census { painted, bounds }
+pub inline fn Grid.cells_of(self, part: Part) -> Bounds {
+  page.cells_of(@layout, part.place, page.side << (part.level * page.shift))
 }
 
 // Saves memory, if the grid has grown enough for that to be worth the time.

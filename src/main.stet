@@ -5,6 +5,7 @@ import io
 import system
 import ./amounts { Memory, Steps }
 import ./budget { Budget }
+import ./census { Census }
 import ./family { Family }
 import ./grid { OutOfMemory }
 import ./picture
@@ -74,7 +75,7 @@ fn run(rule_text: Str, options: Run) -> u8 {
     found.walker.walk_to(options.steps.count) catch OutOfMemory(_) { is_cut_short = true }
   }
 
-  census = found.walker.grid.census()
+  census = Census.of(found.walker.grid)
   Console.print(report.entry(found, census))
   if options.width > 0 {
     drawing =

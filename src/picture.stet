@@ -1,6 +1,8 @@
 // A picture of the grid, scaled down to fit, and its form as text.
 import ./ant { Bounds, Point }
-import ./grid { Grid }
+import ./census { Ledger }
+import ./grid { Grid, Part }
+import ./page
 import ./rule
 
 // A pixel covers `scale` by `scale` cells, and its shade is 0 only if they're all blank. Otherwise
@@ -12,27 +14,78 @@ pub data Picture { width: Int, height: Int, scale: Int, shades: List<u8> }
 pub fn draw(grid: Grid, colors: rule.Count, bounds: Bounds, side: Int) -> Picture {
   scale = max(bounds.width(), bounds.height()).ceil_div(side)
   (width, height) = (bounds.width().ceil_div(scale), bounds.height().ceil_div(scale))
-  frame = Frame { bounds, scale, width }
-  var sums = List.filled(width * height, 0)
-  grid.each_tile((cells, tile) => {
-    is_inside = bounds.has(cells.low) and bounds.has(cells.high)
-    if is_inside and frame.pixel(cells.low) == frame.pixel(cells.high) {
-      sums[frame.pixel(cells.low)] += grid.layout.color_sum(tile)
-    } else {
-      grid.each_painted(cells, tile, (cell, color) => { sums[frame.pixel(cell)] += color })
-    }
-  })
+  var canvas = Canvas {
+    bounds,
+    scale,
+    width,
+    sums: List.filled(width * height, 0),
+    ledger: Ledger.new(),
+  }
+
+  grid.each_root(root => canvas.add(grid, root))
 
   // Rounding up keeps a thin road in sight, however far out the picture is zoomed.
   darkest = i128(max(colors - 1, 1)) * scale * scale
-  shades = sums.map(sum => u8((i128(sum) * 255 + darkest - 1) / darkest))
+  shades = canvas.sums.map(sum => u8((i128(sum) * 255 + darkest - 1) / darkest))
   Picture { width, height, scale, shades }
 }
 
-type Frame { bounds: Bounds, scale: Int, width: Int }
+// `sums` has the total of the colors in each pixel.
+type Canvas { bounds: Bounds, scale: Int, width: Int, sums: List<Int>, ledger: Ledger }
 
-fn Frame.pixel(self, cell: Point) -> Int {
-  (@bounds.high.y - cell.y) / @scale * @width + (cell.x - @bounds.low.x) / @scale
+// Returns the column and row of a cell's pixel, which may be outside the picture.
+inline fn Canvas.pixel(self, cell: Point) -> Point {
+  Point {
+    x: (cell.x - @bounds.low.x).floor_div(@scale),
+    y: (@bounds.high.y - cell.y).floor_div(@scale),
+  }
+}
+
+// Outside the picture, every sum is 0.
+inline fn Canvas.add_sum(edit self, pixel: Point, sum: Int) {
+  if sum != 0 { @sums[pixel.y * @width + pixel.x] += sum }
+}
+
+fn Canvas.add(edit self, grid: Grid, part: Part) {
+  cells = grid.cells_of(part)
+  pixel = @pixel(cells.low)
+  if pixel == @pixel(cells.high) {
+    @add_sum(pixel, @ledger.tally(grid, part).color_sum)
+  } else if part.level > 0 {
+    grid.each_part(part, inner => @add(grid, inner))
+  } else {
+    @add_page(grid, part)
+  }
+}
+
+// No page has more cells than this on a side.
+const page_span = 64
+
+// Adds up each column of cells, as far down as the same row of pixels goes.
+simd fn Canvas.add_page(edit self, grid: Grid, part: Part) {
+  var colors = [u8(0); page_span * page_span]
+  grid.layout.as_constant(layout => page.unpack(layout, grid.page(part.id), edit colors, page_span))
+
+  cells = grid.cells_of(part)
+  var top = cells.high.y
+  while top >= cells.low.y {
+    var pixel = @pixel(Point { x: cells.low.x, y: top }), columns = [u16(0); page_span]
+    bottom = max(@bounds.high.y - (pixel.y + 1) * @scale + 1, cells.low.y)
+    for y in bottom - cells.low.y..=top - cells.low.y {
+      row = colors[y * page_span..(y + 1) * page_span]
+      for x in 0..page_span { columns[x] += row[x] }
+    }
+
+    var start = 0
+    while start < cells.width() {
+      end = min(@bounds.low.x + (pixel.x + 1) * @scale - cells.low.x, cells.width())
+      @add_sum(pixel, columns[start..end].sum(column => Int(column)))
+      pixel.x += 1
+      start = end
+    }
+
+    top = bottom - 1
+  }
 }
 
 // A character is about twice as high as it's wide, so each shows two pixels.

@@ -1,3 +1,4 @@
+import ./census { Census }
 import ./plain { Plain }
 import ./rule { Rule }
 import ./samples { Recipe }
@@ -6,7 +7,7 @@ import ./walker { Walker }
 fn drawn(take rule: Rule, steps: Int, side: Int) -> (Picture, Bounds) {
   var walker = Walker.new(rule, 1 << 30)
   walker.walk_to(steps)
-  bounds = walker.grid.census().bounds
+  bounds = Census.of(walker.grid).bounds
   (draw(walker.grid, walker.rule.colors, bounds, side), bounds)
 }
 
@@ -26,8 +27,13 @@ test "each pixel has the average of the plain ant's cells" (recipe: Recipe, size
   (picture, bounds) = drawn(recipe.rule(), 1000, side)
   expect picture.width <= side and picture.height <= side
 
-  var plain = Plain { rule: recipe.rule() }, sums = List.filled(picture.shades.size, 0)
+  var plain = Plain { rule: recipe.rule() }
   plain.walk(1000)
+  expect_averages(picture, bounds, plain)
+}
+
+fn expect_averages(picture: Picture, bounds: Bounds, plain: Plain) {
+  var sums = List.filled(picture.shades.size, 0)
   for (x, y), color in plain.cells {
     if color == 0 { continue }
     (column, row) = ((x - bounds.low.x) / picture.scale, (bounds.high.y - y) / picture.scale)
@@ -45,4 +51,13 @@ test "a line in color ends by restoring the terminal's own" {
 
 test "no two shades look the same" {
   expect Set.of(List.filled_by(256, shade => rgb(u8(shade)))).size == 256
+}
+
+test "a long road is drawn right, where many of its pages and nodes are shared" {
+  steps = 60_000
+  var walker = Walker.new(Rule.parse("LLR".repeat(6)), 1 << 30), plain = Plain { rule: walker.rule }
+  walker.walk_to(steps)
+  plain.walk(steps)
+  bounds = Census.of(walker.grid).bounds
+  expect_averages(draw(walker.grid, 18, bounds, each(1, 3, 50)), bounds, plain)
 }

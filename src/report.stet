@@ -1,6 +1,6 @@
 // Puts the results into words.
 import ./ant { Point }
-import ./grid { Census }
+import ./census { Census }
 import ./study { Fate, Study }
 import ./survey { Sighting }
 

@@ -1,8 +1,9 @@
 // Guesses at the shape that an ant makes when it doesn't repeat. None of this is a proof, and the
 // thresholds were chosen by looking at pictures.
 import ./ant { Point }
+import ./census { Census }
 import ./grid { Grid }
-import ./tile { Tile }
+import ./tile { Tile, blank }
 import ./walker { Walker }
 
 pub type Shape = spiral | pattern | disorder
@@ -44,22 +45,37 @@ const sample_size = 4096
 pub fn guess(grid: Grid, track: Track, steps: Int) -> Shape {
   if track.quarter_turns.abs() >= 4 { return :spiral }
 
-  var tiles = 0, painted = 0
-  grid.each_tile((_, tile) => {
-    tiles += 1
-    painted += grid.layout.painted_count(tile)
-  })
+  Census { painted, tiles, .. } = Census.of(grid)
 
   // An ant that has hardly spread at all is counting, on too few tiles for any to be repeated.
   if 4 * painted < steps.isqrt() { return :pattern }
 
   // In disorder, few tiles are alike.
   stride = tiles / sample_size + 1
-  var kinds = Set<Tile>(), seen = 0
-  grid.each_tile((_, tile) => {
-    if seen % stride == 0 { kinds.add(tile) }
-    seen += 1
+  if 2 * count_kinds(grid, stride) * stride > tiles { :disorder } else { :pattern }
+}
+
+// Counts the kinds among one in every `stride` of the painted tiles, from the oldest page on.
+simd fn count_kinds(grid: Grid, stride: Int) -> Int {
+  var kinds = Set<Tile>(), to_skip = 0
+  grid.made.each(place => {
+    tiles = grid.page(grid.find_page(place))
+    count = tiles.count(tile => tile != blank)
+    if count <= to_skip {
+      to_skip -= count
+      return
+    }
+
+    for tile in tiles {
+      if tile == blank { continue }
+      if to_skip == 0 {
+        kinds.add(tile)
+        to_skip = stride
+      }
+
+      to_skip -= 1
+    }
   })
 
-  if 2 * kinds.size * stride > tiles { :disorder } else { :pattern }
+  kinds.size
 }

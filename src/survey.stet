@@ -2,6 +2,7 @@
 import cores
 import parallel
 import ./budget { Budget, Limit }
+import ./census { Census }
 import ./family { Family }
 import ./picture { Picture }
 import ./rule { Rule }
@@ -53,7 +54,7 @@ fn Plan.sight(self, rule: Rule, budget: Budget) -> Sighting {
   found = study(rule, @steps, budget)
   grid = found.walker.grid
   drawing: Picture? = if @has_pictures {
-    picture.draw(grid, rule.colors, grid.census().bounds, picture_side)
+    picture.draw(grid, rule.colors, Census.of(grid).bounds, picture_side)
   } else {
     none
   }

@@ -65,7 +65,7 @@ pub inline fn Layout.painted(self, tile: Tile, x: Int, y: Int, color: u8) -> Til
 }
 
 // Returns how many of the tile's cells have a color other than 0.
-pub fn Layout.painted_count(self, tile: Tile) -> Int {
+pub inline fn Layout.painted_count(self, tile: Tile) -> Int {
   var any_bit = tile
   for shift in 1..@bits { any_bit |= tile >> shift }
   (any_bit & (u64.max_value() / @mask())).count_ones()
@@ -82,7 +82,7 @@ pub inline fn Layout.of_plane(self, cells: u64, number: Int) -> Tile { cells << 
 pub inline fn Layout.plane_count(self) -> Int { 8 / @bits }
 
 // Returns the total of the cells' colors.
-pub fn Layout.color_sum(self, tile: Tile) -> Int {
+pub inline fn Layout.color_sum(self, tile: Tile) -> Int {
   lowest_of_cells = u64.max_value() / @mask()
   var sum = 0
   for bit in 0..@bits { sum += ((tile >> bit) & lowest_of_cells).count_ones() << bit }

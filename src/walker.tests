@@ -1,4 +1,5 @@
 import ./ant { Point }
+import ./census { Census }
 import ./plain { Plain }
 import ./rule { Turn }
 import ./samples { Recipe }
@@ -22,7 +23,7 @@ fn expect_plain_result(walker: Walker) {
     high = (max(high.0, x), max(high.1, y))
   }
 
-  census = walker.grid.census()
+  census = Census.of(walker.grid)
   expect census.painted == painted
   expect census.bounds.low == Point { x: low.0, y: low.1 }
   expect census.bounds.high == Point { x: high.0, y: high.1 }
