@@ -34,10 +34,14 @@ pub inline fn pose_of(ant: Ant, anchor: Point) -> Pose {
 
 pub inline fn ant_of(pose: Pose, anchor: Point) -> Ant {
   Ant {
-    at: anchor.plus(Point { x: spot_of(pose) % side, y: spot_of(pose) / side }),
+    at: anchor.plus(cell_on_bench(pose)),
     heading: Heading.all[stance_of(pose) % 4],
     state: u8(stance_of(pose) / 4),
   }
+}
+
+pub inline fn cell_on_bench(pose: Pose) -> Point {
+  Point { x: spot_of(pose) % side, y: spot_of(pose) / side }
 }
 
 inline fn stance(state: u8, heading: Heading) -> Int { Int(state) * 4 + Int(heading) }

@@ -69,6 +69,21 @@ pub inline fn Grid.slot(edit self, column: Int, row: Int) -> Slot {
   Slot { page: @own_page(above(place, 1)), index: index_in_parent(place) }
 }
 
+// Does the same for the four tiles of a patch, from its south-west one.
+pub inline fn Grid.patch_slots(edit self, place: Point) -> [Slot; 4] {
+  first = @slot(place.x, place.y)
+  if first.index % page.side < page.side - 1 and first.index < page.area - page.side - 1 {
+    return [
+      first,
+      Slot { ..first, index: first.index + 1 },
+      Slot { ..first, index: first.index + page.side },
+      Slot { ..first, index: first.index + page.side + 1 },
+    ]
+  }
+
+  [first, @slot(place.x + 1, place.y), @slot(place.x, place.y + 1), @slot(place.x + 1, place.y + 1)]
+}
+
 pub inline fn Grid.load(self, slot: Slot) -> Tile { @pages.block(slot.page)[slot.index] }
 
 pub inline fn Grid.store(edit self, slot: Slot, tile: Tile) {

@@ -4,7 +4,6 @@ import ./ant { Point }
 import ./census { Census }
 import ./grid { Grid }
 import ./tile { Tile, blank }
-import ./walker { Walker }
 
 pub type Shape = spiral | pattern | disorder
 
@@ -13,21 +12,21 @@ pub type Track {
   last: Point = ant.origin,
   quarter_turns: Int = 0,
   farthest: Int = 0,
-  strolls: Int = 0,
+  has_strolled: Bool = false,
 }
 
 pub fn Track.new() -> Track { Track {} }
 
+// On a stroll, which it only takes in disorder, the ant may have been anywhere.
+pub fn Track.note_stroll(edit self) { @has_strolled = true }
+
 // Records where the ant is now.
-pub fn Track.note(edit self, walker: Walker) {
-  cell = walker.ant.at
+pub inline fn Track.note(edit self, cell: Point) {
   @quarter_turns += quarter_turns_between(@last, cell)
   @last = cell
   @farthest = max(@farthest, cell.distance())
-
-  // On a stroll, which it only takes in disorder, the ant may have been anywhere.
-  if cell.distance() < 16 + @farthest / 16 or walker.strolls > @strolls { @quarter_turns = 0 }
-  @strolls = walker.strolls
+  if cell.distance() < 16 + @farthest / 16 or @has_strolled { @quarter_turns = 0 }
+  @has_strolled = false
 }
 
 // Returns how many axes lie between two cells, the short way round. Counterclockwise is positive.

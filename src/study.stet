@@ -1,10 +1,11 @@
 // Follows an ant until its fate is proved, or its steps or its memory run out.
 import ./budget { Budget }
 import ./grid { OutOfMemory }
+import ./lookout { Lookout }
 import ./repeat { Repeat }
 import ./rule { Rule }
 import ./scout { scout }
-import ./shape { Shape, Track }
+import ./shape { Shape }
 import ./walker { Walker }
 
 pub type Fate = repeats(Repeat) | open(Shape) | out_of_memory
@@ -25,20 +26,16 @@ pub fn window(age: Size, budget: Budget) -> Int { min(max(age / 16, 512), 2 * bu
 // caught before it has eaten much memory. It also has the last steps.
 fn follow(edit walker: Walker, steps: Size, budget: Budget) -> Fate {
   last_look = max(steps - window(steps, budget), 0)
-  var due_age = 0, due_distance = 64, track = Track.new()
+  var lookout = Lookout { last_step: last_look, due_age: 0, due_distance: 64, next_note: 0 }
   while walker.steps < last_look {
-    // In so few steps the ant can't go round the origin unseen, or get much farther out.
-    next_note = min(walker.steps + 1 + walker.ant.at.distance() / 4, last_look)
-    while walker.steps < next_note { walker.jump(last_look) }
-    track.note(walker)
+    lookout.set_out(walker.ant.at, walker.steps)
+    walker.travel(edit lookout)
 
     reach = walker.ant.at.distance()
-    if walker.steps < due_age and reach < due_distance { continue }
-
     length = min(window(walker.steps, budget), last_look - walker.steps)
     if scout(edit walker, length, budget.lap_bytes) is some(found) { return :repeats(found) }
-    due_age = 2 * walker.steps
-    due_distance = max(due_distance, reach * 3 / 2)
+    lookout.due_age = 2 * walker.steps
+    lookout.due_distance = max(lookout.due_distance, reach * 3 / 2)
   }
 
   if scout(edit walker, steps - last_look, budget.lap_bytes) is some(found) {
@@ -46,5 +43,5 @@ fn follow(edit walker: Walker, steps: Size, budget: Budget) -> Fate {
   }
 
   walker.walk_to(steps)
-  :open(shape.guess(walker.grid, track, steps))
+  :open(shape.guess(walker.grid, lookout.track, steps))
 }

@@ -1,7 +1,8 @@
 // An ant on its grid.
 import ./ant { Ant, Point }
 import ./bench { Bench, Pacer }
-import ./grid { Grid }
+import ./grid { Grid, OutOfMemory }
+import ./lookout { Lookout }
 import ./memo { Memo }
 import ./patch { Crossing, Patch }
 import ./rule { Rule }
@@ -25,7 +26,6 @@ pub type Walker {
   pub readonly steps: Int = 0,
   // How many of those steps were looked up, and not walked.
   pub readonly recalled_steps: Int = 0,
-  pub readonly strolls: Int = 0,
   bench: Bench,
   memo: Memo,
   balance: Int = 4 * trial_balance,
@@ -59,43 +59,98 @@ pub fn Walker.walk_on_bench(edit self, walk: fn(edit Bench, edit Pacer) -> Bool)
 }
 
 pub fn Walker.walk_to(edit self, last_step: Int) {
-  while @steps < last_step { @jump(last_step) }
+  var lookout = Lookout.until(last_step, last_step)
+  if @steps < last_step { @travel(edit lookout) }
 }
 
-// Crosses the patch that has the ant nearest its middle, and then strolls if the memo isn't paying
-// its way. It takes at least one step, and stops when `steps` gets to `last_step`.
-pub fn Walker.jump(edit self, last_step: Int) {
-  require @steps < last_step
+// Goes on until the lookout stops the ant, which takes at least one step.
+pub fn Walker.travel(edit self, edit lookout: Lookout) {
+  require @steps < lookout.last_step
 
-  @grid.tidy()
-  @grid.layout.as_constant(layout => @jump_as(layout, last_step))
-}
-
-inline fn Walker.jump_as(edit self, layout: Layout, last_step: Int) {
-  column = (@ant.at.x - layout.width() / 2) >> layout.x_shift
-  row = (@ant.at.y - layout.height() / 2) >> layout.y_shift
-  anchor = Point {
-    x: column * layout.width() - patch.margin,
-    y: row * layout.height() - patch.margin,
+  loop {
+    match @jump_on(edit lookout) {
+      :stopped => return
+      :out_of_memory => fail OutOfMemory {}
+      :overdrawn => {
+        @take_stroll(min(lookout.last_step - @steps, stroll_steps))
+        lookout.track.note_stroll()
+        if lookout.stops_at(@ant.at, @steps) { return }
+      }
+    }
   }
+}
 
-  slots = [
-    @grid.slot(column, row),
-    @grid.slot(column + 1, row),
-    @grid.slot(column, row + 1),
-    @grid.slot(column + 1, row + 1),
-  ]
+// Why the ant has stopped jumping.
+type Halt = stopped | overdrawn | out_of_memory
 
+// Crosses one patch after another, each time the one that has the ant nearest its middle.
+fn Walker.jump_on(edit self, edit lookout: Lookout) -> Halt {
+  @grid.layout.as_constant(layout => {
+    var at = @ant.at, entrance = bench.pose_of(@ant, patch.anchor_for(layout, at))
+    var halt = Halt.stopped
+    loop {
+      @grid.tidy()
+      crossing = @cross(layout, at, entrance, lookout.last_step) catch _ {
+        halt = :out_of_memory
+        break
+      }
+
+      at = crossing.hop.from(at)
+      entrance = crossing.next_entrance
+      @steps += crossing.hop.steps
+      if @balance < 0 {
+        halt = :overdrawn
+        break
+      }
+
+      if lookout.stops_at(at, @steps) { break }
+    }
+
+    @ant = bench.ant_of(entrance, patch.anchor_for(layout, at))
+    halt
+  })
+}
+
+inline fn Walker.cross(
+  edit self,
+  layout: Layout,
+  at: Point,
+  entrance: bench.Pose,
+  last_step: Int,
+) -> Crossing {
+  slots = @grid.patch_slots(patch.place_for(layout, at))
   before = Patch {
     tiles: [@grid.load(slots[0]), @grid.load(slots[1]), @grid.load(slots[2]), @grid.load(slots[3])],
-    ant: bench.pose_of(@ant, anchor),
+    ant: entrance,
   }
 
-  crossing = @cross(layout, before, min(last_step - @steps, patch.max_steps))
-  for quarter in 0..4 { @grid.store(slots[quarter], crossing.after.tiles[quarter]) }
-  @ant = bench.ant_of(crossing.after.ant, anchor)
-  @steps += crossing.steps
-  if @balance < 0 { @take_stroll(min(last_step - @steps, stroll_steps)) }
+  crossing = @recall_or_walk(layout, before, last_step - @steps)
+  @grid.store(slots[0], crossing.tiles[0])
+  @grid.store(slots[1], crossing.tiles[1])
+  @grid.store(slots[2], crossing.tiles[2])
+  @grid.store(slots[3], crossing.tiles[3])
+  crossing
+}
+
+inline fn Walker.recall_or_walk(
+  edit self,
+  layout: Layout,
+  before: Patch,
+  steps_left: Int,
+) -> Crossing {
+  if @memo.recall(before) is some(known) and known.hop.steps <= steps_left {
+    @recalled_steps += known.hop.steps
+    @balance = min(@balance + known.hop.steps - hit_cost, max_balance)
+    return known
+  }
+
+  @balance -= miss_cost
+  limit = min(steps_left, patch.max_steps)
+  crossing = before.cross(edit @bench, layout, limit)
+
+  // One that the caller's limit may have cut short is true, but would make later jumps short too.
+  if crossing.hop.steps < limit or limit == patch.max_steps { @memo.remember(before, crossing) }
+  crossing
 }
 
 // It stops early at the edge of the bench, or at a page that there's no memory for.
@@ -107,7 +162,6 @@ fn Walker.take_stroll(edit self, limit: Int) {
   }
 
   @finish(stroll)
-  @strolls += 1
   @balance = trial_balance
 }
 
@@ -115,19 +169,4 @@ fn Walker.finish(edit self, take stroll: Stroll) {
   @steps = stroll.ant.steps
   @ant = stroll.finish(edit @bench, edit @grid)
   @grid.tidy()
-}
-
-inline fn Walker.cross(edit self, layout: Layout, before: Patch, limit: Int) -> Crossing {
-  if @memo.recall(before) is some(known) and known.steps <= limit {
-    @recalled_steps += known.steps
-    @balance = min(@balance + known.steps - hit_cost, max_balance)
-    return known
-  }
-
-  @balance -= miss_cost
-  crossing = before.cross(edit @bench, layout, limit)
-
-  // One that the caller's limit may have cut short is true, but would make later jumps short too.
-  if crossing.steps < limit or limit == patch.max_steps { @memo.remember(before, crossing) }
-  crossing
 }

@@ -118,6 +118,12 @@ test "a walk can stop at any step of a crossing that's remembered" {
   expect_plain_result(walker)
 }
 
+// Crosses one patch, and then strolls if the memo isn't paying its way.
+fn Walker.jump(edit self, last_step: Int) {
+  var lookout = Lookout.until(@steps + 1, last_step)
+  @travel(edit lookout)
+}
+
 // Overdraws the memo's balance before each jump, so that every jump is followed by a stroll.
 fn Walker.stroll_to(edit self, last_step: Int) {
   while @steps < last_step {
