@@ -38,10 +38,28 @@ pub inline fn Chronicle.each(self, visit: fn(Point)) {
   }
 }
 
+// Returns all but the first `count` places.
+pub fn Chronicle.since(self, count: Int) -> List<Point> {
+  var places = List<Point>(), place = @last, long_count = @long_moves.size
+  for (x, y) in reverse @moves[count..] {
+    places.push(place)
+    if (x, y) == long_move {
+      long_count -= 1
+      place = place.minus(@long_moves[long_count])
+    } else {
+      place = place.minus(Point { x, y })
+    }
+  }
+
+  places.reverse()
+  places
+}
+
 test "a chronicle gives back its places" (pairs: List<(i16, i8)>) {
   places = pairs.map(((x, y)) => Point { x, y })
   var chronicle = Chronicle.new(), found = List<Point>()
   for place in places { chronicle.push(place) }
   chronicle.each(place => found.push(place))
   expect found == places
+  expect chronicle.since(places.size / 2) == places[places.size / 2..]
 }

@@ -19,7 +19,7 @@ const recent_side = 4
 const recent_levels = 3
 
 // The grid is tidied once it has grown by at least this many blocks.
-const min_slack = 256
+const min_slack = 512
 
 pub data OutOfMemory {}
 
@@ -42,6 +42,8 @@ pub type Grid {
   pub readonly extent: Bounds = Bounds.of(ant.origin),
   // The places of the pages, in the order that they were made.
   pub readonly made: Chronicle,
+  // Each sweep frees ids, which then come to stand for other parts.
+  pub readonly sweeps: Int = 0,
   pages: Pool<Page>,
   nodes: Pool<Node>,
   // The roots are at this level, in columns and rows -1 and 0. Only an owned node has owned parts.
@@ -150,6 +152,44 @@ pub inline fn Grid.cells_of(self, part: Part) -> Bounds {
   page.cells_of(@layout, part.place, page.side << (part.level * page.shift))
 }
 
+// Where a part's id is kept. It stays good until that node is next shared.
+pub type Socket { node: Id, index: Int }
+
+// Shares a square of four parts, from the south-west one at `place`.
+pub inline fn Grid.share_square(edit self, level: Int, place: Point) -> [Socket; 4] {
+  [
+    @share_part(level, place),
+    @share_part(level, place.plus(Point { x: 1, y: 0 })),
+    @share_part(level, place.plus(Point { x: 0, y: 1 })),
+    @share_part(level, place.plus(Point { x: 1, y: 1 })),
+  ]
+}
+
+inline fn Grid.share_part(edit self, level: Int, place: Point) -> Socket {
+  socket = Socket { node: @own_node(level + 1, above(place, 1)), index: index_in_parent(place) }
+  if is_owned(@part(socket)) { @share_at(level, socket) }
+  socket
+}
+
+fn Grid.share_at(edit self, level: Int, socket: Socket) {
+  id = @share(level, @part(socket))
+  @nodes.block(socket.node)[socket.index] = id
+  @recent[..level + 1].fill(no_recents)
+}
+
+inline fn Grid.part(self, socket: Socket) -> Id { @nodes.block(socket.node)[socket.index] }
+
+pub inline fn Grid.parts(self, sockets: [Socket; 4]) -> [Id; 4] {
+  [@part(sockets[0]), @part(sockets[1]), @part(sockets[2]), @part(sockets[3])]
+}
+
+// Puts shared parts in place of others. The caller has to count any pages that this adds.
+pub inline fn Grid.replace_parts(edit self, sockets: [Socket; 4], ids: [Id; 4]) {
+  for quarter in 0..4 {
+    @nodes.block(sockets[quarter].node)[sockets[quarter].index] = ids[quarter]
+  }
+}
+
 // Saves memory, if the grid has grown enough for that to be worth the time.
 pub inline fn Grid.tidy(edit self) {
   if @block_count() >= @blocks_at_next_sweep { @share_and_sweep() }
@@ -169,7 +209,11 @@ fn Grid.share_and_sweep(edit self) {
   for root in @roots { @mark(@height, root, edit pages, edit nodes) }
   @pages.sweep(pages)
   @nodes.sweep(nodes)
-  @blocks_at_next_sweep = @block_count() + max(min_slack, @block_count() / 32)
+  @sweeps += 1
+
+  // Garbage may only take the room of pages that are shared, or that haven't been made.
+  room = @max_pages - @pages.size()
+  @blocks_at_next_sweep = @block_count() + max(min_slack, min(@block_count() / 12, room))
 }
 
 fn Grid.mark(self, level: Int, node: Id, edit pages: Marks, edit nodes: Marks) {
@@ -184,9 +228,7 @@ fn Grid.mark(self, level: Int, node: Id, edit pages: Marks, edit nodes: Marks) {
 // Shares a part and all that's below it, and returns its new id.
 simd fn Grid.share(edit self, level: Int, id: Id) -> Id {
   if not is_owned(id) { return id }
-  if level == 0 {
-    return @pages.share(id, hash_of(index => @pages.block(id)[index]))
-  }
+  if level == 0 { return @pages.share(id, page_hash(@pages.block(id))) }
 
   for index in 0..page.area {
     part = @nodes.block(id)[index]
@@ -196,32 +238,58 @@ simd fn Grid.share(edit self, level: Int, id: Id) -> Id {
   }
 
   // The same ids mean other things on another level, so the level is kept whole in the hash.
-  @nodes.share(id, (hash_of(index => @nodes.block(id)[index]) & ~u32(31)) | u32(level))
+  @nodes.share(id, (node_hash(@nodes.block(id)) & ~u32(31)) | u32(level))
 }
 
-inline fn hash_of(item: fn(Int) -> u64) -> u32 {
-  var hash: u64 = 0, factor: u64 = 0x9e37_79b9_7f4a_7c15
-  for index in 0..page.area {
-    word = item(index)
-    hash +%= (word *% factor) ^ word.mul_high(factor)
-    factor +%= 0xc2b2_ae3d_27d4_eb4e
+// Any odd numbers with well-mixed bits would do.
+const factors = mixed_factors()
+
+fn mixed_factors() -> [u64; page.area] {
+  var all = [u64(0); page.area], factor: u64 = 1
+  for edit one in all {
+    factor = (factor ^ (factor >> 29)) *% 0x9e37_79b9_7f4a_7c15
+    one = factor | 1
   }
 
-  u32(hash >> 32)
+  all
+}
+
+inline fn page_hash(tiles: Page) -> u32 {
+  var sum: u64 = 0
+  for index in 0..page.area {
+    mixed = tiles[index] ^ factors[index]
+    sum +%= (mixed >> 32) * (mixed & 0xffff_ffff)
+  }
+
+  u32((sum *% factors[0]) >> 32)
+}
+
+inline fn node_hash(parts: Node) -> u32 {
+  var sum: u64 = 0
+  for index in 0..page.area { sum +%= u64(parts[index]) * (factors[index] & 0xffff_ffff) }
+  u32((sum *% factors[0]) >> 32)
 }
 
 simd fn Grid.fetch_page(edit self, place: Point) -> Id {
   parent = @own_node(1, above(place, 1))
   id = @nodes.block(parent)[index_in_parent(place)]
   if is_owned(id) { return id }
-  if id == nothing { @count_page(place) }
+  if id == nothing {
+    if @pages_left() == 0 { fail OutOfMemory {} }
+    @count_page(place)
+  }
+
   owned = @pages.own(id)
   @nodes.block(parent)[index_in_parent(place)] = owned
   owned
 }
 
-fn Grid.count_page(edit self, place: Point) {
-  if @made.size() >= @max_pages { fail OutOfMemory {} }
+pub inline fn Grid.pages_left(self) -> Int { @max_pages - @made.size() }
+
+// Notes that there's a page at a place that had none.
+pub fn Grid.count_page(edit self, place: Point) {
+  require @pages_left() > 0
+
   cells = page.cells_of(@layout, place, page.side)
   @extent = @extent.including(cells.low).including(cells.high)
   @made.push(place)

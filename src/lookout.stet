@@ -1,5 +1,6 @@
 // Rides with the ant, notes its track now and then, and says when it's time to stop.
 import ./ant { Point }
+import ./patch { Hop }
 import ./shape { Track }
 
 // A note is taken after the first jump or stroll that ends at `next_note` or later. The ant stops
@@ -27,5 +28,18 @@ pub inline fn Lookout.stops_at(edit self, at: Point, steps: Int) -> Bool {
   if steps < @next_note { return false }
   @track.note(at)
   @set_out(at, steps)
-  steps >= @due_age or at.distance() >= @due_distance or steps == @last_step
+  steps >= @due_age or at.distance() >= @due_distance or steps >= @last_step
+}
+
+// Takes the notes that fall due on a run of hops, unless one of them would stop the ant.
+pub fn Lookout.lets_pass(edit self, start: Point, first_step: Int, hops: [Hop]) -> Bool {
+  var ahead = self, at = start, steps = first_step
+  for hop in hops {
+    at = hop.from(at)
+    steps += hop.steps
+    if ahead.stops_at(at, steps) { return false }
+  }
+
+  self = ahead
+  true
 }

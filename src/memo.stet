@@ -11,7 +11,8 @@ const first_size = 256
 // A larger table wouldn't fit in the processor's cache, and would be slower than walking.
 const max_size = 1 << 14
 
-// An entry of no steps is empty. `sequel` is the slot of the crossing that came next last time.
+// An entry of no steps is empty. `sequel` is the slot of the crossing that came next when it was
+// last recalled, and `recalled_at` has the low bits of what `losses` was then.
 type Entry {
   before: [Tile; 4] = [0; 4],
   after: [Tile; 4] = [0; 4],
@@ -19,11 +20,19 @@ type Entry {
   next_entrance: Pose = 0,
   hop: Hop = Hop { steps: 0, dx: 0, dy: 0 },
   sequel: u16 = 0,
+  recalled_at: u16 = u16.max_value(),
 }
 
 // The size never depends on the memory limit, so that a rule makes the same jumps under any limit.
 // `tags` has a byte of each entry's hash, so that a miss seldom has to wait for the entry itself.
-pub type Memo { entries: List<Entry>, tags: List<u8>, added: Int = 0, latest: Int = 0 }
+// `losses` goes up whenever it forgets a crossing that it has recalled since the last loss.
+pub type Memo {
+  pub readonly losses: Int = 0,
+  entries: List<Entry>,
+  tags: List<u8>,
+  added: Int = 0,
+  latest: Int = 0,
+}
 
 // It starts small, since most ants in a survey are soon settled.
 pub fn Memo.new() -> Memo {
@@ -42,6 +51,7 @@ pub inline fn Memo.recall(edit self, patch: Patch) -> Crossing? {
   }
 
   @latest = slot
+  @entries[slot].recalled_at = u16.wrap(@losses)
   entry = @entries[slot]
   Crossing { tiles: entry.after, next_entrance: entry.next_entrance, hop: entry.hop }
 }
@@ -57,9 +67,11 @@ pub inline fn Memo.remember(edit self, patch: Patch, crossing: Crossing) {
   if @added > 2 * @entries.size and @entries.size < max_size {
     @entries = List.filled(4 * @entries.size, Entry {})
     @tags = List.filled(@entries.size, 0)
+    @losses += 1
   }
 
   hash = hash_of(patch)
+  if @entries[@slot(hash)].recalled_at == u16.wrap(@losses) { @losses += 1 }
   @tags[@slot(hash)] = tag_of(hash)
   @entries[@slot(hash)] = Entry {
     before: patch.tiles,

@@ -1,21 +1,22 @@
 // An ant on its grid.
-import ./ant { Ant, Point }
+part leaping
+
+import ./ant { Ant, Bounds, Point }
+import ./balance { Swing }
 import ./bench { Bench, Pacer }
-import ./grid { Grid, OutOfMemory }
+import ./grid { Grid, OutOfMemory, Socket }
+import ./leap { Leap, Leaps, Square }
 import ./lookout { Lookout }
 import ./memo { Memo }
+import ./page
 import ./patch { Crossing, Patch }
 import ./rule { Rule }
 import ./stroll { Stroll }
 import ./tile { Layout }
 
-// The memo has a balance, in steps' worth of time. It gains the steps that it recalls, and pays for
-// each lookup. When it's overdrawn the ant takes a stroll, and then the memo gets another trial.
-// These numbers affect the speed and the guess at a shape, but never the grid.
-const hit_cost = 6
-const miss_cost = 16
-const trial_balance = 1 << 12
-const max_balance = 1 << 18
+// A run of jumps is cut off here, since an ant may never leave its square.
+const max_jumps = 64
+
 const stroll_steps = 1 << 18
 
 // If a move fails for lack of memory, it has changed no cell, and the walker can still be read.
@@ -28,12 +29,19 @@ pub type Walker {
   pub readonly recalled_steps: Int = 0,
   bench: Bench,
   memo: Memo,
-  balance: Int = 4 * trial_balance,
+  leaps: Leaps,
+  balance: Int = 4 * balance.trial,
 }
 
 pub fn Walker.new(take rule: Rule, grid_bytes: Int) -> Walker {
   layout = Layout.for_colors(rule.colors)
-  Walker { grid: Grid.new(layout, grid_bytes), bench: Bench.new(rule), memo: Memo.new(), rule }
+  Walker {
+    grid: Grid.new(layout, grid_bytes),
+    bench: Bench.new(rule),
+    memo: Memo.new(),
+    leaps: Leaps.new(),
+    rule,
+  }
 }
 
 pub fn Walker.sight_kinds(self) -> Int { @bench.sight_kinds() }
@@ -68,7 +76,10 @@ pub fn Walker.travel(edit self, edit lookout: Lookout) {
   require @steps < lookout.last_step
 
   loop {
-    match @jump_on(edit lookout) {
+    @grid.tidy()
+    @leaps.enter(@grid.sweeps + @memo.losses)
+    match @move_within(everywhere, leap.levels, edit lookout) {
+      :going | :outside => {}
       :stopped => return
       :out_of_memory => fail OutOfMemory {}
       :overdrawn => {
@@ -80,16 +91,26 @@ pub fn Walker.travel(edit self, edit lookout: Lookout) {
   }
 }
 
-// Why the ant has stopped jumping.
-type Halt = stopped | overdrawn | out_of_memory
+// How a move has ended. The ant is `outside` if it can't go on within the tiles that it was given.
+type Halt = going | outside | stopped | overdrawn | out_of_memory
+
+const everywhere = Bounds {
+  low: Point { x: Int.min_value(), y: Int.min_value() },
+  high: Point { x: Int.max_value(), y: Int.max_value() },
+}
 
 // Crosses one patch after another, each time the one that has the ant nearest its middle.
-fn Walker.jump_on(edit self, edit lookout: Lookout) -> Halt {
+fn Walker.jump_within(edit self, tiles: Bounds, edit lookout: Lookout) -> Halt {
   @grid.layout.as_constant(layout => {
     var at = @ant.at, entrance = bench.pose_of(@ant, patch.anchor_for(layout, at))
-    var halt = Halt.stopped
-    loop {
-      @grid.tidy()
+    var halt = Halt.going
+    for _ in 0..max_jumps {
+      place = patch.place_for(layout, at)
+      if not (tiles.low.x <= place.x < tiles.high.x and tiles.low.y <= place.y < tiles.high.y) {
+        halt = :outside
+        break
+      }
+
       crossing = @cross(layout, at, entrance, lookout.last_step) catch _ {
         halt = :out_of_memory
         break
@@ -98,12 +119,16 @@ fn Walker.jump_on(edit self, edit lookout: Lookout) -> Halt {
       at = crossing.hop.from(at)
       entrance = crossing.next_entrance
       @steps += crossing.hop.steps
+      @leaps.hops.push(crossing.hop)
       if @balance < 0 {
         halt = :overdrawn
         break
       }
 
-      if lookout.stops_at(at, @steps) { break }
+      if lookout.stops_at(at, @steps) {
+        halt = :stopped
+        break
+      }
     }
 
     @ant = bench.ant_of(entrance, patch.anchor_for(layout, at))
@@ -140,11 +165,11 @@ inline fn Walker.recall_or_walk(
 ) -> Crossing {
   if @memo.recall(before) is some(known) and known.hop.steps <= steps_left {
     @recalled_steps += known.hop.steps
-    @balance = min(@balance + known.hop.steps - hit_cost, max_balance)
+    @balance = balance.after_recalling(@balance, known.hop)
     return known
   }
 
-  @balance -= miss_cost
+  @balance -= balance.miss_cost
   limit = min(steps_left, patch.max_steps)
   crossing = before.cross(edit @bench, layout, limit)
 
@@ -162,7 +187,7 @@ fn Walker.take_stroll(edit self, limit: Int) {
   }
 
   @finish(stroll)
-  @balance = trial_balance
+  @balance = balance.trial
 }
 
 fn Walker.finish(edit self, take stroll: Stroll) {

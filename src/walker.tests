@@ -1,3 +1,4 @@
+import tasks
 import ./ant { Point }
 import ./census { Census }
 import ./plain { Plain }
@@ -127,7 +128,7 @@ fn Walker.jump(edit self, last_step: Int) {
 // Overdraws the memo's balance before each jump, so that every jump is followed by a stroll.
 fn Walker.stroll_to(edit self, last_step: Int) {
   while @steps < last_step {
-    @balance = -max_balance
+    @balance = -balance.most
     @jump(last_step)
   }
 }
@@ -184,4 +185,66 @@ test "strings of left and right turns match the plain version" (
   for leg in legs { walker.walk_to(walker.steps + leg) }
   expect walker.steps == 2000 + Int(extra) + legs.sum(leg => Int(leg))
   expect_plain_result(walker)
+}
+
+// Goes on as `travel` does, but by jumps and strolls alone.
+fn Walker.travel_without_leaps(edit self, edit lookout: Lookout) {
+  @leaps.rest_until(Int.max_value())
+  @travel(edit lookout)
+}
+
+fn places_made(walker: Walker) -> List<Point> { walker.grid.made.since(0) }
+
+fn expect_leaps_change_nothing(rule: Rule, steps: Int, grid_bytes: Int) -> Walker {
+  var leaper = Walker.new(rule, grid_bytes), jumper = Walker.new(rule, grid_bytes)
+  var high = Lookout { last_step: steps, due_age: 0, due_distance: 30, next_note: 0 }
+  var low = copy high
+  var has_failed = false
+  while leaper.steps < steps and not has_failed {
+    leaper.leaps.rest_until(0)
+    leaper.travel(edit high) catch _ { has_failed = true }
+    jumper.travel_without_leaps(edit low) catch _ { expect has_failed }
+    expect (leaper.ant, leaper.steps) == (jumper.ant, jumper.steps)
+    expect (leaper.recalled_steps, leaper.balance) == (jumper.recalled_steps, jumper.balance)
+    expect high == low
+
+    high.due_age = 2 * leaper.steps
+    high.due_distance = max(high.due_distance, leaper.ant.at.distance() * 3 / 2)
+    low = copy high
+  }
+
+  expect places_made(leaper) == places_made(jumper)
+  expect_plain_result(leaper)
+  leaper
+}
+
+test "leaps give just what their jumps would, on generated rules" (recipe: Recipe) {
+  _ = expect_leaps_change_nothing(recipe.rule(), 4000, plenty)
+}
+
+test "and on orderly ground in each layout, with or without enough memory" {
+  set_time_limit(120s)
+  rule = each(
+    "RL",
+    "RLRL",
+    "LLR".repeat(6),
+    "LRRRRRLLR",
+    "RRLLLRLLLRRR",
+    `{{{1,8,1},{1,8,1}},{{1,2,1},{0,1,0}}}`,
+    `{{{1,2,0},{0,1,0}}}`,
+  )
+
+  _ = expect_leaps_change_nothing(Rule.parse(rule), 300_000, each(30_000, plenty))
+}
+
+test "a long highway takes little time or memory" {
+  ant = tasks.isolated(limits: tasks.Limits { memory: 4 << 20 }, () => {
+    var walker = Walker.new(Rule.parse("RL"), plenty)
+    walker.walk_to(9977 + 104 * 2_000_000)
+    walker.ant
+  })
+
+  var plain = Plain { rule: Rule.parse("RL") }
+  plain.walk(9977)
+  expect ant.at == Point { x: plain.x - 4_000_000, y: plain.y - 4_000_000 }
 }
