@@ -6,7 +6,7 @@ import ./page { Page }
 import ./rule { Rule }
 import ./tile { Layout, Tile }
 import ./trace { Sight, Trace }
-import ./zigzag { Zigzag }
+import ./zigzag { Zigzag, faces_along_row }
 
 pub const side = 512
 
@@ -124,6 +124,40 @@ pub simd fn Bench.record(edit self, edit ant: Pacer, limit: Int, edit trace: Tra
 // Does the same, and also stops after a step that breaks the trace's period.
 pub simd fn Bench.record_while_periodic(edit self, edit ant: Pacer, limit: Int, edit trace: Trace) {
   @watch(edit ant, limit, sight => trace.goes_on_with(sight))
+}
+
+// Whether two ants like this one are faster together than apart.
+pub fn Bench.likes_company(self) -> Bool { @gait is :zigzag(_) }
+
+// Walks two ants that like company, each on its own bench, for up to `limit` more steps. If neither
+// is on a wall, at least one of them moves.
+pub fn run_together(
+  edit first: Bench,
+  edit first_ant: Pacer,
+  edit second: Bench,
+  edit second_ant: Pacer,
+  limit: Int,
+) {
+  :zigzag(first_gait) = first.gait else panic("the first ant walks alone")
+  :zigzag(second_gait) = second.gait else panic("the second ant walks alone")
+  is_ending = limit < zigzag.round
+  if is_ending or faces_along_row(first_ant.pose) or faces_along_row(second_ant.pose) {
+    if is_ending or faces_along_row(first_ant.pose) { first.run(edit first_ant, 1) }
+    if is_ending or faces_along_row(second_ant.pose) { second.run(edit second_ant, 1) }
+    return
+  }
+
+  (first_pose, second_pose, steps) = zigzag.run_two(
+    first_gait,
+    edit first.surface.value,
+    first_ant.pose,
+    second_gait,
+    edit second.surface.value,
+    second_ant.pose,
+    limit / zigzag.round,
+  )
+  first_ant = Pacer { pose: first_pose, steps: first_ant.steps + steps }
+  second_ant = Pacer { pose: second_pose, steps: second_ant.steps + steps }
 }
 
 // Calls `see` at each step, which is the last if that returns false.

@@ -4,9 +4,10 @@ import parallel
 import ./budget { Budget, Limit }
 import ./census { Census }
 import ./family { Family }
+import ./pairs
 import ./picture { Picture }
 import ./rule { Rule }
-import ./study { Fate, study }
+import ./study { Fate, Study, study }
 
 const picture_side = 40
 
@@ -36,11 +37,23 @@ pub fn Plan.carry_out(self, core_count: Int, deliver: fn([Sighting])) {
   deliver(@sight_all(batch, ants))
 }
 
-// An ant that outgrows its share gets another try with all of the memory, so that the results don't
-// depend on the number of cores.
+// Each of `ants` cores takes two ants at once if there's room. One that outgrows its share gets a
+// core to itself, and then all of the memory, so that the results don't depend on the number of
+// cores.
 fn Plan.sight_all(self, rules: [Rule], ants: Int) -> List<Sighting> {
   share = Budget.shared(@memory, ants)
-  var sightings = parallel.map(rules, rule => @sight(rule, share))
+  var sightings = if 2 * ants <= budget.max_ants(@memory) {
+    half = Budget.shared(@memory, 2 * ants)
+    tries = pairs.study_all(rules, @steps, half, ants, found => @sighting_of(found))
+    parallel.map(tries, first => if first.fate is :out_of_memory {
+      @sight(first.rule, share)
+    } else {
+      first
+    })
+  } else {
+    parallel.map(rules, rule => @sight(rule, share))
+  }
+
   for edit sighting in sightings {
     if ants > 1 and sighting.fate is :out_of_memory {
       sighting = @sight(sighting.rule, Budget.alone(@memory))
@@ -51,7 +64,11 @@ fn Plan.sight_all(self, rules: [Rule], ants: Int) -> List<Sighting> {
 }
 
 fn Plan.sight(self, rule: Rule, budget: Budget) -> Sighting {
-  found = study(rule, @steps, budget)
+  @sighting_of(study(rule, @steps, budget))
+}
+
+fn Plan.sighting_of(self, found: Study) -> Sighting {
+  rule = found.walker.rule
   grid = found.walker.grid
   drawing: Picture? = if @has_pictures {
     picture.draw(grid, rule.colors, Census.of(grid).bounds, picture_side)

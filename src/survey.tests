@@ -37,6 +37,7 @@ test "an ant that outgrows its share is tried again alone" {
   sightings = plan.sight_all(rules, 4)
   expect sightings[0].steps == plan.steps
   expect sightings == plan.sight_all(rules, 1)
+  expect sightings == plan.sight_all(rules, 2)  // These start out in pairs, with a quarter each.
 }
 
 test "an ant that outgrows the whole limit is stopped within it, and the survey goes on" {
@@ -49,4 +50,12 @@ test "an ant that outgrows the whole limit is stopped within it, and the survey 
 
   expect sightings[0].fate is :out_of_memory
   expect sightings[1].fate is :repeats(_)
+}
+
+test "ants that stroll in pairs end up just as they would alone" {
+  names = ["RLR", "LLRR", "RL", "LRRLRLLLRLLRLRRLLR", "RLUN", "RRLRLLRR", "RR", "RRRLRLLR", "RLLLR"]
+  rules = names.map(name => Rule.parse(name))
+  plan = plan_of(each(400_000, 400_001), 1 << 30)
+  alone = rules.map(rule => plan.sight(rule, Budget.alone(plan.memory)))
+  expect plan.sight_all(rules, each(1, 3)) == alone
 }

@@ -75,19 +75,33 @@ pub fn Walker.walk_to(edit self, last_step: Int) {
 pub fn Walker.travel(edit self, edit lookout: Lookout) {
   require @steps < lookout.last_step
 
+  while @jump_on(edit lookout) is some(begun) {
+    var outing = begun
+    @stroll_alone(edit outing)
+    if @end_stroll(outing, edit lookout) { return }
+  }
+}
+
+// A stroll that the ant has begun, and the step at which it ends. The walker can't be read or moved
+// in any other way until it's passed to `end_stroll`.
+pub type Outing { stroll: Stroll, last_step: Int }
+
+// Jumps and leaps until the lookout stops the ant, or else until it has to begin a stroll.
+pub fn Walker.jump_on(edit self, edit lookout: Lookout) -> Outing? {
   loop {
     @grid.tidy()
     @leaps.enter(@grid.sweeps + @memo.losses)
     match @move_within(everywhere, leap.levels, edit lookout) {
       :going | :outside => {}
-      :stopped => return
+      :stopped => return none
       :out_of_memory => fail OutOfMemory {}
-      :overdrawn => {
-        @take_stroll(min(lookout.last_step - @steps, stroll_steps))
-        lookout.track.note_stroll()
-        if lookout.stops_at(@ant.at, @steps) { return }
-      }
+      :overdrawn => break
     }
+  }
+
+  Outing {
+    stroll: Stroll.new(@ant, @steps),
+    last_step: min(@steps + stroll_steps, lookout.last_step),
   }
 }
 
@@ -178,16 +192,39 @@ inline fn Walker.recall_or_walk(
   crossing
 }
 
-// It stops early at the edge of the bench, or at a page that there's no memory for.
-fn Walker.take_stroll(edit self, limit: Int) {
-  end = @steps + limit
-  var stroll = Stroll.new(@ant, @steps)
-  while stroll.ant.steps < end and (stroll.make_way(edit @bench, edit @grid) catch _ { false }) {
-    @bench.run(edit stroll.ant, end - stroll.ant.steps)
-  }
+// A stroll ends early at the edge of the bench, or at a page that there's no memory for.
+pub fn Walker.can_stroll_on(edit self, edit outing: Outing) -> Bool {
+  outing.steps_left() > 0 and (outing.stroll.make_way(edit @bench, edit @grid) catch _ { false })
+}
 
-  @finish(stroll)
+fn Outing.steps_left(self) -> Int { @last_step - @stroll.ant.steps }
+
+pub fn Walker.stroll_alone(edit self, edit outing: Outing) {
+  while @can_stroll_on(edit outing) { @bench.run(edit outing.stroll.ant, outing.steps_left()) }
+}
+
+pub fn Walker.likes_company(self) -> Bool { @bench.likes_company() }
+
+// Walks two ants that like company until either's stroll is over.
+pub fn Walker.stroll_with(edit self, edit outing: Outing, edit other: Walker, edit others: Outing) {
+  while @can_stroll_on(edit outing) and other.can_stroll_on(edit others) {
+    limit = min(outing.steps_left(), others.steps_left())
+    bench.run_together(
+      edit @bench,
+      edit outing.stroll.ant,
+      edit other.bench,
+      edit others.stroll.ant,
+      limit,
+    )
+  }
+}
+
+// Returns whether the lookout stops the ant here.
+pub fn Walker.end_stroll(edit self, take outing: Outing, edit lookout: Lookout) -> Bool {
+  @finish(take outing.stroll)
   @balance = balance.trial
+  lookout.track.note_stroll()
+  lookout.stops_at(@ant.at, @steps)
 }
 
 fn Walker.finish(edit self, take stroll: Stroll) {

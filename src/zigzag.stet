@@ -22,6 +22,8 @@ pub fn Zigzag.of(rule: Rule) -> Zigzag? {
   Zigzag { lefts }
 }
 
+pub inline fn faces_along_row(ant: Pose) -> Bool { stance_of(ant) % 2 == 1 }
+
 // Does what `Bench.watch` says, and returns the ant and its steps.
 pub inline fn Zigzag.run(
   self,
@@ -31,21 +33,10 @@ pub inline fn Zigzag.run(
   see: fn(Sight) -> Bool,
 ) -> (Pose, Int) {
   (lefts, rights) = (@lefts, ~@lefts)
-  heading = Heading.all[stance_of(start)]
-  at = spot_of(start)
-  check_inland(at)
-  var ant = Runner {
-    at,
-    backs: if heading is :north | :west { lefts } else { rights },
-    color: surface.cells[at],
-    ahead: surface.cells[at + 1],
-    behind: surface.cells[at - 1],
-  }
-
-  var left = limit, goes_on = true
-  if heading is :east | :west {
+  var ant = Runner.new(self, surface, start), left = limit, goes_on = true
+  if faces_along_row(start) {
     if left == 0 or ant.color == wall { return (start, 0) }
-    (ant.ahead, ant.behind) = (surface.cells[at + side], surface.cells[at - side])
+    (ant.ahead, ant.behind) = (surface.cells[ant.at + side], surface.cells[ant.at - side])
     goes_on = see(ant.sight(ant.east_or_west(rights)))
     ant.step(edit surface, side, 1, lefts)
     left -= 1
@@ -71,6 +62,19 @@ pub inline fn Zigzag.run(
 // `behind` there. Otherwise it finds the color `ahead`.
 type Runner { at: Int, backs: u64, color: u8, ahead: u8, behind: u8 }
 
+// This takes the next step to be along a row.
+inline fn Runner.new(gait: Zigzag, surface: Surface, start: Pose) -> Runner {
+  at = spot_of(start)
+  check_inland(at)
+  Runner {
+    at,
+    backs: if Heading.all[stance_of(start)] is :north | :west { gait.lefts } else { ~gait.lefts },
+    color: surface.cells[at],
+    ahead: surface.cells[at + 1],
+    behind: surface.cells[at - 1],
+  }
+}
+
 // These return the heading's number, which `backs` gives away.
 inline fn Runner.north_or_south(self, lefts: u64) -> Int { Int((@backs ^ lefts) & 2) }
 inline fn Runner.east_or_west(self, rights: u64) -> Int { Int((@backs ^ rights) & 2) + 1 }
@@ -91,4 +95,73 @@ inline fn Runner.step(edit self, edit surface: Surface, along: Int, across: Int,
   @backs = if goes_back { ~backs } else { backs }
   @ahead = if goes_back { behind_ahead } else { ahead_ahead }
   @behind = if goes_back { behind_behind } else { ahead_behind }
+}
+
+// Two ants take this many steps in each pass of a loop. With fewer, the processor guesses badly at
+// which reads have to wait for a write, and the loop is half as slow again.
+pub const round = 4
+
+// Two ants fill each other's waits, so they need only read one step ahead. Both have to be facing
+// north or south. They stop when either is on a wall, or after `rounds`. Returns their poses, and
+// the steps that each took.
+pub simd fn run_two(
+  first_gait: Zigzag,
+  edit first_surface: Surface,
+  first_start: Pose,
+  second_gait: Zigzag,
+  edit second_surface: Surface,
+  second_start: Pose,
+  rounds: Int,
+) -> (Pose, Pose, Int) {
+  (first_lefts, second_lefts) = (first_gait.lefts, second_gait.lefts)
+  var first = Runner.new(first_gait, first_surface, first_start)
+  var second = Runner.new(second_gait, second_surface, second_start)
+  var left = rounds, extra = 0
+  while left > 0 and first.color != wall and second.color != wall {
+    check_inland(first.at)
+    check_inland(second.at)
+    first.short_step(edit first_surface, 1, ~first_lefts)
+    second.short_step(edit second_surface, 1, ~second_lefts)
+    if first.color == wall or second.color == wall {
+      extra = 1
+      break
+    }
+
+    first.short_step(edit first_surface, side, first_lefts)
+    second.short_step(edit second_surface, side, second_lefts)
+    if first.color == wall or second.color == wall {
+      extra = 2
+      break
+    }
+
+    first.short_step(edit first_surface, 1, ~first_lefts)
+    second.short_step(edit second_surface, 1, ~second_lefts)
+    if first.color == wall or second.color == wall {
+      extra = 3
+      break
+    }
+
+    first.short_step(edit first_surface, side, first_lefts)
+    second.short_step(edit second_surface, side, second_lefts)
+    left -= 1
+  }
+
+  (first_heading, second_heading) = if extra % 2 == 0 {
+    (first.north_or_south(first_lefts), second.north_or_south(second_lefts))
+  } else {
+    (first.east_or_west(~first_lefts), second.east_or_west(~second_lefts))
+  }
+
+  (pose(first.at, first_heading), pose(second.at, second_heading), round * (rounds - left) + extra)
+}
+
+// Does what `step` does, but has no use for `ahead` and `behind`.
+inline fn Runner.short_step(edit self, edit surface: Surface, along: Int, backs: u64) {
+  (ahead, behind) = (surface.cells[@at + along], surface.cells[@at - along])
+  surface.cells[@at] = surface.paints[@color]
+
+  goes_back = (@backs >> Int(@color % 64)) & 1 != 0
+  @backs = if goes_back { ~backs } else { backs }
+  @color = if goes_back { behind } else { ahead }
+  @at = if goes_back { @at - along } else { @at + along }
 }
