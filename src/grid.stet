@@ -217,9 +217,10 @@ fn Grid.share_and_sweep(edit self) {
 }
 
 fn Grid.mark(self, level: Int, node: Id, edit pages: Marks, edit nodes: Marks) {
-  if not nodes.add(node) { return }
+  if nodes.has(node) { return }
+  nodes.add(node)
   if level == 1 {
-    for id in @nodes.block(node) { _ = pages.add(id) }
+    for id in @nodes.block(node) { pages.add(id) }
   } else {
     for id in @nodes.block(node) { @mark(level - 1, id, edit pages, edit nodes) }
   }

@@ -11,75 +11,96 @@ const first_size = 256
 // A larger table wouldn't fit in the processor's cache, and would be slower than walking.
 const max_size = 1 << 14
 
-// An entry of no steps is empty. `sequel` is the slot of the crossing that came next when it was
-// last recalled, and `recalled_at` has the low bits of what `losses` was then.
+// `sequel` is the index of the entry that was recalled next, last time.
 type Entry {
-  before: [Tile; 4] = [0; 4],
-  after: [Tile; 4] = [0; 4],
-  entrance: Pose = 0,
-  next_entrance: Pose = 0,
-  hop: Hop = Hop { steps: 0, dx: 0, dy: 0 },
+  before: [Tile; 4],
+  after: [Tile; 4],
+  entrance: Pose,
+  next_entrance: Pose,
+  hop: Hop,
+  slot: u16,
   sequel: u16 = 0,
-  recalled_at: u16 = u16.max_value(),
 }
 
+const no_entry = u16.max_value()
+
+// With the index of its entry, a slot has all that a miss needs, so that one seldom waits for
+// memory. That's a byte of the hash, and the low byte of what `losses` was when the entry was last
+// recalled.
+type Slot { index: u16 = no_entry, tag: u8 = 0, recalled_at: u8 = u8.max_value() }
+
 // The size never depends on the memory limit, so that a rule makes the same jumps under any limit.
-// `tags` has a byte of each entry's hash, so that a miss seldom has to wait for the entry itself.
-// `losses` goes up whenever it forgets a crossing that it has recalled since the last loss.
 pub type Memo {
+  // This goes up at least whenever a crossing is forgotten that was recalled since it last did.
   pub readonly losses: Int = 0,
-  entries: List<Entry>,
-  tags: List<u8>,
+  slots: List<Slot>,
+  entries: List<Entry> = [],
   added: Int = 0,
   latest: Int = 0,
 }
 
 // It starts small, since most ants in a survey are soon settled.
-pub fn Memo.new() -> Memo {
-  Memo { entries: List.filled(first_size, Entry {}), tags: List.filled(first_size, 0) }
-}
+pub fn Memo.new() -> Memo { Memo { slots: List.filled(first_size, Slot {}) } }
 
 // Trying the sequel first lets the processor go on without waiting for the hash.
 pub inline fn Memo.recall(edit self, patch: Patch) -> Crossing? {
-  var slot: Int = @entries[@latest].sequel
-  if not @entries[slot].is_for(patch) {
+  if @entries.is_empty() { return none }
+  var index = @entries[@latest].sequel
+  if not @entries[index].is_for(patch) {
     hash = hash_of(patch)
-    slot = @slot(hash)
-    @entries.prefetch(slot)
-    if @tags[slot] != tag_of(hash) or not @entries[slot].is_for(patch) { return none }
-    @entries[@latest].sequel = u16(slot)
+    slot = @slots[@slot_of(hash)]
+    index = slot.index
+    @entries.prefetch(index)
+    if slot.tag != tag_of(hash) or index == no_entry or not @entries[index].is_for(patch) {
+      return none
+    }
+
+    @entries[@latest].sequel = index
   }
 
-  @latest = slot
-  @entries[slot].recalled_at = u16.wrap(@losses)
-  entry = @entries[slot]
+  @latest = index
+  entry = @entries[index]
+  @slots[entry.slot].recalled_at = u8.wrap(@losses)
   Crossing { tiles: entry.after, next_entrance: entry.next_entrance, hop: entry.hop }
 }
 
 inline fn Entry.is_for(self, patch: Patch) -> Bool {
   var difference = u64(@entrance ^ patch.ant)
   for quarter in 0..4 { difference |= @before[quarter] ^ patch.tiles[quarter] }
-  difference == 0 and @hop.steps != 0
+  difference == 0
 }
 
 pub inline fn Memo.remember(edit self, patch: Patch, crossing: Crossing) {
   @added += 1
-  if @added > 2 * @entries.size and @entries.size < max_size {
-    @entries = List.filled(4 * @entries.size, Entry {})
-    @tags = List.filled(@entries.size, 0)
-    @losses += 1
-  }
+  if @added > 2 * @slots.size and @slots.size < max_size { @start_larger() }
 
   hash = hash_of(patch)
-  if @entries[@slot(hash)].recalled_at == u16.wrap(@losses) { @losses += 1 }
-  @tags[@slot(hash)] = tag_of(hash)
-  @entries[@slot(hash)] = Entry {
+  entry = Entry {
     before: patch.tiles,
     after: crossing.tiles,
     entrance: patch.ant,
     next_entrance: crossing.next_entrance,
     hop: crossing.hop,
+    slot: u16(@slot_of(hash)),
   }
+
+  edit slot = @slots[entry.slot]
+  if slot.recalled_at == u8.wrap(@losses) { @losses += 1 }
+  if slot.index == no_entry {
+    slot = Slot { index: u16(@entries.size), tag: tag_of(hash) }
+    @entries.push(entry)
+  } else {
+    slot = Slot { index: slot.index, tag: tag_of(hash) }
+    @entries[slot.index] = entry
+  }
+}
+
+fn Memo.start_larger(edit self) {
+  @slots = List.filled(4 * @slots.size, Slot {})
+  @entries = []
+  @entries.reserve_exact(@slots.size)
+  @latest = 0
+  @losses += 1
 }
 
 // Any odd numbers with well-mixed bits would do.
@@ -100,5 +121,5 @@ inline fn hash_of(patch: Patch) -> u64 {
   hash
 }
 
-inline fn Memo.slot(self, hash: u64) -> Int { Int(hash.mul_high(u64(@entries.size))) }
+inline fn Memo.slot_of(self, hash: u64) -> Int { Int(hash.mul_high(u64(@slots.size))) }
 inline fn tag_of(hash: u64) -> u8 { u8.wrap(hash >> 40) }

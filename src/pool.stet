@@ -47,36 +47,39 @@ pub inline fn Pool.share<T: Equal>(edit self, owned: Id, hash: u32) -> Id {
     index = @links[index].next
   }
 
-  if @blocks.size > 2 * @chains.size { @rehash(@blocks.size, _ => true) }
+  if @blocks.size > @chains.size { @add_chains() }
   @link(owned / 2, hash)
   owned - 1
 }
 
-// Which blocks are still held.
-pub type Marks { is_held: List<Bool> }
+// The id by which each block is still held, or `nothing`.
+pub type Marks { ids: List<Id> }
 
-pub fn Pool.marks(self) -> Marks {
-  Marks { is_held: List.filled_by(@blocks.size, index => index == 0) }
-}
+pub fn Pool.marks(self) -> Marks { Marks { ids: List.filled(@blocks.size, nothing) } }
 
-// Returns false if the block was marked already.
-pub inline fn Marks.add(edit self, id: Id) -> Bool { not replace(edit @is_held[id / 2], true) }
+pub inline fn Marks.has(self, id: Id) -> Bool { @ids[id / 2] == id }
+pub inline fn Marks.add(edit self, id: Id) { @ids[id / 2] = id }
 
 // Frees the blocks that aren't marked. Their ids will come to stand for other contents.
 pub fn Pool.sweep(edit self, marks: Marks) {
-  @rehash(@chains.size, index => marks.is_held[index])
+  @chains.fill(0)
   @free.clear()
-  for index, is_held in marks.is_held {
-    if not is_held { @free.push(u32(index)) }
+  for index in 1..u32(marks.ids.size) {
+    id = marks.ids[index]
+    if id == nothing {
+      @free.push(index)
+    } else if not is_owned(id) {
+      @link(index, @links[index].hash)
+    }
   }
 }
 
-fn Pool.rehash(edit self, chain_count: Int, is_kept: fn(u32) -> Bool) {
-  for first in replace(edit @chains, List.filled(chain_count, u32(0))) {
+fn Pool.add_chains(edit self) {
+  for first in replace(edit @chains, List.filled(2 * @blocks.size, u32(0))) {
     var index = first
     while index != 0 {
       link = @links[index]
-      if is_kept(index) { @link(index, link.hash) }
+      @link(index, link.hash)
       index = link.next
     }
   }

@@ -11,7 +11,7 @@ test "shared blocks have the same id just if they're alike" (before: List<u8>, a
 
   held.retain(((contents, _)) => contents % 3 == 0)
   var marks = pool.marks()
-  for (_, id) in held { _ = marks.add(id) }
+  for (_, id) in held { marks.add(id) }
   pool.sweep(marks)
 
   for contents in after { held.push((contents, shared_with(edit pool, contents))) }
