@@ -47,6 +47,9 @@ inline fn Canvas.add_sum(edit self, pixel: Point, sum: Int) {
 }
 
 fn Canvas.add(edit self, grid: Grid, part: Part) {
+  // An ant can go a long way, and make many pages, without painting.
+  if part.level > 0 and @ledger.tally(grid, part).painted == 0 { return }
+
   cells = grid.cells_of(part)
   pixel = @pixel(cells.low)
   if pixel == @pixel(cells.high) {

@@ -61,3 +61,7 @@ test "a long road is drawn right, where many of its pages and nodes are shared" 
   bounds = Census.of(walker.grid).bounds
   expect_averages(draw(walker.grid, 18, bounds, each(1, 3, 50)), bounds, plain)
 }
+
+test "a long road with no paint takes no time to draw" {
+  expect drawn(Rule.parse("N"), 20_000_000, 80).0.shades == [0]
+}
