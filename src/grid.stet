@@ -29,6 +29,9 @@ pub type Slot { page: Id, index: Int }
 // A page or a node. Its place is its column and row among the parts of its level.
 pub data Part { level: Int, place: Point, id: Id }
 
+// A root on the highest level covers every cell of its quadrant.
+type Level = Int where 0 <= it <= 20
+
 type Node = [Id; page.area]
 type Recent { place: Point, id: Id }
 
@@ -47,7 +50,7 @@ pub type Grid {
   pages: Pool<Page>,
   nodes: Pool<Node>,
   // The roots are at this level, in columns and rows -1 and 0. Only an owned node has owned parts.
-  height: Int = 1,
+  height: Level = 1,
   roots: [Id; 4] = [nothing; 4],
   recent: [[Recent; recent_side * recent_side]; recent_levels] = [no_recents; recent_levels],
   max_pages: Int,
@@ -108,26 +111,43 @@ pub inline fn Grid.edit_page(edit self, id: Id, change: fn(edit Page)) {
 }
 
 pub fn Grid.color(self, cell: Point) -> u8 {
-  tested claim result == if @extent.has(cell) { @stored_color(cell) } else { 0 }
+  claim result == if @extent.has(cell) { @stored_color(cell) } else { 0 }
 
-  if @extent.has(cell) { @read_color(cell) } else { 0 }
+  if not @extent.has(cell) { return 0 }
+  place = Point { x: cell.x >> @layout.x_shift, y: cell.y >> @layout.y_shift }
+  @layout.color(@page(@find_page(above(place, 1)))[index_in_parent(place)], cell.x, cell.y)
 }
 
 // What the pages hold for a cell, in a form that proofs can use.
 pub spec fn Grid.stored_color(self, cell: Point) -> u8 {
   opaque
-  @read_color(cell)
+  place = Point { x: cell.x >> @layout.x_shift, y: cell.y >> @layout.y_shift }
+  tiles = @pages.stored(@stored_part(0, above(place, 1))) else return 0
+  @layout.color(tiles[index_in_parent(place)], cell.x, cell.y)
 }
 
-fn Grid.read_color(self, cell: Point) -> u8 {
-  place = Point { x: cell.x >> @layout.x_shift, y: cell.y >> @layout.y_shift }
-  @layout.color(@page(@find_page(above(place, 1)))[index_in_parent(place)], cell.x, cell.y)
+// The part on this level that holds the page at `place`.
+spec fn Grid.stored_part(self, level: Level, place: Point) -> Id {
+  decreases max(@height - level, 0)
+
+  if level >= @height { return @roots.get(quadrant_of(place)) else nothing }
+
+  parent = @nodes.stored(@stored_part(level + 1, place)) else return nothing
+  parent[index_in_parent(above(place, level))]
 }
 
 // The place has to be within the extent.
 pub fn Grid.find_page(self, place: Point) -> Id {
-  var id = @roots[index_in_roots(above(place, @height))]
-  for level in reverse 0..@height { id = @nodes.block(id)[index_in_parent(above(place, level))] }
+  claim result == @stored_part(0, place)
+
+  var id = @roots[quadrant_of(place)], level: Level = @height
+  while level > 0 {
+    invariant level <= @height and id == @stored_part(level, place)
+
+    level -= 1
+    id = @nodes.block(id)[index_in_parent(above(place, level))]
+  }
+
   id
 }
 
@@ -309,7 +329,7 @@ inline fn Grid.own_node(edit self, level: Int, place: Point) -> Id {
 simd fn Grid.fetch_node(edit self, level: Int, place: Point) -> Id {
   while level > @height or not root_places.has(above(place, @height - level)) { @add_level() }
   if level == @height {
-    quadrant = index_in_roots(place)
+    quadrant = quadrant_of(place)
     if not is_owned(@roots[quadrant]) { @roots[quadrant] = @nodes.own(@roots[quadrant]) }
     return @roots[quadrant]
   }
@@ -335,10 +355,10 @@ fn Grid.add_level(edit self) {
 const root_places = Bounds { low: Point { x: -1, y: -1 }, high: ant.origin }
 
 inline fn root_place(quadrant: Int) -> Point { Point { x: quadrant % 2 - 1, y: quadrant / 2 - 1 } }
-inline fn index_in_roots(place: Point) -> Int { 2 * (place.y + 1) + place.x + 1 }
+inline fn quadrant_of(place: Point) -> Int { 2 * Int(place.y >= 0) + Int(place.x >= 0) }
 
 // Returns the place of the part that holds this one, so many levels up.
-inline fn above(place: Point, levels: Int) -> Point {
+inline fn above(place: Point, levels: Level) -> Point {
   Point { x: place.x >> (levels * page.shift), y: place.y >> (levels * page.shift) }
 }
 
