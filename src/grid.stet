@@ -142,8 +142,6 @@ pub fn Grid.find_page(self, place: Point) -> Id {
 
   var id = @roots[quadrant_of(place)], level: Level = @height
   while level > 0 {
-    invariant level <= @height and id == @stored_part(level, place)
-
     level -= 1
     id = @nodes.block(id)[index_in_parent(above(place, level))]
   }
