@@ -8,7 +8,8 @@ pub type Limit = Int where it >= min_limit
 // This is set aside for the program itself, for pictures, and for a survey's batch.
 const program_bytes = 16 << 20
 
-// What a walker holds besides its grid: the memo, the bench, and the moves of the largest rule.
+// What a walker holds besides its grid: the memo, the leaps, the bench, the moves of the largest
+// rule, and a few hundred pages that are waiting to be swept.
 const walker_bytes = 5 << 20
 
 // The longest period that's looked for is one step for each this many bytes of the limit.

@@ -1,3 +1,5 @@
+import tasks
+
 fn Grid.put(edit self, place: Point, tile: Tile) { @store(@slot(place.x, place.y), tile) }
 
 // Sharing is usually put off until there are hundreds of new pages.
@@ -37,4 +39,22 @@ test "pages that are alike are kept once, and editing one leaves the others" {
   for n in 0..5000 {
     expect grid.color(Point { x: 64 * n, y: -64 * n }) == Int(n != 100)
   }
+}
+
+// A line takes the most nodes for each page, and repainting it leaves the most garbage.
+test "a full grid keeps to its memory, even if no two pages are alike" {
+  max_bytes = 12 << 20
+  garbage_bytes = min_slack * page_bytes
+  pages_left = tasks.isolated(limits: tasks.Limits { memory: max_bytes + garbage_bytes }, () => {
+    var grid = Grid.new(:one_bit, max_bytes)
+    count = grid.pages_left()
+    for n in 0..2 * count {
+      grid.put(Point { x: n % count * page.side, y: 0 }, u64(n + 1))
+      grid.tidy()
+    }
+
+    grid.pages_left()
+  })
+
+  expect pages_left == 0
 }
