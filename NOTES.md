@@ -6,6 +6,9 @@
   at most 255 of either.
 - **What makes a spiral, or disorder?** SPEC.md doesn't say, and no finite walk can settle either.
   So they are only guesses, and are always printed with a question mark.
+- **Should shared ground count toward the memory limit?** It does: each page that an ant has come
+  near counts in full, though pages that are alike are stored once. So an orderly ant can be stopped
+  while it's using far less than the limit, and a higher `--memory` then costs little.
 
 ## Rules that must always hold
 1. Jumping across patches leaves exactly the grid, the ant and the step count that moving one step
@@ -28,6 +31,9 @@
 - A repeat is sure to be found if it begins before the last sixteenth of the steps (or the last
   512), and two of its laps fit in those. The longest period that's looked for is the memory limit
   over 1,024, so about a million by default.
+- The step at which a repeat is proved, the share that's `looked up` and the guess at a shape depend
+  on which crossings are remembered, and on when the ant walks without them. They're the same on
+  every machine, and making the program faster mustn't change them.
 - `spiral?` means that the ant has gone right round the origin since it was last near it. Otherwise
   `disorder?` means that most of its tiles differ, and `pattern?` that they don't, or that it has
   hardly spread. A symmetric but speckled ant such as `LLRR` counts as disorder.
