@@ -215,7 +215,7 @@ pub inline fn Grid.tidy(edit self) {
 
 inline fn Grid.block_count(self) -> Int { @pages.size() + @nodes.size() }
 
-fn Grid.share_and_sweep(edit self) {
+pub fn Grid.share_and_sweep(edit self) {
   // In disorder, pages that are shared only have to be copied again, so this waits for new ones.
   if @made.size() >= @pages_at_next_sharing {
     for quadrant in 0..4 { @roots[quadrant] = @share(@height, @roots[quadrant]) }

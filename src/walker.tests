@@ -237,6 +237,40 @@ test "and on orderly ground in each layout, with or without enough memory" {
   _ = expect_leaps_change_nothing(Rule.parse(rule), 300_000, each(30_000, plenty))
 }
 
+// A sweep frees the ids that leaps are remembered by. Left to itself, one is too rare to test.
+test "leaps still match the plain version when the grid is often swept" {
+  set_time_limit(120s)
+  rule = each("RL", "LLR".repeat(6), "RRLLLRLLLRRR", `{{{1,8,1},{1,8,1}},{{1,2,1},{0,1,0}}}`)
+  var walker = Walker.new(Rule.parse(rule), plenty)
+  leg = each(7000, 20_000)
+  while walker.steps < 300_000 {
+    walker.leaps.rest_until(0)
+    walker.walk_to(walker.steps + leg)
+    walker.grid.share_and_sweep()
+  }
+
+  expect_plain_result(walker)
+}
+
+test "leaps are forgotten when the memo loses a crossing" {
+  var walker = Walker.new(Rule.parse("RL"), plenty)
+  walker.walk_to(30_000)
+  walker.jump(40_000)
+  expect walker.leaps.hops.size > 100
+
+  // No ant has this pose.
+  losses = walker.memo.losses
+  for n in 0..1000 {
+    junk = Patch { tiles: [u64(n), 0, 0, 0], ant: 0 }
+    hop = patch.Hop { steps: 1, dx: 0, dy: 0 }
+    walker.memo.remember(junk, Crossing { tiles: junk.tiles, next_entrance: 0, hop })
+  }
+
+  expect walker.memo.losses > losses
+  walker.jump(40_000)
+  expect walker.leaps.hops.size == 1
+}
+
 test "a long highway takes little time or memory" {
   ant = tasks.isolated(limits: tasks.Limits { memory: 4 << 20 }, () => {
     var walker = Walker.new(Rule.parse("RL"), plenty)

@@ -20,6 +20,11 @@ expect_line 'painted  233,226,923 cells'
 expect_line 'ant      at (-556, 346), facing south'
 expect_line 'painted  2,099,771 cells'
 
+# This one goes astray if a leap is used after the grid has been swept.
+"$PROGRAM" run RRRRRLRRRRRR --steps 2e8 > out
+expect_line 'ant      at (-2042, -2010), facing south'
+expect_line 'painted  38,873 cells'
+
 "$PROGRAM" run '{{{1,8,1},{1,8,1}},{{1,2,1},{0,1,0}}}' --steps 5e9 > out
 expect_line 'steps    5,000,000,000'
 expect_line 'ant      at (-23087, 27457), facing west, in state 1'
