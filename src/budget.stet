@@ -18,13 +18,25 @@ const bytes_per_period = 1024
 // What one ant may use. Only `max_period` can change what's found, short of running out of memory.
 pub data Budget { max_period: Int, grid_bytes: Int, lap_bytes: Int }
 
-pub fn Budget.alone(limit: Limit) -> Budget { Budget.shared(limit, 1) }
+// Whether this many ants, each of which uses all of the budget, leave room for the program.
+pub spec fn Budget.fits(self, ants: Int, limit: Limit) -> Bool {
+  program_bytes + ants * (fixed_bytes(limit) + @grid_bytes + @lap_bytes) <= limit
+}
+
+pub fn Budget.alone(limit: Limit) -> Budget {
+  claim result.fits(1, limit)
+
+  Budget.shared(limit, 1)
+}
 
 // Returns each ant's budget, when this many are followed at once.
 pub fn Budget.shared(limit: Limit, ants: Int) -> Budget {
   require 1 <= ants <= max_ants(limit)
-  claim program_bytes + ants * (fixed_bytes(limit) + result.grid_bytes + result.lap_bytes) <= limit
+  claim result.fits(ants, limit)
   claim result.grid_bytes >= 4 << 20 and result.lap_bytes > 0
+
+  // However many share the limit, they look for the same periods.
+  claim result.max_period == limit / 1024
 
   spare = (limit - program_bytes) / ants - fixed_bytes(limit)
   Budget {

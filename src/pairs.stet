@@ -1,43 +1,63 @@
 // Studies many rules on several cores, with two ants strolling side by side on each.
 import parallel
-import ./budget { Budget }
+import ./budget { Budget, Limit }
 import ./rule { Rule }
 import ./study { Inquiry, Study }
 
 // A rule's place in the list, and its inquiry.
 type Case { number: Int, inquiry: Inquiry }
 
-// A core takes two cases until either is closed, and hands back any that's still `open`.
-type Job { open: List<Case>, fresh: List<Int> }
+// A core takes one case or two until either is closed, and hands back any that's still `open`.
+type Job { open: List<Case>, fresh: List<Int>, budget: Budget }
 type Progress<T: Owned> { open: List<Case> = [], closed: List<(Int, T)> = [] }
-type Agenda<T: Owned> { begun: Int = 0, progress: Progress<T> }
 
-// Returns what `keep` makes of each rule's study, in order. At most twice `core_count` are under
-// way.
+// How many cores are at work, and how many ants each follows at once.
+pub data Crew { cores: Int, ants_each: Int } where cores >= 1, 1 <= ants_each <= 2
+
+pub fn Crew.seats(self) -> Int { @cores * @ants_each }
+
+type Agenda<T: Owned> {
+  crew: Crew,
+  memory: Limit,
+  budget: Budget,
+  begun: Size = 0,
+  progress: Progress<T>,
+}
+  claim @budget.grid_bytes >= 0 and @budget.lap_bytes >= 0
+  claim @budget.fits(@crew.cores * @crew.ants_each, @memory)
+  // The ants that have been begun and not yet closed never have more than the limit between them.
+  claim @budget.fits(@begun - @progress.closed.size, @memory)
+
+// Returns what `keep` makes of each rule's study, in order. The crew's ants share the memory.
 pub fn study_all<T: Owned + Copy>(
   rules: [Rule],
   steps: Size,
-  budget: Budget,
-  core_count: Int,
+  memory: Limit,
+  crew: Crew,
   keep: pure fn(Study) -> T,
 ) -> List<T> {
+  budget = Budget.shared(memory, crew.seats())
   done = parallel.work_through(
-    Agenda<T> { progress: Progress<T> {} },
-    at_once: core_count,
+    Agenda<T> { crew, memory, budget, progress: Progress<T> {} },
+    at_once: crew.cores,
     next: (edit agenda) => agenda.next_job(rules.size),
-    run: (take job) => work_on(job, number => Inquiry.new(rules[number], steps, budget), keep),
-    finish: (edit agenda, take progress) => {
-      agenda.progress.open.append(take progress.open)
-      agenda.progress.closed.append(take progress.closed)
-    },
+    run: (take job) => work_on(job, rules, steps, keep),
+    finish: (edit agenda, take progress) => agenda.take_back(progress),
   )
 
   done.progress.closed.sorted_by(((number, _)) => number).map(((_, kept)) => kept)
 }
 
 fn Agenda.next_job(edit self, rule_count: Int) -> Job? {
-  var job = Job { open: @progress.open.split_off(max(@progress.open.size - 2, 0)), fresh: [] }
-  while job.open.size + job.fresh.size < 2 and @begun < rule_count {
+  // Each fresh case is counted as begun, and gets the agenda's budget.
+  claim @begun == old @begun + (result?.fresh.size else 0)
+  claim if result is some(job) { job.budget == @budget }
+
+  open = @progress.open.split_off(max(@progress.open.size - @crew.ants_each, 0))
+  var job = Job { open, fresh: [], budget: @budget }
+  while job.open.size + job.fresh.size < @crew.ants_each
+      and @begun < rule_count
+      and @begun - @progress.closed.size < @crew.seats() {
     job.fresh.push(@begun)
     @begun += 1
   }
@@ -45,18 +65,35 @@ fn Agenda.next_job(edit self, rule_count: Int) -> Job? {
   if job.open.is_empty() and job.fresh.is_empty() { none } else { job }
 }
 
+fn Agenda.take_back(edit self, take progress: Progress<T>) {
+  @progress.open.append(take progress.open)
+  @progress.closed.append(take progress.closed)
+}
+
 fn work_on<T: Owned>(
   take job: Job,
-  begin: fn(Int) -> Inquiry,
+  rules: [Rule],
+  steps: Size,
   keep: fn(Study) -> T,
 ) -> Progress<T> {
-  Job { open, fresh } = take job
+  claim before Inquiry.new(_, _, given) { given == job.budget }
+  claim Inquiry.new.calls.size <= job.fresh.size
+
+  // Each case is handed back, as open or as closed.
+  claim result.size() == job.open.size + job.fresh.size
+
+  Job { open, fresh, budget } = take job
+  spec handed_over = open.size
   var progress = Progress<T> { open }
-  for number in fresh {
-    progress.advance(Case { number, inquiry: begin(number) }, keep)
+  for done, number in fresh {
+    invariant progress.size() == handed_over + done
+
+    progress.advance(Case { number, inquiry: Inquiry.new(rules[number], steps, budget) }, keep)
   }
 
   while progress.closed.is_empty() {
+    invariant progress.size() == handed_over + fresh.size
+
     if progress.open.size == 1 {
       progress.open[0].inquiry.stroll_alone()
     } else {
@@ -67,11 +104,18 @@ fn work_on<T: Owned>(
       )
     }
 
-    for case in take progress.open.take() { progress.advance(case, keep) }
+    spec others = progress.closed.size
+    for done, case in take progress.open.take() {
+      invariant progress.size() == others + done
+
+      progress.advance(case, keep)
+    }
   }
 
   progress
 }
+
+spec fn Progress.size(self) -> Int { @open.size + @closed.size }
 
 fn Progress.advance(edit self, take case: Case, keep: fn(Study) -> T) {
   fate = case.inquiry.advance() else return @open.push(case)

@@ -1,13 +1,12 @@
 // Studies every rule of a family, on several cores, within one memory limit.
 import cores
-import parallel
-import ./budget { Budget, Limit }
+import ./budget { Limit }
 import ./census { Census }
 import ./family { Family }
-import ./pairs
+import ./pairs { Crew }
 import ./picture { Picture }
 import ./rule { Rule }
-import ./study { Fate, Study, study }
+import ./study { Fate, Study }
 
 const picture_side = 40
 
@@ -22,6 +21,10 @@ pub data Sighting { rule: Rule, fate: Fate, steps: Int, picture: Picture? }
 
 // Passes the sightings to `deliver` in the family's order, a batch at a time.
 pub fn Plan.carry_out(self, core_count: Int, deliver: fn([Sighting])) {
+  // Ants are only followed by a crew that shares the plan's memory.
+  claim never uses study.Inquiry.new except [pairs.study_all]
+  claim before pairs.study_all(_, _, memory, _, _) { memory == @memory }
+
   ants = min(core_count, budget.max_ants(@memory))
   cores.at_most(ants)
 
@@ -41,30 +44,30 @@ pub fn Plan.carry_out(self, core_count: Int, deliver: fn([Sighting])) {
 // core to itself, and then all of the memory, so that the results don't depend on the number of
 // cores.
 fn Plan.sight_all(self, rules: [Rule], ants: Int) -> List<Sighting> {
-  share = Budget.shared(@memory, ants)
-  var sightings = if 2 * ants <= budget.max_ants(@memory) {
-    half = Budget.shared(@memory, 2 * ants)
-    tries = pairs.study_all(rules, @steps, half, ants, found => @sighting_of(found))
-    parallel.map(tries, first => if first.fate is :out_of_memory {
-      @sight(first.rule, share)
-    } else {
-      first
-    })
-  } else {
-    parallel.map(rules, rule => @sight(rule, share))
+  has_pairs = 2 * ants <= budget.max_ants(@memory)
+  var sightings = @sight_with(Crew { cores: ants, ants_each: if has_pairs { 2 } else { 1 } }, rules)
+  if has_pairs {
+    @try_again(Crew { cores: ants, ants_each: 1 }, edit sightings)
   }
 
-  for edit sighting in sightings {
-    if ants > 1 and sighting.fate is :out_of_memory {
-      sighting = @sight(sighting.rule, Budget.alone(@memory))
-    }
-  }
-
+  if ants > 1 { @try_again(Crew { cores: 1, ants_each: 1 }, edit sightings) }
   sightings
 }
 
-fn Plan.sight(self, rule: Rule, budget: Budget) -> Sighting {
-  @sighting_of(study(rule, @steps, budget))
+fn Plan.try_again(self, crew: Crew, edit sightings: [Sighting]) {
+  var failed = List<Int>()
+  for at, sighting in sightings {
+    if sighting.fate is :out_of_memory { failed.push(at) }
+  }
+
+  if failed.is_empty() { return }
+  for number, sighting in take @sight_with(crew, failed.map(at => sightings[at].rule)) {
+    sightings[failed[number]] = sighting
+  }
+}
+
+fn Plan.sight_with(self, crew: Crew, rules: [Rule]) -> List<Sighting> {
+  pairs.study_all(rules, @steps, @memory, crew, found => @sighting_of(found))
 }
 
 fn Plan.sighting_of(self, found: Study) -> Sighting {

@@ -1,11 +1,16 @@
 import tasks
+import ./budget { Budget }
+
+fn Plan.sight(self, rule: Rule, budget: Budget) -> Sighting {
+  @sighting_of(study.study(rule, @steps, budget))
+}
 
 test "several cores find what each rule's own study does, in order" {
   family = Family { colors: 8, states: none, has_all_turns: false }
   plan = Plan { family, steps: 2000, memory: 1 << 30, has_pictures: false }
   var expected = List<Sighting>(), found = List<Sighting>()
   family.each_rule(rule => {
-    alone = study(rule, plan.steps, Budget.alone(plan.memory))
+    alone = study.study(rule, plan.steps, Budget.alone(plan.memory))
     expected.push(Sighting { rule, fate: alone.fate, steps: alone.walker.steps, picture: none })
   })
 
