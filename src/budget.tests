@@ -1,0 +1,107 @@
+// What's set aside for each part is an estimate. These tests fill the parts up, and are stopped if
+// that takes more.
+import tasks
+import ./ant { Ant, Point }
+import ./balance { Swing }
+import ./grid { Grid, OutOfMemory }
+import ./leap { Leap, Leaps, Square }
+import ./memo { Memo }
+import ./patch { Crossing, Hop, Patch }
+import ./picture
+import ./png
+import ./repeat
+import ./rule { Action, Rule }
+import ./trace { Trace }
+import ./walker { Walker }
+
+const hop = Hop { steps: 1, dx: 0, dy: 0 }
+
+fn largest_rule() -> Rule {
+  most = rule.max_count
+  actions = List.filled(most * most, Action { paint: 1, turn: :right, state: 1 })
+  Rule { states: most, colors: most, actions }
+}
+
+// A memo grows with the crossings that it's given, and this is far more than it ever keeps.
+fn full_memo() -> Memo {
+  var full = Memo.new()
+  for n in 0..300_000 {
+    tiles: [u64; 4] = [u64(n), 0, 0, 0]
+    full.remember(Patch { tiles, ant: 0 }, Crossing { tiles, next_entrance: 0, hop })
+  }
+
+  full
+}
+
+// This has a leap in every slot, and more hops and new pages than an era lasts for.
+fn full_leaps() -> Leaps {
+  var full = Leaps.new()
+  for n in 0..10_000 {
+    square = Square { level: 0, parts: [u32(n), 0, 0, 0], ant: Ant {} }
+    full.hops.grow_by(4, hop)
+    full.remember(Leap {
+      before: square,
+      after: square,
+      steps: 1,
+      swing: Swing.of([]),
+      made: List.filled(32, ant.origin),
+      first_hop: 0,
+      hop_count: 0,
+    })
+  }
+
+  full
+}
+
+test "a walker's parts fit in what's set aside for them, all at their largest" {
+  set_time_limit(120s)
+  were_full = tasks.isolated(limits: tasks.Limits { memory: walker_bytes }, () => {
+    walker = Walker.new(largest_rule(), 1 << 30)
+    var leaps = full_leaps(), memo = full_memo(), garbage = Grid.new(:one_bit, 1 << 30)
+
+    // These stand for the pages that are waiting to be swept.
+    for n in 0..512 { _ = garbage.own_page(Point { x: n % 32, y: n / 32 }) }
+    leaps.enter(0)
+    walker.steps == 0 and leaps.hops.is_empty() and memo.losses > 0
+  })
+
+  expect were_full
+}
+
+test "the longest trace fits in what's set aside for it" {
+  window = 2 * Budget.alone(min_limit).max_period
+  room = fixed_bytes(min_limit) - walker_bytes
+  size = tasks.isolated(limits: tasks.Limits { memory: room }, () => {
+    var trace = Trace.new(1 << 18, window)
+    trace.record(window, see => for step in 1..=window { see(u32(step.trailing_zeros())) })
+    trace.settle()
+    trace.size()
+  })
+
+  expect size == window
+}
+
+// A map takes the most room for each cell as it's regrown, so this tries several sizes.
+test "a lap is given up before it outgrows its share" {
+  lap_bytes = each(10..20) * 100_000
+  (line, blank) = (Rule.parse("NN"), Grid.new(:one_bit, 0))
+  is_given_up = tasks.isolated(limits: tasks.Limits { memory: lap_bytes }, () => {
+    _ = repeat.verify(line, blank, Ant {}, 1 << 20, lap_bytes) catch OutOfMemory(_) { return true }
+    false
+  })
+
+  expect is_given_up
+}
+
+// The built program's code and stacks measure under 6 MB.
+test "the largest picture fits in the rest of the program's share" {
+  set_time_limit(120s)
+  var walker = Walker.new(Rule.parse("LRRRRRLLR"), 1 << 30)
+  walker.walk_to(100_000)
+  bounds = ant.Bounds { low: Point { x: -500, y: -500 }, high: Point { x: 499, y: 499 } }
+  size = tasks.isolated(limits: tasks.Limits { memory: program_bytes - (6 << 20) }, () => {
+    png.encode(picture.draw(walker.grid, 9, bounds, png.side)).size
+  })
+
+  expect size > png.side * png.side
+}
