@@ -1,4 +1,5 @@
 // The plane, and an ant's place on it.
+import ./history { place_of, stepped }
 import ./rule { Action, Turn }
 
 // x grows to the east, and y to the north.
@@ -48,6 +49,8 @@ pub data Ant { at: Point = origin, heading: Heading = :north, state: u8 = 0 }
 
 // Returns the ant once it has turned and stepped.
 pub fn Ant.after(self, action: Action) -> Ant {
+  claim place_of(result) == stepped(place_of(self), action)
+
   heading = @heading.turned(action.turn)
   Ant { at: @at.plus(Point { x: heading.dx, y: heading.dy }), heading, state: action.state }
 }

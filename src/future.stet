@@ -1,30 +1,11 @@
 // What an ant will do from now on, one step at a time and for ever, and why one lap with clear
 // ground ahead settles that. This is all proof, and none of it is built.
-import ./ant { Ant, Bounds, Heading, Point }
+import ./ant { Ant, Point }
 import ./grid { Grid }
-import ./rule { Action, Rule }
+import ./history { Cell, Place, Whole, action_for, cell_of, is_within, moved, place_of, stepped }
+import ./rule { Rule }
 
-// A number of any size, where `every n: Int` would stop at 64 bits.
-pub spec data Whole { value: Int }
-
-// Unlike a Point, a Cell can be any distance away.
-pub spec data Cell { x: Int, y: Int }
-pub spec data Place { at: Cell, heading: Heading, state: u8 }
 pub spec data Scene { rule: Rule, grid: Grid, start: Ant }
-
-pub spec fn cell_of(point: Point) -> Cell { Cell { x: point.x, y: point.y } }
-
-pub spec fn place_of(ant: Ant) -> Place {
-  Place { at: cell_of(ant.at), heading: ant.heading, state: ant.state }
-}
-
-pub spec fn moved(cell: Cell, by_offset: Cell) -> Cell {
-  Cell { x: cell.x + by_offset.x, y: cell.y + by_offset.y }
-}
-
-pub spec fn is_within(cell: Cell, bounds: Bounds) -> Bool {
-  bounds.low.x <= cell.x <= bounds.high.x and bounds.low.y <= cell.y <= bounds.high.y
-}
 
 // The ant after `time` steps.
 pub spec fn ant_at(scene: Scene, time: Int) -> Place {
@@ -47,19 +28,6 @@ pub spec fn color_at(scene: Scene, time: Int, cell: Cell) -> u8 {
 
 pub spec fn ground(grid: Grid, cell: Cell) -> u8 {
   if is_within(cell, grid.extent) { grid.stored_color(Point { x: cell.x, y: cell.y }) } else { 0 }
-}
-
-pub spec fn action_for(rule: Rule, state: u8, color: u8) -> Action {
-  rule.actions.get(state * rule.colors + color) else Action { paint: 0, turn: :straight, state: 0 }
-}
-
-pub spec fn stepped(before: Place, action: Action) -> Place {
-  heading = before.heading.turned(action.turn)
-  Place {
-    at: moved(before.at, Cell { x: heading.dx, y: heading.dy }),
-    heading,
-    state: action.state,
-  }
 }
 
 // Whether, `period` steps after `time`, the ant is `drift` further on, with the same heading and
@@ -166,5 +134,45 @@ pub proof fn clear_from_next(scene: Scene, period: Int, drift: Cell, cell: Cell)
   claim if is_visited(scene, period, moved(cell, drift))
       or is_clear(scene, period, drift, moved(cell, drift)) {
     is_clear(scene, period, drift, cell)
+  }
+}
+
+// Whether the scene is the one that the ant gets to from a blank grid, in `age` steps.
+pub spec fn is_reached(scene: Scene, age: Int) -> Bool {
+  age >= 0 and place_of(scene.start) == history.ant_at(scene.rule, age) and every cell: Cell {
+    ground(scene.grid, cell) == history.color_at(scene.rule, age, cell)
+  }
+}
+
+// What repeats from such a scene is the ant that began on a blank grid.
+pub proof fn repeat_is_in_history(scene: Scene, age: Int, period: Int, drift: Point) {
+  require is_reached(scene, age), period > 0
+  require every time: Whole {
+    if time.value >= 0 { comes_round(scene, period, cell_of(drift), time.value) }
+  }
+
+  claim history.repeats_for_ever(scene.rule, age, period, drift)
+
+  prove every time: Whole {
+    if time.value >= age {
+      history.comes_round(scene.rule, time.value, period, cell_of(drift))
+    }
+  } by {
+    now = Whole { value: time.value - age }
+    prove comes_round(scene, period, cell_of(drift), now.value)
+    future_is_history(scene, age, now.value, ant_at(scene, now.value).at)
+    future_is_history(scene, age, now.value + period, ant_at(scene, now.value + period).at)
+  }
+}
+
+proof fn future_is_history(scene: Scene, age: Int, time: Int, cell: Cell) {
+  require is_reached(scene, age), time >= 0
+  decreases time
+  claim ant_at(scene, time) == history.ant_at(scene.rule, age + time)
+  claim color_at(scene, time, cell) == history.color_at(scene.rule, age + time, cell)
+
+  if time > 0 {
+    future_is_history(scene, age, time - 1, cell)
+    future_is_history(scene, age, time - 1, ant_at(scene, time - 1).at)
   }
 }

@@ -8,11 +8,9 @@
 // This uses single steps, and nothing of the bench, the memo or the search that guessed the period.
 // future.stet has the proof that it's enough.
 import ./ant { Ant, Bounds, Point }
-import ./future {
-  Cell, Scene, Whole, ant_at, cell_of, color_at, comes_round, ground, is_clear, is_clear_for,
-  is_visited, is_within, moved, place_of,
-}
+import ./future { Scene, ant_at, color_at, comes_round, ground, is_clear, is_clear_for, is_visited }
 import ./grid { Grid, OutOfMemory }
+import ./history { Cell, Whole, cell_of, is_within, moved, place_of }
 import ./rule { Rule }
 
 // A cell's share of the lap's map, even while that's being regrown.

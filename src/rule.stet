@@ -1,5 +1,6 @@
 // Rule tables, and the two ways of writing one.
 import scan
+import ./history
 
 // A color and a state each fit in a byte, with one value to spare.
 pub const max_count = 255
@@ -25,6 +26,7 @@ pub data Rule { states: Count, colors: Count, actions: List<Action> }
 
 pub fn Rule.action(self, state: u8, color: u8) -> Action {
   require state < @states, color < @colors
+  claim result == history.action_for(self, state, color)
 
   @actions[Int(state) * @colors + color]
 }

@@ -1,0 +1,116 @@
+// What an ant does from a blank grid, one step at a time. Every claim about jumps, leaps and
+// highways is measured against this, so it calls none of the code. None of it is built.
+import ./ant { Ant, Bounds, Heading, Point }
+import ./rule { Action, Rule, Turn }
+
+// A number of any size, where `every n: Int` would stop at 64 bits.
+pub spec data Whole { value: Int }
+
+// Unlike a Point, a Cell can be any distance away.
+pub spec data Cell { x: Int, y: Int }
+pub spec data Place { at: Cell, heading: Heading, state: u8 }
+
+// The ant after `time` steps.
+pub spec fn ant_at(rule: Rule, time: Int) -> Place {
+  opaque
+
+  decreases max(time, 0)
+
+  if time <= 0 {
+    return Place { at: Cell { x: 0, y: 0 }, heading: :north, state: 0 }
+  }
+
+  before = ant_at(rule, time - 1)
+  stepped(before, action_for(rule, before.state, color_at(rule, time - 1, before.at)))
+}
+
+// A cell's color after `time` steps.
+pub spec fn color_at(rule: Rule, time: Int, cell: Cell) -> u8 {
+  opaque
+
+  decreases max(time, 0)
+  claim result < rule.colors
+
+  if time <= 0 { return 0 }
+  before = ant_at(rule, time - 1)
+  color = color_at(rule, time - 1, cell)
+  if before.at == cell { action_for(rule, before.state, color).paint } else { color }
+}
+
+pub spec fn action_for(rule: Rule, state: u8, color: u8) -> Action {
+  opaque
+
+  claim result.paint < rule.colors and result.state < rule.states
+
+  rule.actions.get(state * rule.colors + color) else Action { paint: 0, turn: :straight, state: 0 }
+}
+
+pub spec fn stepped(before: Place, action: Action) -> Place {
+  heading = turned(before.heading, action.turn)
+  Place { at: moved(before.at, step_to(heading)), heading, state: action.state }
+}
+
+pub spec fn turned(heading: Heading, turn: Turn) -> Heading {
+  match turn {
+    :straight => heading
+    :right => to_the_right(heading)
+    :back => to_the_right(to_the_right(heading))
+    :left => to_the_right(to_the_right(to_the_right(heading)))
+  }
+}
+
+spec fn to_the_right(heading: Heading) -> Heading {
+  match heading {
+    :north => :east
+    :east => :south
+    :south => :west
+    :west => :north
+  }
+}
+
+pub spec fn step_to(heading: Heading) -> Cell {
+  match heading {
+    :north => Cell { x: 0, y: 1 }
+    :east => Cell { x: 1, y: 0 }
+    :south => Cell { x: 0, y: -1 }
+    :west => Cell { x: -1, y: 0 }
+  }
+}
+
+// Whether, at every step from `since` on, the ant will be `drift` further on `period` steps later,
+// with the same heading and state, and on the same color.
+pub spec fn repeats_for_ever(rule: Rule, since: Int, period: Int, drift: Point) -> Bool {
+  period > 0 and every time: Whole {
+    if time.value >= since { comes_round(rule, time.value, period, cell_of(drift)) }
+  }
+}
+
+pub spec fn comes_round(rule: Rule, time: Int, period: Int, drift: Cell) -> Bool {
+  now = ant_at(rule, time)
+  later = ant_at(rule, time + period)
+  later == carried(now, drift)
+    and color_at(rule, time + period, later.at) == color_at(rule, time, now.at)
+}
+
+pub spec fn cell_of(point: Point) -> Cell { Cell { x: point.x, y: point.y } }
+
+pub spec fn place_of(ant: Ant) -> Place {
+  Place { at: cell_of(ant.at), heading: ant.heading, state: ant.state }
+}
+
+pub spec fn moved(cell: Cell, by_offset: Cell) -> Cell {
+  Cell { x: cell.x + by_offset.x, y: cell.y + by_offset.y }
+}
+
+// Where the cell is, measured from the corner.
+pub spec fn seen_from(corner: Cell, cell: Cell) -> Cell {
+  Cell { x: cell.x - corner.x, y: cell.y - corner.y }
+}
+
+pub spec fn carried(ant: Place, by_offset: Cell) -> Place {
+  Place { ..ant, at: moved(ant.at, by_offset) }
+}
+
+pub spec fn is_within(cell: Cell, bounds: Bounds) -> Bool {
+  bounds.low.x <= cell.x <= bounds.high.x and bounds.low.y <= cell.y <= bounds.high.y
+}
