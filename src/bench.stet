@@ -1,6 +1,7 @@
 // The bench, where the ant takes its steps. Tiles are unpacked onto it, to a byte for each cell,
 // and everything else is wall. So a step needs no coordinates.
 import ./ant { Ant, Heading, Point }
+import ./board { Board, board_of, step_for, stride_of }
 import ./compass { Compass }
 import ./page { Page }
 import ./rule { Rule }
@@ -61,6 +62,40 @@ pub type Move { pub readonly paint: u8 = 0, shift: Shift = 0, offset: i16 = 0, r
 
 pub fn Move.heading(self) -> Heading { Heading.all[@shift / 8] }
 
+// A sight is a stance, followed by a color in the low bits.
+fn Move.of(rule: Rule, color_bits: ColorBits, sight: Int) -> Move {
+  proved require 0 <= sight < (4 * rule.states) << color_bits
+  claim result.is_for(rule, color_bits, sight)
+  claim result.row < (4 * rule.states) << color_bits
+
+  (stance_now, color) = (sight >> color_bits, sight % (1 << color_bits))
+  if color >= rule.colors { return Move {} }
+  action = rule.action(u8(stance_now / 4), u8(color))
+  next = Ant { heading: Heading.all[stance_now % 4] }.after(action)
+  Move {
+    paint: action.paint,
+    shift: u8(8 * Int(next.heading)),
+    offset: i16(next.at.y * side + next.at.x),
+    row: u32(stance(next.state, next.heading) << color_bits),
+  }
+}
+
+pub spec fn Move.is_for(self, rule: Rule, color_bits: ColorBits, sight: Int) -> Bool {
+  color = sight % (1 << color_bits)
+  if sight < 0 or color >= rule.colors { return true }
+  step = step_for(rule, sight >> color_bits, u8(color))
+  @paint == step.paint
+    and @shift == 8 * (step.stance % 4)
+    and @offset == stride_of(step.stance)
+    and @row == step.stance << color_bits
+}
+
+pub spec fn are_moves_for(rule: Rule, color_bits: ColorBits, moves: [Move]) -> Bool {
+  rule.colors <= 1 << color_bits
+    and moves.size == (4 * rule.states) << color_bits
+    and every sight, move in moves { move.is_for(rule, color_bits, sight) }
+}
+
 // `paints` and `rows` repeat those fields of the first moves. They're kept beside the cells so that
 // one register finds all three.
 pub data Surface { paints: [u8; 256], rows: [u8; 256], cells: [u8; side * side] }
@@ -69,36 +104,54 @@ pub data Surface { paints: [u8; 256], rows: [u8; 256], cells: [u8; side * side] 
 type Gait = zigzag(Zigzag) | compass(Compass) | by_table
 
 // The methods take the layout, though it never changes, so that a caller can pass a constant.
-pub type Bench { moves: List<Move>, color_bits: ColorBits, gait: Gait, surface: Box<Surface> }
+pub type Bench {
+  pub readonly rule: ProofOnly<Rule>,
+  moves: List<Move>,
+  color_bits: ColorBits,
+  gait: Gait,
+  surface: Box<Surface>,
+}
+  claim are_moves_for(@rule, @color_bits, @moves)
+  claim if @gait is not :by_table {
+    are_copied(@moves, @surface.value.paints, @surface.value.rows)
+  }
+  claim if @gait is :compass(gait) { gait.moves == @moves }
+  claim if @gait is :zigzag(gait) { gait.rule == @rule }
+
+pub spec fn are_copied(moves: [Move], paints: [u8; 256], rows: [u8; 256]) -> Bool {
+  moves.size <= 256
+    and every sight, move in moves { paints[sight] == move.paint and rows[sight] == move.row }
+}
+
+pub spec fn Bench.cells(self) -> [u8] { @surface.value.cells }
+
+pub spec fn Bench.can_walk(self, ant: Pacer) -> Bool { board_of(@cells(), ant.pose).suits(@rule) }
+
+// Whether the bench and the ant are just as single steps from an earlier pair would leave them.
+pub spec fn Bench.has_walked(self, ant: Pacer, earlier: Bench, start: Pacer) -> Bool {
+  @rule == earlier.rule
+    and board_of(earlier.cells(), start.pose).after(@rule, ant.steps - start.steps)
+      == board_of(@cells(), ant.pose)
+}
 
 pub fn Bench.new(rule: Rule) -> Bench {
-  color_bits = (rule.colors - 1).bit_width()
-  var moves = List.filled((rule.states * 4) << color_bits, Move {})
-  for state in 0..rule.states {
-    for heading in Heading.all {
-      for color in 0..rule.colors {
-        action = rule.action(u8(state), u8(color))
-        next = Ant { heading }.after(action)
-        moves[(stance(u8(state), heading) << color_bits) + color] = Move {
-          paint: action.paint,
-          shift: u8(8 * Int(next.heading)),
-          offset: i16(next.at.y * side + next.at.x),
-          row: u32(stance(next.state, next.heading) << color_bits),
-        }
-      }
-    }
-  }
+  claim result.rule == rule and every color in result.cells() { color == wall }
 
+  color_bits = (rule.colors - 1).bit_width()
+  moves = List.filled_by((rule.states * 4) << color_bits, sight => Move.of(rule, color_bits, sight))
   gait = gait_for(rule, moves)
   var surface = Box.of(Surface { paints: [0; 256], rows: [0; 256], cells: [wall; side * side] })
   if gait is not :by_table {
     for sight, move in moves {
+      invariant are_copied(moves[..sight], surface.value.paints, surface.value.rows)
+      invariant every color in surface.value.cells { color == wall }
+
       surface.value.paints[sight] = move.paint
       surface.value.rows[sight] = u8(move.row)
     }
   }
 
-  Bench { moves, color_bits, gait, surface }
+  Bench { rule: proof_only(rule), moves, color_bits, gait, surface }
 }
 
 fn gait_for(rule: Rule, moves: [Move]) -> Gait {
@@ -107,14 +160,39 @@ fn gait_for(rule: Rule, moves: [Move]) -> Gait {
   :compass(gait)
 }
 
+// Returns a word with a bit for each item that passes the test.
+pub fn bits_where<T>(items: [T], passes: fn(T) -> Bool) -> u64 {
+  require items.size <= 64
+  claim every k, item in items { has_bit(result, k) == passes(item) }
+
+  var bits: u64 = 0
+  proof zero_has_no_bits()
+  for at, item in items {
+    invariant every k in 0..64 { has_bit(bits, k) == (k < at and passes(items[k])) }
+
+    proof set_bit_if(bits, at, passes(item))
+    bits |= if passes(item) { u64(1) << at } else { 0 }
+  }
+
+  bits
+}
+
 // Every sight is below this.
 pub fn Bench.sight_kinds(self) -> Int { @moves.size }
 
 // Walks the ant until it stands on a wall, or has taken `limit` more steps.
-pub simd fn Bench.run(edit self, edit ant: Pacer, limit: Int) { @watch(edit ant, limit, _ => true) }
+pub simd fn Bench.run(edit self, edit ant: Pacer, limit: Int) {
+  proved require @can_walk(ant)
+  claim @has_walked(ant, old self, old ant)
+
+  @watch(edit ant, limit, _ => true)
+}
 
 // Does the same, and adds each step to the trace.
 pub simd fn Bench.record(edit self, edit ant: Pacer, limit: Int, edit trace: Trace) {
+  proved require @can_walk(ant)
+  claim @has_walked(ant, old self, old ant)
+
   trace.record(limit, see => @watch(edit ant, limit, sight => {
     see(sight)
     true
@@ -123,6 +201,9 @@ pub simd fn Bench.record(edit self, edit ant: Pacer, limit: Int, edit trace: Tra
 
 // Does the same, and also stops after a step that breaks the trace's period.
 pub simd fn Bench.record_while_periodic(edit self, edit ant: Pacer, limit: Int, edit trace: Trace) {
+  proved require @can_walk(ant)
+  claim @has_walked(ant, old self, old ant)
+
   @watch(edit ant, limit, sight => trace.goes_on_with(sight))
 }
 
@@ -138,6 +219,10 @@ pub fn run_together(
   edit second_ant: Pacer,
   limit: Int,
 ) {
+  proved require first.can_walk(first_ant), second.can_walk(second_ant)
+  claim first.has_walked(first_ant, old first, old first_ant)
+  claim second.has_walked(second_ant, old second, old second_ant)
+
   :zigzag(first_gait) = first.gait else panic("the first ant walks alone")
   :zigzag(second_gait) = second.gait else panic("the second ant walks alone")
   is_ending = limit < zigzag.round
@@ -145,6 +230,11 @@ pub fn run_together(
     if is_ending or faces_along_row(first_ant.pose) { first.run(edit first_ant, 1) }
     if is_ending or faces_along_row(second_ant.pose) { second.run(edit second_ant, 1) }
     return
+  }
+
+  proof {
+    paints_are_copied(first)
+    paints_are_copied(second)
   }
 
   (first_pose, second_pose, steps) = zigzag.run_two(
@@ -162,10 +252,15 @@ pub fn run_together(
 
 // Calls `see` at each step, which is the last if that returns false.
 inline fn Bench.watch(edit self, edit ant: Pacer, limit: Int, see: fn(Sight) -> Bool) {
+  proved require @can_walk(ant)
+  claim @has_walked(ant, old self, old ant)
+
+  proof paints_are_copied(self)
   (after, steps) = match @gait {
     :zigzag(gait) => gait.run(edit @surface.value, ant.pose, limit, see)
-    :compass(gait) if @color_bits == 1 => gait.run(edit @surface.value, 1, ant.pose, limit, see)
-    :compass(gait) => gait.run(edit @surface.value, @color_bits, ant.pose, limit, see)
+    :compass(gait) if @color_bits == 1 =>
+      gait.run(edit @surface.value, @rule, 1, ant.pose, limit, see)
+    :compass(gait) => gait.run(edit @surface.value, @rule, @color_bits, ant.pose, limit, see)
     :by_table => @run_by_table(ant.pose, limit, see)
   }
 
@@ -179,10 +274,22 @@ inline fn Bench.run_by_table(
   limit: Int,
   see: fn(Sight) -> Bool,
 ) -> (Pose, Int) {
+  spec first = board_of(old @cells(), start)
+  proved require first.suits(@rule)
+  claim first.after(@rule, result.1) == board_of(@cells(), result.0)
+
+  spec (rule, color_bits) = (@rule, @color_bits)
+  spec var stance_now = stance_of(start)
   edit cells = @surface.value.cells
   var at: Int = spot_of(start), row = stance_of(start) << @color_bits, steps = 0
   var color = cells[at]
   while steps < limit and color != wall {
+    invariant first.after(rule, steps) == Board { cells, at, stance: stance_now }
+    invariant row == stance_now << color_bits and 0 <= at < cells.size and color == cells[at]
+
+    proof sight_has_its_parts(stance_now, color, color_bits, 4 * rule.states)
+    spec stance_now = step_for(rule, stance_now, color).stance
+
     // Reading all four in advance is faster than waiting to learn which one is next.
     check_inland(at)
     neighbors = u32(cells[at + side])
@@ -258,4 +365,32 @@ inline fn Bench.load_plane(self, layout: Layout, start: Spot, number: Int) -> u6
   south = @surface.value.cells.load_le32(start + 2 * number * side)
   north = @surface.value.cells.load_le32(start + (2 * number + 1) * side)
   u64(south) | (u64(north) << 32)
+}
+
+pub proof fn sight_has_its_parts(stance: Int, color: Int, color_bits: ColorBits, stances: Int) {
+  require 0 <= stance < stances <= 1024
+
+  spec row = stance << color_bits
+  claim row >> color_bits == stance
+  claim if 0 <= color < 1 << color_bits {
+    (row + color) >> color_bits == stance
+      and (row + color) % (1 << color_bits) == color
+      and row | color == row + color
+      and 0 <= row + color < stances << color_bits
+  } by {
+    cases color_bits
+  }
+}
+
+proof fn paints_are_copied(bench: Bench) {
+  claim if bench.gait is :zigzag(gait) { gait.can_paint(bench.surface.value.paints) }
+
+  if bench.gait is :zigzag(gait) {
+    prove every color in 0..bench.rule.colors {
+      bench.surface.value.paints[color] == bench.rule.actions[color].paint
+    } by {
+      sight_has_its_parts(0, color, bench.color_bits, 4)
+      prove bench.moves[color].is_for(bench.rule, bench.color_bits, color)
+    }
+  }
 }

@@ -8,7 +8,7 @@ pub spec data Whole { value: Int }
 
 // Unlike a Point, a Cell can be any distance away.
 pub spec data Cell { x: Int, y: Int }
-pub spec data Place { at: Cell, heading: Heading, state: u8 }
+pub spec data Place { at: Cell, heading: Heading, state: Int }
 
 // The ant after `time` steps.
 pub spec fn ant_at(rule: Rule, time: Int) -> Place {
@@ -37,7 +37,7 @@ pub spec fn color_at(rule: Rule, time: Int, cell: Cell) -> u8 {
   if before.at == cell { action_for(rule, before.state, color).paint } else { color }
 }
 
-pub spec fn action_for(rule: Rule, state: u8, color: u8) -> Action {
+pub spec fn action_for(rule: Rule, state: Int, color: u8) -> Action {
   opaque
 
   claim result.paint < rule.colors and result.state < rule.states
