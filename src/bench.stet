@@ -1,8 +1,9 @@
 // The bench, where the ant takes its steps. Tiles are unpacked onto it, to a byte for each cell,
 // and everything else is wall. So a step needs no coordinates.
 import ./ant { Ant, Heading, Point }
-import ./board { Board, board_of, step_for, stride_of }
+import ./board { Board, board_of, cell_at, color_on, step_for, stride_of }
 import ./compass { Compass }
+import ./history { Cell, moved, seen_from }
 import ./page { Page }
 import ./rule { Rule }
 import ./tile { Layout, Tile }
@@ -314,57 +315,158 @@ pub inline fn Bench.is_on_wall(self, ant: Pose) -> Bool {
 
 // Unpacks a page, with its south-west cell at `start`.
 pub inline fn Bench.lay_page(edit self, layout: Layout, start: Spot, tiles: Page) {
-  page.unpack(layout, tiles, edit @surface.value.cells[start..], side)
+  spec corner = cell_at(start)
+  proved require has_room(layout, start, page.side)
+  claim every cell: Cell {
+    color_on(@cells(), cell)
+      == if page.is_in_rows(layout, page.side, seen_from(corner, cell)) {
+        page.color_on_page(layout, tiles, seen_from(corner, cell))
+      } else {
+        color_on(old @cells(), cell)
+      }
+  }
+
+  page.unpack(layout, tiles, edit @surface.value.cells[start..])
 }
 
 // Packs the page that was laid at `start`, and walls it off.
 pub inline fn Bench.take_up_page(edit self, layout: Layout, start: Spot, edit tiles: Page) {
-  (width, height) = (page.side * layout.width(), page.side * layout.height())
-  edit cells = @surface.value.cells[start..start + (height - 1) * side + width]
-  page.pack(layout, edit tiles, cells, side)
-  for y in 0..height {
-    for x in 0..width { cells[y * side + x] = wall }
+  spec corner = cell_at(start)
+  proved require has_room(layout, start, page.side)
+  proved require every cell: Cell {
+    if page.is_in_rows(layout, page.side, seen_from(corner, cell)) {
+      layout.fits(color_on(@cells(), cell))
+    }
   }
+
+  claim every cell: Cell {
+    if page.is_in_rows(layout, page.side, seen_from(corner, cell)) {
+      color_on(@cells(), cell) == wall
+        and page.color_on_page(layout, tiles, seen_from(corner, cell))
+          == color_on(old @cells(), cell)
+    } else {
+      color_on(@cells(), cell) == color_on(old @cells(), cell)
+    }
+  }
+
+  (width, height) = (page.side * layout.width(), page.side * layout.height())
+  cells = @surface.value.cells[start..start + (height - 1) * side + width]
+  prove every cell: Cell {
+    if page.is_in_rows(layout, page.side, cell) {
+      color_on(cells, cell) == color_on(@cells(), moved(cell, corner))
+    }
+  }
+
+  page.pack(layout, edit tiles, cells)
+  @wall_off(start, width, height)
 }
 
 // Unpacks a tile, with its south-west cell at `start`.
 pub inline fn Bench.lay(edit self, layout: Layout, start: Spot, tile: Tile) {
-  for number in 0..layout.plane_count() {
-    @store_plane(layout, start, number, layout.plane(tile, number))
+  proved require has_room(layout, start, 1)
+  claim is_laid(layout, start, tile, layout.height(), @cells(), old @cells())
+
+  for y in 0..layout.height() {
+    invariant is_laid(layout, start, tile, y, @cells(), old @cells())
+
+    layout.unpack_row(tile, y, edit @surface.value.cells, start + y * side)
   }
 }
 
 // Packs the tile that was laid at `start`.
 pub inline fn Bench.lift(self, layout: Layout, start: Spot) -> Tile {
+  spec corner = cell_at(start)
+  proved require has_room(layout, start, 1)
+  proved require every cell: Cell {
+    if layout.has(seen_from(corner, cell)) { layout.fits(color_on(@cells(), cell)) }
+  }
+
+  claim is_lifted(layout, start, result, layout.height(), @cells())
+
   var packed = tile.blank
-  for number in 0..layout.plane_count() {
-    packed |= layout.of_plane(@load_plane(layout, start, number), number)
+  for y in 0..layout.height() {
+    invariant is_lifted(layout, start, packed, y, @cells())
+
+    prove every x in 0..layout.width() {
+      layout.color_in(packed, x, y) == 0 and layout.fits(@cells().get(start + y * side + x) else 0)
+    } by {
+      prove layout.fits(color_on(@cells(), moved(Cell { x, y }, corner)))
+    }
+
+    packed = layout.with_row(packed, y, @surface.value.cells, start + y * side)
   }
 
   packed
 }
 
-pub inline fn Bench.wall_off(edit self, layout: Layout, start: Spot) {
-  for number in 0..layout.plane_count() {
-    @store_plane(layout, start, number, u64(wall) * tile.lowest_bits)
+pub inline fn Bench.wall_off(edit self, start: Spot, width: Int, height: Int) {
+  proved require 0 < width <= side - start % side, height > 0
+  claim is_walled_off(start, width, height, @cells(), old @cells())
+
+  edit cells = @surface.value.cells[start..start + (height - 1) * side + width]
+  spec before = cells
+  for y in 0..height {
+    invariant every i in 0..cells.size {
+      cells[i] == if i / side < y and i % side < width { wall } else { before[i] }
+    }
+
+    for x in 0..width {
+      invariant every i in 0..cells.size {
+        cells[i] == if i < y * side + x and i % side < width { wall } else { before[i] }
+      }
+
+      cells[y * side + x] = wall
+    }
   }
 }
 
-// A plane is one row of a wide tile, or two rows of a narrow one.
-inline fn Bench.store_plane(edit self, layout: Layout, start: Spot, number: Int, plane: u64) {
-  if layout.width() == 8 {
-    @surface.value.cells.store_le64(start + number * side, plane)
-  } else {
-    @surface.value.cells.store_le32(start + 2 * number * side, u32.wrap(plane))
-    @surface.value.cells.store_le32(start + (2 * number + 1) * side, u32(plane >> 32))
+// Whether a square of tiles fits on the bench, from this spot.
+pub spec fn has_room(layout: Layout, start: Int, tiles: Int) -> Bool {
+  far = moved(cell_at(start), layout.corner_of(Cell { x: tiles, y: tiles }))
+  far.x <= side and far.y <= side
+}
+
+// Whether the first rows of the tile have been laid, and nothing else has changed.
+pub spec fn is_laid(
+  layout: Layout,
+  start: Int,
+  tile: Tile,
+  rows: Int,
+  cells: [u8],
+  before: [u8],
+) -> Bool {
+  every cell: Cell {
+    offset = seen_from(cell_at(start), cell)
+    color_on(cells, cell)
+      == if layout.has(offset) and offset.y < rows {
+        layout.color_in(tile, offset.x, offset.y)
+      } else {
+        color_on(before, cell)
+      }
   }
 }
 
-inline fn Bench.load_plane(self, layout: Layout, start: Spot, number: Int) -> u64 {
-  if layout.width() == 8 { return @surface.value.cells.load_le64(start + number * side) }
-  south = @surface.value.cells.load_le32(start + 2 * number * side)
-  north = @surface.value.cells.load_le32(start + (2 * number + 1) * side)
-  u64(south) | (u64(north) << 32)
+// Whether the tile has the first rows from the bench, and is blank above them.
+pub spec fn is_lifted(layout: Layout, start: Int, tile: Tile, rows: Int, cells: [u8]) -> Bool {
+  every cell: Cell {
+    offset = seen_from(cell_at(start), cell)
+    if layout.has(offset) {
+      layout.color_in(tile, offset.x, offset.y)
+        == if offset.y < rows { color_on(cells, cell) } else { 0 }
+    }
+  }
+}
+
+pub spec fn is_walled_off(start: Int, width: Int, height: Int, cells: [u8], before: [u8]) -> Bool {
+  every cell: Cell {
+    offset = seen_from(cell_at(start), cell)
+    color_on(cells, cell)
+      == if 0 <= offset.x < width and 0 <= offset.y < height {
+        wall
+      } else {
+        color_on(before, cell)
+      }
+  }
 }
 
 pub proof fn sight_has_its_parts(stance: Int, color: Int, color_bits: ColorBits, stances: Int) {

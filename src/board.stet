@@ -2,7 +2,7 @@
 // is built.
 import ./ant { Heading }
 import ./bench { Pose, side, spot_of, stance_of, wall }
-import ./history { action_for, turned }
+import ./history { Cell, action_for, turned }
 import ./rule { Rule }
 
 // The bench's cells, and the ant's spot and stance.
@@ -10,6 +10,13 @@ pub spec data Board { cells: [u8], at: Int, stance: Int }
 
 pub spec fn board_of(cells: [u8], ant: Pose) -> Board {
   Board { cells, at: spot_of(ant), stance: stance_of(ant) }
+}
+
+pub spec fn cell_at(spot: Int) -> Cell { Cell { x: spot % side, y: spot / side } }
+
+// Everything that's off the bench counts as wall.
+pub spec fn color_on(cells: [u8], cell: Cell) -> u8 {
+  if 0 <= cell.x < side { cells.get(cell.y * side + cell.x) else wall } else { wall }
 }
 
 // Whether the rule has an action for the ant's state, and for each color but the wall's.

@@ -6,9 +6,8 @@ test "a page is unpacked to its cells' colors, and packed again" (layout: Layout
     tile = (u64(rng.below(1 << 32)) << 32) | u64(rng.below(1 << 32))
   }
 
-  stride = 70
   var cells = List.filled(64 * stride, u8(0)), packed = [u64.max_value(); area]
-  unpack(layout, page, edit cells, stride)
+  unpack(layout, page, edit cells)
   for y in 0..side * layout.height() {
     for x in 0..side * layout.width() {
       tile = page[y / layout.height() * side + x / layout.width()]
@@ -16,6 +15,6 @@ test "a page is unpacked to its cells' colors, and packed again" (layout: Layout
     }
   }
 
-  pack(layout, edit packed, cells, stride)
+  pack(layout, edit packed, cells)
   expect packed == page
 }

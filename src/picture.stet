@@ -20,6 +20,7 @@ pub fn draw(grid: Grid, colors: rule.Count, bounds: Bounds, side: Int) -> Pictur
     width,
     sums: List.filled(width * height, 0),
     ledger: Ledger.new(),
+    colors: List.filled(page_span * page.stride, 0),
   }
 
   grid.each_root(root => canvas.add(grid, root))
@@ -30,8 +31,15 @@ pub fn draw(grid: Grid, colors: rule.Count, bounds: Bounds, side: Int) -> Pictur
   Picture { width, height, scale, shades }
 }
 
-// `sums` has the total of the colors in each pixel.
-type Canvas { bounds: Bounds, scale: Int, width: Int, sums: List<Int>, ledger: Ledger }
+// `sums` has the total of the colors in each pixel, and `colors` is for unpacking a page.
+type Canvas {
+  bounds: Bounds,
+  scale: Int,
+  width: Int,
+  sums: List<Int>,
+  ledger: Ledger,
+  colors: List<u8>,
+}
 
 // Returns the column and row of a cell's pixel, which may be outside the picture.
 inline fn Canvas.pixel(self, cell: Point) -> Point {
@@ -66,8 +74,7 @@ const page_span = 64
 
 // Adds up each column of cells, as far down as the same row of pixels goes.
 simd fn Canvas.add_page(edit self, grid: Grid, part: Part) {
-  var colors = [u8(0); page_span * page_span]
-  grid.layout.as_constant(layout => page.unpack(layout, grid.page(part.id), edit colors, page_span))
+  grid.layout.as_constant(layout => page.unpack(layout, grid.page(part.id), edit @colors))
 
   cells = grid.cells_of(part)
   var top = cells.high.y
@@ -75,7 +82,7 @@ simd fn Canvas.add_page(edit self, grid: Grid, part: Part) {
     var pixel = @pixel(Point { x: cells.low.x, y: top }), columns = [u16(0); page_span]
     bottom = max(@bounds.high.y - (pixel.y + 1) * @scale + 1, cells.low.y)
     for y in bottom - cells.low.y..=top - cells.low.y {
-      row = colors[y * page_span..(y + 1) * page_span]
+      row = @colors[y * page.stride..y * page.stride + page_span]
       for x in 0..page_span { columns[x] += row[x] }
     }
 

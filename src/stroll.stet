@@ -59,7 +59,7 @@ pub simd fn Stroll.finish(take self, edit bench: Bench, edit grid: Grid) -> Ant 
       } else {
         each_tile_in_field(layout, cells, (index, corner) => {
           tiles[index] = bench.lift(layout, corner)
-          bench.wall_off(layout, corner)
+          bench.wall_off(corner, layout.width(), layout.height())
         })
       }
     }))
