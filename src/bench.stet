@@ -1,9 +1,9 @@
 // The bench, where the ant takes its steps. Tiles are unpacked onto it, to a byte for each cell,
 // and everything else is wall. So a step needs no coordinates.
 import ./ant { Ant, Heading, Point }
-import ./board { Board, board_of, cell_at, color_on, step_for, stride_of }
+import ./board { Board, ant_in, board_of, cell_at, color_on, step_for, stride_of }
 import ./compass { Compass }
-import ./history { Cell, moved, seen_from }
+import ./history { Cell, cell_of, moved, place_of, seen_from }
 import ./page { Page }
 import ./rule { Rule }
 import ./tile { Layout, Tile }
@@ -30,11 +30,15 @@ pub type Pose = u32
 
 // `anchor` is the cell of the grid that's at the bench's south-west corner.
 pub inline fn pose_of(ant: Ant, anchor: Point) -> Pose {
+  claim if 0 <= ant.at.x - anchor.x < side { ant_in(result, cell_of(anchor)) == place_of(ant) }
+
   cell = ant.at.minus(anchor)
   pose(spot(cell.x, cell.y), stance(ant.state, ant.heading))
 }
 
 pub inline fn ant_of(pose: Pose, anchor: Point) -> Ant {
+  claim place_of(result) == ant_in(pose, cell_of(anchor))
+
   Ant {
     at: anchor.plus(cell_on_bench(pose)),
     heading: Heading.all[stance_of(pose) % 4],

@@ -15,6 +15,7 @@ pub spec fn ant_at(rule: Rule, time: Int) -> Place {
   opaque
 
   decreases max(time, 0)
+  claim 0 <= result.state < rule.states
 
   if time <= 0 {
     return Place { at: Cell { x: 0, y: 0 }, heading: :north, state: 0 }
@@ -113,4 +114,30 @@ pub spec fn carried(ant: Place, by_offset: Cell) -> Place {
 
 pub spec fn is_within(cell: Cell, bounds: Bounds) -> Bool {
   bounds.low.x <= cell.x <= bounds.high.x and bounds.low.y <= cell.y <= bounds.high.y
+}
+
+// The cells from the south-west one at `low`, up to but not including the column and row of `end`.
+pub spec data Area { low: Cell, end: Cell }
+
+pub spec fn Area.has(self, cell: Cell) -> Bool {
+  @low.x <= cell.x < @end.x and @low.y <= cell.y < @end.y
+}
+
+pub spec fn Area.moved(self, by_offset: Cell) -> Area {
+  Area { low: moved(@low, by_offset), end: moved(@end, by_offset) }
+}
+
+// Whether every cell that the ant reads, from one time to the other, is in the area.
+pub spec fn stays_within(rule: Rule, since: Int, until: Int, area: Area) -> Bool {
+  0 <= since <= until and every time in since..until { area.has(ant_at(rule, time).at) }
+}
+
+pub proof fn rest_is_unchanged(rule: Rule, since: Int, until: Int, area: Area) {
+  require stays_within(rule, since, until, area)
+  decreases until - since
+  claim every cell: Cell {
+    area.has(cell) or color_at(rule, until, cell) == color_at(rule, since, cell)
+  }
+
+  if since < until { rest_is_unchanged(rule, since, until - 1, area) }
 }

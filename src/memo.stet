@@ -40,10 +40,27 @@ pub type Memo {
 }
 
 // It starts small, since most ants in a survey are soon settled.
-pub fn Memo.new() -> Memo { Memo { slots: List.filled(first_size, Slot {}) } }
+pub fn Memo.new() -> Memo {
+  claim result.known().size == 0
+
+  Memo { slots: List.filled(first_size, Slot {}) }
+}
+
+// Each patch that's remembered, with its crossing.
+pub spec fn Memo.known(self) -> [(Patch, Crossing)] {
+  @entries.map(
+    entry => (
+      Patch { tiles: entry.before, ant: entry.entrance },
+      Crossing { tiles: entry.after, next_entrance: entry.next_entrance, hop: entry.hop },
+    )
+  )
+}
 
 // Trying the sequel first lets the processor go on without waiting for the hash.
 pub inline fn Memo.recall(edit self, patch: Patch) -> Crossing? {
+  claim @known() == old @known()
+  claim if result is some(crossing) { @known().has((patch, crossing)) }
+
   if @entries.is_empty() { return none }
   var index = @entries[@latest].sequel
   if not @entries[index].is_for(patch) {
@@ -65,12 +82,16 @@ pub inline fn Memo.recall(edit self, patch: Patch) -> Crossing? {
 }
 
 inline fn Entry.is_for(self, patch: Patch) -> Bool {
+  claim result == (Patch { tiles: @before, ant: @entrance } == patch)
+
   var difference = u64(@entrance ^ patch.ant)
   for quarter in 0..4 { difference |= @before[quarter] ^ patch.tiles[quarter] }
   difference == 0
 }
 
 pub inline fn Memo.remember(edit self, patch: Patch, crossing: Crossing) {
+  claim every pair in @known() { pair == (patch, crossing) or (old @known()).has(pair) }
+
   @added += 1
   if @added > 2 * @slots.size and @slots.size < max_size { @start_larger() }
 

@@ -2,7 +2,7 @@
 //
 // Number its cells along each row, from the south-west. Each run of eight is a *plane*, and has one
 // cell in each of the word's bytes. So a shift and a mask unpack eight cells into eight bytes.
-import ./history { Cell }
+import ./history { Area, Cell }
 import ./rule
 
 pub type Tile = u64
@@ -175,6 +175,11 @@ pub spec fn Layout.corner_of(self, place: Cell) -> Cell {
     :four_bits => Cell { x: 4 * place.x, y: 4 * place.y }
     :eight_bits => Cell { x: 4 * place.x, y: 2 * place.y }
   }
+}
+
+// The cells of a square of tiles, from the one in this column and row.
+pub spec fn Layout.area_of(self, place: Cell, tiles: Int) -> Area {
+  Area { low: @corner_of(place), end: @corner_of(Cell { x: place.x + tiles, y: place.y + tiles }) }
 }
 
 spec fn byte_of(word: u64, at: Int) -> u8 {
