@@ -8,6 +8,7 @@ import ./ant { Bounds, Point }
 import ./chronicle { Chronicle }
 import ./page { Page }
 import ./pool { Id, Marks, Pool, is_owned, nothing }
+import ./tree { Node }
 import ./tile { Layout, Tile, blank }
 
 // A page's tiles, and its share of the nodes and the lists. It's counted even if it gets shared.
@@ -32,7 +33,6 @@ pub data Part { level: Int, place: Point, id: Id }
 // A root on the highest level covers every cell of its quadrant.
 type Level = Int where 0 <= it <= 20
 
-type Node = [Id; page.area]
 type Recent { place: Point, id: Id }
 
 // No part is this far out, since its cells' coordinates wouldn't fit in an Int.
