@@ -1,7 +1,7 @@
 // What an ant will do from now on, one step at a time and for ever, and why one lap with clear
 // ground ahead settles that. This is all proof, and none of it is built.
 import ./ant { Ant, Point }
-import ./grid { Grid }
+import ./grid { Grid, paint_is_within_extent }
 import ./history { Cell, Place, Whole, action_for, cell_of, is_within, moved, place_of, stepped }
 import ./rule { Rule }
 
@@ -27,7 +27,12 @@ pub spec fn color_at(scene: Scene, time: Int, cell: Cell) -> u8 {
 }
 
 pub spec fn ground(grid: Grid, cell: Cell) -> u8 {
-  if is_within(cell, grid.extent) { grid.stored_color(Point { x: cell.x, y: cell.y }) } else { 0 }
+  opaque
+
+  claim result == grid.color_of(cell)
+  claim is_within(cell, grid.extent) or result == 0 by { paint_is_within_extent(grid, cell) }
+
+  grid.color_of(cell)
 }
 
 // Whether, `period` steps after `time`, the ant is `drift` further on, with the same heading and

@@ -12,8 +12,8 @@ inline fn Walker.move_within(edit self, tiles: Bounds, levels: Int, edit lookout
   @jump_within(tiles, edit lookout)
 }
 
-// Where a square is: the place of its south-west part, its tiles, and its south-west cell and page.
-type Site { level: Int, place: Point, tiles: Bounds, corner: Point, first_page: Point }
+// Where a square is: the place of its south-west part, its tiles, its cells and its first page.
+type Site { level: Int, place: Point, tiles: Bounds, cells: Bounds, first_page: Point }
 
 // Returns the square that has the ant nearest its middle.
 inline fn Walker.site(self, level: Int) -> Site {
@@ -22,11 +22,15 @@ inline fn Walker.site(self, level: Int) -> Site {
   lead = (1 << shift) / 2 - 1
   place = Point { x: (tile.x - lead) >> shift, y: (tile.y - lead) >> shift }
   low = Point { x: place.x << shift, y: place.y << shift }
+  high = low.plus(Point { x: (2 << shift) - 1, y: (2 << shift) - 1 })
   Site {
     level,
     place,
-    tiles: Bounds { low, high: low.plus(Point { x: (2 << shift) - 1, y: (2 << shift) - 1 }) },
-    corner: page.cells_of(@grid.layout, low, 1).low,
+    tiles: Bounds { low, high },
+    cells: Bounds {
+      low: page.cells_of(@grid.layout, low, 1).low,
+      high: page.cells_of(@grid.layout, high, 1).high,
+    },
     first_page: Point { x: low.x >> page.shift, y: low.y >> page.shift },
   }
 }
@@ -34,8 +38,8 @@ inline fn Walker.site(self, level: Int) -> Site {
 inline fn Walker.square(self, site: Site, sockets: [Socket; 4]) -> Square {
   Square {
     level: site.level,
-    parts: @grid.parts(sockets),
-    ant: Ant { ..@ant, at: @ant.at.minus(site.corner) },
+    parts: @grid.parts(sockets, proof_only(site.level), proof_only(history.cell_of(site.place))),
+    ant: Ant { ..@ant, at: @ant.at.minus(site.cells.low) },
   }
 }
 
@@ -56,8 +60,14 @@ inline fn Walker.leap(edit self, outer: Bounds, level: leap.Level, edit lookout:
   if outer != everywhere { @leaps.repeat_hops(number) }
   known = @leaps.get(number)
   for offset in known.made { @grid.count_page(site.first_page.plus(offset)) }
-  @grid.replace_parts(sockets, known.after.parts)
-  @ant = Ant { ..known.after.ant, at: known.after.ant.at.plus(site.corner) }
+  @grid.replace_parts(
+    sockets,
+    known.after.parts,
+    site.cells,
+    proof_only(site.level),
+    proof_only(history.cell_of(site.place)),
+  )
+  @ant = Ant { ..known.after.ant, at: known.after.ant.at.plus(site.cells.low) }
   @steps += known.steps
   @recalled_steps += known.steps
   @balance = known.swing.applied_to(@balance)

@@ -72,11 +72,6 @@ pub inline fn Pool.size(self) -> Int { @blocks.size - @free.size }
 
 pub inline fn Pool.block(self, id: Id) -> edit T { @blocks[id / 2].value }
 
-// The same, in a form that proofs can use.
-pub spec fn Pool.stored<T: Copy>(self, id: Id) -> T? {
-  if id / 2 < @blocks.size { @blocks[id / 2].value } else { none }
-}
-
 // Returns an owned copy of a block.
 pub inline fn Pool.own<T: Copy>(edit self, id: Id) -> Id {
   claim is_owned(result) and not (old self).holds(result) and @holds(result)

@@ -4,6 +4,7 @@
 import ./ant { Ant, Bounds, Point }
 import ./bench { Bench, Pacer, ant_of, pose_of, side, spot }
 import ./grid { Grid }
+import ./history
 import ./page
 import ./patch
 import ./tile { Layout }
@@ -51,8 +52,8 @@ pub simd fn Stroll.make_way(edit self, edit bench: Bench, edit grid: Grid) -> Bo
 pub simd fn Stroll.finish(take self, edit bench: Bench, edit grid: Grid) -> Ant {
   for place in @laid {
     id = grid.own_page(place) catch _ { panic("the page was made before it was laid") }
-    kind = grid.layout
-    grid.edit_page(id, (edit tiles) => kind.as_constant(layout => {
+    var tiles = copy grid.page(id)
+    grid.layout.as_constant(layout => {
       cells = @on_bench(layout, place)
       if field.holds(cells) {
         bench.take_up_page(layout, spot(cells.low.x, cells.low.y), edit tiles)
@@ -62,7 +63,9 @@ pub simd fn Stroll.finish(take self, edit bench: Bench, edit grid: Grid) -> Ant 
           bench.wall_off(corner, layout.width(), layout.height())
         })
       }
-    }))
+    })
+
+    grid.store_page(id, proof_only(history.cell_of(place)), tiles)
   }
 
   ant_of(@ant.pose, @anchor)

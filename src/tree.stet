@@ -49,8 +49,10 @@ pub spec fn Tree.id_at(self, at: Address) -> Id {
   if is_root_place(at.place) { @roots[quadrant_at(at.place)] } else { nothing }
 }
 
-pub spec fn Tree.child(self, node: Id, index: Int) -> Id {
-  parts = @nodes.held(node) else return nothing
+pub spec fn Tree.child(self, node: Id, index: Int) -> Id { child_in(@nodes, node, index) }
+
+pub spec fn child_in(nodes: Pool<Node>, node: Id, index: Int) -> Id {
+  parts = nodes.held(node) else return nothing
   parts.get(index) else nothing
 }
 

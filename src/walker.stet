@@ -5,6 +5,7 @@ import ./ant { Ant, Bounds, Point }
 import ./balance { Swing }
 import ./bench { Bench, Pacer }
 import ./grid { Grid, OutOfMemory, Socket }
+import ./history
 import ./leap { Leap, Leaps, Square }
 import ./lookout { Lookout }
 import ./memo { Memo }
