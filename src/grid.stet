@@ -8,12 +8,13 @@ part proofs/grid
 
 import ./ant { Bounds, Point }
 import ./chronicle { Chronicle }
-import ./history { Cell, cell_of, is_within, moved }
+import ./history { Cell, cell_of, color_at, is_within, moved }
 import ./page { Page }
 import ./pool { Id, Marks, Pool, is_owned, nothing }
 import ./tree {
   Address, Marked, Node, Tree, child_in, index_of, look_at, look_below, page_address, up,
 }
+import ./rule { Rule }
 import ./tile { Layout, Tile, blank }
 
 // A page's tiles, and its share of the nodes and the lists. It's counted even if it gets shared.
@@ -77,6 +78,11 @@ pub spec fn Grid.tree(self) -> Tree {
 
 pub spec fn Grid.color_of(self, cell: Cell) -> u8 {
   @layout.color_of(@tree().tile_at(@layout.tile_of(cell)), cell)
+}
+
+// Whether every cell has the color that this many single steps would leave there.
+pub spec fn Grid.shows(self, rule: Rule, time: Int) -> Bool {
+  every cell: Cell { @color_of(cell) == color_at(rule, time, cell) }
 }
 
 // Whether there has been no sweep since the earlier grid, and so shared ids mean what they did.
