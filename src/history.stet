@@ -123,6 +123,13 @@ pub spec fn Area.has(self, cell: Cell) -> Bool {
   @low.x <= cell.x < @end.x and @low.y <= cell.y < @end.y
 }
 
+pub spec fn Area.holds(self, inner: Area) -> Bool {
+  @low.x <= inner.low.x
+    and @low.y <= inner.low.y
+    and inner.end.x <= @end.x
+    and inner.end.y <= @end.y
+}
+
 pub spec fn Area.moved(self, by_offset: Cell) -> Area {
   Area { low: moved(@low, by_offset), end: moved(@end, by_offset) }
 }

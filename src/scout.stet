@@ -1,7 +1,7 @@
 // Watches an ant for a while, guesses its period, and has the guess verified.
 import ./repeat { Repeat }
 import ./trace { Trace }
-import ./walker { Walker }
+import ./walker { Stretch, Walker }
 
 // The memory that's set aside for each step that's watched.
 pub const step_bytes = 8
@@ -26,21 +26,29 @@ pub fn scout(edit walker: Walker, window: Int, lap_bytes: Int) -> Repeat? {
 // than half the window. Asking only as the trace doubles keeps the cost of wrong guesses in
 // proportion to the window.
 fn watch_until_likely(edit walker: Walker, edit trace: Trace, window: Int) {
-  walker.walk_on_bench((edit bench, edit ant) => {
-    seen = trace.size()
-    next_look = min(1 << seen.bit_width(), window)
-    if seen < window / 2 {
-      bench.record(edit ant, min(next_look, window / 2) - seen, edit trace)
-    } else if seen == 0 {
-      bench.record(edit ant, 1, edit trace)
-    } else {
-      bench.record_while_periodic(edit ant, next_look - seen, edit trace)
-    }
+  proved require walker.is_true()
+  claim walker.is_true() and walker.follows(old walker)
 
-    trace.settle()
-    laps = 2 * trace.period()
-    laps <= window and (trace.size() < next_look or laps > next_look)
-  })
+  walker.watch(
+    edit trace,
+    seen => stretch_from(seen, window),
+    (seen, edit longer) => {
+      longer.settle()
+      (laps, due) = (2 * longer.period(), next_look(seen, window))
+      laps <= window and (longer.size() < due or laps > due)
+    },
+  )
+}
+
+fn next_look(seen: Int, window: Int) -> Int { min(1 << seen.bit_width(), window) }
+
+fn stretch_from(seen: Int, window: Int) -> Stretch {
+  due = next_look(seen, window)
+  if seen < window / 2 {
+    return Stretch { steps: min(due, window / 2) - seen, while_periodic: false }
+  }
+
+  Stretch { steps: due - seen, while_periodic: seen > 0 }
 }
 
 // The ant may have settled into a shorter period just as the trace ended, so this tries the

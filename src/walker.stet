@@ -1,19 +1,24 @@
 // An ant on its grid.
-part leaping
+part leaping, proofs/walker
 
 import ./ant { Ant, Bounds, Point }
 import ./balance { Swing }
 import ./bench { Bench, Pacer }
-import ./grid { Grid, OutOfMemory, Socket }
-import ./history
+import ./grid { Grid, OutOfMemory, Socket, corner_of_square }
+import ./history {
+  Area, Cell, Whole, ant_at, cell_of, color_at, moved, place_of, seen_from, stays_within,
+}
 import ./leap { Leap, Leaps, Square }
 import ./lookout { Lookout }
 import ./memo { Memo }
 import ./page
 import ./patch { Crossing, Patch }
 import ./rule { Rule }
-import ./stroll { Stroll }
-import ./tile { Layout }
+import ./stroll {
+  Stroll, fresh_stroll_is_true, is_at_rest, true_stroll_can_walk, walked_stroll_is_true,
+}
+import ./tile { Layout, Tile }
+import ./trace { Trace }
 
 // A run of jumps is cut off here, since an ant may never leave its square.
 const max_jumps = 64
@@ -33,8 +38,31 @@ pub type Walker {
   leaps: Leaps,
   balance: Int = 4 * balance.trial,
 }
+  claim @bench.rule == @rule and @rule.colors <= 1 << @grid.layout.bits
+  claim is_memo_true(@memo.known(), @rule, @grid.layout)
+
+// Whether the grid and the ant are just as `steps` single steps from a blank grid would leave them.
+pub spec fn Walker.is_true(self) -> Bool { is_at_rest(@bench, @grid, @ant, @steps) }
+
+// The same, while the ant is out on a stroll.
+pub spec fn Walker.is_true_on(self, outing: Outing) -> Bool { @is_true_with(outing.stroll) }
+
+spec fn Walker.is_true_with(self, stroll: Stroll) -> Bool {
+  stroll.is_true(@bench, @grid) and stroll.ant.steps >= @steps
+}
+
+// Whether this is the same ant, and no younger.
+pub spec fn Walker.follows(self, earlier: Walker) -> Bool {
+  @rule == earlier.rule and @steps >= earlier.steps
+}
+
+spec fn is_memo_true(known: [(Patch, Crossing)], rule: Rule, layout: Layout) -> Bool {
+  every pair in known { pair.1.is_true(pair.0, rule, layout) }
+}
 
 pub fn Walker.new(take rule: Rule, grid_bytes: Int) -> Walker {
+  claim result.is_true() and result.rule == rule and result.steps == 0
+
   layout = Layout.for_colors(rule.colors)
   Walker {
     grid: Grid.new(layout, grid_bytes),
@@ -47,24 +75,65 @@ pub fn Walker.new(take rule: Rule, grid_bytes: Int) -> Walker {
 
 pub fn Walker.sight_kinds(self) -> Int { @bench.sight_kinds() }
 
-// Has `walk` move the ant on the bench, again and again until it returns false. The ant is never on
-// a wall when it's called.
-pub fn Walker.walk_on_bench(edit self, walk: fn(edit Bench, edit Pacer) -> Bool) {
-  var goes_on = true
-  while goes_on {
-    var stroll = Stroll.new(@ant, @steps)
-    while goes_on {
+// Some steps to record. If it's `while_periodic`, it ends after a step that breaks the period.
+pub data Stretch { steps: Int, while_periodic: Bool }
+
+// Records one stretch after another, for as long as it `goes_on`. Both closures are given the size
+// that the trace had before the stretch, which a wall may cut short.
+pub fn Walker.watch(
+  edit self,
+  edit trace: Trace,
+  stretch_from: fn(Int) -> Stretch,
+  goes_on: fn(Int, edit Trace) -> Bool,
+) {
+  proved require @is_true()
+  claim @is_true() and @follows(old self)
+
+  var is_watching = true
+  while is_watching {
+    invariant @is_true() and @follows(old self)
+
+    var stroll = @new_stroll()
+    while is_watching {
+      invariant @is_true_with(stroll) and @follows(old self)
+
       is_in_field = stroll.make_way(edit @bench, edit @grid) catch problem {
         @finish(stroll)
         fail problem
       }
 
       if not is_in_field { break }
-      goes_on = walk(edit @bench, edit stroll.ant)
+      seen = trace.size()
+      @record(edit stroll, stretch_from(seen), edit trace)
+      is_watching = goes_on(seen, edit trace)
     }
 
     @finish(stroll)
   }
+}
+
+fn Walker.new_stroll(self) -> Stroll {
+  proved require @is_true()
+  claim @is_true_with(result)
+
+  stroll = Stroll.new(@ant, @steps)
+  proof fresh_stroll_is_true(stroll, @bench, @grid, @ant, @steps)
+  stroll
+}
+
+fn Walker.record(edit self, edit stroll: Stroll, stretch: Stretch, edit trace: Trace) {
+  proved require @is_true_with(stroll)
+  claim @is_true_with(stroll) and @follows(old self)
+
+  spec (before, earlier) = (stroll, @bench)
+  proof true_stroll_can_walk(stroll, @bench, @grid)
+  if stretch.while_periodic {
+    @bench.record_while_periodic(edit stroll.ant, stretch.steps, edit trace)
+  } else {
+    @bench.record(edit stroll.ant, stretch.steps, edit trace)
+  }
+
+  proof walked_stroll_is_true(before, earlier, stroll, @bench, @grid)
 }
 
 pub fn Walker.walk_to(edit self, last_step: Int) {
@@ -100,10 +169,7 @@ pub fn Walker.jump_on(edit self, edit lookout: Lookout) -> Outing? {
     }
   }
 
-  Outing {
-    stroll: Stroll.new(@ant, @steps),
-    last_step: min(@steps + stroll_steps, lookout.last_step),
-  }
+  Outing { stroll: @new_stroll(), last_step: min(@steps + stroll_steps, lookout.last_step) }
 }
 
 // How a move has ended. The ant is `outside` if it can't go on within the tiles that it was given.
@@ -114,41 +180,84 @@ const everywhere = Bounds {
   high: Point { x: Int.max_value(), y: Int.max_value() },
 }
 
+// Whether the walker is true, and got here from the earlier one without reading outside the tiles.
+spec fn Walker.has_moved_within(self, tiles: Bounds, earlier: Walker) -> Bool {
+  @is_true()
+    and @rule == earlier.rule
+    and @grid.is_in_era_of(earlier.grid)
+    and stays_within(@rule, earlier.steps, @steps, area_of(@grid.layout, tiles))
+}
+
+spec fn area_of(layout: Layout, tiles: Bounds) -> Area {
+  Area {
+    low: layout.corner_of(cell_of(tiles.low)),
+    end: layout.corner_of(moved(cell_of(tiles.high), Cell { x: 1, y: 1 })),
+  }
+}
+
 // Crosses one patch after another, each time the one that has the ant nearest its middle.
 fn Walker.jump_within(edit self, tiles: Bounds, edit lookout: Lookout) -> Halt {
-  @grid.layout.as_constant(layout => {
-    var at = @ant.at, entrance = bench.pose_of(@ant, patch.anchor_for(layout, at))
-    var halt = Halt.going
-    for _ in 0..max_jumps {
-      place = patch.place_for(layout, at)
-      if not (tiles.low.x <= place.x < tiles.high.x and tiles.low.y <= place.y < tiles.high.y) {
-        halt = :outside
-        break
-      }
+  proved require @is_true()
+  claim @has_moved_within(tiles, old self)
 
-      crossing = @cross(layout, at, entrance, lookout.last_step) catch _ {
-        halt = :out_of_memory
-        break
-      }
+  @grid.layout.as_constant(layout => @jump_in_layout(layout, tiles, edit lookout))
+}
 
-      at = crossing.hop.from(at)
-      entrance = crossing.next_entrance
-      @steps += crossing.hop.steps
-      @leaps.hops.push(crossing.hop)
-      if @balance < 0 {
-        halt = :overdrawn
-        break
-      }
+inline fn Walker.jump_in_layout(
+  edit self,
+  layout: Layout,
+  tiles: Bounds,
+  edit lookout: Lookout,
+) -> Halt {
+  proved require @is_true(), layout == @grid.layout
+  claim @has_moved_within(tiles, old self)
 
-      if lookout.stops_at(at, @steps) {
-        halt = :stopped
-        break
-      }
+  var at = @ant.at, entrance = bench.pose_of(@ant, patch.anchor_for(layout, at))
+  var halt = Halt.going
+  prove patch.is_entrance(entrance, @rule, layout, @steps) by { cases layout }
+  for _ in 0..max_jumps {
+    invariant @is_true_at(at, entrance, @steps)
+      and @rule == old @rule
+      and @grid.is_in_era_of(old @grid)
+    invariant stays_within(@rule, old @steps, @steps, area_of(layout, tiles))
+
+    place = patch.place_for(layout, at)
+    if not (tiles.low.x <= place.x < tiles.high.x and tiles.low.y <= place.y < tiles.high.y) {
+      halt = :outside
+      break
     }
 
-    @ant = bench.ant_of(entrance, patch.anchor_for(layout, at))
-    halt
-  })
+    crossing = @cross(layout, at, entrance, lookout.last_step) catch _ {
+      halt = :out_of_memory
+      break
+    }
+
+    prove area_of(layout, tiles).holds(layout.area_of(cell_of(place), 2)) by { cases layout }
+    at = crossing.hop.from(at)
+    entrance = crossing.next_entrance
+    @steps += crossing.hop.steps
+    @leaps.hops.push(crossing.hop)
+    if @balance < 0 {
+      halt = :overdrawn
+      break
+    }
+
+    if lookout.stops_at(at, @steps) {
+      halt = :stopped
+      break
+    }
+  }
+
+  @ant = bench.ant_of(entrance, patch.anchor_for(layout, at))
+  halt
+}
+
+// What `is_true` says, of an ant that's kept as its cell and its pose in the patch around it.
+spec fn Walker.is_true_at(self, at: Point, entrance: bench.Pose, time: Int) -> Bool {
+  cell_of(at) == ant_at(@rule, time).at
+    and patch.is_entrance(entrance, @rule, @grid.layout, time)
+    and @grid.shows(@rule, time)
+    and patch.is_bare(@bench, @grid.layout)
 }
 
 inline fn Walker.cross(
@@ -158,17 +267,39 @@ inline fn Walker.cross(
   entrance: bench.Pose,
   last_step: Int,
 ) -> Crossing {
+  proved require @is_true_at(at, entrance, @steps), layout == @grid.layout
+  claim @rule == old @rule and @steps == old @steps and @grid.is_in_era_of(old @grid)
+  claim if succeeds {
+    result.follows(@rule, layout, @steps)
+      and @grid.shows(@rule, @steps + result.hop.steps)
+      and patch.is_bare(@bench, layout)
+  } else {
+    @is_true_at(at, entrance, @steps)
+  }
+
+  spec place = patch.place_around(layout, cell_of(at))
   slots = @grid.patch_slots(patch.place_for(layout, at))
   before = Patch {
     tiles: [@grid.load(slots[0]), @grid.load(slots[1]), @grid.load(slots[2]), @grid.load(slots[3])],
     ant: entrance,
   }
 
+  spec earlier = @grid
+  proof loaded_tiles_are_true(@grid, @rule, @steps, place, before.tiles)
   crossing = @recall_or_walk(layout, before, last_step - @steps)
   @grid.store(slots[0], crossing.tiles[0])
   @grid.store(slots[1], crossing.tiles[1])
   @grid.store(slots[2], crossing.tiles[2])
   @grid.store(slots[3], crossing.tiles[3])
+  proof stored_tiles_are_true(
+    earlier,
+    @grid,
+    @rule,
+    @steps,
+    @steps + crossing.hop.steps,
+    place,
+    crossing.tiles,
+  )
   crossing
 }
 
@@ -178,6 +309,14 @@ inline fn Walker.recall_or_walk(
   before: Patch,
   steps_left: Int,
 ) -> Crossing {
+  proved require before.is_met_at(@rule, layout, @steps),
+    patch.is_bare(@bench, layout),
+    layout == @grid.layout
+  claim result.follows(@rule, layout, @steps) and patch.is_bare(@bench, layout)
+  claim @rule == old @rule and @steps == old @steps and identical(@grid, old @grid)
+
+  spec now = Whole { value: @steps }
+  prove before.is_met_at(@rule, layout, now.value)
   if @memo.recall(before) is some(known) and known.hop.steps <= steps_left {
     @recalled_steps += known.hop.steps
     @balance = balance.after_recalling(@balance, known.hop)
@@ -195,20 +334,47 @@ inline fn Walker.recall_or_walk(
 
 // A stroll ends early at the edge of the bench, or at a page that there's no memory for.
 pub fn Walker.can_stroll_on(edit self, edit outing: Outing) -> Bool {
+  proved require @is_true_on(outing)
+  claim @is_true_on(outing) and @follows(old self)
+
   outing.steps_left() > 0 and (outing.stroll.make_way(edit @bench, edit @grid) catch _ { false })
 }
 
 fn Outing.steps_left(self) -> Int { @last_step - @stroll.ant.steps }
 
 pub fn Walker.stroll_alone(edit self, edit outing: Outing) {
-  while @can_stroll_on(edit outing) { @bench.run(edit outing.stroll.ant, outing.steps_left()) }
+  proved require @is_true_on(outing)
+  claim @is_true_on(outing) and @follows(old self)
+
+  while @can_stroll_on(edit outing) {
+    invariant @is_true_on(outing) and @follows(old self)
+
+    spec (before, earlier) = (outing.stroll, @bench)
+    proof true_stroll_can_walk(before, earlier, @grid)
+    @bench.run(edit outing.stroll.ant, outing.steps_left())
+    proof walked_stroll_is_true(before, earlier, outing.stroll, @bench, @grid)
+  }
 }
 
 pub fn Walker.likes_company(self) -> Bool { @bench.likes_company() }
 
 // Walks two ants that like company until either's stroll is over.
 pub fn Walker.stroll_with(edit self, edit outing: Outing, edit other: Walker, edit others: Outing) {
+  proved require @is_true_on(outing), other.is_true_on(others)
+  claim @is_true_on(outing) and @follows(old self)
+  claim other.is_true_on(others) and other.follows(old other)
+
   while @can_stroll_on(edit outing) and other.can_stroll_on(edit others) {
+    invariant @is_true_on(outing) and @follows(old self)
+    invariant other.is_true_on(others) and other.follows(old other)
+
+    spec (before, earlier) = (outing.stroll, @bench)
+    spec (others_before, others_earlier) = (others.stroll, other.bench)
+    proof {
+      true_stroll_can_walk(before, earlier, @grid)
+      true_stroll_can_walk(others_before, others_earlier, other.grid)
+    }
+
     limit = min(outing.steps_left(), others.steps_left())
     bench.run_together(
       edit @bench,
@@ -217,11 +383,19 @@ pub fn Walker.stroll_with(edit self, edit outing: Outing, edit other: Walker, ed
       edit others.stroll.ant,
       limit,
     )
+
+    proof {
+      walked_stroll_is_true(before, earlier, outing.stroll, @bench, @grid)
+      walked_stroll_is_true(others_before, others_earlier, others.stroll, other.bench, other.grid)
+    }
   }
 }
 
 // Returns whether the lookout stops the ant here.
 pub fn Walker.end_stroll(edit self, take outing: Outing, edit lookout: Lookout) -> Bool {
+  proved require @is_true_on(outing)
+  claim @is_true() and @follows(old self)
+
   @finish(take outing.stroll)
   @balance = balance.trial
   lookout.track.note_stroll()
@@ -229,6 +403,9 @@ pub fn Walker.end_stroll(edit self, take outing: Outing, edit lookout: Lookout) 
 }
 
 fn Walker.finish(edit self, take stroll: Stroll) {
+  proved require @is_true_with(stroll)
+  claim @is_true() and @follows(old self)
+
   @steps = stroll.ant.steps
   @ant = stroll.finish(edit @bench, edit @grid)
   @grid.tidy()

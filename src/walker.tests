@@ -31,10 +31,8 @@ fn expect_plain_result(walker: Walker) {
 }
 
 fn Walker.step(edit self) {
-  @walk_on_bench((edit bench, edit ant) => {
-    bench.run(edit ant, 1)
-    false
-  })
+  var trace = Trace.new(@sight_kinds(), 1)
+  @watch(edit trace, _ => Stretch { steps: 1, while_periodic: false }, (_, edit _) => false)
 }
 
 test "single steps match the plain version" (recipe: Recipe) {
