@@ -61,7 +61,7 @@ test "a walker's parts fit in what's set aside for them, all at their largest" {
 
     // These stand for the pages that are waiting to be swept.
     for n in 0..512 { _ = garbage.own_page(Point { x: n % 32, y: n / 32 }) }
-    leaps.enter(0)
+    leaps.enter(leap.Era {})
     walker.steps == 0 and leaps.hops.is_empty() and memo.losses > 0
   })
 

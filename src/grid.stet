@@ -10,6 +10,7 @@ import ./ant { Bounds, Point }
 import ./chronicle { Chronicle }
 import ./history { Cell, cell_of, color_at, is_within, moved }
 import ./page { Page }
+import ./patch
 import ./pool { Id, Marks, Pool, is_owned, nothing }
 import ./tree {
   Address, Marked, Node, Tree, child_in, index_of, look_at, look_below, page_address, up,
@@ -107,7 +108,8 @@ pub spec fn Grid.has_slot(self, slot: Slot) -> Bool {
 }
 
 pub fn Grid.new(layout: Layout, max_bytes: Int) -> Grid {
-  claim result.layout == layout and every place: Cell { result.tree().tile_at(place) == blank }
+  claim result.layout == layout and result.sweeps == 0
+  claim every place: Cell { result.tree().tile_at(place) == blank }
 
   (pages, nodes) = (Pool.new([blank; page.area]), Pool.new([nothing; page.area]))
   proof tree.blank_tree_is_sound(Tree { pages, nodes, height: 1, roots: [nothing; 4] })
@@ -667,10 +669,14 @@ simd fn Grid.fetch_page(edit self, place: Point) -> Id {
 
 pub inline fn Grid.pages_left(self) -> Int { @max_pages - @made.size() }
 
+pub spec fn Grid.is_same_ground_as(self, earlier: Grid) -> Bool {
+  identical(self, Grid { ..earlier, made: @made })
+}
+
 // Notes that there's a page at a place that had none.
 pub fn Grid.count_page(edit self, place: Point) {
   require @pages_left() > 0
-  claim identical(self, Grid { ..old self, made: @made })
+  claim @is_same_ground_as(old self)
 
   @made.push(place)
 }

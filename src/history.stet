@@ -148,3 +148,56 @@ pub proof fn rest_is_unchanged(rule: Rule, since: Int, until: Int, area: Area) {
 
   if since < until { rest_is_unchanged(rule, since, until - 1, area) }
 }
+
+// A time, and the cell that a part of the grid is measured from.
+pub spec data View { time: Int, corner: Cell }
+
+pub spec fn View.later(self, steps: Int) -> View { View { ..self, time: @time + steps } }
+
+pub spec fn View.ant(self, rule: Rule) -> Place {
+  ant = ant_at(rule, @time)
+  Place { ..ant, at: seen_from(@corner, ant.at) }
+}
+
+pub spec fn View.color(self, rule: Rule, offset: Cell) -> u8 {
+  color_at(rule, @time, moved(offset, @corner))
+}
+
+pub spec fn are_alike(rule: Rule, area: Area, one: View, other: View) -> Bool {
+  one.time >= 0 and other.time >= 0 and one.ant(rule) == other.ant(rule) and every offset: Cell {
+    if area.has(offset) { one.color(rule, offset) == other.color(rule, offset) }
+  }
+}
+
+// An ant that meets the same ground again does the same there.
+pub proof fn walk_is_repeated(rule: Rule, area: Area, one: View, other: View, steps: Int) {
+  require are_alike(rule, area, one, other)
+  require stays_within(rule, one.time, one.time + steps, area.moved(one.corner))
+  decreases max(steps, 0)
+  claim are_alike(rule, area, one.later(steps), other.later(steps))
+  claim stays_within(rule, other.time, other.time + steps, area.moved(other.corner))
+
+  if steps > 0 {
+    walk_is_repeated(rule, area, one, other, steps - 1)
+    step_is_repeated(rule, area, one.later(steps - 1), other.later(steps - 1))
+  }
+}
+
+proof fn step_is_repeated(rule: Rule, area: Area, one: View, other: View) {
+  spec here = one.ant(rule).at
+
+  require are_alike(rule, area, one, other), area.has(here)
+
+  claim are_alike(rule, area, one.later(1), other.later(1))
+
+  prove one.color(rule, here) == other.color(rule, here)
+  prove one.later(1).ant(rule) == other.later(1).ant(rule)
+  prove every offset: Cell {
+    if area.has(offset) {
+      one.later(1).color(rule, offset) == other.later(1).color(rule, offset)
+    }
+  } by {
+    unfold color_at(rule, one.time + 1, moved(offset, one.corner))
+    unfold color_at(rule, other.time + 1, moved(offset, other.corner))
+  }
+}

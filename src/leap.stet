@@ -3,10 +3,17 @@
 //
 // A leap stands for jumps that the memo would all recall. It keeps their hops, so that the lookout
 // and the memo's balance come out just as they would one jump at a time.
+part proofs/leap
+
 import ./ant { Ant, Point }
 import ./balance { Swing }
+import ./grid { color_in_square, offsets_in_square }
+import ./history { Cell, View, place_of, stays_within }
 import ./patch { Hop }
 import ./pool { Id }
+import ./rule { Rule }
+import ./tile { Layout }
+import ./tree { Tree }
 
 // Leaps are made across the parts of this many levels of the grid.
 pub const levels = 2
@@ -32,6 +39,8 @@ pub data Square { level: Int, parts: [Id; 4], ant: Ant }
 
 // This is `==`, but that reads two ids at once, and so has to wait for both to be stored.
 inline fn Square.matches(self, other: Square) -> Bool {
+  claim result == (self == other)
+
   [a, b, c, d] = other.parts
   (@parts[0] ^ a) | (@parts[1] ^ b) | (@parts[2] ^ c) | (@parts[3] ^ d) == 0
     and @level == other.level
@@ -50,23 +59,30 @@ pub data Leap {
   hop_count: Int,
 }
 
+// How many times the grid has been swept, and the memo has had a loss.
+pub data Era { sweeps: Int = 0, losses: Int = 0 }
+
 type Account { credit: Int = trial_credit, rests_until: Int }
 
 // `slots` has 0, or 1 more than the index of a leap that has that hash.
 pub type Leaps {
   pub hops: List<Hop> = [],
-  known: List<Leap> = [],
+  pub readonly known: List<Leap> = [],
   slots: [u16; 1 << slot_bits] = [0; 1 << slot_bits],
-  era: Int = 0,
+  pub readonly era: Era = Era {},
   accounts: [Account; levels],
 }
 
 pub fn Leaps.new() -> Leaps {
+  claim result.known.size == 0 and result.era == Era {}
+
   Leaps { accounts: [Account { rests_until: first_rest }, Account { rests_until: 4 * rest }] }
 }
 
 // Leaps only hold within one era. This mustn't be called while one is being recorded.
-pub inline fn Leaps.enter(edit self, era: Int) {
+pub inline fn Leaps.enter(edit self, era: Era) {
+  claim @era == era and (@known.size == 0 or era == old @era and @known == old @known)
+
   if era == @era and @hops.size < max_hops { return }
   @era = era
   @hops.clear()
@@ -85,6 +101,8 @@ pub inline fn Leaps.is_resting(self, level: Int, recalled_steps: Int) -> Bool {
 
 // Returns the number of the leap from this square, if one is known.
 pub inline fn Leaps.find(edit self, square: Square, recalled_steps: Int) -> Int? {
+  claim if result is some(number) { @known.get(number)?.before == square }
+
   edit account = @accounts[square.level]
   number = Int(@slots[slot_of(square)]) - 1
   if number >= 0 and @known[number].before.matches(square) {
@@ -115,6 +133,8 @@ pub inline fn Leaps.repeat_hops(edit self, number: Int) {
 }
 
 pub fn Leaps.remember(edit self, take leap: Leap) {
+  claim every one in @known { one == leap or (old @known).has(one) }
+
   edit slot = @slots[slot_of(leap.before)]
   if slot > 0 {
     @known[slot - 1] = leap

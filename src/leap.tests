@@ -37,8 +37,8 @@ test "a leap is found only for the very same square" {
 
 test "a leap is known until its era ends" {
   var leaps = leaps_from(square)
-  leaps.enter(0)
+  leaps.enter(Era {})
   expect leaps.find(square, 0) == 0
-  leaps.enter(1)
+  leaps.enter(each(Era { sweeps: 1 }, Era { losses: 1 }))
   expect leaps.find(square, 0) is none
 }

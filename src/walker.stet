@@ -4,11 +4,11 @@ part leaping, proofs/walker
 import ./ant { Ant, Bounds, Point }
 import ./balance { Swing }
 import ./bench { Bench, Pacer }
-import ./grid { Grid, OutOfMemory, Socket, corner_of_square }
+import ./grid { Grid, OutOfMemory, Socket, area_of_square, corner_of_square }
 import ./history {
-  Area, Cell, Whole, ant_at, cell_of, color_at, moved, place_of, seen_from, stays_within,
+  Area, Cell, View, Whole, ant_at, cell_of, color_at, moved, place_of, seen_from, stays_within,
 }
-import ./leap { Leap, Leaps, Square }
+import ./leap { Era, Leap, Leaps, Setting, Square }
 import ./lookout { Lookout }
 import ./memo { Memo }
 import ./page
@@ -19,6 +19,7 @@ import ./stroll {
 }
 import ./tile { Layout, Tile }
 import ./trace { Trace }
+import ./tree { Tree }
 
 // A run of jumps is cut off here, since an ant may never leave its square.
 const max_jumps = 64
@@ -37,9 +38,18 @@ pub type Walker {
   memo: Memo,
   leaps: Leaps,
   balance: Int = 4 * balance.trial,
+  // The grid's trees at some time in the leaps' era, which say what their ids stand for.
+  leaps_trees: ProofOnly<Tree>,
 }
   claim @bench.rule == @rule and @rule.colors <= 1 << @grid.layout.bits
   claim is_memo_true(@memo.known(), @rule, @grid.layout)
+  claim leap.are_true(@leaps.known, Setting {
+    trees: @leaps_trees,
+    layout: @grid.layout,
+    rule: @rule,
+  })
+  claim @leaps.era.sweeps < @grid.sweeps
+    or @leaps.era.sweeps == @grid.sweeps and @grid.tree().keeps_shared(@leaps_trees)
 
 // Whether the grid and the ant are just as `steps` single steps from a blank grid would leave them.
 pub spec fn Walker.is_true(self) -> Bool { is_at_rest(@bench, @grid, @ant, @steps) }
@@ -64,8 +74,10 @@ pub fn Walker.new(take rule: Rule, grid_bytes: Int) -> Walker {
   claim result.is_true() and result.rule == rule and result.steps == 0
 
   layout = Layout.for_colors(rule.colors)
+  grid = Grid.new(layout, grid_bytes)
   Walker {
-    grid: Grid.new(layout, grid_bytes),
+    leaps_trees: proof_only(grid.tree()),
+    grid,
     bench: Bench.new(rule),
     memo: Memo.new(),
     leaps: Leaps.new(),
@@ -137,6 +149,9 @@ fn Walker.record(edit self, edit stroll: Stroll, stretch: Stretch, edit trace: T
 }
 
 pub fn Walker.walk_to(edit self, last_step: Int) {
+  proved require @is_true()
+  claim @is_true() and @follows(old self)
+
   var lookout = Lookout.until(last_step, last_step)
   if @steps < last_step { @travel(edit lookout) }
 }
@@ -144,8 +159,12 @@ pub fn Walker.walk_to(edit self, last_step: Int) {
 // Goes on until the lookout stops the ant, which takes at least one step.
 pub fn Walker.travel(edit self, edit lookout: Lookout) {
   require @steps < lookout.last_step
+  proved require @is_true()
+  claim @is_true() and @follows(old self)
 
   while @jump_on(edit lookout) is some(begun) {
+    invariant @is_true() and @follows(old self)
+
     var outing = begun
     @stroll_alone(edit outing)
     if @end_stroll(outing, edit lookout) { return }
@@ -158,9 +177,15 @@ pub type Outing { stroll: Stroll, last_step: Int }
 
 // Jumps and leaps until the lookout stops the ant, or else until it has to begin a stroll.
 pub fn Walker.jump_on(edit self, edit lookout: Lookout) -> Outing? {
+  proved require @is_true()
+  claim @is_true() and @follows(old self)
+  claim if succeeds and result is some(outing) { @is_true_on(outing) }
+
   loop {
+    invariant @is_true() and @follows(old self)
+
     @grid.tidy()
-    @leaps.enter(@grid.sweeps + @memo.losses)
+    @enter_era()
     match @move_within(everywhere, leap.levels, edit lookout) {
       :going | :outside => {}
       :stopped => return none
@@ -170,6 +195,15 @@ pub fn Walker.jump_on(edit self, edit lookout: Lookout) -> Outing? {
   }
 
   Outing { stroll: @new_stroll(), last_step: min(@steps + stroll_steps, lookout.last_step) }
+}
+
+inline fn Walker.enter_era(edit self) {
+  claim @leaps.era.sweeps == @grid.sweeps
+  claim identical(self, Walker { ..old self, leaps: @leaps, leaps_trees: @leaps_trees })
+
+  proof if @leaps.era.sweeps == @grid.sweeps { known_leaps_are_true(self) }
+  @leaps.enter(Era { sweeps: @grid.sweeps, losses: @memo.losses })
+  @leaps_trees = proof_only(@grid.tree())
 }
 
 // How a move has ended. The ant is `outside` if it can't go on within the tiles that it was given.
@@ -184,6 +218,7 @@ const everywhere = Bounds {
 spec fn Walker.has_moved_within(self, tiles: Bounds, earlier: Walker) -> Bool {
   @is_true()
     and @rule == earlier.rule
+    and @leaps.era == earlier.leaps.era
     and @grid.is_in_era_of(earlier.grid)
     and stays_within(@rule, earlier.steps, @steps, area_of(@grid.layout, tiles))
 }
@@ -219,6 +254,7 @@ inline fn Walker.jump_in_layout(
     invariant @is_true_at(at, entrance, @steps)
       and @rule == old @rule
       and @grid.is_in_era_of(old @grid)
+    invariant @leaps.era == old @leaps.era
     invariant stays_within(@rule, old @steps, @steps, area_of(layout, tiles))
 
     place = patch.place_for(layout, at)

@@ -193,3 +193,100 @@ proof fn look_at_socket(trees: Tree, at: Address) {
   look_at(trees, at)
   look_at(trees, at.parent())
 }
+
+// The color of a cell that's measured from the corner of a square of parts with these ids.
+pub spec fn color_in_square(
+  trees: Tree,
+  layout: Layout,
+  level: Int,
+  ids: [Id],
+  offset: Cell,
+) -> u8 {
+  opaque
+  tile = layout.tile_of(offset)
+  id = ids.get(patch.quarter_at(if level == 0 { up(tile) } else { up(up(tile)) })) else nothing
+  page_id = if level == 0 { id } else { trees.child(id, index_of(up(tile))) }
+  layout.color_of(trees.tile_on(page_id, index_of(tile)), offset)
+}
+
+pub spec fn offsets_in_square(layout: Layout, level: Int) -> history.Area {
+  area_of_square(layout, level, Cell { x: 0, y: 0 })
+}
+
+pub proof fn square_has_its_colors(grid: Grid, level: Int, place: Cell) {
+  require 0 <= level <= 1
+
+  spec corner = area_of_square(grid.layout, level, place).low
+  claim area_of_square(grid.layout, level, place)
+      == offsets_in_square(grid.layout, level).moved(corner) by {
+    cases grid.layout
+  }
+
+  claim every offset: Cell {
+    if offsets_in_square(grid.layout, level).has(offset) {
+      grid.color_of(moved(offset, corner))
+        == color_in_square(grid.tree(), grid.layout, level, grid.square_at(level, place), offset)
+    }
+  } by {
+    if offsets_in_square(grid.layout, level).has(offset) {
+      cell_has_its_color(grid, level, place, offset)
+    }
+  }
+}
+
+proof fn cell_has_its_color(grid: Grid, level: Int, place: Cell, offset: Cell) {
+  require 0 <= level <= 1, offsets_in_square(grid.layout, level).has(offset)
+
+  spec cell = moved(offset, area_of_square(grid.layout, level, place).low)
+  claim grid.color_of(cell)
+    == color_in_square(grid.tree(), grid.layout, level, grid.square_at(level, place), offset)
+
+  (layout, first) = (grid.layout, first_tile_of(level, place))
+  (inner, tile) = (layout.tile_of(offset), layout.tile_of(cell))
+  prove tile == moved(inner, first) by { cases layout }
+  prove every one: Tile { layout.color_of(one, cell) == layout.color_of(one, offset) } by {
+    cases layout
+  }
+
+  prove index_of(tile) == index_of(inner)
+  quarter = if level == 0 { up(inner) } else { up(up(inner)) }
+  prove 0 <= quarter.x < 2 and 0 <= quarter.y < 2 by { cases layout }
+  prove corner_of_square(place, patch.quarter_at(quarter))
+    == if level == 0 { up(tile) } else { up(up(tile)) }
+  prove level == 0 or index_of(up(tile)) == index_of(up(inner))
+  look_at(grid.tree(), page_address(up(tile)))
+}
+
+pub proof fn shared_square_is_settled(grid: Grid, level: Int, place: Cell, sockets: [Socket; 4]) {
+  require 0 <= level <= 1, grid.has_shared_square(level, place, sockets)
+  claim every id in grid.square_at(level, place) { grid.tree().is_settled(level, id) }
+
+  prove every socket in sockets { grid.tree().is_settled(level, grid.tree().id_at(socket.at)) } by {
+    look_at_socket(grid.tree(), socket.at)
+    if level == 1 {
+      look_below(grid.tree(), socket.at)
+      prove every index in 0..64 {
+        id = grid.tree().id_at(socket.at.child(index))
+        not is_owned(id) and grid.tree().pages.holds(id)
+      } by {
+        look_at(grid.tree(), socket.at.child(index))
+      }
+    }
+  }
+}
+
+// Until a sweep, settled ids go on standing for the same colors.
+pub proof fn settled_square_stays(
+  earlier: Tree,
+  trees: Tree,
+  layout: Layout,
+  level: Int,
+  ids: [Id; 4],
+) {
+  require trees.keeps_shared(earlier), every id in ids { earlier.is_settled(level, id) }
+  claim every id in ids { trees.is_settled(level, id) }
+  claim every offset: Cell {
+    color_in_square(trees, layout, level, ids, offset)
+      == color_in_square(earlier, layout, level, ids, offset)
+  }
+}

@@ -60,3 +60,51 @@ proof fn stored_tiles_are_true(
     prove earlier.color_of(cell) == color_at(rule, time, cell)
   }
 }
+
+spec fn Walker.setting(self) -> Setting {
+  Setting { trees: @grid.tree(), layout: @grid.layout, rule: @rule }
+}
+
+proof fn known_leaps_are_true(walker: Walker) {
+  require walker.leaps.era.sweeps == walker.grid.sweeps
+  claim leap.are_true(walker.leaps.known, walker.setting())
+
+  earlier = Setting { ..walker.setting(), trees: walker.leaps_trees }
+  leap.leaps_stay_true(walker.leaps.known, earlier, walker.grid.tree())
+}
+
+proof fn replaced_parts_are_true(
+  earlier: Grid,
+  after: Grid,
+  rule: Rule,
+  site: Site,
+  time: Int,
+  known: Leap,
+) {
+  spec (layout, place) = (earlier.layout, cell_of(site.place))
+  spec setting = Setting { trees: earlier.tree(), layout, rule }
+
+  require earlier.shows(rule, time), site.is_square_in(layout), known.before.level == site.level
+  require known.has_settled_parts(setting), known.follows(setting, site.view(time))
+  require after.is_in_era_of(earlier), after.square_at(site.level, place) == known.after.parts
+  require every cell: Cell {
+    site.area(layout).has(cell) or after.color_of(cell) == earlier.color_of(cell)
+  }
+
+  claim after.shows(rule, time + known.steps)
+  claim stays_within(rule, time, time + known.steps, site.area(layout))
+
+  view = site.view(time + known.steps)
+  grid.square_has_its_colors(after, site.level, place)
+  leap.square_stays(known.after, setting, after.tree())
+  prove known.after.is_met(Setting { ..setting, trees: after.tree() }, view)
+  history.rest_is_unchanged(rule, time, view.time, site.area(layout))
+  prove every cell: Cell { after.color_of(cell) == color_at(rule, view.time, cell) } by {
+    offset = seen_from(view.corner, cell)
+    if site.area(layout).has(cell) {
+      prove after.color_of(moved(offset, view.corner)) == view.color(rule, offset)
+    } else {
+      prove earlier.color_of(cell) == color_at(rule, time, cell)
+    }
+  }
+}
