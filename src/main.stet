@@ -68,11 +68,18 @@ fn main() -> u8 {
 }
 
 fn run(rule_text: Str, options: Run) -> u8 {
+  claim before study(_, _, budget) { budget.fits(1, options.memory.bytes) }
+
+  // The study that's printed is of the rule that was asked for.
+  claim before report.entry(shown, _) {
+    any Rule.parse(text) returned asked { text == rule_text and shown.walker.rule == asked }
+  }
+
   rule = Rule.parse(rule_text) catch problem { return complain(bad_usage, problem.message) }
   var found = study(rule, options.steps.count, Budget.alone(options.memory.bytes))
   var is_cut_short = found.fate is :out_of_memory
   if options.keep_going and not is_cut_short {
-    found.walker.walk_to(options.steps.count) catch OutOfMemory(_) { is_cut_short = true }
+    found.walk_to(options.steps.count) catch OutOfMemory(_) { is_cut_short = true }
   }
 
   census = Census.of(found.walker.grid)

@@ -19,6 +19,11 @@ const cell_bytes = 100
 // Only `verify` makes one.
 pub type Repeat { pub readonly period: Int, pub readonly drift: Point }
 
+// Whether the ant that began on a blank grid repeats like this for ever, from this step on.
+pub spec fn Repeat.is_true_of(self, rule: Rule, steps: Int) -> Bool {
+  history.repeats_for_ever(rule, steps, @period, @drift)
+}
+
 // `painted` has each cell that the lap visits, with the color that it leaves there. `bounds` holds
 // those, and all of the grid's paint.
 type Lap { ant: Ant, painted: Map<Point, u8>, bounds: Bounds }

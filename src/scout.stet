@@ -1,4 +1,5 @@
 // Watches an ant for a while, guesses its period, and has the guess verified.
+import ./future { Scene }
 import ./repeat { Repeat }
 import ./trace { Trace }
 import ./walker { Stretch, Walker }
@@ -9,8 +10,14 @@ pub const step_bytes = 8
 // Takes at most `window` single steps. If the ant is already repeating itself for good, with a
 // period of up to half the window, it returns that repeat.
 pub fn scout(edit walker: Walker, window: Int, lap_bytes: Int) -> Repeat? {
+  proved require walker.is_true()
+  claim if succeeds and result is some(found) { found.is_true_of(walker.rule, walker.steps) }
+  claim walker.is_true() and walker.follows(old walker)
+
   var trace = Trace.new(walker.sight_kinds(), window)
   while trace.size() < window {
+    invariant walker.is_true() and walker.follows(old walker)
+
     watch_until_likely(edit walker, edit trace, window)
 
     // The period can only grow from here.
@@ -54,13 +61,24 @@ fn stretch_from(seen: Int, window: Int) -> Stretch {
 // The ant may have settled into a shorter period just as the trace ended, so this tries the
 // factors.
 fn shortest_repeat(walker: Walker, period: Int, lap_bytes: Int) -> Repeat? {
-  whole = try repeat.verify(walker.rule, walker.grid, walker.ant, period, lap_bytes)
+  proved require walker.is_true()
+  claim if succeeds and result is some(found) { found.is_true_of(walker.rule, walker.steps) }
+
+  whole = try verify(walker, period, lap_bytes)
   for factor in 1..=period / 2 {
     if period % factor != 0 { continue }
-    if repeat.verify(walker.rule, walker.grid, walker.ant, factor, lap_bytes) is some(shorter) {
-      return shorter
-    }
+    if verify(walker, factor, lap_bytes) is some(shorter) { return shorter }
   }
 
   whole
+}
+
+fn verify(walker: Walker, period: Int, lap_bytes: Int) -> Repeat? {
+  proved require walker.is_true()
+  claim if succeeds and result is some(found) { found.is_true_of(walker.rule, walker.steps) }
+
+  found = try repeat.verify(walker.rule, walker.grid, walker.ant, period, lap_bytes)
+  spec scene = Scene { rule: walker.rule, grid: walker.grid, start: walker.ant }
+  proof future.repeat_is_in_history(scene, walker.steps, period, found.drift)
+  found
 }

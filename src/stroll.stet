@@ -6,7 +6,7 @@ part proofs/stroll
 import ./ant { Ant, Bounds, Point }
 import ./bench { Bench, Pacer, ant_of, pose_of, side, spot, spot_of, stance_of, wall }
 import ./board { ant_in, board_of, cell_at, color_on, widened }
-import ./grid { Grid, page_has_its_tiles, unused_column }
+import ./grid { Grid, unused_column }
 import ./history { Area, Cell, ant_at, cell_of, color_at, moved, place_of, seen_from }
 import ./page { Page }
 import ./patch
@@ -64,10 +64,11 @@ pub simd fn Stroll.make_way(edit self, edit bench: Bench, edit grid: Grid) -> Bo
   proof wall_is_not_laid(self, bench, grid)
   id = grid.own_page(place)
   @laid.push(place)
-  grid.layout.as_constant(layout => lay_page(edit bench, layout, @anchor, place, grid.page(id)))
+  tiles = grid.page(id)
+  grid.layout.as_constant(layout => lay_page(edit bench, layout, @anchor, place, tiles))
   proof {
-    page_has_its_tiles(grid, cell_of(place))
-    page_is_laid(before, bare, earlier, self, bench, grid, place, grid.page(id))
+    tree.look_at(grid.tree(), page_address(cell_of(place)))
+    page_is_laid(before, bare, earlier, self, bench, grid, place, tiles)
   }
 
   true
@@ -88,7 +89,7 @@ pub simd fn Stroll.finish(take self, edit bench: Bench, edit grid: Grid) -> Ant 
     proof laid_colors_fit(self, @laid[done..], bench, grid)
     id = grid.own_page(place) catch _ { panic("the page was made before it was laid") }
     var tiles = copy grid.page(id)
-    proof page_has_its_tiles(grid, cell_of(place))
+    proof tree.look_at(grid.tree(), page_address(cell_of(place)))
     spec stale = tiles
     grid.layout.as_constant(layout => take_up_page(edit bench, layout, @anchor, place, edit tiles))
     grid.store_page(id, proof_only(cell_of(place)), tiles)

@@ -10,12 +10,32 @@ import ./walker { Outing, Walker }
 
 pub type Fate = repeats(Repeat) | open(Shape) | out_of_memory
 
+// A highway or a loop has to be true from this step on. The other fates promise nothing.
+pub spec fn Fate.is_true_of(self, rule: Rule, steps: Int) -> Bool {
+  if self is :repeats(found) { found.is_true_of(rule, steps) }
+}
+
 // The walker is left where the study ended.
-pub data Study { walker: Walker, fate: Fate }
+pub type Study { pub readonly walker: Walker, pub readonly fate: Fate }
+  // The grid and the ant are just as single steps would leave them, even if memory ran out.
+  claim @walker.is_true()
+  claim @fate.is_true_of(@walker.rule, @walker.steps)
+
+// Takes the ant further, whatever its fate.
+pub fn Study.walk_to(edit self, steps: Size) {
+  claim @walker.rule == old @walker.rule
+
+  @walker.walk_to(steps)
+}
 
 pub fn study(take rule: Rule, steps: Size, budget: Budget) -> Study {
+  claim result.walker.rule == rule
+
+  spec given = rule
   var inquiry = Inquiry.new(rule, steps, budget)
   loop {
+    invariant inquiry.walker.rule == given
+
     if inquiry.advance() is some(fate) { return inquiry.ended(fate) }
     inquiry.stroll_alone()
   }
@@ -32,8 +52,15 @@ pub type Inquiry {
   budget: Budget,
   outing: Outing? = none,
 }
+  claim if @outing is some(outing) { @walker.is_true_on(outing) } else { @walker.is_true() }
+
+pub spec fn Inquiry.can_end_with(self, fate: Fate) -> Bool {
+  @outing is none and fate.is_true_of(@walker.rule, @walker.steps)
+}
 
 pub fn Inquiry.new(take rule: Rule, steps: Size, budget: Budget) -> Inquiry {
+  claim result.walker.rule == rule
+
   last_look = max(steps - window(steps, budget), 0)
   Inquiry {
     walker: Walker.new(rule, budget.grid_bytes),
@@ -45,12 +72,22 @@ pub fn Inquiry.new(take rule: Rule, steps: Size, budget: Budget) -> Inquiry {
 
 // Returns the ant's fate, or none if it has paused.
 pub fn Inquiry.advance(edit self) -> Fate? {
+  claim @walker.rule == old @walker.rule
+  claim if result is some(fate) { @can_end_with(fate) }
+
   @follow() catch OutOfMemory(_) { some(Fate.out_of_memory) }
 }
 
-pub fn Inquiry.ended(take self, fate: Fate) -> Study { Study { walker: take @walker, fate } }
+pub fn Inquiry.ended(take self, fate: Fate) -> Study {
+  proved require @can_end_with(fate)
+  claim result.walker.rule == @walker.rule
+
+  Study { walker: take @walker, fate }
+}
 
 pub fn Inquiry.stroll_alone(edit self) {
+  claim @walker.rule == old @walker.rule
+
   edit outing = @outing else panic("the inquiry hasn't paused")
   @walker.stroll_alone(edit outing)
 }
@@ -65,8 +102,13 @@ pub fn Inquiry.stroll_with(edit self, edit other: Inquiry) {
 // The scout is sent out whenever the ant is twice as old or half as far out again, so a highway is
 // caught before it has eaten much memory. It also has the last steps.
 fn Inquiry.follow(edit self) -> Fate? {
+  claim @walker.rule == old @walker.rule
+  claim if fails { @outing is none } else if result is some(fate) { @can_end_with(fate) }
+
   last_look = @lookout.last_step
-  while @walker.steps < last_look {
+  while @outing is not none or @walker.steps < last_look {
+    invariant @walker.rule == old @walker.rule
+
     if not @travel() { return none }
 
     reach = @walker.ant.at.distance()
@@ -87,7 +129,12 @@ fn Inquiry.follow(edit self) -> Fate? {
 
 // Returns true once the lookout stops the ant, or false to pause.
 fn Inquiry.travel(edit self) -> Bool {
+  claim @walker.rule == old @walker.rule
+  claim if fails or result { @outing is none }
+
   loop {
+    invariant @walker.rule == old @walker.rule
+
     if @outing is none { @outing = @walker.jump_on(edit @lookout) }
     var outing = @outing.take() else return true
     if @walker.likes_company() and @walker.can_stroll_on(edit outing) {

@@ -17,7 +17,13 @@ const max_batch_actions = 1 << 18
 pub data Plan { family: Family, steps: Size, memory: Limit, has_pictures: Bool }
 
 // What's kept of a study, once its grid has been freed.
-pub data Sighting { rule: Rule, fate: Fate, steps: Int, picture: Picture? }
+pub type Sighting {
+  pub readonly rule: Rule,
+  pub readonly fate: Fate,
+  pub readonly steps: Int,
+  pub readonly picture: Picture?,
+}
+  claim @fate.is_true_of(@rule, @steps)
 
 // Passes the sightings to `deliver` in the family's order, a batch at a time.
 pub fn Plan.carry_out(self, core_count: Int, deliver: fn([Sighting])) {

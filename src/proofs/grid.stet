@@ -31,16 +31,6 @@ pub proof fn paint_is_within_extent(grid: Grid, cell: Cell) {
   look_at(grid.tree(), page_address(up(grid.layout.tile_of(cell))))
 }
 
-// What `page` gives, for a page that's on the grid.
-pub proof fn page_has_its_tiles(grid: Grid, place: Cell) {
-  spec id = grid.tree().id_at(page_address(place))
-  claim every tile: Cell {
-    if up(tile) == place { grid.page(id)[index_of(tile)] == grid.tree().tile_at(tile) }
-  }
-
-  look_at(grid.tree(), page_address(place))
-}
-
 spec fn address_above(place: Point, level: Level) -> Address {
   Address { level, place: cell_of(above(place, level)) }
 }
