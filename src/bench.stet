@@ -148,9 +148,6 @@ pub fn Bench.new(rule: Rule) -> Bench {
   var surface = Box.of(Surface { paints: [0; 256], rows: [0; 256], cells: [wall; side * side] })
   if gait is not :by_table {
     for sight, move in moves {
-      invariant are_copied(moves[..sight], surface.value.paints, surface.value.rows)
-      invariant every color in surface.value.cells { color == wall }
-
       surface.value.paints[sight] = move.paint
       surface.value.rows[sight] = u8(move.row)
     }
@@ -171,11 +168,7 @@ pub fn bits_where<T>(items: [T], passes: fn(T) -> Bool) -> u64 {
   claim every k, item in items { has_bit(result, k) == passes(item) }
 
   var bits: u64 = 0
-  proof zero_has_no_bits()
   for at, item in items {
-    invariant every k in 0..64 { has_bit(bits, k) == (k < at and passes(items[k])) }
-
-    proof set_bit_if(bits, at, passes(item))
     bits |= if passes(item) { u64(1) << at } else { 0 }
   }
 
@@ -237,6 +230,7 @@ pub fn run_together(
     return
   }
 
+  // A zigzag's sight in stance 0 is just the color, so that's how it finds its paint.
   proof {
     paints_are_copied(first)
     paints_are_copied(second)
@@ -260,7 +254,6 @@ inline fn Bench.watch(edit self, edit ant: Pacer, limit: Int, see: fn(Sight) -> 
   proved require @can_walk(ant)
   claim @has_walked(ant, old self, old ant)
 
-  proof paints_are_copied(self)
   (after, steps) = match @gait {
     :zigzag(gait) => gait.run(edit @surface.value, ant.pose, limit, see)
     :compass(gait) if @color_bits == 1 =>
@@ -414,13 +407,7 @@ pub inline fn Bench.wall_off(edit self, start: Spot, width: Int, height: Int) {
       cells[i] == if i / side < y and i % side < width { wall } else { before[i] }
     }
 
-    for x in 0..width {
-      invariant every i in 0..cells.size {
-        cells[i] == if i < y * side + x and i % side < width { wall } else { before[i] }
-      }
-
-      cells[y * side + x] = wall
-    }
+    for x in 0..width { cells[y * side + x] = wall }
   }
 }
 
@@ -483,20 +470,9 @@ pub proof fn sight_has_its_parts(stance: Int, color: Int, color_bits: ColorBits,
       and (row + color) % (1 << color_bits) == color
       and row | color == row + color
       and 0 <= row + color < stances << color_bits
-  } by {
-    cases color_bits
   }
 }
 
 proof fn paints_are_copied(bench: Bench) {
   claim if bench.gait is :zigzag(gait) { gait.can_paint(bench.surface.value.paints) }
-
-  if bench.gait is :zigzag(gait) {
-    prove every color in 0..bench.rule.colors {
-      bench.surface.value.paints[color] == bench.rule.actions[color].paint
-    } by {
-      sight_has_its_parts(0, color, bench.color_bits, 4)
-      prove bench.moves[color].is_for(bench.rule, bench.color_bits, color)
-    }
-  }
 }

@@ -169,18 +169,6 @@ proof fn step_follows_history(
   }
 
   claim next.shows(rule, time + 1, anchor, area)
-
-  color = color_on(first.cells, here)
-  prove color == first.cells[first.at]
-  prove color == color_at(rule, time, moved(here, anchor))
-  step = step_for(rule, first.stance, color)
-  action = action_for(rule, first.stance / 4, color)
-  prove step.paint == action.paint
-    and step.stance / 4 == action.state
-    and heading_of(step.stance) == turned(heading_of(first.stance), action.turn)
-  prove cell_at(next.at) == moved(here, history.step_to(heading_of(step.stance)))
-  prove ant_on(next.at, next.stance, anchor) == ant_at(rule, time + 1)
-  prove color_at(rule, time + 1, moved(here, anchor)) == step.paint
 }
 
 pub spec fn is_color_or_wall(rule: Rule, color: u8) -> Bool { color < rule.colors or color == wall }

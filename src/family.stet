@@ -22,7 +22,6 @@ pub fn Family.each_rule(self, visit: fn(Rule)) {
   choices = @choices()
   var wheels = List.filled((@states else 1) * @colors, 0)
   loop {
-    invariant @is_setting(wheels)
     invariant every rule: Rule {
       list(rule) called == (@has(rule) and is_listed(rule) and is_before(@setting_of(rule), wheels))
     }

@@ -112,7 +112,6 @@ pub fn Grid.new(layout: Layout, max_bytes: Int) -> Grid {
   claim every place: Cell { result.tree().tile_at(place) == blank }
 
   (pages, nodes) = (Pool.new([blank; page.area]), Pool.new([nothing; page.area]))
-  proof tree.blank_tree_is_sound(Tree { pages, nodes, height: 1, roots: [nothing; 4] })
   Grid { layout, made: Chronicle.new(), pages, nodes, max_pages: max_bytes / page_bytes }
 }
 
@@ -165,7 +164,6 @@ pub inline fn Grid.load(self, slot: Slot) -> Tile {
   proved require @has_slot(slot)
   claim result == @tree().tile_at(slot.place)
 
-  proof look_at(@tree(), page_address(up(slot.place)))
   @pages.block(slot.page)[slot.index]
 }
 
@@ -178,7 +176,6 @@ pub inline fn Grid.store(edit self, slot: Slot, tile: Tile) {
   }
 
   spec before = @tree()
-  proof look_at(before, page_address(up(slot.place)))
   @pages.block(slot.page)[slot.index] = tile
   proof tree.page_is_edited(before, Tree { ..before, pages: @pages }, up(slot.place))
 }
@@ -206,7 +203,6 @@ pub inline fn Grid.store_page(edit self, id: Id, place: ProofOnly<Cell>, tiles: 
   }
 
   spec before = @tree()
-  proof look_at(before, page_address(place))
   edit stored = @pages.block(id)
   stored = tiles
   proof tree.page_is_edited(before, Tree { ..before, pages: @pages }, place)
@@ -215,11 +211,9 @@ pub inline fn Grid.store_page(edit self, id: Id, place: ProofOnly<Cell>, tiles: 
 pub fn Grid.color(self, cell: Point) -> u8 {
   claim result == @color_of(cell_of(cell))
 
-  proof paint_is_within_extent(self, cell_of(cell))
   if not @extent.has(cell) { return 0 }
   place = Point { x: cell.x >> @layout.x_shift, y: cell.y >> @layout.y_shift }
-  prove cell_of(place) == @layout.tile_of(cell_of(cell)) by { cases @layout }
-  proof look_at(@tree(), page_address(up(cell_of(place))))
+  prove cell_of(place) == @layout.tile_of(cell_of(cell))
   @layout.color(@page(@find_page(above(place, 1)))[index_in_parent(place)], cell.x, cell.y)
 }
 
@@ -229,7 +223,6 @@ pub fn Grid.find_page(self, place: Point) -> Id {
   top = above(place, @height)
   var id = if root_places.has(top) { @roots[quadrant_of(top)] } else { nothing }
   var level: Level = @height
-  proof look_at(@tree(), address_above(place, level))
   while level > 0 {
     invariant level <= @height and id == @tree().id_at(address_above(place, level))
 
@@ -346,7 +339,6 @@ inline fn Grid.part(self, socket: Socket) -> Id {
   proved require @has_socket(socket)
   claim result == @tree().id_at(socket.at)
 
-  proof look_at_socket(@tree(), socket.at)
   @nodes.block(socket.node)[socket.index]
 }
 
@@ -420,7 +412,6 @@ inline fn Grid.replace_part(edit self, socket: Socket, id: Id) {
   }
 
   spec before = @tree()
-  proof look_at_socket(before, at)
   socket.fill(edit @nodes, id)
   proof {
     tree.settled_part_is_linked(before, Tree { ..before, nodes: @nodes }, at, id)
@@ -470,12 +461,12 @@ fn Grid.sweep(edit self) {
   var pages = @pages.marks(), nodes = @nodes.marks()
   proof nothing_is_closed(before, Marked { pages, nodes })
   for quadrant, root in @roots {
+    // Whatever is marked has all of its parts marked, so marking the roots is enough.
     invariant Marked { pages, nodes }.is_closed(before, @height)
     invariant every done in 0..quadrant {
       nodes.is_set(@roots[done]) and @nodes.holds(@roots[done])
     }
 
-    proof look_at(before, root_address(before, quadrant))
     @mark(@height, root, proof_only(root_address(before, quadrant)), edit pages, edit nodes)
   }
 
@@ -589,10 +580,7 @@ inline fn Grid.share_parts(edit self, level: Int, node: Id, at: ProofOnly<Addres
     if is_owned(@part(socket)) { @share_at(level - 1, socket) }
   }
 
-  proof {
-    look_at(@tree(), at)
-    look_below(@tree(), at)
-  }
+  proof look_below(@tree(), at)
 }
 
 // The same ids mean other things on another level, so the level is kept whole in the hash.
@@ -651,7 +639,7 @@ simd fn Grid.fetch_page(edit self, place: Point) -> Id {
     @count_page(place)
     cells = page.cells_of(@layout, place, page.side)
     @extent = @extent.including(cells.low).including(cells.high)
-    prove is_page_within(@layout, cell_of(place), @extent) by { cases @layout }
+    prove is_page_within(@layout, cell_of(place), @extent)
   }
 
   spec before = @tree()
@@ -669,14 +657,10 @@ simd fn Grid.fetch_page(edit self, place: Point) -> Id {
 
 pub inline fn Grid.pages_left(self) -> Int { @max_pages - @made.size() }
 
-pub spec fn Grid.is_same_ground_as(self, earlier: Grid) -> Bool {
-  identical(self, Grid { ..earlier, made: @made })
-}
-
 // Notes that there's a page at a place that had none.
 pub fn Grid.count_page(edit self, place: Point) {
   require @pages_left() > 0
-  claim @is_same_ground_as(old self)
+  claim identical(self, Grid { ..old self, made: @made })
 
   @made.push(place)
 }
@@ -752,7 +736,6 @@ fn Grid.add_level(edit self) {
   claim @only_owns_more_than(old self) and @has_same_ids_below(old self, @height)
 
   spec before = @tree()
-  proof look_at(before, page_address(cell_of(ant.origin)))
   @roots = new_roots(edit @nodes, @roots, proof_only(before))
   @height += 1
   proof {
@@ -768,7 +751,6 @@ inline fn new_roots(edit nodes: Pool<Node>, roots: [Id; 4], before: ProofOnly<Tr
 
   var higher = [nothing; 4]
   for quadrant in 0..4 {
-    invariant tree.are_new_roots(nodes, higher[..quadrant], before)
     invariant every id: Id { nodes.keeps(before.nodes, id) }
 
     higher[quadrant] = nodes.own(nothing)

@@ -189,15 +189,4 @@ proof fn step_is_repeated(rule: Rule, area: Area, one: View, other: View) {
   require are_alike(rule, area, one, other), area.has(here)
 
   claim are_alike(rule, area, one.later(1), other.later(1))
-
-  prove one.color(rule, here) == other.color(rule, here)
-  prove one.later(1).ant(rule) == other.later(1).ant(rule)
-  prove every offset: Cell {
-    if area.has(offset) {
-      one.later(1).color(rule, offset) == other.later(1).color(rule, offset)
-    }
-  } by {
-    unfold color_at(rule, one.time + 1, moved(offset, one.corner))
-    unfold color_at(rule, other.time + 1, moved(offset, other.corner))
-  }
 }

@@ -32,7 +32,7 @@ spec fn Site.view(self, time: Int) -> View { View { time, corner: cell_of(@cells
 
 // Returns the square that has the ant nearest its middle.
 inline fn Walker.site(self, level: leap.Level) -> Site {
-  claim result.level == level and result.is_square_in(@grid.layout) by { cases level, @grid.layout }
+  claim result.level == level and result.is_square_in(@grid.layout)
 
   shift = page.shift * (level + 1)
   tile = patch.place_for(@grid.layout, @ant.at)
@@ -89,7 +89,7 @@ inline fn Walker.leap(edit self, outer: Bounds, level: leap.Level, edit lookout:
 
   site = @site(level)
   if not outer.holds(site.tiles) { return :outside }
-  prove area_of(@grid.layout, outer).holds(site.area(@grid.layout)) by { cases @grid.layout }
+  prove area_of(@grid.layout, outer).holds(site.area(@grid.layout))
 
   (sockets, square) = @share_square(site)
   number = @leaps.find(square, @recalled_steps) else return @learn_leap(site, edit lookout)
@@ -120,12 +120,7 @@ inline fn Walker.replay(edit self, site: Site, sockets: [Socket; 4], number: Int
   )
   proof replaced_parts_are_true(earlier, @grid, @rule, site, @steps, known)
 
-  spec replaced = @grid
-  for offset in known.made {
-    invariant @grid.is_same_ground_as(replaced)
-
-    @grid.count_page(site.first_page.plus(offset))
-  }
+  for offset in known.made { @grid.count_page(site.first_page.plus(offset)) }
 
   @ant = Ant { ..known.after.ant, at: known.after.ant.at.plus(site.cells.low) }
   @steps += known.steps

@@ -66,15 +66,6 @@ inline fn unpack_band(layout: Layout, tiles: [Tile; side], edit band: [u8]) {
   }
 
   for y in 0..layout.height() {
-    invariant every i in 0..band.size {
-      band[i]
-        == if is_done(layout, y, 0, cell_at(i)) {
-          color_on_page(layout, tiles, cell_at(i))
-        } else {
-          (old band)[i]
-        }
-    }
-
     for k in 0..side {
       invariant every i in 0..band.size {
         band[i]

@@ -92,8 +92,6 @@ fn work_on<T: Owned>(
   }
 
   while progress.closed.is_empty() {
-    invariant progress.size() == handed_over + fresh.size
-
     if progress.open.size == 1 {
       progress.open[0].inquiry.stroll_alone()
     } else {

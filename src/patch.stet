@@ -77,9 +77,7 @@ pub inline fn Patch.cross(self, edit bench: Bench, layout: Layout, limit: Int) -
     hop: Hop { steps: u16(ant.steps), dx: i8(end.x - start.x), dy: i8(end.y - start.y) },
   }
 
-  prove moved(board.cell_at(first.at), Cell { x: crossing.hop.dx, y: crossing.hop.dy })
-    == cell_of(end)
-  prove bed(layout).has(cell_of(entrance)) by { cases layout }
+  prove bed(layout).has(cell_of(entrance))
   prove ant_in(crossing.next_entrance, anchor_around(layout, cell_of(end)))
     == board.ant_on(last.at, last.stance, Cell { x: 0, y: 0 })
   prove every time: Whole {
@@ -98,9 +96,6 @@ inline fn lay_tiles(edit bench: Bench, layout: Layout, tiles: [Tile; 4]) {
   claim is_same_outside_bed(layout, bench.cells(), old bench.cells())
 
   for quarter in 0..4 {
-    invariant are_laid(layout, tiles, quarter, bench.cells())
-    invariant is_same_outside_bed(layout, bench.cells(), old bench.cells())
-
     proof quarter_is_a_tile(layout, quarter)
     bench.lay(layout, start_of(layout, quarter), tiles[quarter])
   }
@@ -113,8 +108,6 @@ inline fn lift_tiles(bench: Bench, layout: Layout) -> [Tile; 4] {
 
   var tiles = [tile.blank; 4]
   for quarter in 0..4 {
-    invariant are_laid(layout, tiles, quarter, bench.cells())
-
     proof quarter_is_a_tile(layout, quarter)
     tiles[quarter] = bench.lift(layout, start_of(layout, quarter))
   }

@@ -99,8 +99,6 @@ pub inline fn Pool.share<T: Equal + Copy>(edit self, owned: Id, hash: u32) -> Id
 
   var index = @chains[@chain_of(hash)]
   while index != 0 {
-    invariant @roles.get(index) == Role.shared
-
     if @links[index].hash == hash and @blocks[index].value == @blocks[owned / 2].value {
       @free.push(owned / 2)
       @roles = proof_only(@roles.with_item_at(owned / 2, :free))
@@ -175,7 +173,6 @@ fn Pool.add_chains(edit self) {
 
     var index = first
     while index != 0 {
-      invariant @roles == old @roles and every id: Id { @hash(id) == (old self).hash(id) }
       invariant @roles.get(index) == Role.shared
 
       link = @links[index]

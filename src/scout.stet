@@ -16,8 +16,6 @@ pub fn scout(edit walker: Walker, window: Int, lap_bytes: Int) -> Repeat? {
 
   var trace = Trace.new(walker.sight_kinds(), window)
   while trace.size() < window {
-    invariant walker.is_true() and walker.follows(old walker)
-
     watch_until_likely(edit walker, edit trace, window)
 
     // The period can only grow from here.

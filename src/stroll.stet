@@ -59,7 +59,6 @@ pub simd fn Stroll.make_way(edit self, edit bench: Bench, edit grid: Grid) -> Bo
   if not field.has(cell.minus(@anchor)) { return false }
 
   place = page.place_of(grid.layout, cell)
-  prove cell_of(place) == page_of(grid.layout, cell_of(cell)) by { cases grid.layout }
   spec (before, bare, earlier) = (self, bench, grid)
   proof wall_is_not_laid(self, bench, grid)
   id = grid.own_page(place)
@@ -80,9 +79,10 @@ pub simd fn Stroll.finish(take self, edit bench: Bench, edit grid: Grid) -> Ant 
   claim is_at_rest(bench, grid, result, @ant.steps)
   claim bench.rule == old bench.rule and grid.is_in_era_of(old grid)
 
-  prove @is_placed(bench.rule) and @has_out(@laid, bench, grid)
   for done, place in @laid {
     invariant bench.rule == old bench.rule and grid.is_in_era_of(old grid)
+
+    // The stroll stays true, with fewer and fewer pages out on the bench.
     invariant @has_out(@laid[done..], bench, grid)
 
     spec (laid_out, earlier) = (bench, grid)
@@ -94,7 +94,6 @@ pub simd fn Stroll.finish(take self, edit bench: Bench, edit grid: Grid) -> Ant 
     grid.layout.as_constant(layout => take_up_page(edit bench, layout, @anchor, place, edit tiles))
     grid.store_page(id, proof_only(cell_of(place)), tiles)
     proof page_is_taken_up(self, @laid[done..], laid_out, earlier, stale, bench, grid, tiles)
-    prove @laid[done..][1..] == @laid[done + 1..]
   }
 
   proof nothing_is_out(self, bench, grid)
@@ -150,7 +149,6 @@ inline fn take_up_page(
   }
 
   for index in 0..page.area {
-    invariant bench.rule == old bench.rule
     invariant plot.is_taken_up(index, tiles, old tiles, bench.cells(), old bench.cells())
 
     corner = corner_of_tile(layout, cells, index)
@@ -165,9 +163,7 @@ inline fn take_up_page(
 inline fn on_bench(layout: Layout, anchor: Point, place: Point) -> Bounds {
   spec area = Plot { layout, anchor: cell_of(anchor), place: cell_of(place) }.whole_page()
   claim cell_of(result.low) == area.low
-      and moved(cell_of(result.high), Cell { x: 1, y: 1 }) == area.end by {
-    cases layout
-  }
+    and moved(cell_of(result.high), Cell { x: 1, y: 1 }) == area.end
 
   cells = page.cells_of(layout, place, page.side)
   Bounds { low: cells.low.minus(anchor), high: cells.high.minus(anchor) }
@@ -175,9 +171,7 @@ inline fn on_bench(layout: Layout, anchor: Point, place: Point) -> Bounds {
 
 inline fn corner_of_tile(layout: Layout, cells: Bounds, index: Int) -> Point {
   claim cell_of(result)
-      == moved(cell_of(cells.low), layout.corner_of(Cell { x: index % 8, y: index / 8 })) by {
-    cases layout
-  }
+    == moved(cell_of(cells.low), layout.corner_of(Cell { x: index % 8, y: index / 8 }))
 
   cells.low.plus(Point {
     x: index % page.side * layout.width(),

@@ -31,11 +31,8 @@ pub fn Study.walk_to(edit self, steps: Size) {
 pub fn study(take rule: Rule, steps: Size, budget: Budget) -> Study {
   claim result.walker.rule == rule
 
-  spec given = rule
   var inquiry = Inquiry.new(rule, steps, budget)
   loop {
-    invariant inquiry.walker.rule == given
-
     if inquiry.advance() is some(fate) { return inquiry.ended(fate) }
     inquiry.stroll_alone()
   }
@@ -107,8 +104,6 @@ fn Inquiry.follow(edit self) -> Fate? {
 
   last_look = @lookout.last_step
   while @outing is not none or @walker.steps < last_look {
-    invariant @walker.rule == old @walker.rule
-
     if not @travel() { return none }
 
     reach = @walker.ant.at.distance()
@@ -133,8 +128,6 @@ fn Inquiry.travel(edit self) -> Bool {
   claim if fails or result { @outing is none }
 
   loop {
-    invariant @walker.rule == old @walker.rule
-
     if @outing is none { @outing = @walker.jump_on(edit @lookout) }
     var outing = @outing.take() else return true
     if @walker.likes_company() and @walker.can_stroll_on(edit outing) {

@@ -55,7 +55,7 @@ inline fn Layout.offset(self, x: Int, y: Int) -> Int {
 }
 
 pub inline fn Layout.color(self, tile: Tile, x: Int, y: Int) -> u8 {
-  claim result == @color_of(tile, Cell { x, y }) by { cases self }
+  claim result == @color_of(tile, Cell { x, y })
 
   u8((tile >> @offset(x, y)) & @mask())
 }
@@ -197,9 +197,7 @@ proof fn row_has_its_colors(layout: Layout, tile: Tile, y: Int) {
     u64(layout.narrow_row(tile, y))
   }
 
-  claim every x in 0..layout.width() { byte_of(row, x) == layout.color_in(tile, x, y) } by {
-    cases layout, y
-  }
+  claim every x in 0..layout.width() { byte_of(row, x) == layout.color_in(tile, x, y) }
 }
 
 proof fn packed_row_has_its_colors(layout: Layout, tile: Tile, y: Int, row: u64) {

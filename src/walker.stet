@@ -3,10 +3,10 @@ part leaping, proofs/walker
 
 import ./ant { Ant, Bounds, Point }
 import ./balance { Swing }
-import ./bench { Bench, Pacer }
+import ./bench { Bench }
 import ./grid { Grid, OutOfMemory, Socket, area_of_square, corner_of_square }
 import ./history {
-  Area, Cell, View, Whole, ant_at, cell_of, color_at, moved, place_of, seen_from, stays_within,
+  Area, Cell, View, ant_at, cell_of, color_at, moved, place_of, seen_from, stays_within,
 }
 import ./leap { Era, Leap, Leaps, Setting, Square }
 import ./lookout { Lookout }
@@ -14,9 +14,7 @@ import ./memo { Memo }
 import ./page
 import ./patch { Crossing, Patch }
 import ./rule { Rule }
-import ./stroll {
-  Stroll, fresh_stroll_is_true, is_at_rest, true_stroll_can_walk, walked_stroll_is_true,
-}
+import ./stroll { Stroll, is_at_rest, true_stroll_can_walk, walked_stroll_is_true }
 import ./tile { Layout, Tile }
 import ./trace { Trace }
 import ./tree { Tree }
@@ -103,8 +101,6 @@ pub fn Walker.watch(
 
   var is_watching = true
   while is_watching {
-    invariant @is_true() and @follows(old self)
-
     var stroll = @new_stroll()
     while is_watching {
       invariant @is_true_with(stroll) and @follows(old self)
@@ -128,9 +124,7 @@ fn Walker.new_stroll(self) -> Stroll {
   proved require @is_true()
   claim @is_true_with(result)
 
-  stroll = Stroll.new(@ant, @steps)
-  proof fresh_stroll_is_true(stroll, @bench, @grid, @ant, @steps)
-  stroll
+  Stroll.new(@ant, @steps)
 }
 
 fn Walker.record(edit self, edit stroll: Stroll, stretch: Stretch, edit trace: Trace) {
@@ -163,8 +157,6 @@ pub fn Walker.travel(edit self, edit lookout: Lookout) {
   claim @is_true() and @follows(old self)
 
   while @jump_on(edit lookout) is some(begun) {
-    invariant @is_true() and @follows(old self)
-
     var outing = begun
     @stroll_alone(edit outing)
     if @end_stroll(outing, edit lookout) { return }
@@ -249,12 +241,10 @@ inline fn Walker.jump_in_layout(
 
   var at = @ant.at, entrance = bench.pose_of(@ant, patch.anchor_for(layout, at))
   var halt = Halt.going
-  prove patch.is_entrance(entrance, @rule, layout, @steps) by { cases layout }
   for _ in 0..max_jumps {
     invariant @is_true_at(at, entrance, @steps)
       and @rule == old @rule
       and @grid.is_in_era_of(old @grid)
-    invariant @leaps.era == old @leaps.era
     invariant stays_within(@rule, old @steps, @steps, area_of(layout, tiles))
 
     place = patch.place_for(layout, at)
@@ -268,7 +258,7 @@ inline fn Walker.jump_in_layout(
       break
     }
 
-    prove area_of(layout, tiles).holds(layout.area_of(cell_of(place), 2)) by { cases layout }
+    prove area_of(layout, tiles).holds(layout.area_of(cell_of(place), 2))
     at = crossing.hop.from(at)
     entrance = crossing.next_entrance
     @steps += crossing.hop.steps
@@ -351,8 +341,6 @@ inline fn Walker.recall_or_walk(
   claim result.follows(@rule, layout, @steps) and patch.is_bare(@bench, layout)
   claim @rule == old @rule and @steps == old @steps and identical(@grid, old @grid)
 
-  spec now = Whole { value: @steps }
-  prove before.is_met_at(@rule, layout, now.value)
   if @memo.recall(before) is some(known) and known.hop.steps <= steps_left {
     @recalled_steps += known.hop.steps
     @balance = balance.after_recalling(@balance, known.hop)
@@ -383,8 +371,6 @@ pub fn Walker.stroll_alone(edit self, edit outing: Outing) {
   claim @is_true_on(outing) and @follows(old self)
 
   while @can_stroll_on(edit outing) {
-    invariant @is_true_on(outing) and @follows(old self)
-
     spec (before, earlier) = (outing.stroll, @bench)
     proof true_stroll_can_walk(before, earlier, @grid)
     @bench.run(edit outing.stroll.ant, outing.steps_left())
@@ -401,11 +387,10 @@ pub fn Walker.stroll_with(edit self, edit outing: Outing, edit other: Walker, ed
   claim other.is_true_on(others) and other.follows(old other)
 
   while @can_stroll_on(edit outing) and other.can_stroll_on(edit others) {
-    invariant @is_true_on(outing) and @follows(old self)
-    invariant other.is_true_on(others) and other.follows(old other)
-
     spec (before, earlier) = (outing.stroll, @bench)
     spec (others_before, others_earlier) = (others.stroll, other.bench)
+
+    // Each ant is on its own bench, so the same reasons hold for both.
     proof {
       true_stroll_can_walk(before, earlier, @grid)
       true_stroll_can_walk(others_before, others_earlier, other.grid)
@@ -420,6 +405,7 @@ pub fn Walker.stroll_with(edit self, edit outing: Outing, edit other: Walker, ed
       limit,
     )
 
+    // Both have taken single steps.
     proof {
       walked_stroll_is_true(before, earlier, outing.stroll, @bench, @grid)
       walked_stroll_is_true(others_before, others_earlier, others.stroll, other.bench, other.grid)

@@ -187,7 +187,6 @@ pub simd fn run_two(
     spec steps = round * (rounds - left)
 
     invariant extra == 0 and first.gait == first_gait and second.gait == second_gait
-    invariant first.is_ready(first_surface.cells) and second.is_ready(second_surface.cells)
     invariant first_board.after(first_gait.rule, steps) == first.board(first_surface.cells, 1)
     invariant second_board.after(second_gait.rule, steps) == second.board(second_surface.cells, 1)
 

@@ -26,9 +26,7 @@ spec fn is_page_within(layout: Layout, place: Cell, extent: Bounds) -> Bool {
 }
 
 pub proof fn paint_is_within_extent(grid: Grid, cell: Cell) {
-  claim is_within(cell, grid.extent) or grid.color_of(cell) == 0 by { cases grid.layout }
-
-  look_at(grid.tree(), page_address(up(grid.layout.tile_of(cell))))
+  claim is_within(cell, grid.extent) or grid.color_of(cell) == 0
 }
 
 spec fn address_above(place: Point, level: Level) -> Address {
@@ -37,7 +35,7 @@ spec fn address_above(place: Point, level: Level) -> Address {
 
 proof fn one_level_further(place: Point, level: Int) {
   require 0 <= level < 20
-  claim address_above(place, level).parent() == address_above(place, level + 1) by { cases level }
+  claim address_above(place, level).parent() == address_above(place, level + 1)
 }
 
 spec fn root_address(trees: Tree, quadrant: Int) -> Address {
@@ -84,14 +82,6 @@ proof fn nothing_is_closed(trees: Tree, marked: Marked) {
   }
 
   claim marked.is_closed(trees, trees.height)
-
-  prove every at: Address {
-    if 0 <= at.level < trees.height and trees.id_at(at.parent()) == nothing {
-      trees.id_at(at) == nothing
-    }
-  } by {
-    look_at(trees, at)
-  }
 }
 
 // `begun` is `before` with the node marked, and `after` has all of its parts marked too.
@@ -108,14 +98,6 @@ proof fn node_is_closed(trees: Tree, at: Address, before: Marked, begun: Marked,
   require every index in 0..64 { after.has(at.level - 1, trees.child(node, index)) }
 
   claim after.is_closed(trees, at.level)
-
-  prove every other: Address {
-    if other.level == at.level - 1 and after.has(1, trees.id_at(other.parent())) {
-      after.has(other.level, trees.id_at(other))
-    }
-  } by {
-    look_at(trees, other)
-  }
 }
 
 // Whether the page is the part at this address, or is one of its parts.
@@ -131,12 +113,6 @@ proof fn owned_parts_stay(before: Tree, after: Tree, at: Address, id: Id) {
   }
 
   claim after.keeps_owned(before)
-
-  prove every other: Address {
-    if is_owned(before.id_at(other)) { after.id_at(other) == before.id_at(other) }
-  } by {
-    look_at(before, other)
-  }
 }
 
 // The first tile of a part on level 0 or 1, and how many it has on a side.
@@ -159,8 +135,6 @@ proof fn part_is_in_square(layout: Layout, level: Int, place: Cell, quarter: Int
   spec area = area_of_square(layout, level, place)
   claim every cell: Cell {
     if is_page_of(at, up(layout.tile_of(cell))) { area.has(cell) }
-  } by {
-    cases layout, level
   }
 
   claim every page_place: Cell {
@@ -168,8 +142,6 @@ proof fn part_is_in_square(layout: Layout, level: Int, place: Cell, quarter: Int
     if is_page_of(at, page_place) {
       area.has(cells.low) and area.has(moved(cells.end, Cell { x: -1, y: -1 }))
     }
-  } by {
-    cases layout, level
   }
 }
 
@@ -179,9 +151,6 @@ proof fn look_at_socket(trees: Tree, at: Address) {
   spec (id, holder) = (trees.id_at(at), trees.id_at(at.parent()))
   claim at.level < trees.height <= 20 and trees.holds(at.level, id) and trees.nodes.holds(holder)
   claim id == trees.child(holder, index_of(at.place)) and (at.level == 0 or id != holder)
-
-  look_at(trees, at)
-  look_at(trees, at.parent())
 }
 
 // The color of a cell that's measured from the corner of a square of parts with these ids.
@@ -208,9 +177,7 @@ pub proof fn square_has_its_colors(grid: Grid, level: Int, place: Cell) {
 
   spec corner = area_of_square(grid.layout, level, place).low
   claim area_of_square(grid.layout, level, place)
-      == offsets_in_square(grid.layout, level).moved(corner) by {
-    cases grid.layout
-  }
+    == offsets_in_square(grid.layout, level).moved(corner)
 
   claim every offset: Cell {
     if offsets_in_square(grid.layout, level).has(offset) {
@@ -233,14 +200,12 @@ proof fn cell_has_its_color(grid: Grid, level: Int, place: Cell, offset: Cell) {
 
   (layout, first) = (grid.layout, first_tile_of(level, place))
   (inner, tile) = (layout.tile_of(offset), layout.tile_of(cell))
-  prove tile == moved(inner, first) by { cases layout }
-  prove every one: Tile { layout.color_of(one, cell) == layout.color_of(one, offset) } by {
-    cases layout
-  }
+  prove tile == moved(inner, first)
+  prove every one: Tile { layout.color_of(one, cell) == layout.color_of(one, offset) }
 
   prove index_of(tile) == index_of(inner)
   quarter = if level == 0 { up(inner) } else { up(up(inner)) }
-  prove 0 <= quarter.x < 2 and 0 <= quarter.y < 2 by { cases layout }
+  prove 0 <= quarter.x < 2 and 0 <= quarter.y < 2
   prove corner_of_square(place, patch.quarter_at(quarter))
     == if level == 0 { up(tile) } else { up(up(tile)) }
   prove level == 0 or index_of(up(tile)) == index_of(up(inner))
@@ -253,15 +218,7 @@ pub proof fn shared_square_is_settled(grid: Grid, level: Int, place: Cell, socke
 
   prove every socket in sockets { grid.tree().is_settled(level, grid.tree().id_at(socket.at)) } by {
     look_at_socket(grid.tree(), socket.at)
-    if level == 1 {
-      look_below(grid.tree(), socket.at)
-      prove every index in 0..64 {
-        id = grid.tree().id_at(socket.at.child(index))
-        not is_owned(id) and grid.tree().pages.holds(id)
-      } by {
-        look_at(grid.tree(), socket.at.child(index))
-      }
-    }
+    if level == 1 { look_below(grid.tree(), socket.at) }
   }
 }
 

@@ -77,13 +77,7 @@ pub proof fn leaps_stay_true(leaps: [Leap], earlier: Setting, trees: Tree) {
   claim are_true(leaps, setting)
 
   prove every leap in leaps { leap.is_true(setting) } by {
-    prove leap.is_true(earlier)
     square_stays(leap.before, earlier, trees)
     square_stays(leap.after, earlier, trees)
-    prove every view: View {
-      if leap.before.is_met(setting, view) { leap.follows(setting, view) }
-    } by {
-      prove if leap.before.is_met(earlier, view) { leap.follows(earlier, view) }
-    }
   }
 }

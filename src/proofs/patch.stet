@@ -36,8 +36,6 @@ proof fn quarter_is_a_tile(layout: Layout, quarter: Int) {
       and if layout.has(offset) {
         offset == seen_from(layout.corner_of(layout.tile_of(cell)), cell)
       }
-  } by {
-    cases layout, quarter
   }
 }
 
@@ -100,7 +98,7 @@ proof fn laid_patch_shows(patch: Patch, rule: Rule, layout: Layout, time: Int, f
   claim every cell: Cell { first.is_open(bed(layout), cell) == bed(layout).has(cell) }
 
   true_in_bed(patch.tiles, rule, layout, place_around(layout, ant_at(rule, time).at), time)
-  prove bed(layout).has(board.cell_at(first.at)) by { cases layout }
+  prove bed(layout).has(board.cell_at(first.at))
 }
 
 spec fn has_just_the_bed(rule: Rule, layout: Layout, cells: [u8]) -> Bool {
@@ -163,7 +161,5 @@ proof fn crossing_follows(
   board.board_follows_history(rule, time, anchor, bed(layout), first, crossing.hop.steps, last)
   true_in_bed(crossing.tiles, rule, layout, place, later)
   prove bed(layout).moved(anchor) == layout.area_of(place, 2)
-  prove anchor_around(layout, moved(end, anchor)) == moved(anchor_around(layout, end), anchor) by {
-    cases layout
-  }
+  prove anchor_around(layout, moved(end, anchor)) == moved(anchor_around(layout, end), anchor)
 }

@@ -51,18 +51,6 @@ spec fn Stroll.is_true_at(self, laid: [Point], bench: Bench, grid: Grid, cell: C
     and grid.color_of(cell) == color_at(bench.rule, @ant.steps, cell)
 }
 
-pub proof fn fresh_stroll_is_true(
-  stroll: Stroll,
-  bench: Bench,
-  grid: Grid,
-  start: Ant,
-  steps: Int,
-) {
-  require stroll.is_fresh(start, steps), is_at_rest(bench, grid, start, steps)
-  require bench.rule.colors <= 1 << grid.layout.bits
-  claim stroll.is_true(bench, grid)
-}
-
 proof fn nothing_is_out(stroll: Stroll, bench: Bench, grid: Grid) {
   require stroll.has_out([], bench, grid)
   claim patch.is_bare(bench, grid.layout) and grid.shows(bench.rule, stroll.ant.steps)
@@ -71,12 +59,6 @@ proof fn nothing_is_out(stroll: Stroll, bench: Bench, grid: Grid) {
     patch.is_bare_at(bench.rule, grid.layout, cell, color_on(bench.cells(), cell))
   } by {
     prove stroll.is_true_at([], bench, grid, moved(cell, cell_of(stroll.anchor)))
-  }
-
-  prove every cell: Cell {
-    grid.color_of(cell) == color_at(bench.rule, stroll.ant.steps, cell)
-  } by {
-    prove stroll.is_true_at([], bench, grid, cell)
   }
 }
 
@@ -127,11 +109,7 @@ pub proof fn walked_stroll_is_true(
     after.ant.steps - before.ant.steps,
     last,
   )
-  prove every cell: Cell { after.is_true_at(after.laid, bench, grid, cell) } by {
-    prove before.is_true_at(before.laid, earlier, grid, cell)
-    prove first.is_open(field_area(), seen_from(anchor, cell))
-      == before.is_out(before.laid, grid.layout, cell)
-  }
+  prove every cell: Cell { after.is_true_at(after.laid, bench, grid, cell) }
 }
 
 proof fn wall_is_not_laid(stroll: Stroll, bench: Bench, grid: Grid) {
@@ -140,8 +118,6 @@ proof fn wall_is_not_laid(stroll: Stroll, bench: Bench, grid: Grid) {
   require stroll.is_true(bench, grid), bench.cells()[spot_of(stroll.ant.pose)] == wall
 
   claim not stroll.is_out(stroll.laid, grid.layout, cell)
-
-  prove stroll.is_true_at(stroll.laid, bench, grid, cell)
 }
 
 // As much of a page as is in the field. Its cells are measured on the bench.
@@ -204,8 +180,6 @@ proof fn whole_page_is_in_field(plot: Plot) {
   spec corner = plot.whole_page().low
   claim every cell: Cell {
     plot.whole_page().has(cell) == page.is_in_rows(plot.layout, 8, seen_from(corner, cell))
-  } by {
-    cases plot.layout
   }
 
   claim every tiles: Page {
@@ -215,8 +189,6 @@ proof fn whole_page_is_in_field(plot: Plot) {
           == page.color_on_page(plot.layout, tiles, seen_from(corner, cell))
       }
     }
-  } by {
-    cases plot.layout
   }
 }
 
@@ -228,21 +200,12 @@ proof fn tile_is_in_or_out(plot: Plot, index: Int, corner: Cell) {
   claim every cell: Cell { plot.agrees_with_tile(index, corner, cell) }
 
   place = Address { level: 0, place: plot.place }.child(index).place
-  prove moved(corner, plot.anchor) == plot.layout.corner_of(place) by { cases plot.layout }
+  prove moved(corner, plot.anchor) == plot.layout.corner_of(place)
   prove every cell: Cell { plot.agrees_with_tile(index, corner, cell) } by {
     (on_grid, offset) = (moved(cell, plot.anchor), seen_from(corner, cell))
-    prove plot.layout.has(offset) == (plot.layout.tile_of(on_grid) == place) by {
-      cases plot.layout
-    }
 
     cell_is_in_plot(plot, on_grid)
-    prove (plot.layout.tile_of(on_grid) == place)
-      == (page_of(plot.layout, on_grid) == plot.place
-        and index_of(plot.layout.tile_of(on_grid)) == index)
-    prove if plot.layout.has(offset) { field_area().has(cell) == field_area().has(corner) } by {
-      corner_is_aligned(plot.layout, place, plot.anchor, corner)
-      tile_is_in_field(plot.layout, corner, offset)
-    }
+    prove if plot.layout.has(offset) { field_area().has(cell) == field_area().has(corner) }
   }
 }
 
@@ -256,24 +219,10 @@ spec fn Plot.agrees_with_tile(self, index: Int, corner: Cell, cell: Cell) -> Boo
     }
 }
 
-proof fn corner_is_aligned(layout: Layout, place: Cell, anchor: Cell, corner: Cell) {
-  require anchor.x.floor_mod(8) == 0,
-    anchor.y.floor_mod(8) == 0,
-    moved(corner, anchor) == layout.corner_of(place)
-  claim corner == layout.corner_of(layout.tile_of(corner)) by { cases layout }
-}
-
-proof fn tile_is_in_field(layout: Layout, corner: Cell, offset: Cell) {
-  require corner == layout.corner_of(layout.tile_of(corner)), layout.has(offset)
-  claim field_area().has(moved(corner, offset)) == field_area().has(corner) by { cases layout }
-}
-
 // The same cell, on the grid and on the bench.
 proof fn cell_is_in_plot(plot: Plot, cell: Cell) {
   spec on_bench = seen_from(plot.anchor, cell)
-  claim plot.whole_page().has(on_bench) == (page_of(plot.layout, cell) == plot.place) by {
-    cases plot.layout
-  }
+  claim plot.whole_page().has(on_bench) == (page_of(plot.layout, cell) == plot.place)
 
   claim plot.index_at(on_bench) == index_of(plot.layout.tile_of(cell))
   claim every one: Tile {
@@ -314,9 +263,6 @@ proof fn page_is_laid(
   prove every cell: Cell { after.is_true_at(after.laid, bench, grid, cell) } by {
     prove before.is_true_at(before.laid, bare, earlier, cell)
     cell_is_in_plot(before.plot(grid.layout, place), cell)
-    prove is_among(after.laid, page_of(grid.layout, cell))
-      == (is_among(before.laid, page_of(grid.layout, cell))
-        or page_of(grid.layout, cell) == cell_of(place))
   }
 }
 
@@ -328,7 +274,6 @@ proof fn laid_colors_fit(stroll: Stroll, laid: [Point], bench: Bench, grid: Grid
     if plot.has(cell) { grid.layout.fits(color_on(bench.cells(), cell)) }
   } by {
     prove stroll.is_true_at(laid, bench, grid, moved(cell, plot.anchor))
-    cell_is_in_plot(plot, moved(cell, plot.anchor))
   }
 }
 
@@ -362,7 +307,5 @@ proof fn page_is_taken_up(
   prove every cell: Cell { stroll.is_true_at(laid[1..], bench, grid, cell) } by {
     prove stroll.is_true_at(laid, laid_out, earlier, cell)
     cell_is_in_plot(stroll.plot(grid.layout, laid[0]), cell)
-    place = page_of(grid.layout, cell)
-    prove is_among(laid[1..], place) == (is_among(laid, place) and place != cell_of(laid[0]))
   }
 }

@@ -26,21 +26,6 @@ pub proof fn look_below(tree: Tree, at: Address) {
   claim every index in 0..64 {
     tree.child(tree.id_at(at), index) == tree.id_at(at.child(index))
   }
-
-  prove every index in 0..64 {
-    tree.child(tree.id_at(at), index) == tree.id_at(at.child(index))
-  } by {
-    look_at(tree, at.child(index))
-  }
-}
-
-pub proof fn blank_tree_is_sound(tree: Tree) {
-  require tree.height == 1, tree.roots == [nothing; 4]
-  require tree.pages.held(nothing) == [blank; page.area],
-    tree.nodes.held(nothing) == [nothing; page.area]
-  claim tree.is_sound() and every at: Address { tree.id_at(at) == nothing }
-
-  prove every at: Address { tree.id_at(at) == nothing } by { unfold tree.id_at(at) 2 }
 }
 
 // Whether every part that the earlier tree had at an address is still held, and no node changed.
@@ -75,7 +60,6 @@ proof fn id_stays(before: Tree, after: Tree, at: Address) {
   decreases max(before.height - at.level, 0)
   claim after.id_at(at) == before.id_at(at)
 
-  look_at(before, at)
   if 0 <= at.level < before.height { id_stays(before, after, at.parent()) }
 }
 
@@ -92,8 +76,6 @@ pub proof fn page_is_edited(before: Tree, after: Tree, place: Cell) {
     after.tile_at(tile)
       == if up(tile) == place { after.tile_on(id, index_of(tile)) } else { before.tile_at(tile) }
   }
-
-  ids_stay(before, after)
 }
 
 // Whether the only change is that the address has this id, and its old part may be gone if that
@@ -157,16 +139,12 @@ pub proof fn copy_is_linked(before: Tree, after: Tree, at: Address, id: Id) {
     look_at(before, other)
   }
 
-  prove every other: Address { after.holds(other.level, after.id_at(other)) } by {
-    if other != at { other_part_stays(before, after, at, id, other) }
-  }
+  prove every other: Address { after.holds(other.level, after.id_at(other)) }
 
   prove every other: Address {
     if is_owned(after.id_at(other)) and other.level < after.height {
       is_owned(after.id_at(other.parent()))
     }
-  } by {
-    look_at(before, other)
   }
 
   prove every place: Cell { after.tile_at(place) == before.tile_at(place) } by {
@@ -189,13 +167,9 @@ proof fn id_after_relinking(before: Tree, after: Tree, at: Address, id: Id, othe
   decreases max(before.height - other.level, 0)
   claim after.id_at(other) == after.relinked_id(before, at, id, other)
 
-  look_at(before, other)
-  look_at(before, at)
   if 0 <= other.level < before.height {
     parent = other.parent()
     id_after_relinking(before, after, at, id, parent)
-    prove after.id_at(other) == after.child(after.id_at(parent), index_of(other.place))
-    look_at(before, parent)
     if parent != at { other_part_stays(before, after, at, id, parent) }
   }
 }
@@ -210,9 +184,6 @@ proof fn other_part_stays(before: Tree, after: Tree, at: Address, id: Id, other:
   } else {
     other == at.parent() or after.nodes.held(its_id) == before.nodes.held(its_id)
   }
-
-  look_at(before, other)
-  look_at(before, at)
 }
 
 // Putting one settled part in place of another changes the ids below it too.
@@ -224,7 +195,6 @@ pub proof fn settled_part_is_linked(before: Tree, after: Tree, at: Address, id: 
     after.id_at(other) == before.relinked_id(before, at, id, other)
   }
 
-  look_at(before, at)
   prove every other: Address {
     after.id_at(other) == before.relinked_id(before, at, id, other)
   } by {
@@ -233,14 +203,6 @@ pub proof fn settled_part_is_linked(before: Tree, after: Tree, at: Address, id: 
 
   prove every other: Address { after.holds(other.level, after.id_at(other)) } by {
     if other != at { other_part_stays(before, after, at, id, other) }
-  }
-
-  prove every other: Address {
-    if is_owned(after.id_at(other)) and other.level < after.height {
-      is_owned(after.id_at(other.parent()))
-    }
-  } by {
-    look_at(before, other)
   }
 }
 
@@ -298,14 +260,7 @@ proof fn id_after_adding(before: Tree, after: Tree, at: Address) {
   decreases max(before.height - at.level, 0)
   claim after.id_at(at) == before.id_at(at)
 
-  look_at(before, at)
   if 0 <= at.level < before.height { id_after_adding(before, after, at.parent()) }
-  if at.level == before.height {
-    prove after.id_at(at) == after.child(after.id_at(at.parent()), index_of(at.place))
-    if is_root_place(up(at.place)) {
-      prove after.id_at(at.parent()) == after.roots[quadrant_at(up(at.place))]
-    }
-  }
 }
 
 // The marks of a sweep that's being got ready.
@@ -373,6 +328,5 @@ proof fn part_is_marked(tree: Tree, marked: Marked, at: Address) {
   decreases max(tree.height - at.level, 0)
   claim marked.has(at.level, tree.id_at(at))
 
-  look_at(tree, at)
   if 0 <= at.level < tree.height { part_is_marked(tree, marked, at.parent()) }
 }

@@ -9,9 +9,7 @@ spec fn has_tiles(grid: Grid, place: Cell, tiles: [Tile; 4]) -> Bool {
 
 proof fn cell_is_in_patch(layout: Layout, place: Cell, cell: Cell) {
   spec offset = seen_from(place, layout.tile_of(cell))
-  claim layout.area_of(place, 2).has(cell) == (0 <= offset.x < 2 and 0 <= offset.y < 2) by {
-    cases layout
-  }
+  claim layout.area_of(place, 2).has(cell) == (0 <= offset.x < 2 and 0 <= offset.y < 2)
 
   claim if layout.area_of(place, 2).has(cell) {
     corner_of_square(place, patch.quarter_at(offset)) == layout.tile_of(cell)
@@ -27,8 +25,6 @@ proof fn loaded_tiles_are_true(grid: Grid, rule: Rule, time: Int, place: Cell, t
       tiles[patch.quarter_at(seen_from(place, grid.layout.tile_of(cell)))]
         == grid.tree().tile_at(grid.layout.tile_of(cell))
     }
-  } by {
-    cell_is_in_patch(grid.layout, place, cell)
   }
 }
 
@@ -57,7 +53,6 @@ proof fn stored_tiles_are_true(
   history.rest_is_unchanged(rule, time, later, layout.area_of(place, 2))
   prove every cell: Cell { grid.color_of(cell) == color_at(rule, later, cell) } by {
     cell_is_in_patch(layout, place, cell)
-    prove earlier.color_of(cell) == color_at(rule, time, cell)
   }
 }
 
@@ -103,8 +98,6 @@ proof fn replaced_parts_are_true(
     offset = seen_from(view.corner, cell)
     if site.area(layout).has(cell) {
       prove after.color_of(moved(offset, view.corner)) == view.color(rule, offset)
-    } else {
-      prove earlier.color_of(cell) == color_at(rule, time, cell)
     }
   }
 }
