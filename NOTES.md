@@ -32,8 +32,9 @@
   512), and two of its laps fit in those. The longest period that's looked for is the memory limit
   over 1,024, so about a million by default.
 - The step at which a repeat is proved, the share that's `looked up` and the guess at a shape depend
-  on which crossings are remembered, and on when the ant walks without them. They're the same on
-  every machine, and making the program faster mustn't change them.
+  on which crossings are remembered, and on when the ant walks without them. The memory limit can
+  change them too, as it sets how long an ant is watched. Under one limit they're the same on every
+  machine, and making the program faster mustn't change them.
 - `spiral?` means that the ant has gone right round the origin since it was last near it. Otherwise
   `disorder?` means that most of its tiles differ, and `pattern?` that they don't, or that it has
   hardly spread. A symmetric but speckled ant such as `LLRR` counts as disorder.
