@@ -1,0 +1,31 @@
+#!/bin/sh
+# Has the built program, $PROGRAM, print to a disk that's full.
+set -u
+
+if [ ! -c /dev/full ]; then
+  echo "there's no device that's always full" > "$SKIP_FILE"
+  exit 0
+fi
+
+status=0
+
+expect_loss_reported() {
+  timeout 30 "$PROGRAM" "$@" > /dev/full 2> errors
+  code=$?
+  [ "$code" -eq 1 ] && grep -q '^ants: output was lost' errors && return
+  echo "ants $*: the exit code was $code, with: $(cat errors)"
+  status=1
+}
+
+# This family would take days.
+expect_loss_reported survey --colors 30
+
+# Running out of memory mustn't hide the loss.
+expect_loss_reported survey --colors 4 --all-turns --steps 1e8 --memory 32M
+expect_loss_reported run RL --steps 1e11 --keep-going
+
+# The picture is still saved.
+expect_loss_reported run RL --png ant.png
+[ -s ant.png ] || { echo "the PNG wasn't saved"; status=1; }
+
+exit $status
