@@ -8,6 +8,7 @@ import ./budget { Budget }
 import ./census { Census }
 import ./family { Family }
 import ./grid { OutOfMemory }
+import ./pairs
 import ./picture
 import ./png
 import ./report
@@ -67,7 +68,13 @@ fn main() -> u8 {
   }
 }
 
+// Whether all that has been printed is known to have been written out.
+spec fn is_all_written() -> Bool {
+  after Console.print(_) returned _ { Stdout.flush returned :done }
+}
+
 fn run(rule_text: Str, options: Run) -> u8 {
+  claim result == not_saved or is_all_written()
   claim before study(_, _, budget) { budget.fits(1, options.memory.bytes) }
 
   // The study that's printed is of the rule that was asked for.
@@ -100,6 +107,11 @@ fn run(rule_text: Str, options: Run) -> u8 {
 }
 
 fn run_survey(options: Survey) -> u8 {
+  claim result == not_saved or is_all_written()
+
+  // No more ants are followed once a row has been lost.
+  claim before pairs.study_all(_, _, _, _, _) { is_all_written() }
+
   plan = Plan {
     family: Family {
       colors: options.colors,
