@@ -12,12 +12,15 @@ spec fn Family.has(self, rule: Rule) -> Bool {
   }
 }
 
-// Calls `visit` with each rule that's listed. They're counted off like an odometer, with a wheel
-// for each action, so a family of any size can at least be started on.
-pub fn Family.each_rule(self, visit: fn(Rule)) {
+// Calls `visit` with each rule that's listed, until it fails. They're counted off like an odometer,
+// with a wheel for each action, so a family of any size can at least be started on.
+pub fn Family.each_rule<E>(self, visit: fn(Rule) fails E) {
   // No rule is listed twice.
   claim before list(rule, _) { not list(rule) called }
-  claim every rule: Rule { list(rule) called == (@has(rule) and is_listed(rule)) }
+  claim before list(rule, _) { @has(rule) and is_listed(rule) }
+  claim if succeeds {
+    every rule: Rule { list(rule) called == (@has(rule) and is_listed(rule)) }
+  }
 
   choices = @choices()
   var wheels = List.filled((@states else 1) * @colors, 0)
@@ -41,7 +44,7 @@ pub fn Family.each_rule(self, visit: fn(Rule)) {
 }
 
 // The claims can name this, as they can't a closure.
-fn list(rule: Rule, visit: fn(Rule)) { visit(rule) }
+fn list<E>(rule: Rule, visit: fn(Rule) fails E) { visit(rule) }
 
 // Goes on to the next setting, or returns false if this was the last.
 fn turn_on(edit wheels: List<Int>, choices: Int) -> Bool {

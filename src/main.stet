@@ -102,6 +102,7 @@ fn run(rule_text: Str, options: Run) -> u8 {
     io.save(file.path(), png.encode(drawing)) catch e { return io.report(not_saved, "ants: {e}") }
   }
 
+  flush() catch lost { return report_loss(lost) }
   if not is_cut_short { return 0 }
   complain(out_of_memory, "stopped early, as the ant needs more than --memory {options.memory}")
 }
@@ -126,6 +127,7 @@ fn run_survey(options: Survey) -> u8 {
   in_color = is_color_wanted()
   var counts = Map<Text, Int>(), is_cut_short = false
   Console.print(report.heading())
+  flush() catch lost { return report_loss(lost) }
   plan.carry_out(cores.count(), batch => {
     for sighting in batch {
       Console.print(report.row(sighting))
@@ -134,12 +136,25 @@ fn run_survey(options: Survey) -> u8 {
       if sighting.fate is :out_of_memory { is_cut_short = true }
     }
 
-    _ = Stdout.flush()
-  })
+    flush()
+  }) catch lost {
+    return report_loss(lost)
+  }
 
   io.print_error(report.summary(counts))
   if not is_cut_short { return 0 }
   complain(out_of_memory, "the ants marked too-big need more than --memory {options.memory}")
+}
+
+// Fails if anything that has been printed was lost, as on a full disk.
+fn flush() {
+  if Stdout.flush() is :failed(reason) { fail reason }
+}
+
+fn report_loss(reason: system.FsError) -> u8 {
+  claim result == not_saved
+
+  io.report(not_saved, "ants: output was lost: {reason}")
 }
 
 fn is_color_wanted() -> Bool {

@@ -25,8 +25,8 @@ pub type Sighting {
 }
   claim @fate.is_true_of(@rule, @steps)
 
-// Passes the sightings to `deliver` in the family's order, a batch at a time.
-pub fn Plan.carry_out(self, core_count: Int, deliver: fn([Sighting])) {
+// Passes the sightings to `deliver` in the family's order, a batch at a time, until it fails.
+pub fn Plan.carry_out<E>(self, core_count: Int, deliver: fn([Sighting]) fails E) {
   // Ants are only followed by a crew that shares the plan's memory.
   claim never uses study.Inquiry.new except [pairs.study_all]
   claim before pairs.study_all(_, _, memory, _, _) { memory == @memory }

@@ -8,9 +8,10 @@ if [ ! -c /dev/full ]; then
 fi
 
 status=0
+output=/dev/full
 
 expect_loss_reported() {
-  timeout 30 "$PROGRAM" "$@" > /dev/full 2> errors
+  timeout 30 "$PROGRAM" "$@" > $output 2> errors
   code=$?
   [ "$code" -eq 1 ] && grep -q '^ants: output was lost' errors && return
   echo "ants $*: the exit code was $code, with: $(cat errors)"
@@ -27,5 +28,11 @@ expect_loss_reported run RL --steps 1e11 --keep-going
 # The picture is still saved.
 expect_loss_reported run RL --png ant.png
 [ -s ant.png ] || { echo "the PNG wasn't saved"; status=1; }
+
+# With a limit on the size of files, the loss comes after the first rows.
+trap '' XFSZ
+ulimit -f 100
+output=rows
+expect_loss_reported survey --colors 30
 
 exit $status
