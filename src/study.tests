@@ -72,3 +72,9 @@ test "the guesses at some well-known shapes" {
 
   expect studied(rule, 10_000_000).fate == :open(shape)
 }
+
+test "an ant that's back on the origin isn't a spiral" {
+  found = studied("RLLLRLLLLLLL", 31_932)
+  expect found.walker.ant.at == ant.origin
+  expect found.fate != :open(:spiral)
+}
