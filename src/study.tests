@@ -78,3 +78,36 @@ test "an ant that's back on the origin isn't a spiral" {
   expect found.walker.ant.at == ant.origin
   expect found.fate != :open(:spiral)
 }
+
+// These are numbered counterclockwise.
+fn quadrant(plain: Plain) -> Int {
+  if plain.y >= 0 { Int(plain.x < 0) } else { 2 + Int(plain.x >= 0) }
+}
+
+// Each of these goes round for a while, and then comes back to the origin or unwinds.
+test "wherever it's stopped, a spiral has gone right round since it was last on the origin" {
+  set_time_limit(120s)
+  rule = each(
+    "RLLLRLLLLLLL",
+    "RLLLLLLRLRLL",
+    `{{{0,1,1},{0,2,1}},{{1,4,0},{1,8,1}}}`,
+    `{{{1,2,1},{0,2,1}},{{1,1,0},{0,8,1}}}`,
+  )
+
+  var plain = Plain { rule: Rule.parse(rule) }, quarters = 0, least = 0, most = 0
+  for steps in 1..=650_000 {
+    before = quadrant(plain)
+    plain.walk(1)
+    quarters += (quadrant(plain) - before + 5) % 4 - 1
+    (least, most) = (min(least, quarters), max(most, quarters))
+
+    is_home = plain.x == 0 and plain.y == 0
+    has_just_come_back = is_home and most - least >= 8
+    if is_home { (least, most) = (quarters, quarters) }
+
+    has_gone_round = quarters - least >= 4 or most - quarters >= 4
+    if not has_gone_round and (has_just_come_back or steps % 4999 == 0) {
+      expect studied(rule, steps).fate != :open(:spiral)
+    }
+  }
+}
