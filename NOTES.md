@@ -35,9 +35,10 @@
   on which crossings are remembered, and on when the ant walks without them. The memory limit can
   change them too, as it sets how long an ant is watched. Under one limit they're the same on every
   machine, and making the program faster mustn't change them.
-- `spiral?` means that the ant has gone right round the origin since it was last near it. Otherwise
-  `disorder?` means that most of its tiles differ, and `pattern?` that they don't, or that it has
-  hardly spread. A symmetric but speckled ant such as `LLRR` counts as disorder.
+- `spiral?` means that the ant has gone right round the origin since it was last near it, or last on
+  ground too unfamiliar to look up. Otherwise `disorder?` means that most of its tiles differ, and
+  `pattern?` that they don't, or that it has hardly spread. A symmetric but speckled ant such as
+  `LLRR` counts as disorder.
 - A run that's out of memory still prints what it has, with any fate that was already proved. A
   survey tries such an ant again with the whole limit before it says `too-big`, and then goes on.
 - The memory limit is at least 32M, and K, M and G are powers of 1,024. `--steps` goes up to 2^56.

@@ -18,9 +18,8 @@ pub fn Lookout.until(due_age: Int, last_step: Int) -> Lookout {
   Lookout { last_step, due_age, due_distance: Int.max_value(), next_note: due_age }
 }
 
-// In so few steps the ant can't go round the origin unseen, or get much farther out.
 pub inline fn Lookout.set_out(edit self, at: Point, steps: Int) {
-  @next_note = min(steps + 1 + (at.distance() >> 2), @last_step)
+  @next_note = min(steps + shape.steps_between_notes(at), @last_step)
 }
 
 // Tells the lookout where a jump or a stroll has ended. Returns whether the ant is to stop there.

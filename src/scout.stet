@@ -1,6 +1,7 @@
 // Watches an ant for a while, guesses its period, and has the guess verified.
 import ./future { Scene }
 import ./repeat { Repeat }
+import ./shape { Track }
 import ./trace { Trace }
 import ./walker { Stretch, Walker }
 
@@ -9,14 +10,14 @@ pub const step_bytes = 8
 
 // Takes at most `window` single steps. If the ant is already repeating itself for good, with a
 // period of up to half the window, it returns that repeat.
-pub fn scout(edit walker: Walker, window: Int, lap_bytes: Int) -> Repeat? {
+pub fn scout(edit walker: Walker, edit track: Track, window: Int, lap_bytes: Int) -> Repeat? {
   proved require walker.is_true()
   claim if succeeds and result is some(found) { found.is_true_of(walker.rule, walker.steps) }
   claim walker.is_true() and walker.follows(old walker)
 
   var trace = Trace.new(walker.sight_kinds(), window)
   while trace.size() < window {
-    watch_until_likely(edit walker, edit trace, window)
+    watch_until_likely(edit walker, edit trace, edit track, window)
 
     // The period can only grow from here.
     period = trace.period()
@@ -30,12 +31,13 @@ pub fn scout(edit walker: Walker, window: Int, lap_bytes: Int) -> Repeat? {
 // Stops once the trace has two laps to ask about, or at the very step that makes its period more
 // than half the window. Asking only as the trace doubles keeps the cost of wrong guesses in
 // proportion to the window.
-fn watch_until_likely(edit walker: Walker, edit trace: Trace, window: Int) {
+fn watch_until_likely(edit walker: Walker, edit trace: Trace, edit track: Track, window: Int) {
   proved require walker.is_true()
   claim walker.is_true() and walker.follows(old walker)
 
   walker.watch(
     edit trace,
+    edit track,
     seen => stretch_from(seen, window),
     (seen, edit longer) => {
       longer.settle()

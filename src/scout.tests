@@ -9,12 +9,12 @@ fn langton_at(steps: Int) -> Walker {
 }
 
 test "two laps are enough to find a highway" {
-  var walker = langton_at(9977)
-  expect scout(edit walker, 208, plenty)?.period == 104
+  var walker = langton_at(9977), track = Track.new()
+  expect scout(edit walker, edit track, 208, plenty)?.period == 104
   expect walker.steps == 9977 + 208
 
   walker = langton_at(9977)
-  expect scout(edit walker, 207, plenty) is none
+  expect scout(edit walker, edit track, 207, plenty) is none
   expect walker.steps <= 9977 + 207
 }
 

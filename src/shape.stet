@@ -17,8 +17,19 @@ pub type Track {
 
 pub fn Track.new() -> Track { Track {} }
 
-// On a stroll, which it only takes in disorder, the ant may have been anywhere.
+// On a stroll, the ant may have been anywhere.
 pub fn Track.note_stroll(edit self) { @has_strolled = true }
+
+// In so few steps the ant can't go round the origin unseen, or get much farther out.
+pub inline fn steps_between_notes(from: Point) -> Int { 1 + (from.distance() >> 2) }
+
+// Returns how many of these single steps the ant may take before its next note. Notes slow it down,
+// so with no turns to lose it takes them all, as a stroll.
+pub fn Track.allow(edit self, steps: Int) -> Int {
+  if @quarter_turns != 0 { return min(steps, steps_between_notes(@last)) }
+  @note_stroll()
+  steps
+}
 
 // Records where the ant is now.
 pub inline fn Track.note(edit self, cell: Point) {

@@ -48,6 +48,8 @@ pub fn Stroll.new(start: Ant, steps: Int) -> Stroll {
   Stroll { ant: Pacer { pose: pose_of(start, anchor), steps }, anchor }
 }
 
+pub inline fn Stroll.ant_cell(self) -> Point { ant_of(@ant.pose, @anchor).at }
+
 // Sees that the ant's cell is on the bench. Returns false if the ant has left the field.
 pub simd fn Stroll.make_way(edit self, edit bench: Bench, edit grid: Grid) -> Bool {
   proved require @is_true(bench, grid)
@@ -55,7 +57,7 @@ pub simd fn Stroll.make_way(edit self, edit bench: Bench, edit grid: Grid) -> Bo
   claim bench.rule == old bench.rule and grid.is_in_era_of(old grid)
 
   if not bench.is_on_wall(@ant.pose) { return true }
-  cell = ant_of(@ant.pose, @anchor).at
+  cell = @ant_cell()
   if not field.has(cell.minus(@anchor)) { return false }
 
   place = page.place_of(grid.layout, cell)

@@ -108,17 +108,24 @@ fn Inquiry.follow(edit self) -> Fate? {
 
     reach = @walker.ant.at.distance()
     length = min(window(@walker.steps, @budget), last_look - @walker.steps)
-    if scout(edit @walker, length, @budget.lap_bytes) is some(found) { return :repeats(found) }
+    if scout(edit @walker, edit @lookout.track, length, @budget.lap_bytes) is some(found) {
+      return :repeats(found)
+    }
+
     @lookout.due_age = 2 * @walker.steps
     @lookout.due_distance = max(@lookout.due_distance, reach * 3 / 2)
     @lookout.set_out(@walker.ant.at, @walker.steps)
   }
 
-  if scout(edit @walker, @steps - last_look, @budget.lap_bytes) is some(found) {
+  steps_left = @steps - last_look
+  if scout(edit @walker, edit @lookout.track, steps_left, @budget.lap_bytes) is some(found) {
     return :repeats(found)
   }
 
-  @walker.walk_to(@steps)
+  // The guess goes by the whole walk, so the track is kept up to the last step.
+  @lookout = Lookout { ..Lookout.until(@steps, @steps), track: @lookout.track }
+  @lookout.set_out(@walker.ant.at, @walker.steps)
+  if @walker.steps < @steps { @walker.travel(edit @lookout) }
   :open(shape.guess(@walker.grid, @lookout.track, @steps))
 }
 

@@ -14,6 +14,7 @@ import ./memo { Memo }
 import ./page
 import ./patch { Crossing, Patch }
 import ./rule { Rule }
+import ./shape { Track }
 import ./stroll { Stroll, is_at_rest, true_stroll_can_walk, walked_stroll_is_true }
 import ./tile { Layout, Tile }
 import ./trace { Trace }
@@ -89,10 +90,11 @@ pub fn Walker.sight_kinds(self) -> Int { @bench.sight_kinds() }
 pub data Stretch { steps: Int, while_periodic: Bool }
 
 // Records one stretch after another, for as long as it `goes_on`. Both closures are given the size
-// that the trace had before the stretch, which a wall may cut short.
+// that the trace had before the stretch, which a wall or a note on the track may cut short.
 pub fn Walker.watch(
   edit self,
   edit trace: Trace,
+  edit track: Track,
   stretch_from: fn(Int) -> Stretch,
   goes_on: fn(Int, edit Trace) -> Bool,
 ) {
@@ -112,7 +114,9 @@ pub fn Walker.watch(
 
       if not is_in_field { break }
       seen = trace.size()
-      @record(edit stroll, stretch_from(seen), edit trace)
+      stretch = stretch_from(seen)
+      @record(edit stroll, Stretch { ..stretch, steps: track.allow(stretch.steps) }, edit trace)
+      track.note(stroll.ant_cell())
       is_watching = goes_on(seen, edit trace)
     }
 

@@ -31,8 +31,13 @@ fn expect_plain_result(walker: Walker) {
 }
 
 fn Walker.step(edit self) {
-  var trace = Trace.new(@sight_kinds(), 1)
-  @watch(edit trace, _ => Stretch { steps: 1, while_periodic: false }, (_, edit _) => false)
+  var trace = Trace.new(@sight_kinds(), 1), track = Track.new()
+  @watch(
+    edit trace,
+    edit track,
+    _ => Stretch { steps: 1, while_periodic: false },
+    (_, edit _) => false,
+  )
 }
 
 test "single steps match the plain version" (recipe: Recipe) {
