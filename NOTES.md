@@ -8,7 +8,14 @@
   So they are only guesses, and are always printed with a question mark.
 - **Should shared ground count toward the memory limit?** It does: each page that an ant has come
   near counts in full, though pages that are alike are stored once. So an orderly ant can be stopped
-  while it's using far less than the limit, and a higher `--memory` then costs little.
+  while it's using far less than the limit. Under the default 1G, the Fibonacci spiral stops near
+  1.4e10 steps with 10 MB in use, and `RL --keep-going` near 2.4e9 with 6 MB. A few times the
+  `--memory` costs little, but a huge one has the ant watched for longer, and so slows it down.
+  Counting only what's stored would let such ants go on, but where one stops would then depend on
+  when its pages happen to be shared.
+- **Should `--steps` refuse a misplaced comma?** Commas and underscores are ignored wherever they
+  are, so `2,5e9` is 25 billion, while `2.5e9` is refused. Allowing only groups of three would catch
+  a decimal comma, but would refuse `10,00,000` too.
 
 ## Rules that must always hold
 1. Jumping across patches leaves exactly the grid, the ant and the step count that moving one step
