@@ -45,6 +45,36 @@ test "a bad command line is refused" with scenarios {
   })
 }
 
+test "a decimal point in --steps is taken, and a decimal comma is refused" with scenarios {
+  entry = """
+    rule     RLR
+    fate     disorder? This is a guess, as no repeat was found
+    steps    2,500 (0% looked up)
+    ant      at (-2, -6), facing north
+    painted  216 cells, from (-12, -11) to (10, 13)
+
+    """
+  rows = """
+    fate       period     drift       steps  rule
+    loop           12       0,0        1020  RRR
+    highway        18      1,-1         142  RRL
+    disorder?       -         -        1500  RLR
+    disorder?       -         -        1500  RLL
+
+    """
+  with_tool(() => {
+    for arguments in ["run RLR -n 2,5e3 -w 0", "survey -c 3 -n 2,5e3", "survey -c 3 -n 1.2345e3"] {
+      result = run_command(arguments)
+      expect result.exit_code == 2 and result.stdout == ""
+      expect result.stderr.contains("--steps") and result.stderr.contains("2,000,000 or 2.5e9")
+    }
+
+    expect run_command("run RLR -n 2.5e3 -w 0") == CommandResult { stdout: entry }
+    expect run_command("survey -c 3 -n 1.5e3")
+      == CommandResult { stdout: rows, stderr: "4 tables: 2 disorder?, 1 highway, 1 loop\n" }
+  })
+}
+
 test "run prints a whole entry, with a picture unless the width is 0" with scenarios {
   entry = """
     rule     RL
