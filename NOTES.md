@@ -13,9 +13,6 @@
   `--memory` costs little, but a huge one has the ant watched for longer, and so slows it down.
   Counting only what's stored would let such ants go on, but where one stops would then depend on
   when its pages happen to be shared.
-- **Should `--steps` refuse a misplaced comma?** Commas and underscores are ignored wherever they
-  are, so `2,5e9` is 25 billion, while `2.5e9` is refused. Allowing only groups of three would catch
-  a decimal comma, but would refuse `10,00,000` too.
 
 ## Rules that must always hold
 1. Jumping across patches leaves exactly the grid, the ant and the step count that moving one step
@@ -26,6 +23,7 @@
 4. A run or a survey stays within its memory limit. An ant that doesn't fit is reported as such, and
    never gets a made-up fate.
 5. A table's fate is the same in a survey as on its own, on any number of cores.
+6. `--steps` is read as exactly the number that was written, or is refused.
 
 ## Other rules
 - The ant starts at (0, 0) in state 0, facing north, on a grid of color 0. x grows to the east, and
@@ -48,7 +46,10 @@
   `LLRR` counts as disorder.
 - A run that's out of memory still prints what it has, with any fate that was already proved. A
   survey tries such an ant again with the whole limit before it says `too-big`, and then goes on.
-- The memory limit is at least 32M, and K, M and G are powers of 1,024. `--steps` goes up to 2^56.
+- The memory limit is at least 32M, and K, M and G are powers of 1,024.
+- `--steps` goes up to 2^56, and underscores in it are ignored. With an exponent it may have a
+  decimal point between digits, if its value is whole, as in `2.5e9`. Without one it may have commas,
+  after one to three digits and with three after each, as in `2,000,000`.
 - The bounds of the paint always include the origin, and so do pictures.
 - A picture that's scaled down shows the average color, and a pixel with any paint is never blank.
   It's in color on a terminal, unless NO_COLOR is set. A PNG is at most 1,000 pixels on a side, and

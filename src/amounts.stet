@@ -9,14 +9,41 @@ Steps is Shown {
 }
 
 pub Steps is FromText {
-  misfit = "must be a whole number such as 50000, 2,000,000 or 3e9, up to 7e16"
+  misfit = "must be a whole number such as 50000, 2,000,000 or 2.5e9, up to 7e16"
 
   fn read(text: Str) -> Steps? {
-    plain = text.replace(",", "").replace("_", "")
-    (digits, exponent) = plain.cut('e')
-    scale = try 10.checked_pow(try (exponent else "0").parse_digits(10))
-    Steps { count: try Size.of(try (try digits.parse_digits(10)).checked_mul(scale)) }
+    plain = text.replace("_", "")
+    count = match plain.cut('e') {
+      (number, some(exponent)) => read_scaled(number, try exponent.parse_digits(10))
+      (number, none) => read_grouped(number)
+    }
+
+    Steps { count: try Size.of(try count) }
   }
+}
+
+// Reads a number that may have a comma before each three digits.
+fn read_grouped(number: Str) -> Int? {
+  (first, rest) = number.cut(',')
+  if rest is some(groups) {
+    if not (1 <= first.size <= 3 and groups.split(',').all(group => group.size == 3)) {
+      return none
+    }
+  }
+
+  number.replace(",", "").parse_digits(10)
+}
+
+// Reads a number that may have a decimal point, if it's whole once it's scaled by the exponent.
+fn read_scaled(number: Str, exponent: Int) -> Int? {
+  (whole, fraction) = number.cut('.')
+  if whole.is_empty() or fraction == "" { return none }
+
+  places = (fraction else "").trim_end_chars("0")
+  digits = try "{whole}{places}".parse_digits(10)
+  if digits == 0 { return 0 }
+  if places.size > exponent { return none }
+  digits.checked_mul(try 10.checked_pow(exponent - places.size))
 }
 
 pub data Memory { bytes: budget.Limit }
@@ -39,7 +66,7 @@ expect Steps.read(each("2000000", "2,000,000", "2_000_000", "2e6"))?.count == 2_
 expect Steps.read("7e16") is not none
 
 expect Steps.read(
-  each("", "-1", "1.5e9", "1e", "e3", "1e-3", "8e16", "9e18", "1e99999999999", "5B")
+  each("", "-1", "1.5e0", "1e", "e3", "1e-3", "8e16", "9e18", "1e99999999999", "5B")
 ) is none
 
 expect Memory.read(each("1G", "1024M", "1GiB"))?.bytes == 1 << 30
