@@ -30,3 +30,27 @@ pub fn Recipe.rule(self) -> Rule {
 
   Rule { states: @states, colors, actions }
 }
+
+// This ant draws a line, and works out each new cell from the seven before it. Hardly any two of
+// its pages are alike, and it makes one every 240 steps, so it soon fills any memory.
+pub fn scribbler() -> Rule {
+  (reach, values) = (7, 17)
+  var actions = List<Action>()
+  for state in 0..reach + values {
+    for color in 0..=values {
+      (paint, turn, next): (Int, Turn, Int) = if state < reach - 1 {
+        (max(color, 1), :straight, state + 1)
+      } else if state < reach {
+        (max(color, 1), :back, reach + color % values)
+      } else if color > 0 {
+        (color, :straight, reach + (3 * (state - reach) + color) % values)
+      } else {
+        (state - reach + 1, :back, 0)
+      }
+
+      actions.push(Action { paint: u8(paint), turn, state: u8(next) })
+    }
+  }
+
+  Rule { states: reach + values, colors: values + 1, actions }
+}

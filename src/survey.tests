@@ -1,5 +1,6 @@
 import tasks
 import ./budget { Budget }
+import ./samples { scribbler }
 
 fn Plan.sight(self, rule: Rule, budget: Budget) -> Sighting {
   @sighting_of(study.study(rule, @steps, budget))
@@ -18,12 +19,6 @@ test "several cores find what each rule's own study does, in order" {
   expect found.size == 128 and found == expected
 }
 
-// The Fibonacci spiral, with unused colors so that each cell takes a whole byte.
-fn hungry_rule() -> Rule {
-  unused = `,{0,1,0}`.repeat(15)
-  Rule.parse(`{{{1,8,1},{1,8,1}` + unused + `},{{1,2,1},{0,1,0}` + unused + `}}`)
-}
-
 fn plan_of(steps: Size, memory: Limit) -> Plan {
   Plan {
     family: Family { colors: 2, states: none, has_all_turns: false },
@@ -35,10 +30,10 @@ fn plan_of(steps: Size, memory: Limit) -> Plan {
 
 test "an ant that outgrows its share is tried again alone" {
   set_time_limit(120s)
-  plan = plan_of(20_000_000, 64 << 20)
-  expect plan.sight(hungry_rule(), Budget.shared(plan.memory, 4)).fate is :out_of_memory
+  plan = plan_of(4_000_000, 64 << 20)
+  expect plan.sight(scribbler(), Budget.shared(plan.memory, 4)).fate is :out_of_memory
 
-  rules = [hungry_rule(), Rule.parse("RL")]
+  rules = [scribbler(), Rule.parse("RL")]
   sightings = plan.sight_all(rules, 4)
   expect sightings[0].steps == plan.steps
   expect sightings == plan.sight_all(rules, 1)
@@ -50,7 +45,7 @@ test "an ant that outgrows the whole limit is stopped within it, and the survey 
   plan = plan_of(1 << 40, budget.min_limit)
   sightings = tasks.isolated(
     limits: tasks.Limits { memory: 16 << 20 },  // This is the part of the limit that's for ants.
-    () => plan.sight_all([hungry_rule(), Rule.parse("RL")], 1),
+    () => plan.sight_all([scribbler(), Rule.parse("RL")], 1),
   )
 
   expect sightings[0].fate is :out_of_memory
