@@ -1,3 +1,4 @@
+import bytes
 import ./ant { Point }
 import ./plain { Plain }
 import ./samples { Recipe }
@@ -54,6 +55,38 @@ test "what's said of an ant is what the plain ant does" (recipe: Recipe, length:
 test "an ant that outgrows its memory has no other fate" {
   small = Budget { max_period: 1000, grid_bytes: 5000, lap_bytes: 1 << 20 }
   expect study(Rule.parse("RLR"), 1 << 40, small).fate is :out_of_memory
+}
+
+// The runtime measures the grid here, and knows nothing of how the program counts it. Up to a few
+// hundred pages that are waiting to be swept have their own room in the budget.
+fn expect_stopped_only_when_full(rule: Rule, steps: Size, grid_bytes: Int) {
+  var found = study(rule, steps, Budget { max_period: 1000, grid_bytes, lap_bytes: 1 << 20 })
+  var is_stopped = found.fate is :out_of_memory
+  if not is_stopped {
+    found.walk_to(steps) catch OutOfMemory(_) { is_stopped = true }
+  }
+
+  held = bytes.memory_size(found.walker.grid) else panic("a grid has only plain data")
+  expect held <= grid_bytes + (320 << 10)
+  if is_stopped { expect held >= grid_bytes * 3 / 4 } else { expect found.walker.steps == steps }
+}
+
+test "any ant is stopped only when what's held for it fills its share" (recipe: Recipe, room: u8) {
+  expect_stopped_only_when_full(recipe.rule(), 300_000, (100 + Int(room)) << 12)
+}
+
+test "and so is one that goes far, whether it's orderly or not" {
+  set_time_limit(120s)
+  rule = each(
+    Rule.parse("N"),
+    Rule.parse("N".repeat(17)),
+    Rule.parse("RL".repeat(9)),
+    Rule.parse("LRRRRRLLR".repeat(2)),
+    Rule.parse("URRR".repeat(5)),
+    samples.scribbler(),
+  )
+
+  expect_stopped_only_when_full(rule, 20_000_000, each(1 << 19, 1 << 20))
 }
 
 test "an ant that swings in and out isn't watched again at each swing" {
