@@ -1,18 +1,19 @@
 // A list of places that takes two bytes for each, if it's near the one before.
 import ./ant { Point }
+import ./scroll { Scroll }
 
 // This stands for a move that's kept among the `long_moves`. No short move is written as this one.
 const long_move: (i8, i8) = (0, 0)
 
 pub type Chronicle {
-  moves: List<(i8, i8)> = [],
-  long_moves: List<Point> = [],
+  moves: Scroll<(i8, i8)> = Scroll.new(),
+  long_moves: Scroll<Point> = Scroll.new(),
   last: Point = ant.origin,
 }
 
 pub fn Chronicle.new() -> Chronicle { Chronicle {} }
 
-pub fn Chronicle.size(self) -> Int { @moves.size }
+pub fn Chronicle.size(self) -> Int { @moves.size() }
 
 pub fn Chronicle.push(edit self, place: Point) {
   move = place.minus(replace(edit @last, place))
@@ -26,9 +27,10 @@ pub fn Chronicle.push(edit self, place: Point) {
 
 pub inline fn Chronicle.each(self, visit: fn(Point)) {
   var place = ant.origin, long_count = 0
-  for (x, y) in @moves {
+  for index in 0..@size() {
+    (x, y) = @moves.get(index)
     if (x, y) == long_move {
-      place = place.plus(@long_moves[long_count])
+      place = place.plus(@long_moves.get(long_count))
       long_count += 1
     } else {
       place = place.plus(Point { x, y })
@@ -40,12 +42,13 @@ pub inline fn Chronicle.each(self, visit: fn(Point)) {
 
 // Returns all but the first `count` places.
 pub fn Chronicle.since(self, count: Int) -> List<Point> {
-  var places = List<Point>(), place = @last, long_count = @long_moves.size
-  for (x, y) in reverse @moves[count..] {
+  var places = List<Point>(), place = @last, long_count = @long_moves.size()
+  for index in reverse count..@size() {
+    (x, y) = @moves.get(index)
     places.push(place)
     if (x, y) == long_move {
       long_count -= 1
-      place = place.minus(@long_moves[long_count])
+      place = place.minus(@long_moves.get(long_count))
     } else {
       place = place.minus(Point { x, y })
     }
