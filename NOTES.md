@@ -6,13 +6,6 @@
   at most 255 of either.
 - **What makes a spiral, or disorder?** SPEC.md doesn't say, and no finite walk can settle either.
   So they are only guesses, and are always printed with a question mark.
-- **Should shared ground count toward the memory limit?** It does: each page that an ant has come
-  near counts in full, though pages that are alike are stored once. So an orderly ant can be stopped
-  while it's using far less than the limit. Under the default 1G, the Fibonacci spiral stops near
-  1.4e10 steps with 10 MB in use, and `RL --keep-going` near 2.4e9 with 6 MB. A few times the
-  `--memory` costs little, but a huge one has the ant watched for longer, and so slows it down.
-  Counting only what's stored would let such ants go on, but where one stops would then depend on
-  when its pages happen to be shared.
 
 ## Rules that must always hold
 1. Jumping across patches leaves exactly the grid, the ant and the step count that moving one step
@@ -20,8 +13,8 @@
 2. An ant that's said to build a highway really does so for ever, with the period and drift that are
    printed. Both the repeat and the clear ground ahead are verified first.
 3. A survey lists a table or its mirror image, never both and never neither.
-4. A run or a survey stays within its memory limit. An ant that doesn't fit is reported as such, and
-   never gets a made-up fate.
+4. A run or a survey stays within its memory limit, and an ant is stopped only when what's really
+   held for it won't fit. It's then reported as such, and never gets a made-up fate.
 5. A table's fate is the same in a survey as on its own, on any number of cores.
 6. `--steps` is read as exactly the number that was written, or is refused.
 
@@ -44,6 +37,12 @@
   ground too unfamiliar to look up. Otherwise `disorder?` means that most of its tiles differ, and
   `pattern?` that they don't, or that it has hardly spread. A symmetric but speckled ant such as
   `LLRR` counts as disorder.
+- Ground that's stored once counts once. An ant also holds about two bytes for each page that it has
+  come near, so even one on a blank highway is stopped in the end.
+- About 21M of the limit is set aside for the program, its pictures and the memo, and a seventh of
+  the rest for watching the ant and verifying a repeat. The grid has what's left, which is 9M of 32M
+  and 863M of 1G.
+- For one rule, `--steps` and limit, an ant is stopped at the same step on every machine.
 - A run that's out of memory still prints what it has, with any fate that was already proved. A
   survey tries such an ant again with the whole limit before it says `too-big`, and then goes on.
 - The memory limit is at least 32M, and K, M and G are powers of 1,024.

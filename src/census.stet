@@ -9,7 +9,7 @@ import ./tile { Layout, Tile, blank }
 pub data Census { painted: Int, tiles: Int, bounds: Bounds }
 
 pub fn Census.of(grid: Grid) -> Census {
-  var ledger = Ledger.new(), total = Tally {}
+  var ledger = Ledger.new(grid), total = Tally {}
   grid.each_root(root => total.add(ledger.tally(grid, root), grid.cells_of(root).low))
   bounds = (total.bounds else Bounds.of(ant.origin)).including(ant.origin)
   Census { painted: total.painted, tiles: total.tiles, bounds }
@@ -37,8 +37,11 @@ const recent_pages = 61
 // so it keeps only the recent ones.
 pub type Ledger { nodes: Map<Id, Tally>, pages: [(Id, Tally); recent_pages] }
 
-pub fn Ledger.new() -> Ledger {
-  Ledger { nodes: Map(), pages: [(pool.nothing, Tally {}); recent_pages] }
+pub fn Ledger.new(grid: Grid) -> Ledger {
+  // The grid's budget has room for a tally of each node, but not for the map to be regrown.
+  var nodes = Map<Id, Tally>()
+  nodes.reserve(grid.node_count())
+  Ledger { nodes, pages: [(pool.nothing, Tally {}); recent_pages] }
 }
 
 pub fn Ledger.tally(edit self, grid: Grid, part: Part) -> Tally {

@@ -15,7 +15,9 @@ pub fn Chronicle.new() -> Chronicle { Chronicle {} }
 
 pub fn Chronicle.size(self) -> Int { @moves.size() }
 
-pub fn Chronicle.push(edit self, place: Point) {
+pub fn Chronicle.bytes(self) -> Int { @moves.bytes(2) + @long_moves.bytes(16) }
+
+pub inline fn Chronicle.push(edit self, place: Point) {
   move = place.minus(replace(edit @last, place))
   if i8.of(move.x) is some(x) and i8.of(move.y) is some(y) and (x, y) != long_move {
     @moves.push((x, y))

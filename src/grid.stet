@@ -18,8 +18,16 @@ import ./tree {
 import ./rule { Rule }
 import ./tile { Layout, Tile, blank }
 
-// A page's tiles, and its share of the nodes and the lists. It's counted even if it gets shared.
-const page_bytes = 8 * page.area + 128
+// What's held for each block that's stored: its contents, and its share of the pool's lists. A node
+// also gets a tally, when the paint is counted or drawn.
+const list_bytes = 56
+const tally_bytes = 112
+const page_bytes = 8 * page.area + list_bytes
+const node_bytes = 4 * page.area + list_bytes + tally_bytes
+
+// A grid always fits if it has this much for each page, nodes and all, even if no two are alike.
+// Pages that are waiting to be swept then have their room from the walker's part of the budget.
+const unshared_page_bytes = 8 * page.area + 128
 
 // On the lowest levels, the owned parts that were used last are found by position in a square of
 // this side, without going down the tree.
@@ -62,9 +70,10 @@ pub type Grid {
   height: Level = 1,
   roots: [Id; 4] = [nothing; 4],
   recent: [[Recent; recent_side * recent_side]; recent_levels] = [no_recents; recent_levels],
-  max_pages: Int,
+  max_bytes: Int,
   blocks_at_next_sweep: Int = min_slack,
   pages_at_next_sharing: Int = 0,
+  blocks_when_shared: Int = 0,
 }
   claim is_in_order(
     Tree { pages: @pages, nodes: @nodes, height: @height, roots: @roots },
@@ -112,15 +121,27 @@ pub fn Grid.new(layout: Layout, max_bytes: Int) -> Grid {
   claim every place: Cell { result.tree().tile_at(place) == blank }
 
   (pages, nodes) = (Pool.new([blank; page.area]), Pool.new([nothing; page.area]))
-  Grid { layout, made: Chronicle.new(), pages, nodes, max_pages: max_bytes / page_bytes }
+  Grid { layout, made: Chronicle.new(), pages, nodes, max_bytes }
 }
+
+// Fails if more is held for the grid than it may have. This is asked between moves, and nothing
+// else fails for lack of room, so the limit can stop an ant but can't change how it moves.
+pub inline fn Grid.check_room(self) {
+  if @made.size() * unshared_page_bytes > @max_bytes and @bytes_left() < 0 { fail OutOfMemory {} }
+}
+
+pub fn Grid.bytes_left(self) -> Int { @bytes_left_with(@pages.capacity(), @nodes.capacity()) }
+
+inline fn Grid.bytes_left_with(self, pages: Int, nodes: Int) -> Int {
+  @max_bytes - pages * page_bytes - nodes * node_bytes - @made.bytes()
+}
+
+pub fn Grid.node_count(self) -> Int { @nodes.size() }
 
 // Finds the tile in this column and row of tiles, and makes its page if that's new.
 pub inline fn Grid.slot(edit self, column: Int, row: Int) -> Slot {
   claim @only_owns_more_than(old self)
-  claim if succeeds {
-    @has_slot(result) and result.place == Cell { x: column, y: row }
-  }
+  claim @has_slot(result) and result.place == Cell { x: column, y: row }
 
   place = Point { x: column, y: row }
   Slot {
@@ -133,10 +154,8 @@ pub inline fn Grid.slot(edit self, column: Int, row: Int) -> Slot {
 // Does the same for the four tiles of a patch, from its south-west one.
 pub inline fn Grid.patch_slots(edit self, place: Point) -> [Slot; 4] {
   claim @only_owns_more_than(old self)
-  claim if succeeds {
-    every quarter, slot in result {
-      @has_slot(slot) and slot.place == corner_of_square(cell_of(place), quarter)
-    }
+  claim every quarter, slot in result {
+    @has_slot(slot) and slot.place == corner_of_square(cell_of(place), quarter)
   }
 
   first = @slot(place.x, place.y)
@@ -184,7 +203,7 @@ pub inline fn Grid.store(edit self, slot: Slot, tile: Tile) {
 pub inline fn Grid.own_page(edit self, place: Point) -> Id {
   proved require place.x != unused_column
   claim @only_owns_more_than(old self)
-  claim if succeeds { @owns(page_address(cell_of(place)), result) }
+  claim @owns(page_address(cell_of(place)), result)
 
   at = index_in_recent(place)
   if @recent[0][at].place != place { @recent[0][at] = Recent { place, id: @fetch_page(place) } }
@@ -434,7 +453,8 @@ pub fn Grid.share_and_sweep(edit self) {
   claim @sweeps > old @sweeps
 
   // In disorder, pages that are shared only have to be copied again, so this waits for new ones.
-  if @made.size() >= @pages_at_next_sharing {
+  is_sharing = @made.size() >= @pages_at_next_sharing
+  if is_sharing {
     @recent = [no_recents; recent_levels]
     for quadrant in 0..4 {
       invariant @has_no_recents(@height)
@@ -449,8 +469,12 @@ pub fn Grid.share_and_sweep(edit self) {
 
   @sweep()
 
-  // Garbage may only take the room of pages that are shared, or that haven't been made.
-  room = @max_pages - @pages.size()
+  // An ant that goes back over shared ground makes no new pages, but its copies pile up.
+  if is_sharing { @blocks_when_shared = @block_count() }
+  if @block_count() >= @blocks_when_shared + min_slack / 2 { @pages_at_next_sharing = 0 }
+
+  // The memory that garbage takes stays with its pool, so half of what's left is kept from it.
+  room = @bytes_left_with(@pages.size(), @nodes.size()) / page_bytes / 2
   @blocks_at_next_sweep = @block_count() + max(min_slack, min(@block_count() / 12, room))
 }
 
@@ -624,7 +648,7 @@ inline fn node_hash(parts: Node) -> u32 {
 
 simd fn Grid.fetch_page(edit self, place: Point) -> Id {
   claim @only_owns_more_than(old self)
-  claim if succeeds { @owns(page_address(cell_of(place)), result) }
+  claim @owns(page_address(cell_of(place)), result)
 
   socket = Socket {
     node: @own_node(1, above(place, 1)),
@@ -635,7 +659,6 @@ simd fn Grid.fetch_page(edit self, place: Point) -> Id {
   id = @part(socket)
   if is_owned(id) { return id }
   if id == nothing {
-    if @pages_left() == 0 { fail OutOfMemory {} }
     @count_page(place)
     cells = page.cells_of(@layout, place, page.side)
     @extent = @extent.including(cells.low).including(cells.high)
@@ -655,11 +678,8 @@ simd fn Grid.fetch_page(edit self, place: Point) -> Id {
   owned
 }
 
-pub inline fn Grid.pages_left(self) -> Int { @max_pages - @made.size() }
-
 // Notes that there's a page at a place that had none.
-pub fn Grid.count_page(edit self, place: Point) {
-  require @pages_left() > 0
+pub inline fn Grid.count_page(edit self, place: Point) {
   claim identical(self, Grid { ..old self, made: @made })
 
   @made.push(place)

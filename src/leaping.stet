@@ -131,7 +131,7 @@ inline fn Walker.replay(edit self, site: Site, sockets: [Socket; 4], number: Int
 // Whether nothing would stop the ant during a leap. If so, the lookout takes its notes of the leap.
 inline fn Walker.lets_pass(self, number: Int, edit lookout: Lookout) -> Bool {
   known = @leaps.get(number)
-  if @balance < known.swing.needed or known.made.size > @grid.pages_left() { return false }
+  if @balance < known.swing.needed { return false }
   @steps + known.steps < lookout.next_note
     or lookout.lets_pass(@ant.at, @steps, @leaps.hops_of(number))
 }

@@ -1,5 +1,6 @@
 // These tests run the real main on a simulated machine.
 import server/scenarios { CommandResult, read_file_bytes, run_command }
+import ./samples
 
 fn with_tool(scene: fn()) { scenarios.run(main, autostart: false, scene) }
 
@@ -29,6 +30,16 @@ test "running out of memory is said plainly, and a proved fate still stands" wit
     expect result.exit_code == 3
     expect result.stderr == "ants: stopped early, as the ant needs more than --memory 32M\n"
     expect has_line(result, "fate     highway, with period 1 and drift (0, 1)")
+  })
+}
+
+test "an ant whose ground really doesn't fit is stopped, with no fate" with scenarios {
+  set_time_limit(120s)
+  with_tool(() => {
+    result = run_command("run '{samples.scribbler().name()}' --steps 1e9 --memory 32M -w 0")
+    expect result.exit_code == 3
+    expect result.stderr == "ants: stopped early, as the ant needs more than --memory 32M\n"
+    expect has_line(result, "fate     unknown, as memory ran out")
   })
 }
 

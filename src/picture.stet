@@ -19,7 +19,7 @@ pub fn draw(grid: Grid, colors: rule.Count, bounds: Bounds, side: Int) -> Pictur
     scale,
     width,
     sums: List.filled(width * height, 0),
-    ledger: Ledger.new(),
+    ledger: Ledger.new(grid),
     colors: List.filled(page_span * page.stride, 0),
   }
 

@@ -70,6 +70,9 @@ pub fn Pool.new<T: Copy>(take zeros: T) -> Pool<T> {
 // Returns how many blocks are taken, including those that nobody holds until they're swept.
 pub inline fn Pool.size(self) -> Int { @blocks.size - @free.size }
 
+// Returns how many blocks are in memory. One that's freed stays there, to be used again.
+pub inline fn Pool.capacity(self) -> Int { @blocks.size }
+
 pub inline fn Pool.block(self, id: Id) -> edit T { @blocks[id / 2].value }
 
 // Returns an owned copy of a block.

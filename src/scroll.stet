@@ -1,13 +1,16 @@
 // A list that grows by a sheet at a time. A List doubles, and so can take three times the room of
 // its items while it's copied.
 
-const sheet_size = 4096
+const sheet_size = 1024
 
 pub type Scroll<T> { full: List<List<T>> = [], last: List<T> = [] }
 
 pub fn Scroll.new<T>() -> Scroll<T> { Scroll {} }
 
 pub inline fn Scroll.size(self) -> Int { @full.size * sheet_size + @last.size }
+
+// Returns the room that the items take, with a sixteenth more for keeping the sheets.
+pub fn Scroll.bytes(self, item_bytes: Int) -> Int { @size() * item_bytes * 17 / 16 }
 
 pub inline fn Scroll.push(edit self, take item: T) {
   if @last.size == sheet_size { @add_sheet() }

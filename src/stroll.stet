@@ -89,7 +89,7 @@ pub simd fn Stroll.finish(take self, edit bench: Bench, edit grid: Grid) -> Ant 
 
     spec (laid_out, earlier) = (bench, grid)
     proof laid_colors_fit(self, @laid[done..], bench, grid)
-    id = grid.own_page(place) catch _ { panic("the page was made before it was laid") }
+    id = grid.own_page(place)
     var tiles = copy grid.page(id)
     proof tree.look_at(grid.tree(), page_address(cell_of(place)))
     spec stale = tiles

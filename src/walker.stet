@@ -4,7 +4,7 @@ part leaping, proofs/walker
 import ./ant { Ant, Bounds, Point }
 import ./balance { Swing }
 import ./bench { Bench }
-import ./grid { Grid, OutOfMemory, Socket, area_of_square, corner_of_square }
+import ./grid { Grid, Socket, area_of_square, corner_of_square }
 import ./history {
   Area, Cell, View, ant_at, cell_of, color_at, moved, place_of, seen_from, stays_within,
 }
@@ -25,7 +25,7 @@ const max_jumps = 64
 
 const stroll_steps = 1 << 18
 
-// If a move fails for lack of memory, it has changed no cell, and the walker can still be read.
+// It's stopped for lack of memory only between moves, and can then still be read.
 pub type Walker {
   pub readonly rule: Rule,
   pub readonly grid: Grid,
@@ -103,16 +103,12 @@ pub fn Walker.watch(
 
   var is_watching = true
   while is_watching {
+    @grid.check_room()
     var stroll = @new_stroll()
     while is_watching {
       invariant @is_true_with(stroll) and @follows(old self)
 
-      is_in_field = stroll.make_way(edit @bench, edit @grid) catch problem {
-        @finish(stroll)
-        fail problem
-      }
-
-      if not is_in_field { break }
+      if not stroll.make_way(edit @bench, edit @grid) { break }
       seen = trace.size()
       stretch = stretch_from(seen)
       @record(edit stroll, Stretch { ..stretch, steps: track.allow(stretch.steps) }, edit trace)
@@ -180,12 +176,12 @@ pub fn Walker.jump_on(edit self, edit lookout: Lookout) -> Outing? {
   loop {
     invariant @is_true() and @follows(old self)
 
+    @grid.check_room()
     @grid.tidy()
     @enter_era()
     match @move_within(everywhere, leap.levels, edit lookout) {
       :going | :outside => {}
       :stopped => return none
-      :out_of_memory => fail OutOfMemory {}
       :overdrawn => break
     }
   }
@@ -203,7 +199,7 @@ inline fn Walker.enter_era(edit self) {
 }
 
 // How a move has ended. The ant is `outside` if it can't go on within the tiles that it was given.
-type Halt = going | outside | stopped | overdrawn | out_of_memory
+type Halt = going | outside | stopped | overdrawn
 
 const everywhere = Bounds {
   low: Point { x: Int.min_value(), y: Int.min_value() },
@@ -257,11 +253,7 @@ inline fn Walker.jump_in_layout(
       break
     }
 
-    crossing = @cross(layout, at, entrance, lookout.last_step) catch _ {
-      halt = :out_of_memory
-      break
-    }
-
+    crossing = @cross(layout, at, entrance, lookout.last_step)
     prove area_of(layout, tiles).holds(layout.area_of(cell_of(place), 2))
     at = crossing.hop.from(at)
     entrance = crossing.next_entrance
@@ -299,13 +291,9 @@ inline fn Walker.cross(
 ) -> Crossing {
   proved require @is_true_at(at, entrance, @steps), layout == @grid.layout
   claim @rule == old @rule and @steps == old @steps and @grid.is_in_era_of(old @grid)
-  claim if succeeds {
-    result.follows(@rule, layout, @steps)
-      and @grid.shows(@rule, @steps + result.hop.steps)
-      and patch.is_bare(@bench, layout)
-  } else {
-    @is_true_at(at, entrance, @steps)
-  }
+  claim result.follows(@rule, layout, @steps)
+    and @grid.shows(@rule, @steps + result.hop.steps)
+    and patch.is_bare(@bench, layout)
 
   spec place = patch.place_around(layout, cell_of(at))
   slots = @grid.patch_slots(patch.place_for(layout, at))
@@ -360,12 +348,12 @@ inline fn Walker.recall_or_walk(
   crossing
 }
 
-// A stroll ends early at the edge of the bench, or at a page that there's no memory for.
+// A stroll ends early at the edge of the bench.
 pub fn Walker.can_stroll_on(edit self, edit outing: Outing) -> Bool {
   proved require @is_true_on(outing)
   claim @is_true_on(outing) and @follows(old self)
 
-  outing.steps_left() > 0 and (outing.stroll.make_way(edit @bench, edit @grid) catch _ { false })
+  outing.steps_left() > 0 and outing.stroll.make_way(edit @bench, edit @grid)
 }
 
 fn Outing.steps_left(self) -> Int { @last_step - @stroll.ant.steps }

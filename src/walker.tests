@@ -47,11 +47,11 @@ test "single steps match the plain version" (recipe: Recipe) {
   expect_plain_result(walker)
 }
 
-test "a step that doesn't fit in memory isn't taken" {
+test "no step is taken once memory is full" {
   var walker = Walker.new(Rule.parse("NN"), 2000)
-  for _ in 0..192 { walker.step() }
+  for _ in 0..193 { walker.step() }  // The last of these makes a fourth page.
   expect walker.step() fails grid.OutOfMemory {}
-  expect walker.steps == 192
+  expect walker.steps == 193
   expect_plain_result(walker)
 }
 
@@ -96,7 +96,7 @@ test "the last color isn't taken for a wall, and the last state is kept" {
   expect_plain_result(walker)
 }
 
-test "a jump that doesn't fit in memory isn't made" {
+test "no jump is made once memory is full" {
   var walker = Walker.new(Rule.parse("RL"), 5000)
   expect walker.walk_to(1_000_000) fails grid.OutOfMemory {}
   expect walker.steps > 10_000
@@ -198,18 +198,20 @@ fn Walker.travel_without_leaps(edit self, edit lookout: Lookout) {
 
 fn places_made(walker: Walker) -> List<Point> { walker.grid.made.since(0) }
 
+// Only the leaper can run out of memory, so this also shows that the limit changes no move.
 fn expect_leaps_change_nothing(rule: Rule, steps: Int, grid_bytes: Int) -> Walker {
-  var leaper = Walker.new(rule, grid_bytes), jumper = Walker.new(rule, grid_bytes)
+  var leaper = Walker.new(rule, grid_bytes), jumper = Walker.new(rule, plenty)
   var high = Lookout { last_step: steps, due_age: 0, due_distance: 30, next_note: 0 }
   var low = copy high
   var has_failed = false
   while leaper.steps < steps and not has_failed {
     leaper.leaps.rest_until(0)
     leaper.travel(edit high) catch _ { has_failed = true }
-    jumper.travel_without_leaps(edit low) catch _ { expect has_failed }
+    if has_failed { low.last_step = leaper.steps }
+    if jumper.steps < low.last_step { jumper.travel_without_leaps(edit low) }
     expect (leaper.ant, leaper.steps) == (jumper.ant, jumper.steps)
     expect (leaper.recalled_steps, leaper.balance) == (jumper.recalled_steps, jumper.balance)
-    expect high == low
+    expect has_failed or high == low
 
     high.due_age = 2 * leaper.steps
     high.due_distance = max(high.due_distance, leaper.ant.at.distance() * 3 / 2)

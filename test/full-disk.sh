@@ -22,8 +22,8 @@ expect_loss_reported() {
 expect_loss_reported survey --colors 30
 
 # Running out of memory mustn't hide the loss.
-expect_loss_reported survey --colors 4 --all-turns --steps 1e8 --memory 32M
-expect_loss_reported run RL --steps 1e11 --keep-going
+expect_loss_reported survey --colors 8 --steps 4e8 --memory 32M
+expect_loss_reported run LRRRRRLLR --steps 1e9 --memory 32M
 
 # The picture is still saved.
 expect_loss_reported run RL --png ant.png

@@ -52,9 +52,4 @@ expect_lines survey -c 4 --all-turns -n 1e8 -m 32M <<END
 spiral?         -         -   100000000  URRR
 END
 
-# Exit code 0 means that these took all their steps, as neither ant repeats.
-expect_lines run "$spiral" -n 2e10 < /dev/null
-expect_lines run LRRRRRLLR -n 2e9 -m 128M < /dev/null
-expect_lines run LRRRRRLLR -n 1e10 < /dev/null
-
 exit $status

@@ -19,8 +19,8 @@ grep -q '^highway  *1968  *16,0 .* RRLLLRLRLRRL$' rows || fail "a known highway 
 "$PROGRAM" survey --colors 2 --states 2 --steps 1e5 --pictures --memory 32M > one 2> summary
 cmp many one
 
-# On several cores, URRR outgrows its share of 64M and is tried again alone. The limit sets how long
-# an ant is watched, and so the step at which a repeat is proved, which is left out here.
+# A tight limit gives the same fates. It sets how long an ant is watched, and so the step at which a
+# repeat is proved, which is left out here.
 "$PROGRAM" survey --colors 4 --all-turns --steps 1e8 > roomy 2> summary
 "$PROGRAM" survey --colors 4 --all-turns --steps 1e8 --memory 64M > tight 2> summary
 for rows in roomy tight; do
