@@ -89,6 +89,17 @@ test "and so is one that goes far, whether it's orderly or not" {
   expect_stopped_only_when_full(rule, 20_000_000, each(1 << 19, 1 << 20))
 }
 
+test "a lap is given up only if it won't fit in the room that the grid has left either" {
+  tight = Budget { max_period: 1000, grid_bytes: 1 << 20, lap_bytes: 1000 }
+  expect study(Rule.parse("RL"), 20_000, tight).fate == studied("RL", 20_000).fate
+
+  // This grid has room for the ant's pages, and no more.
+  walker = studied("RL", 20_000).walker
+  full = Budget { ..tight, grid_bytes: 640 * walker.grid.made.size() }
+  expect study(Rule.parse("RL"), 20_000, Budget { ..full, lap_bytes: 1 << 20 }).fate is :repeats(_)
+  expect study(Rule.parse("RL"), 20_000, full).fate is :out_of_memory
+}
+
 test "an ant that swings in and out isn't watched again at each swing" {
   walker = studied(`{{{1,8,1},{1,8,1}},{{1,2,1},{0,1,0}}}`, 3_000_000).walker
   expect walker.recalled_steps > walker.steps * 3 / 4
