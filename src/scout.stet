@@ -77,7 +77,9 @@ fn verify(walker: Walker, period: Int, lap_bytes: Int) -> Repeat? {
   proved require walker.is_true()
   claim if succeeds and result is some(found) { found.is_true_of(walker.rule, walker.steps) }
 
-  found = try repeat.verify(walker.rule, walker.grid, walker.ant, period, lap_bytes)
+  // The grid doesn't grow meanwhile, so the lap can borrow the room that it has left.
+  room = lap_bytes + max(walker.grid.bytes_left(), 0)
+  found = try repeat.verify(walker.rule, walker.grid, walker.ant, period, room)
   spec scene = Scene { rule: walker.rule, grid: walker.grid, start: walker.ant }
   proof future.repeat_is_in_history(scene, walker.steps, period, found.drift)
   found
