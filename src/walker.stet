@@ -100,6 +100,7 @@ pub fn Walker.watch(
 ) {
   proved require @is_true()
   claim @is_true() and @follows(old self)
+  claim if fails { @grid.bytes_left() < 0 }
 
   var is_watching = true
   while is_watching {
@@ -172,6 +173,7 @@ pub fn Walker.jump_on(edit self, edit lookout: Lookout) -> Outing? {
   proved require @is_true()
   claim @is_true() and @follows(old self)
   claim if succeeds and result is some(outing) { @is_true_on(outing) }
+  claim if fails { @grid.bytes_left() < 0 }
 
   loop {
     invariant @is_true() and @follows(old self)
