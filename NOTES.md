@@ -15,8 +15,10 @@
 3. A survey lists a table or its mirror image, never both and never neither.
 4. A run or a survey stays within its memory limit, and an ant is stopped only when what's really
    held for it won't fit. It's then reported as such, and never gets a made-up fate.
-5. A table's fate is the same in a survey as on its own, on any number of cores.
+5. A table's fate and its beginning are the same in a survey as on its own, on any number of cores.
 6. `--steps` is read as exactly the number that was written, or is refused.
+7. The step at which a repeat is said to have begun is exact: the ant repeats for ever from there,
+   and doesn't from one step sooner.
 
 ## Other rules
 - The ant starts at (0, 0) in state 0, facing north, on a grid of color 0. x grows to the east, and
@@ -26,6 +28,9 @@
   differ only in how their states are numbered.
 - A period counts steps until the ant has the same heading and state, and reads the same colors
   again. An ant that travels without leaving any paint still counts as a highway.
+- A repeat began at the smallest count of steps after which every step has the same state, heading
+  and color read as the step one period later. That may be 0. Once the repeat is proved, it doesn't
+  depend on `--steps`, `--keep-going`, `--memory` or the cores.
 - A repeat is sure to be found if it begins before the last sixteenth of the steps (or the last
   512), and two of its laps fit in those. The longest period that's looked for is the memory limit
   over 1,024, so about a million by default.
@@ -45,6 +50,14 @@
 - For one rule, `--steps` and limit, an ant is stopped at the same step on every machine.
 - A run that's out of memory still prints what it has, with any fate that was already proved. A
   survey tries such an ant again with the whole limit before it says `too-big`, and then goes on.
+- A beginning is looked for once the ant's grid has been freed, so it has all of the ant's share,
+  even after `--keep-going` has filled that. If there's still no room, the fate stands and the exit
+  code is 3. A run says that the beginning is unknown. A survey tries again with the whole limit, and
+  then shows `?`.
+- `--latest N` lists the N highways and loops that began latest, and ties keep the survey's order. The
+  heading comes at once, and the rows at the end. A table that's `too-big`, or whose beginning is
+  unknown, is named on standard error when it's met, and isn't ranked. The summary counts them all.
+- The rows that `--latest` keeps come out of what's set aside for the program, so it changes no row.
 - The memory limit is at least 32M, and K, M and G are powers of 1,024.
 - `--steps` goes up to 2^56, and underscores in it are ignored. With an exponent it may have a
   decimal point between digits, if its value is whole, as in `2.5e9`. Without one it may have commas,
