@@ -14,7 +14,7 @@ import ./png
 import ./report
 import ./rule { Rule }
 import ./study { study }
-import ./survey { Plan }
+import ./survey { Plan, Sighting }
 
 // A field guide to grid ants. A RULE is a string of turns, such as RL or LLRR, or a table such as
 // '{{{1,8,1},{1,8,1}},{{1,2,1},{0,1,0}}}'.
@@ -124,11 +124,19 @@ fn run_survey(options: Survey) -> u8 {
     has_pictures: options.pictures,
   }
 
+  print_survey(options, deliver => plan.carry_out(cores.count(), deliver))
+}
+
+// Prints the batches that `carry_out` passes to its argument, and returns the exit code.
+fn print_survey(
+  options: Survey,
+  carry_out: fn(fn([Sighting]) fails system.FsError) fails system.FsError,
+) -> u8 {
   in_color = is_color_wanted()
   var counts = Map<Text, Int>(), is_cut_short = false
   Console.print(report.heading())
   flush() catch lost { return report_loss(lost) }
-  plan.carry_out(cores.count(), batch => {
+  carry_out(batch => {
     for sighting in batch {
       Console.print(report.row(sighting))
       if sighting.picture is some(drawing) { Console.print("{drawing.text(in_color)}\n") }

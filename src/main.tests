@@ -127,3 +127,38 @@ test "survey prints a row for each rule, and then a summary" with scenarios {
     expect run_command(each("survey", "survey -c 0", "survey -c 2 -s 256")).exit_code == 2
   })
 }
+
+// No family has an ant that fills 32M in under a minute. So this stands in for main, and surveys
+// RLR, RL and RR with next to no memory.
+fn survey_with_tiny_budget() -> u8 {
+  options = cli.read<Survey>("ants") catch e { return cli.report(e) }
+  family = Family { colors: options.colors, states: none, has_all_turns: false }
+  plan = Plan { family, steps: 1 << 40, memory: options.memory.bytes, has_pictures: false }
+  tiny = Budget { max_period: 1000, grid_bytes: 10_000, lap_bytes: 1 << 20 }
+  print_survey(
+    options,
+    deliver => for name in ["RLR", "RL", "RR"] {
+      rule = Rule.parse(name) catch _ { panic("these are all rules") }
+      deliver([plan.sighting_of(study(rule, plan.steps, tiny))])
+    },
+  )
+}
+
+test "a survey with an ant that's too big goes on, exits with 3 and says why" with scenarios {
+  rows = """
+    fate       period     drift       steps  rule
+    too-big         -         -      584797  RLR
+    highway       104     -2,-2       12998  RL
+    loop            8       0,0        4112  RR
+
+    """
+  errors = """
+    3 tables: 1 highway, 1 loop, 1 too-big
+    ants: the ants marked too-big need more than --memory 32M
+
+    """
+  scenarios.run(survey_with_tiny_budget, autostart: false, () => {
+    expect run_command("-c 2 -m 32M")
+      == CommandResult { exit_code: 3, stdout: rows, stderr: errors }
+  })
+}

@@ -76,7 +76,7 @@ fn Plan.sight_with(self, crew: Crew, rules: [Rule]) -> List<Sighting> {
   pairs.study_all(rules, @steps, @memory, crew, found => @sighting_of(found))
 }
 
-fn Plan.sighting_of(self, found: Study) -> Sighting {
+pub fn Plan.sighting_of(self, found: Study) -> Sighting {
   rule = found.walker.rule
   grid = found.walker.grid
   drawing: Picture? = if @has_pictures {
