@@ -84,6 +84,22 @@ pub fn Walker.new(take rule: Rule, grid_bytes: Int) -> Walker {
   }
 }
 
+// A point in an ant's life that its walker can go back to. It holds a copy of the grid.
+pub type Bookmark { grid: Grid, ant: Ant, steps: Int, recalled_steps: Int }
+
+pub fn Walker.bookmark(self) -> Bookmark {
+  Bookmark { grid: @grid, ant: @ant, steps: @steps, recalled_steps: @recalled_steps }
+}
+
+// The memo is kept. The leaps aren't, as their ids stand for other parts in the earlier grid.
+pub fn Walker.go_back_to(edit self, bookmark: Bookmark) {
+  // Freeing the later grid first means that there are never three.
+  @grid = Grid.new(@grid.layout, 0)
+  @grid = bookmark.grid
+  (@ant, @steps, @recalled_steps) = (bookmark.ant, bookmark.steps, bookmark.recalled_steps)
+  @leaps = Leaps.new()
+}
+
 pub fn Walker.sight_kinds(self) -> Int { @bench.sight_kinds() }
 
 // Some steps to record. If it's `while_periodic`, it ends after a step that breaks the period.

@@ -81,6 +81,31 @@ test "jumps and steps, in any mix, match the plain version" (recipe: Recipe, leg
   expect_plain_result(walker)
 }
 
+test "a walker that goes back to a bookmark walks on from there" (recipe: Recipe, legs: [u8; 3]) {
+  [first, second, third] = legs
+  var walker = Walker.new(recipe.rule(), plenty)
+  walker.walk_to(Int(first) * 5)
+  bookmark = walker.bookmark()
+  for length in [second, third] {
+    walker.walk_to(walker.steps + Int(length) * 5)
+    expect_plain_result(walker)
+    walker.go_back_to(bookmark)
+    expect walker.steps == Int(first) * 5
+    expect_plain_result(walker)
+  }
+}
+
+test "and so does one that has made leaps since" {
+  rule = Rule.parse(each("RL", "RRLLLRLLLRRR", "URRR"))
+  var walker = Walker.new(rule, plenty)
+  walker.walk_to(100_000)
+  bookmark = walker.bookmark()
+  walker.walk_to(3_000_000)
+  walker.go_back_to(bookmark)
+  walker.walk_to(500_000)
+  expect_plain_result(walker)
+}
+
 test "an ant that never leaves its patch still stops on time" {
   var walker = Walker.new(Rule.parse(each("R", "U", "RRR")), plenty)
   walker.walk_to(3 * patch.max_steps + 1)
