@@ -43,3 +43,17 @@ pub fn Plain.repeats(take self, period: Int, laps: Int) -> Bool {
 
   true
 }
+
+// Returns the smallest count such that every step after that many has the same state, heading and
+// color as the one a period later. That has to be so from `known` on.
+pub fn beginning(rule: Rule, period: Int, known: Int) -> Int {
+  var walking = Plain { rule }, seen = List<(Int, Int, u8, u8)>()
+  for _ in 0..known + period {
+    seen.push((walking.dx, walking.dy, walking.state, walking.color()))
+    walking.walk(1)
+  }
+
+  var count = known
+  while count > 0 and seen[count - 1] == seen[count - 1 + period] { count -= 1 }
+  count
+}

@@ -54,3 +54,26 @@ pub fn scribbler() -> Rule {
 
   Rule { states: reach + values, colors: values + 1, actions }
 }
+
+// This one scribbles for 3.5 million steps, which all but fill the grid's share of 32M. It then
+// reads these six colors in a row for the first time, and goes round in a loop.
+pub fn tiring_scribbler() -> Rule {
+  signal: [u8; 6] = [17, 6, 1, 8, 14, 15]
+  Rule { states, colors, actions } = scribbler()
+
+  // Each added state is a twin of one of the first, for an ant that has read so much of the signal.
+  var longer = copy actions, state = 0
+  for count, color in signal {
+    longer[state * colors + color].state = u8(states + count)
+    state = states + count
+    if count + 1 < signal.size {
+      longer.extend(actions[(count + 1) * colors..(count + 2) * colors])
+    }
+  }
+
+  for color in 0..colors {
+    longer.push(Action { paint: u8(color), turn: :right, state: u8(state) })
+  }
+
+  Rule { states: states + signal.size, colors, actions: longer }
+}

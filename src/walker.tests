@@ -106,6 +106,19 @@ test "and so does one that has made leaps since" {
   expect_plain_result(walker)
 }
 
+test "going back never holds a third grid" {
+  steps = tasks.isolated(limits: tasks.Limits { memory: 10 << 20 }, () => {
+    var walker = Walker.new(samples.scribbler(), 4 << 20)
+    walker.walk_to(1_400_000)
+    bookmark = walker.bookmark()
+    walker.walk_to(1_400_001)
+    walker.go_back_to(bookmark)
+    walker.steps
+  })
+
+  expect steps == 1_400_000
+}
+
 test "an ant that never leaves its patch still stops on time" {
   var walker = Walker.new(Rule.parse(each("R", "U", "RRR")), plenty)
   walker.walk_to(3 * patch.max_steps + 1)
