@@ -11,7 +11,7 @@ const plenty = 1 << 30
 fn proof_of(rule: Rule, steps: Size) -> (Repeat, Milestone)? {
   done = study(rule, steps, Budget.alone(plenty))
   :repeats(found) = done.fate else return none
-  (found, Milestone { steps: done.walker.steps, at: done.walker.ant.at })
+  (found, done.settled)
 }
 
 fn plain_milestone(rule: Rule, steps: Int) -> Milestone {

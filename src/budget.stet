@@ -23,6 +23,12 @@ pub spec fn Budget.fits(self, ants: Int, limit: Limit) -> Bool {
   program_bytes + ants * (fixed_bytes(limit) + @grid_bytes + @lap_bytes) <= limit
 }
 
+// What the search for a beginning may use. It comes after the study, and watches no steps, so it
+// has the room of the grid, the lap and the trace.
+pub fn Budget.search_bytes(self) -> Int {
+  @grid_bytes + @lap_bytes + 2 * @max_period * scout.step_bytes
+}
+
 pub fn Budget.alone(limit: Limit) -> Budget {
   claim result.fits(1, limit)
 

@@ -9,12 +9,13 @@ import ./census { Census }
 import ./family { Family }
 import ./grid { OutOfMemory }
 import ./pairs
-import ./picture
+import ./picture { Picture }
 import ./png
 import ./report
 import ./rule { Rule }
-import ./study { study }
-import ./survey { Plan, Sighting }
+import ./sighting { Sighting }
+import ./study { Study, study }
+import ./survey { Plan }
 
 // A field guide to grid ants. A RULE is a string of turns, such as RL or LLRR, or a table such as
 // '{{{1,8,1},{1,8,1}},{{1,2,1},{0,1,0}}}'.
@@ -79,32 +80,52 @@ fn run(rule_text: Str, options: Run) -> u8 {
 
   // The study that's printed is of the rule that was asked for.
   claim before report.entry(shown, _) {
-    any Rule.parse(text) returned asked { text == rule_text and shown.walker.rule == asked }
+    any Rule.parse(text) returned asked { text == rule_text and shown.rule == asked }
   }
 
   rule = Rule.parse(rule_text) catch problem { return complain(bad_usage, problem.message) }
-  var found = study(rule, options.steps.count, Budget.alone(options.memory.bytes))
+  finish_run(study(rule, options.steps.count, Budget.alone(options.memory.bytes)), options)
+}
+
+// Does all that comes after the study, and returns the exit code.
+fn finish_run(take found: Study, options: Run) -> u8 {
   var is_cut_short = found.fate is :out_of_memory
   if options.keep_going and not is_cut_short {
     found.walk_to(options.steps.count) catch OutOfMemory(_) { is_cut_short = true }
   }
 
+  // The grid is counted and drawn first, as it's freed to make room for finding the beginning.
   census = Census.of(found.walker.grid)
-  Console.print(report.entry(found, census))
-  if options.width > 0 {
-    drawing =
-      picture.draw(found.walker.grid, found.walker.rule.colors, census.bounds, options.width)
+  (grid, colors) = (found.walker.grid, found.walker.rule.colors)
+  small: Picture? = if options.width > 0 {
+    picture.draw(grid, colors, census.bounds, options.width)
+  } else {
+    none
+  }
+
+  large = options.png.map(file => (file, picture.draw(grid, colors, census.bounds, png.side)))
+  sighting = Sighting.of(take found, small)
+
+  Console.print(report.entry(sighting, census))
+  if sighting.picture is some(drawing) {
     Console.print("scale    1:{drawing.scale}\n\n{drawing.text(is_color_wanted())}")
   }
 
-  if options.png is some(file) {
-    drawing = picture.draw(found.walker.grid, found.walker.rule.colors, census.bounds, png.side)
+  if large is some((file, drawing)) {
     io.save(file.path(), png.encode(drawing)) catch e { return io.report(not_saved, "ants: {e}") }
   }
 
   flush() catch lost { return report_loss(lost) }
-  if not is_cut_short { return 0 }
-  complain(out_of_memory, "stopped early, as the ant needs more than --memory {options.memory}")
+  var exit_code: u8 = 0
+  if is_cut_short {
+    exit_code = ask_for_memory("stopped early, as the ant needs", options.memory)
+  }
+
+  if sighting.lacks_beginning() {
+    exit_code = ask_for_memory("finding when the repeat began needs", options.memory)
+  }
+
+  exit_code
 }
 
 fn run_survey(options: Survey) -> u8 {
@@ -151,7 +172,7 @@ fn print_survey(
 
   io.print_error(report.summary(counts))
   if not is_cut_short { return 0 }
-  complain(out_of_memory, "the ants marked too-big need more than --memory {options.memory}")
+  ask_for_memory("the ants marked too-big need", options.memory)
 }
 
 // Fails if anything that has been printed was lost, as on a full disk.
@@ -168,6 +189,10 @@ fn report_loss(reason: system.FsError) -> u8 {
 fn is_color_wanted() -> Bool {
   if Env.get("NO_COLOR") is some(value) and not value.is_empty() { return false }
   Terminal.is_terminal(:output)
+}
+
+fn ask_for_memory(what_needs: Str, limit: Memory) -> u8 {
+  complain(out_of_memory, "{what_needs} more than --memory {limit}")
 }
 
 fn complain(exit_code: u8, message: Str) -> u8 {

@@ -13,6 +13,66 @@ test "run names a highway or a loop" with scenarios {
   })
 }
 
+test "run says when a highway or a loop began, after its fate" with scenarios {
+  entries = [
+    """
+      rule     RL
+      fate     highway, with period 104 and drift (-2, -2)
+      began    step 9,977, at (-15, 10)
+      steps    12,998 (16% looked up)
+      ant      at (-73, -51), facing south
+      painted  1,062 cells, from (-75, -54) to (29, 22)
+
+      """,
+    """
+      rule     RLRL
+      fate     highway, with period 104 and drift (-2, -2)
+      began    step 10,077, at (-15, 8)
+      steps    12,653 (13% looked up)
+      ant      at (-65, -46), facing east
+      painted  1,474 cells, from (-69, -48) to (29, 22)
+
+      """,
+  ]
+  with_tool(() => {
+    expect run_command("run RL -w 0") == CommandResult { stdout: entries[0] }
+    expect run_command("run RLRL -w 0") == CommandResult { stdout: entries[1] }
+    expect has_line(run_command("run RR"), "began    step 0, at (0, 0)")
+    for options in ["-n 10700", "-n 1e7 --keep-going", "-m 32M", "-m 16G"] {
+      expect has_line(run_command("run RL {options}"), "began    step 9,977, at (-15, 10)")
+    }
+  })
+}
+
+test "a beginning is found under the smallest limit, for an ant that all but fills it"
+    with scenarios {
+  set_time_limit(120s)
+  with_tool(() => {
+    result = run_command("run '{samples.tiring_scribbler().name()}' --memory 32M -w 0")
+    expect result.exit_code == 0
+    expect has_line(result, "began    step 3,500,015, at (0, -233327)")
+  })
+}
+
+// A grid of few pages may go over its share. So RR is proved within this, and then has no room.
+const no_room_to_search = Budget { max_period: 8, grid_bytes: 2560, lap_bytes: 400 }
+
+fn run_with_no_room_to_search() -> u8 {
+  options = cli.read<Run>("ants") catch e { return cli.report(e) }
+  rule = Rule.of_turns([:right, :right])
+  finish_run(study(rule, options.steps.count, no_room_to_search), options)
+}
+
+test "with no room to find the beginning, the fate stands, and run says why" with scenarios {
+  scenarios.run(run_with_no_room_to_search, autostart: false, () => {
+    result = run_command("-m 32M")
+    expect result.exit_code == 3
+    expect result.stderr == "ants: finding when the repeat began needs more than --memory 32M\n"
+    expect has_line(result, "fate     loop, with period 8")
+    expect has_line(result, "began    unknown, as memory ran out")
+  })
+}
+
 test "--keep-going takes exactly the steps that were asked for" with scenarios {
   with_tool(() => {
     result = run_command("run NN --steps 2e3 --keep-going")
@@ -30,6 +90,7 @@ test "running out of memory is said plainly, and a proved fate still stands" wit
     expect result.exit_code == 3
     expect result.stderr == "ants: stopped early, as the ant needs more than --memory 32M\n"
     expect has_line(result, "fate     highway, with period 1 and drift (0, 1)")
+    expect has_line(result, "began    step 0, at (0, 0)")
   })
 }
 
@@ -40,6 +101,7 @@ test "an ant whose ground really doesn't fit is stopped, with no fate" with scen
     expect result.exit_code == 3
     expect result.stderr == "ants: stopped early, as the ant needs more than --memory 32M\n"
     expect has_line(result, "fate     unknown, as memory ran out")
+    expect not result.stdout.contains("began")
   })
 }
 
@@ -132,14 +194,12 @@ test "survey prints a row for each rule, and then a summary" with scenarios {
 // RLR, RL and RR with next to no memory.
 fn survey_with_tiny_budget() -> u8 {
   options = cli.read<Survey>("ants") catch e { return cli.report(e) }
-  family = Family { colors: options.colors, states: none, has_all_turns: false }
-  plan = Plan { family, steps: 1 << 40, memory: options.memory.bytes, has_pictures: false }
   tiny = Budget { max_period: 1000, grid_bytes: 10_000, lap_bytes: 1 << 20 }
   print_survey(
     options,
     deliver => for name in ["RLR", "RL", "RR"] {
       rule = Rule.parse(name) catch _ { panic("these are all rules") }
-      deliver([plan.sighting_of(study(rule, plan.steps, tiny))])
+      deliver([Sighting.of(study(rule, 1 << 40, tiny), none)])
     },
   )
 }

@@ -34,7 +34,7 @@ pub fn study_all<T: Owned + Copy>(
   steps: Size,
   memory: Limit,
   crew: Crew,
-  keep: pure fn(Study) -> T,
+  keep: pure fn(take Study) -> T,
 ) -> List<T> {
   budget = Budget.shared(memory, crew.seats())
   done = parallel.work_through(
@@ -74,7 +74,7 @@ fn work_on<T: Owned>(
   take job: Job,
   rules: [Rule],
   steps: Size,
-  keep: fn(Study) -> T,
+  keep: fn(take Study) -> T,
 ) -> Progress<T> {
   claim before Inquiry.new(_, _, given) { given == job.budget }
   claim Inquiry.new.calls.size <= job.fresh.size
@@ -115,7 +115,7 @@ fn work_on<T: Owned>(
 
 spec fn Progress.size(self) -> Int { @open.size + @closed.size }
 
-fn Progress.advance(edit self, take case: Case, keep: fn(Study) -> T) {
+fn Progress.advance(edit self, take case: Case, keep: fn(take Study) -> T) {
   fate = case.inquiry.advance() else return @open.push(case)
   Case { number, inquiry } = take case
   @closed.push((number, keep(inquiry.ended(fate))))

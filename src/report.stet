@@ -1,19 +1,20 @@
 // Puts the results into words.
 import ./ant { Point }
 import ./census { Census }
-import ./study { Fate, Study }
-import ./survey { Sighting }
+import ./sighting { Sighting }
+import ./study { Fate }
 
 // Describes one ant in full.
-pub fn entry(study: Study, census: Census) -> Text {
-  walker = study.walker
+pub fn entry(sighting: Sighting, census: Census) -> Text {
+  Sighting { rule, fate, steps, recalled_steps, ant: last, .. } = sighting
   bounds = census.bounds
-  state = if walker.rule.states > 1 { ", in state {walker.ant.state}" } else { "" }
+  state = if rule.states > 1 { ", in state {last.state}" } else { "" }
+  began = if fate is :repeats(_) { "\nbegan    {beginning_text(sighting)}" } else { "" }
   """
-    rule     {walker.rule.name()}
-    fate     {fate_text(study.fate)}
-    steps    {walker.steps.with_commas()} ({percent(walker.recalled_steps, walker.steps)}% looked up)
-    ant      at {point_text(walker.ant.at)}, facing {walker.ant.heading}{state}
+    rule     {rule.name()}
+    fate     {fate_text(fate)}{began}
+    steps    {steps.with_commas()} ({percent(recalled_steps, steps)}% looked up)
+    ant      at {point_text(last.at)}, facing {last.heading}{state}
     painted  {census.painted.with_noun("cell")}, from {point_text(bounds.low)} to {point_text(bounds.high)}
     """
 }
@@ -58,6 +59,11 @@ fn fate_text(fate: Fate) -> Text {
     :open(shape) => "{shape}? This is a guess, as no repeat was found"
     :out_of_memory => "unknown, as memory ran out"
   }
+}
+
+fn beginning_text(sighting: Sighting) -> Text {
+  began = sighting.beginning else return "unknown, as memory ran out"
+  "step {began.steps.with_commas()}, at {point_text(began.at)}"
 }
 
 fn point_text(point: Point) -> Text { "({point.x}, {point.y})" }

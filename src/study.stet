@@ -1,4 +1,5 @@
 // Follows an ant until its fate is proved, or its steps or its memory run out.
+import ./beginning { Milestone }
 import ./budget { Budget }
 import ./grid { OutOfMemory }
 import ./lookout { Lookout }
@@ -15,8 +16,13 @@ pub spec fn Fate.is_true_of(self, rule: Rule, steps: Int) -> Bool {
   if self is :repeats(found) { found.is_true_of(rule, steps) }
 }
 
-// The walker is left where the study ended.
-pub type Study { pub readonly walker: Walker, pub readonly fate: Fate }
+// The walker is left where the study ended. `settled` stays there, if the walker is taken further.
+pub type Study {
+  pub readonly walker: Walker,
+  pub readonly fate: Fate,
+  pub readonly settled: Milestone,
+  pub readonly budget: Budget,
+}
   // The grid and the ant are just as single steps would leave them, even if memory ran out.
   claim @walker.is_true()
   claim @fate.is_true_of(@walker.rule, @walker.steps)
@@ -79,7 +85,8 @@ pub fn Inquiry.ended(take self, fate: Fate) -> Study {
   proved require @can_end_with(fate)
   claim result.walker.rule == @walker.rule
 
-  Study { walker: take @walker, fate }
+  settled = Milestone { steps: @walker.steps, at: @walker.ant.at }
+  Study { walker: take @walker, fate, settled, budget: @budget }
 }
 
 pub fn Inquiry.stroll_alone(edit self) {

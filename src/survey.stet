@@ -6,7 +6,8 @@ import ./family { Family }
 import ./pairs { Crew }
 import ./picture { Picture }
 import ./rule { Rule }
-import ./study { Fate, Study }
+import ./sighting { Sighting }
+import ./study { Study }
 
 const picture_side = 40
 
@@ -15,15 +16,6 @@ const rules_per_core = 64
 const max_batch_actions = 1 << 18
 
 pub data Plan { family: Family, steps: Size, memory: Limit, has_pictures: Bool }
-
-// What's kept of a study, once its grid has been freed.
-pub type Sighting {
-  pub readonly rule: Rule,
-  pub readonly fate: Fate,
-  pub readonly steps: Int,
-  pub readonly picture: Picture?,
-}
-  claim @fate.is_true_of(@rule, @steps)
 
 // Passes the sightings to `deliver` in the family's order, a batch at a time, until it fails.
 pub fn Plan.carry_out<E>(self, core_count: Int, deliver: fn([Sighting]) fails E) {
@@ -73,10 +65,10 @@ fn Plan.try_again(self, crew: Crew, edit sightings: [Sighting]) {
 }
 
 fn Plan.sight_with(self, crew: Crew, rules: [Rule]) -> List<Sighting> {
-  pairs.study_all(rules, @steps, @memory, crew, found => @sighting_of(found))
+  pairs.study_all(rules, @steps, @memory, crew, (take found) => @sighting_of(take found))
 }
 
-pub fn Plan.sighting_of(self, found: Study) -> Sighting {
+fn Plan.sighting_of(self, take found: Study) -> Sighting {
   rule = found.walker.rule
   grid = found.walker.grid
   drawing: Picture? = if @has_pictures {
@@ -85,5 +77,5 @@ pub fn Plan.sighting_of(self, found: Study) -> Sighting {
     none
   }
 
-  Sighting { rule, fate: found.fate, steps: found.walker.steps, picture: drawing }
+  Sighting.of(take found, drawing)
 }

@@ -11,8 +11,7 @@ test "several cores find what each rule's own study does, in order" {
   plan = Plan { family, steps: 2000, memory: 1 << 30, has_pictures: false }
   var expected = List<Sighting>(), found = List<Sighting>()
   family.each_rule(rule => {
-    alone = study.study(rule, plan.steps, Budget.alone(plan.memory))
-    expected.push(Sighting { rule, fate: alone.fate, steps: alone.walker.steps, picture: none })
+    expected.push(Sighting.of(study.study(rule, plan.steps, Budget.alone(plan.memory)), none))
   })
 
   plan.carry_out(each(1, 3), batch => found.extend(batch))

@@ -4,10 +4,13 @@
 # memory runs out, the share of steps that's looked up, and the guess at a shape.
 set -eu
 
+# Beginnings weren't printed then. They're checked in beginning.sh.
+without_beginnings() { sed '/^began /d'; }
+
 expect_sum() {
   expected=$1
   shift
-  found=$("$PROGRAM" "$@" 2> errors | cksum | cut -d ' ' -f 1)
+  found=$("$PROGRAM" "$@" 2> errors | without_beginnings | cksum | cut -d ' ' -f 1)
   [ "$found" = "$expected" ] || { echo "ants $*: the output has changed"; cat errors; exit 1; }
 }
 

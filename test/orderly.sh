@@ -19,6 +19,7 @@ expect_lines() {
 expect_lines run RL -n 1e10 --keep-going -w 0 <<END
 rule     RL
 fate     highway, with period 104 and drift (-2, -2)
+began    step 9,977, at (-15, 10)
 steps    10,000,000,000 (99% looked up)
 ant      at (-192307516, -192307490), facing north
 painted  1,153,845,720 cells, from (-192307518, -192307496) to (29, 22)
@@ -27,6 +28,7 @@ END
 expect_lines run N -n 1e9 --keep-going -w 0 <<END
 rule     N
 fate     highway, with period 1 and drift (0, 1)
+began    step 0, at (0, 0)
 steps    1,000,000,000 (99% looked up)
 ant      at (0, 1000000000), facing north
 painted  0 cells, from (0, 0) to (0, 0)

@@ -1,0 +1,41 @@
+// What's kept of a study, once its grid has been freed.
+import ./ant { Ant }
+import ./beginning { Milestone }
+import ./picture { Picture }
+import ./rule { Rule }
+import ./study { Fate, Study }
+
+pub type Sighting {
+  pub readonly rule: Rule,
+  pub readonly fate: Fate,
+  // Every highway or loop has one, unless there was no room to find it.
+  pub readonly beginning: Milestone?,
+  pub readonly steps: Int,
+  pub readonly recalled_steps: Int,
+  pub readonly ant: Ant,
+  pub readonly picture: Picture?,
+}
+  claim @fate.is_true_of(@rule, @steps)
+
+// Frees the study's grid, and then uses the same memory to find when any repeat began.
+pub fn Sighting.of(take done: Study, take picture: Picture?) -> Sighting {
+  var sighting = Sighting {
+    rule: done.walker.rule,
+    fate: done.fate,
+    beginning: none,
+    steps: done.walker.steps,
+    recalled_steps: done.walker.recalled_steps,
+    ant: done.walker.ant,
+    picture,
+  }
+
+  (proved, bytes) = (done.settled, done.budget.search_bytes())
+  drop(take done)
+  if sighting.fate is :repeats(found) {
+    sighting.beginning = beginning.find(sighting.rule, found, proved, bytes)
+  }
+
+  sighting
+}
+
+pub fn Sighting.lacks_beginning(self) -> Bool { @fate is :repeats(_) and @beginning is none }

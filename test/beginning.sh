@@ -1,0 +1,64 @@
+#!/bin/sh
+# Has the built program, $PROGRAM, find beginnings that are late, or that go unnoticed for long.
+set -u
+
+status=0
+
+# Checks the command's exit code, and that it prints just what's on standard input.
+expect_output() {
+  expected=$1
+  shift
+  "$PROGRAM" "$@" > out 2> errors < /dev/null
+  code=$?
+  diff - out && [ "$code" -eq "$expected" ] && return
+  echo "ants $*: the exit code was $code, with: $(cat errors)"
+  status=1
+}
+
+expect_output 0 run '{{{1,4,1},{0,2,1}},{{0,2,1},{1,2,0}}}' -w 0 <<END
+rule     {{{1,4,1},{0,2,1}},{{0,2,1},{1,2,0}}}
+fate     highway, with period 13,522 and drift (16, -4)
+began    step 57,292, at (2, 18)
+steps    574,187 (64% looked up)
+ant      at (614, -135), facing west, in state 1
+painted  3,886 cells, from (-10, -140) to (618, 23)
+END
+
+expect_output 0 run '{{{1,2,1},{0,8,0}},{{1,1,0},{0,4,0}}}' -w 0 <<END
+rule     {{{1,2,1},{0,8,0}},{{1,1,0},{0,4,0}}}
+fate     loop, with period 64
+began    step 561,798, at (84, -96)
+steps    803,919 (13% looked up)
+ant      at (84, -95), facing south, in state 0
+painted  12,317 cells, from (-96, -142) to (114, 79)
+END
+
+expect_output 0 run RRLRLLRRLLRL -n 1e8 -m 32M -w 0 <<END
+rule     RRLRLLRRLLRL
+fate     highway, with period 152 and drift (-2, 2)
+began    step 96,822,182, at (-339, 203)
+steps    96,836,992 (0% looked up)
+ant      at (-530, 398), facing south
+painted  478,839 cells, from (-534, -406) to (355, 402)
+END
+
+# The grid is full by the end, and the ant is stopped at the same step as ever.
+expect_output 3 run RL -n 1e12 --keep-going -m 32M -w 0 <<END
+rule     RL
+fate     highway, with period 104 and drift (-2, -2)
+began    step 9,977, at (-15, 10)
+steps    7,341,257,510 (99% looked up)
+ant      at (-141177853, -141177833), facing south
+painted  847,067,742 cells, from (-141177855, -141177832) to (29, 22)
+END
+
+expect_output 0 run RRRRLRRRLRLL -n 2e9 -m 32M -w 0 <<END
+rule     RRRRLRRRLRLL
+fate     highway, with period 1,052 and drift (4, 4)
+began    step 1,197,558,537, at (-19, 966)
+steps    1,197,655,276 (0% looked up)
+ant      at (352, 1328), facing south
+painted  2,451,760 cells, from (-1128, -889) to (1029, 1348)
+END
+
+exit $status
