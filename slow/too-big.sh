@@ -12,6 +12,6 @@ fail() {
 "$PROGRAM" survey --colors 8 --steps 4e8 --memory 32M > rows 2> errors
 code=$?
 [ "$code" -eq 3 ] || fail "the exit code was $code"
-grep -q '^too-big  *-  *- .* RLLLLRRL$' rows || fail "RLLLLRRL isn't marked too-big"
+grep -q '^too-big  *-  *-  *- .* RLLLLRRL$' rows || fail "RLLLLRRL isn't marked too-big"
 grep -q '^128 tables: .* 1 too-big$' errors || fail "the survey didn't go on to its end"
 grep -qx 'ants: the ants marked too-big need more than --memory 32M' errors || fail "no message"

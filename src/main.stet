@@ -154,7 +154,7 @@ fn print_survey(
   carry_out: fn(fn([Sighting]) fails system.FsError) fails system.FsError,
 ) -> u8 {
   in_color = is_color_wanted()
-  var counts = Map<Text, Int>(), is_cut_short = false
+  var counts = Map<Text, Int>(), is_cut_short = false, lacks_beginning = false
   Console.print(report.heading())
   flush() catch lost { return report_loss(lost) }
   carry_out(batch => {
@@ -163,6 +163,7 @@ fn print_survey(
       if sighting.picture is some(drawing) { Console.print("{drawing.text(in_color)}\n") }
       counts.increment(report.label(sighting.fate))
       if sighting.fate is :out_of_memory { is_cut_short = true }
+      if sighting.lacks_beginning() { lacks_beginning = true }
     }
 
     flush()
@@ -171,8 +172,16 @@ fn print_survey(
   }
 
   io.print_error(report.summary(counts))
-  if not is_cut_short { return 0 }
-  ask_for_memory("the ants marked too-big need", options.memory)
+  var exit_code: u8 = 0
+  if is_cut_short {
+    exit_code = ask_for_memory("the ants marked too-big need", options.memory)
+  }
+
+  if lacks_beginning {
+    exit_code = ask_for_memory("finding when some of the repeats began needs", options.memory)
+  }
+
+  exit_code
 }
 
 // Fails if anything that has been printed was lost, as on a full disk.

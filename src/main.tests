@@ -54,13 +54,10 @@ test "a beginning is found under the smallest limit, for an ant that all but fil
   })
 }
 
-// A grid of few pages may go over its share. So RR is proved within this, and then has no room.
-const no_room_to_search = Budget { max_period: 8, grid_bytes: 2560, lap_bytes: 400 }
-
 fn run_with_no_room_to_search() -> u8 {
   options = cli.read<Run>("ants") catch e { return cli.report(e) }
   rule = Rule.of_turns([:right, :right])
-  finish_run(study(rule, options.steps.count, no_room_to_search), options)
+  finish_run(study(rule, options.steps.count, samples.no_room_to_search), options)
 }
 
 test "with no room to find the beginning, the fate stands, and run says why" with scenarios {
@@ -128,11 +125,11 @@ test "a decimal point in --steps is taken, and a decimal comma is refused" with 
 
     """
   rows = """
-    fate       period     drift       steps  rule
-    loop           12       0,0        1020  RRR
-    highway        18      1,-1         142  RRL
-    disorder?       -         -        1500  RLR
-    disorder?       -         -        1500  RLL
+    fate       period     drift       began       steps  rule
+    loop           12       0,0           0        1020  RRR
+    highway        18      1,-1          39         142  RRL
+    disorder?       -         -           -        1500  RLR
+    disorder?       -         -           -        1500  RLL
 
     """
   with_tool(() => {
@@ -176,9 +173,9 @@ test "--png saves an image, or says why it can't" with scenarios {
 
 test "survey prints a row for each rule, and then a summary" with scenarios {
   rows = """
-    fate       period     drift       steps  rule
-    loop            8       0,0        4112  RR
-    highway       104     -2,-2       12998  RL
+    fate       period     drift       began       steps  rule
+    loop            8       0,0           0        4112  RR
+    highway       104     -2,-2        9977       12998  RL
 
     """
   with_tool(() => {
@@ -206,10 +203,10 @@ fn survey_with_tiny_budget() -> u8 {
 
 test "a survey with an ant that's too big goes on, exits with 3 and says why" with scenarios {
   rows = """
-    fate       period     drift       steps  rule
-    too-big         -         -      584797  RLR
-    highway       104     -2,-2       12998  RL
-    loop            8       0,0        4112  RR
+    fate       period     drift       began       steps  rule
+    too-big         -         -           -      584797  RLR
+    highway       104     -2,-2        9977       12998  RL
+    loop            8       0,0           0        4112  RR
 
     """
   errors = """
@@ -218,6 +215,32 @@ test "a survey with an ant that's too big goes on, exits with 3 and says why" wi
 
     """
   scenarios.run(survey_with_tiny_budget, autostart: false, () => {
+    expect run_command("-c 2 -m 32M")
+      == CommandResult { exit_code: 3, stdout: rows, stderr: errors }
+  })
+}
+
+fn survey_with_no_room_to_search() -> u8 {
+  options = cli.read<Survey>("ants") catch e { return cli.report(e) }
+  print_survey(options, deliver => deliver([
+    Sighting.of(study(Rule.of_turns([:right, :right]), 10_000, samples.no_room_to_search), none),
+    Sighting.of(study(Rule.of_turns([:right, :left]), 20_000, Budget.alone(1 << 30)), none),
+  ]))
+}
+
+test "a survey shows ? for a beginning that it had no room to find, and says why" with scenarios {
+  rows = """
+    fate       period     drift       began       steps  rule
+    loop            8       0,0           ?        4112  RR
+    highway       104     -2,-2        9977       12998  RL
+
+    """
+  errors = """
+    2 tables: 1 highway, 1 loop
+    ants: finding when some of the repeats began needs more than --memory 32M
+
+    """
+  scenarios.run(survey_with_no_room_to_search, autostart: false, () => {
     expect run_command("-c 2 -m 32M")
       == CommandResult { exit_code: 3, stdout: rows, stderr: errors }
   })

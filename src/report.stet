@@ -20,21 +20,22 @@ pub fn entry(sighting: Sighting, census: Census) -> Text {
 }
 
 // The rule comes last, as it's the one column that can be of any width.
-pub fn heading() -> Text { columns("fate", "period", "drift", "steps", "rule") }
+pub fn heading() -> Text { columns("fate", "period", "drift", "began", "steps", "rule") }
 
 // Describes one ant in a line of a survey.
 pub fn row(sighting: Sighting) -> Text {
-  (period, drift) = if sighting.fate is :repeats(found) {
-    ("{found.period}", "{found.drift.x},{found.drift.y}")
+  (period, drift, began) = if sighting.fate is :repeats(found) {
+    step = if sighting.beginning is some(first) { "{first.steps}" } else { "?" }
+    ("{found.period}", "{found.drift.x},{found.drift.y}", step)
   } else {
-    ("-", "-")
+    ("-", "-", "-")
   }
 
-  columns(label(sighting.fate), period, drift, "{sighting.steps}", sighting.rule.name())
+  columns(label(sighting.fate), period, drift, began, "{sighting.steps}", sighting.rule.name())
 }
 
-fn columns(fate: Str, period: Str, drift: Str, steps: Str, rule: Str) -> Text {
-  "{fate.pad_end(9)} {period.pad_start(7)} {drift.pad_start(9)} {steps.pad_start(11)}  {rule}"
+fn columns(fate: Str, period: Str, drift: Str, began: Str, steps: Str, rule: Str) -> Text {
+  "{fate.pad_end(9)} {period.pad_start(7)} {drift.pad_start(9)} {began.pad_start(11)} {steps.pad_start(11)}  {rule}"
 }
 
 // `counts` has the number of tables with each label.

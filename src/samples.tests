@@ -1,5 +1,6 @@
 // Rules for the tests of other modules.
 import random
+import ./budget { Budget }
 import ./rule { Action, Rule, Turn }
 
 // Between them, these fill and just overflow each width of cell.
@@ -77,3 +78,7 @@ pub fn tiring_scribbler() -> Rule {
 
   Rule { states: states + signal.size, colors, actions: longer }
 }
+
+// A grid of few pages may go over its share. So within this RR is proved to loop, and then there's
+// no room to find when it began.
+pub const no_room_to_search = Budget { max_period: 8, grid_bytes: 2560, lap_bytes: 400 }

@@ -55,7 +55,7 @@ fn Plan.sight_all(self, rules: [Rule], ants: Int) -> List<Sighting> {
 fn Plan.try_again(self, crew: Crew, edit sightings: [Sighting]) {
   var failed = List<Int>()
   for at, sighting in sightings {
-    if sighting.fate is :out_of_memory { failed.push(at) }
+    if sighting.fate is :out_of_memory or sighting.lacks_beginning() { failed.push(at) }
   }
 
   if failed.is_empty() { return }

@@ -39,6 +39,25 @@ test "an ant that outgrows its share is tried again alone" {
   expect sightings == plan.sight_all(rules, 2)  // These start out in pairs, with a quarter each.
 }
 
+test "so is one whose beginning there was no room to find" {
+  plan = plan_of(10_000, budget.min_limit)
+  rule = Rule.parse("RR")
+  var sightings = [plan.sight(rule, samples.no_room_to_search)]
+  expect sightings[0].lacks_beginning()
+  plan.try_again(Crew { cores: 1, ants_each: 1 }, edit sightings)
+  expect sightings[0] == plan.sight(rule, Budget.alone(plan.memory))
+  expect sightings[0].beginning?.steps == 0
+}
+
+test "a late beginning is the same on any number of cores" {
+  set_time_limit(120s)
+  plan = plan_of(10_000_000, 64 << 20)
+  rules = [samples.tiring_scribbler(), Rule.parse("RL"), Rule.parse("RRLR"), Rule.parse("RR")]
+  sightings = plan.sight_all(rules, each(1, 2, 4))
+  expect sightings == rules.map(rule => plan.sight(rule, Budget.alone(plan.memory)))
+  expect sightings.all(sighting => sighting.beginning is not none)
+}
+
 test "an ant that outgrows the whole limit is stopped within it, and the survey goes on" {
   set_time_limit(120s)
   plan = plan_of(1 << 40, budget.min_limit)

@@ -5,7 +5,9 @@
 set -eu
 
 # Beginnings weren't printed then. They're checked in beginning.sh.
-without_beginnings() { sed '/^began /d'; }
+without_beginnings() {
+  sed -E '/^began /d; /^(fate +period|highway|loop|too-big|[a-z]+\?) /s/^(.{27}).{12}/\1/'
+}
 
 expect_sum() {
   expected=$1

@@ -61,4 +61,19 @@ ant      at (352, 1328), facing south
 painted  2,451,760 cells, from (-1128, -889) to (1029, 1348)
 END
 
+# These checksums came from a separate program in C, which compares each step with the one a period
+# before.
+expect_beginnings() {
+  expected=$1
+  shift
+  "$PROGRAM" survey "$@" > out 2> errors
+  found=$(awk '$1 == "highway" || $1 == "loop" { print $4 }' out | cksum | cut -d ' ' -f 1)
+  [ "$found" = "$expected" ] && return
+  echo "ants survey $*: the beginnings have changed"
+  status=1
+}
+
+expect_beginnings 822613619 -c 12
+expect_beginnings 1832329585 -c 2 -s 2 --all-turns
+
 exit $status

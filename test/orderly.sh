@@ -51,7 +51,7 @@ painted  30,752,531 cells, from (-3919, -1961) to (3918, 1962)
 END
 
 expect_lines survey -c 4 --all-turns -n 1e8 -m 32M <<END
-spiral?         -         -   100000000  URRR
+spiral?         -         -           -   100000000  URRR
 END
 
 exit $status

@@ -6,4 +6,4 @@ set -eu
 "$PROGRAM" survey --colors 8 --steps 2.1e8 --memory 64M > rows
 "$PROGRAM" run RLLLLRRL --steps 2.1e8 --memory 64M > alone
 fate=$(awk '$1 == "fate" { print $2 }' alone)
-grep -q "^$fate  *-  *-  *210000000  RLLLLRRL\$" rows || { cat alone rows; exit 1; }
+grep -q "^$fate  *-  *-  *-  *210000000  RLLLLRRL\$" rows || { cat alone rows; exit 1; }

@@ -10,7 +10,7 @@ fail() {
 # Of the 4,096 strings of 12 turns, the half that start with R are listed.
 "$PROGRAM" survey --colors 12 > rows 2> summary
 grep -q '^2,048 tables: .* 214 highway, 1 loop' summary || fail "wrong summary: $(cat summary)"
-listed=$(awk '$5 ~ /^R[RL]*$/ { print $5 }' rows | sort -u | wc -l)
+listed=$(awk '$6 ~ /^R[RL]*$/ { print $6 }' rows | sort -u | wc -l)
 [ "$listed" -eq 2048 ] || fail "$listed rules were listed"
 grep -q '^highway  *1968  *16,0 .* RRLLLRLRLRRL$' rows || fail "a known highway is missing"
 
@@ -19,11 +19,11 @@ grep -q '^highway  *1968  *16,0 .* RRLLLRLRLRRL$' rows || fail "a known highway 
 "$PROGRAM" survey --colors 2 --states 2 --steps 1e5 --pictures --memory 32M > one 2> summary
 cmp many one
 
-# A tight limit gives the same fates. It sets how long an ant is watched, and so the step at which a
-# repeat is proved, which is left out here.
+# A tight limit gives the same fates and beginnings. It sets how long an ant is watched, and so the
+# step at which a repeat is proved, which is left out here.
 "$PROGRAM" survey --colors 4 --all-turns --steps 1e8 > roomy 2> summary
 "$PROGRAM" survey --colors 4 --all-turns --steps 1e8 --memory 64M > tight 2> summary
 for rows in roomy tight; do
-  awk '$1 == "highway" || $1 == "loop" { $4 = "" } { print }' $rows > $rows.fates
+  awk '$1 == "highway" || $1 == "loop" { $5 = "" } { print }' $rows > $rows.fates
 done
 cmp roomy.fates tight.fates
