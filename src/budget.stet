@@ -5,7 +5,7 @@ pub const min_limit = 32 << 20
 
 pub type Limit = Int where it >= min_limit
 
-// This is set aside for the program itself, for pictures, and for a survey's batch.
+// This is set aside for the program itself, for pictures, and for a survey's batch and ranking.
 const program_bytes = 16 << 20
 
 // What a walker holds besides its grid: the memo, the leaps, the bench, the moves of the largest

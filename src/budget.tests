@@ -9,8 +9,11 @@ import ./memo { Memo }
 import ./patch { Crossing, Hop, Patch }
 import ./picture
 import ./png
+import ./ranking { Ranking }
 import ./repeat
 import ./rule { Action, Rule }
+import ./sighting { Sighting }
+import ./study { study }
 import ./trace { Trace }
 import ./walker { Walker }
 
@@ -104,4 +107,22 @@ test "the largest picture fits in the rest of the program's share" {
   })
 
   expect size > png.side * png.side
+}
+
+// No survey could get as far as a rule that differs from the first in its last 64 actions.
+test "a full ranking of the largest rules leaves most of that share for a batch" {
+  set_time_limit(120s)
+  var late = largest_rule()
+  late.actions[late.actions.size - 64].turn = :left
+  drawing = picture.Picture { width: 40, height: 40, scale: 1, shades: List.filled(40 * 40, 1) }
+  sightings = [largest_rule(), late].map(
+    rule => Sighting.of(study(rule, 10_000, Budget.alone(min_limit)), drawing)
+  )
+  expect sightings.all(one => one.beginning is not none)
+
+  tasks.isolated(limits: tasks.Limits { memory: 3 << 20 }, () => {
+    var latest = Ranking.new(ranking.max_places)
+    latest.offer(sightings[0])
+    for _ in 0..3 * ranking.max_places { latest.offer(sightings[1]) }
+  })
 }

@@ -11,6 +11,7 @@ import ./grid { OutOfMemory }
 import ./pairs
 import ./picture { Picture }
 import ./png
+import ./ranking { Ranking }
 import ./report
 import ./rule { Rule }
 import ./sighting { Sighting }
@@ -44,6 +45,7 @@ data Survey {
   all_turns: Bool,  // include N (no turn) and U (U-turn), as well as R and L
   steps: Steps = Steps { count: 1_000_000 },  // how far to follow each ant
   pictures: Bool,  // print a small picture of each
+  latest: ranking.Places?,  // list only the N highways and loops that began latest
   memory: Memory = Memory { bytes: 1 << 30 },  // the memory limit for the whole survey
 }
 
@@ -51,6 +53,7 @@ Survey is cli.Cli {
   colors as "-c --colors N",
   states as "-s --states N",
   steps as "-n --steps N",
+  latest as "--latest N",
   memory as "-m --memory SIZE"
 }
 
@@ -155,12 +158,18 @@ fn print_survey(
 ) -> u8 {
   in_color = is_color_wanted()
   var counts = Map<Text, Int>(), is_cut_short = false, lacks_beginning = false
+  var latest = options.latest.map(places => Ranking.new(places))
   Console.print(report.heading())
   flush() catch lost { return report_loss(lost) }
   carry_out(batch => {
     for sighting in batch {
-      Console.print(report.row(sighting))
-      if sighting.picture is some(drawing) { Console.print("{drawing.text(in_color)}\n") }
+      if edit latest is some(ranked) {
+        ranked.offer(sighting)
+        if report.why_unranked(sighting) is some(reason) { io.print_error("ants: {reason}") }
+      } else {
+        print_row(report.row(sighting), sighting.picture, in_color)
+      }
+
       counts.increment(report.label(sighting.fate))
       if sighting.fate is :out_of_memory { is_cut_short = true }
       if sighting.lacks_beginning() { lacks_beginning = true }
@@ -169,6 +178,11 @@ fn print_survey(
     flush()
   }) catch lost {
     return report_loss(lost)
+  }
+
+  if latest is some(ranked) {
+    ranked.each_row((row, drawing) => print_row(row, drawing, in_color))
+    flush() catch lost { return report_loss(lost) }
   }
 
   io.print_error(report.summary(counts))
@@ -182,6 +196,11 @@ fn print_survey(
   }
 
   exit_code
+}
+
+fn print_row(row: Str, drawing: Picture?, in_color: Bool) {
+  Console.print(row)
+  if drawing is some(one) { Console.print("{one.text(in_color)}\n") }
 }
 
 // Fails if anything that has been printed was lost, as on a full disk.

@@ -187,6 +187,54 @@ test "survey prints a row for each rule, and then a summary" with scenarios {
   })
 }
 
+test "--latest lists the latest first, with ties in the survey's order" with scenarios {
+  set_time_limit(120s)
+  rows = """
+    fate       period     drift       began       steps  rule
+    highway        25       0,1          90         212  RRU
+    highway        15       0,1          46         116  RUR
+    highway        18      1,-1          39         142  RRL
+    highway        15       1,0          36         150  RUN
+    highway         3       0,1           2          20  UNU
+    loop           12       0,0           0        4128  RRR
+    highway        18       0,2           0         100  RLN
+    loop          276       0,0           0       13329  RLU
+    loop           36       0,0           0        4224  RUU
+    highway         1       0,1           0           6  NRR
+    highway         1       0,1           0           6  NRL
+    highway         1       0,1           0           6  NRN
+
+    """
+  with_tool(() => {
+    all = run_command("survey -c 3 --all-turns -n 1e5")
+    expect all.stderr.starts_with("36 tables: ")
+    expect run_command("survey -c 3 --all-turns -n 1e5 --latest 12")
+      == CommandResult { stdout: rows, stderr: all.stderr }
+  })
+}
+
+test "--latest lists all that there are, with their usual pictures" with scenarios {
+  with_tool(() => {
+    usual = run_command("survey -c 2 --pictures").stdout
+    (heading, some(rest)) = usual.cut_text("loop") else panic("RR is a loop")
+    (rr, some(rl)) = rest.cut_text("highway") else panic("RL is a highway")
+    expect run_command("survey -c 2 --pictures --latest 1000").stdout
+      == "{heading}highway{rl}loop{rr}"
+    expect run_command("survey -c 2 --pictures --latest 1").stdout == "{heading}highway{rl}"
+    expect run_command("survey -c 2 -n 6 --latest 5")
+      == CommandResult { stdout: heading, stderr: "2 tables: 2 disorder?\n" }
+  })
+}
+
+test "a bad --latest is refused by name" with scenarios {
+  with_tool(
+    () => for count in ["0", "1001", "-1", "x", "2.5", "''", "99999999999999999999", ""] {
+      result = run_command("survey -c 2 --latest {count}")
+      expect result.exit_code == 2 and result.stdout == "" and result.stderr.contains("--latest")
+    }
+  )
+}
+
 // No family has an ant that fills 32M in under a minute. So this stands in for main, and surveys
 // RLR, RL and RR with next to no memory.
 fn survey_with_tiny_budget() -> u8 {
@@ -215,6 +263,11 @@ test "a survey with an ant that's too big goes on, exits with 3 and says why" wi
 
     """
   scenarios.run(survey_with_tiny_budget, autostart: false, () => {
+    ranked = run_command("-c 2 -m 32M --latest 3")
+    expect ranked.exit_code == 3
+      and ranked.stderr == "ants: RLR is too-big, and isn't ranked\n" + errors
+    expect ranked.stdout.lines() == rows.lines().filter(row => not row.ends_with("RLR"))
+
     expect run_command("-c 2 -m 32M")
       == CommandResult { exit_code: 3, stdout: rows, stderr: errors }
   })
@@ -240,7 +293,12 @@ test "a survey shows ? for a beginning that it had no room to find, and says why
     ants: finding when some of the repeats began needs more than --memory 32M
 
     """
+  named = "ants: RR isn't ranked, as memory ran out before its beginning was found\n"
   scenarios.run(survey_with_no_room_to_search, autostart: false, () => {
+    ranked = run_command("-c 2 -m 32M --latest 3")
+    expect ranked.exit_code == 3 and ranked.stderr == named + errors
+    expect ranked.stdout.lines() == rows.lines().filter(row => not row.ends_with("RR"))
+
     expect run_command("-c 2 -m 32M")
       == CommandResult { exit_code: 3, stdout: rows, stderr: errors }
   })

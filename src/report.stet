@@ -19,11 +19,18 @@ pub fn entry(sighting: Sighting, census: Census) -> Text {
     """
 }
 
-// The rule comes last, as it's the one column that can be of any width.
-pub fn heading() -> Text { columns("fate", "period", "drift", "began", "steps", "rule") }
+pub fn heading() -> Text {
+  named(columns("fate", "period", "drift", "began", "steps"), "rule")
+}
 
 // Describes one ant in a line of a survey.
-pub fn row(sighting: Sighting) -> Text {
+pub fn row(sighting: Sighting) -> Text { named(figures(sighting), sighting.rule.name()) }
+
+// The rule comes last, as it's the one column that can be of any width.
+pub fn named(other_columns: Str, rule: Str) -> Text { "{other_columns}  {rule}" }
+
+// Returns all of a row but its rule.
+pub fn figures(sighting: Sighting) -> Text {
   (period, drift, began) = if sighting.fate is :repeats(found) {
     step = if sighting.beginning is some(first) { "{first.steps}" } else { "?" }
     ("{found.period}", "{found.drift.x},{found.drift.y}", step)
@@ -31,11 +38,21 @@ pub fn row(sighting: Sighting) -> Text {
     ("-", "-", "-")
   }
 
-  columns(label(sighting.fate), period, drift, began, "{sighting.steps}", sighting.rule.name())
+  columns(label(sighting.fate), period, drift, began, "{sighting.steps}")
 }
 
-fn columns(fate: Str, period: Str, drift: Str, began: Str, steps: Str, rule: Str) -> Text {
-  "{fate.pad_end(9)} {period.pad_start(7)} {drift.pad_start(9)} {began.pad_start(11)} {steps.pad_start(11)}  {rule}"
+fn columns(fate: Str, period: Str, drift: Str, began: Str, steps: Str) -> Text {
+  "{fate.pad_end(9)} {period.pad_start(7)} {drift.pad_start(9)} {began.pad_start(11)} {steps.pad_start(11)}"
+}
+
+// Names an ant that might have been ranked, if memory hadn't run out.
+pub fn why_unranked(sighting: Sighting) -> Text? {
+  if sighting.fate is :out_of_memory {
+    return "{sighting.rule.name()} is too-big, and isn't ranked"
+  }
+
+  if not sighting.lacks_beginning() { return none }
+  "{sighting.rule.name()} isn't ranked, as memory ran out before its beginning was found"
 }
 
 // `counts` has the number of tables with each label.

@@ -61,6 +61,14 @@ ant      at (352, 1328), facing south
 painted  2,451,760 cells, from (-1128, -889) to (1029, 1348)
 END
 
+expect_output 0 survey -c 10 --latest 4 <<END
+fate       period     drift       began       steps  rule
+highway      3596     12,12      876125      937500  RRRLLLRRLL
+highway       168      2,-2      677343      690371  RLRRLLRRLR
+highway       244       2,2      503410      525344  RRLRRRLLLR
+highway       936       2,2      232647      291631  RRLRLLRLRR
+END
+
 # These checksums came from a separate program in C, which compares each step with the one a period
 # before.
 expect_beginnings() {

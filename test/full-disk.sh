@@ -20,6 +20,7 @@ expect_loss_reported() {
 
 # This family would take days.
 expect_loss_reported survey --colors 30
+expect_loss_reported survey --colors 30 --latest 5
 
 # Running out of memory mustn't hide the loss.
 expect_loss_reported survey --colors 8 --steps 4e8 --memory 32M
@@ -34,5 +35,6 @@ trap '' XFSZ
 ulimit -f 100
 output=rows
 expect_loss_reported survey --colors 30
+expect_loss_reported survey --colors 2 --states 2 --steps 1e4 --latest 1000 --pictures
 
 exit $status
