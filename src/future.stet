@@ -110,14 +110,7 @@ proof fn next_is_clear(scene: Scene, period: Int, drift: Cell, cell: Cell) {
   require is_good_lap(scene, period, drift), is_clear(scene, period, drift, cell)
   claim is_clear(scene, period, drift, moved(cell, drift))
 
-  if not is_visited(scene, period, moved(cell, drift)) {
-    prove every count: Whole {
-      is_clear_for(scene, period, drift, moved(cell, drift), count.value)
-    } by {
-      longer = Whole { value: count.value + 1 }
-      prove is_clear_for(scene, period, drift, cell, longer.value)
-    }
-  }
+  clear_to_next(scene, period, drift, cell)
 }
 
 proof fn path_is_visited(scene: Scene, time: Int, until: Int) {
@@ -125,6 +118,84 @@ proof fn path_is_visited(scene: Scene, time: Int, until: Int) {
   claim is_visited(scene, until, ant_at(scene, time).at)
 
   if time < until - 1 { path_is_visited(scene, time, until - 1) }
+}
+
+pub spec fn goes_on_for_ever(scene: Scene, period: Int, drift: Cell) -> Bool {
+  period > 0 and every time: Whole {
+    if time.value >= 0 { comes_round(scene, period, drift, time.value) }
+  }
+}
+
+// The other way round: the check is never too strict.
+pub proof fn repeat_has_good_lap(scene: Scene, period: Int, drift: Cell) {
+  require goes_on_for_ever(scene, period, drift)
+  claim is_good_lap(scene, period, drift)
+
+  comes_round_at(scene, period, drift, 0)
+  prove every cell: Cell {
+    if is_visited(scene, period, cell) { is_clear(scene, period, drift, cell) }
+  } by {
+    if is_visited(scene, period, cell) {
+      prove every count: Whole { is_clear_for(scene, period, drift, cell, count.value) } by {
+        visited_is_clear(scene, period, drift, period, cell, count.value)
+      }
+    }
+  }
+}
+
+proof fn comes_round_at(scene: Scene, period: Int, drift: Cell, time: Int) {
+  require goes_on_for_ever(scene, period, drift), time >= 0
+  claim comes_round(scene, period, drift, time)
+
+  now = Whole { value: time }
+  prove comes_round(scene, period, drift, now.value)
+}
+
+proof fn visited_is_clear(
+  scene: Scene,
+  period: Int,
+  drift: Cell,
+  time: Int,
+  cell: Cell,
+  count: Int,
+) {
+  require goes_on_for_ever(scene, period, drift), is_visited(scene, time, cell)
+  decreases max(count, 0)
+  claim is_clear_for(scene, period, drift, cell, count)
+
+  if count > 0 {
+    next_is_visited(scene, period, drift, time, cell)
+    visited_is_clear(scene, period, drift, time + period, moved(cell, drift), count - 1)
+  }
+}
+
+// A lap after the ant first reads a cell, it reads the next of the line, just as the first lap left
+// it.
+proof fn next_is_visited(scene: Scene, period: Int, drift: Cell, time: Int, cell: Cell) {
+  require goes_on_for_ever(scene, period, drift), is_visited(scene, time, cell)
+  decreases max(time, 0)
+  claim is_visited(scene, time + period, moved(cell, drift))
+  claim color_at(scene, period, moved(cell, drift)) == ground(scene.grid, cell)
+
+  if is_visited(scene, time - 1, cell) {
+    next_is_visited(scene, period, drift, time - 1, cell)
+  } else {
+    comes_round_at(scene, period, drift, time - 1)
+    unvisited_is_unchanged(scene, time - 1, cell)
+    next_is_unchanged(scene, period, drift, time - 1, cell)
+  }
+}
+
+proof fn next_is_unchanged(scene: Scene, period: Int, drift: Cell, time: Int, cell: Cell) {
+  require goes_on_for_ever(scene, period, drift), time >= 0, not is_visited(scene, time, cell)
+  decreases time
+  claim color_at(scene, time + period, moved(cell, drift))
+    == color_at(scene, period, moved(cell, drift))
+
+  if time > 0 {
+    comes_round_at(scene, period, drift, time - 1)
+    next_is_unchanged(scene, period, drift, time - 1, cell)
+  }
 }
 
 pub proof fn unvisited_is_unchanged(scene: Scene, time: Int, cell: Cell) {
@@ -139,6 +210,26 @@ pub proof fn clear_from_next(scene: Scene, period: Int, drift: Cell, cell: Cell)
   claim if is_visited(scene, period, moved(cell, drift))
       or is_clear(scene, period, drift, moved(cell, drift)) {
     is_clear(scene, period, drift, cell)
+  }
+}
+
+pub proof fn clear_to_next(scene: Scene, period: Int, drift: Cell, cell: Cell) {
+  claim if is_clear(scene, period, drift, cell) {
+    color_at(scene, period, moved(cell, drift)) == ground(scene.grid, cell)
+      and (is_visited(scene, period, moved(cell, drift))
+        or is_clear(scene, period, drift, moved(cell, drift)))
+  }
+
+  if not is_clear(scene, period, drift, cell) { return }
+  one = Whole { value: 1 }
+  prove is_clear_for(scene, period, drift, cell, one.value)
+  if not is_visited(scene, period, moved(cell, drift)) {
+    prove every count: Whole {
+      is_clear_for(scene, period, drift, moved(cell, drift), count.value)
+    } by {
+      longer = Whole { value: count.value + 1 }
+      prove is_clear_for(scene, period, drift, cell, longer.value)
+    }
   }
 }
 
@@ -167,6 +258,20 @@ pub proof fn repeat_is_in_history(scene: Scene, age: Int, period: Int, drift: Po
     prove comes_round(scene, period, cell_of(drift), now.value)
     future_is_history(scene, age, now.value, ant_at(scene, now.value).at)
     future_is_history(scene, age, now.value + period, ant_at(scene, now.value + period).at)
+  }
+}
+
+pub proof fn history_is_in_future(scene: Scene, age: Int, period: Int, drift: Point) {
+  require is_reached(scene, age), history.repeats_for_ever(scene.rule, age, period, drift)
+  claim goes_on_for_ever(scene, period, cell_of(drift))
+
+  prove every time: Whole {
+    if time.value >= 0 { comes_round(scene, period, cell_of(drift), time.value) }
+  } by {
+    now = Whole { value: age + time.value }
+    prove history.comes_round(scene.rule, now.value, period, cell_of(drift))
+    future_is_history(scene, age, time.value, ant_at(scene, time.value).at)
+    future_is_history(scene, age, time.value + period, ant_at(scene, time.value + period).at)
   }
 }
 

@@ -39,6 +39,13 @@ pub fn verify(rule: Rule, grid: Grid, start: Ant, period: Int, max_bytes: Int) -
     }
   }
 
+  // No lap is refused that has clear ground ahead, and so no repeat is missed.
+  claim if succeeds and result is none {
+    every drift: Cell {
+      not future.is_good_lap(Scene { rule, grid, start }, period, drift)
+    }
+  }
+
   spec scene = Scene { rule, grid, start }
   lap = walk_lap(rule, grid, start, period, max_bytes / cell_bytes)
   if lap.ant.heading != start.heading or lap.ant.state != start.state { return none }
@@ -99,18 +106,18 @@ fn Lap.is_clear_ahead(
   period: ProofOnly<Int>,
 ) -> Bool {
   proved require identical(scene.grid, grid), @is_true(scene, period)
-  claim if result { is_clear(scene, period, cell_of(drift), cell_of(first)) }
+  claim result == is_clear(scene, period, cell_of(drift), cell_of(first))
 
   expected = grid.color(first)
   var cell = first
   loop {
     invariant ground(grid, cell_of(cell)) == expected
-    invariant if is_clear(scene, period, cell_of(drift), cell_of(cell)) {
-      is_clear(scene, period, cell_of(drift), cell_of(first))
-    }
+    invariant is_clear(scene, period, cell_of(drift), cell_of(cell))
+      == is_clear(scene, period, cell_of(drift), cell_of(first))
 
     next = cell.plus(drift)
     proof color_is_true(self, scene, period, next)
+    proof future.clear_to_next(scene, period, cell_of(drift), cell_of(cell))
     if @color(grid, next) != expected { return false }
 
     proof future.clear_from_next(scene, period, cell_of(drift), cell_of(cell))
