@@ -39,6 +39,7 @@ pub fn Budget.alone(limit: Limit) -> Budget {
 pub fn Budget.shared(limit: Limit, ants: Int) -> Budget {
   require 1 <= ants <= max_ants(limit)
   claim result.fits(ants, limit)
+  claim program_bytes + ants * (walker_bytes + result.search_bytes()) <= limit
   claim result.grid_bytes >= 4 << 20 and result.lap_bytes > 0
 
   // However many share the limit, they look for the same periods.

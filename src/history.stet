@@ -93,6 +93,24 @@ pub spec fn comes_round(rule: Rule, time: Int, period: Int, drift: Cell) -> Bool
     and color_at(rule, time + period, later.at) == color_at(rule, time, now.at)
 }
 
+// Whether `steps` is the smallest count such that every step after that many is like the one a
+// period later.
+pub spec fn begins_at(rule: Rule, period: Int, steps: Int) -> Bool {
+  steps >= 0
+    and (steps == 0 or not looks_the_same(rule, steps - 1, steps - 1 + period))
+    and every time: Whole {
+      if time.value >= steps { looks_the_same(rule, time.value, time.value + period) }
+    }
+}
+
+// Whether the ant has the same state and heading at both times, and reads the same color.
+pub spec fn looks_the_same(rule: Rule, time: Int, other_time: Int) -> Bool {
+  (one, other) = (ant_at(rule, time), ant_at(rule, other_time))
+  one.state == other.state
+    and one.heading == other.heading
+    and color_at(rule, time, one.at) == color_at(rule, other_time, other.at)
+}
+
 pub spec fn cell_of(point: Point) -> Cell { Cell { x: point.x, y: point.y } }
 
 pub spec fn place_of(ant: Ant) -> Place {
@@ -147,6 +165,12 @@ pub proof fn rest_is_unchanged(rule: Rule, since: Int, until: Int, area: Area) {
   }
 
   if since < until { rest_is_unchanged(rule, since, until - 1, area) }
+}
+
+pub proof fn repeat_reaches_back(rule: Rule, time: Int, period: Int, drift: Cell) {
+  require time >= 0, period > 0
+  require comes_round(rule, time + 1, period, drift), looks_the_same(rule, time, time + period)
+  claim comes_round(rule, time, period, drift)
 }
 
 // A time, and the cell that a part of the grid is measured from.

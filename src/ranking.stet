@@ -13,6 +13,10 @@ pub type Places = Int where 1 <= it <= max_places
 type Row { began: Int, figures: Text, tail: List<Action>, picture: Picture? }
 
 pub type Ranking { places: Places, first_rule: Rule? = none, rows: List<Row> = [] }
+  claim @rows.size <= @places
+  claim every later in 0..@rows.size {
+    every earlier in 0..later { @rows[earlier].began >= @rows[later].began }
+  }
 
 pub fn Ranking.new(places: Places) -> Ranking { Ranking { places } }
 
@@ -45,6 +49,7 @@ pub fn Ranking.each_row(self, visit: fn(Str, Picture?)) {
 
 fn tail_of(rule: Rule, first: Rule) -> List<Action> {
   require rule.states == first.states, rule.colors == first.colors
+  claim first.actions[..rule.actions.size - result.size] + result == rule.actions
 
   var start = 0
   while start < rule.actions.size and rule.actions[start] == first.actions[start] { start += 1 }

@@ -16,9 +16,16 @@ pub type Sighting {
   pub readonly picture: Picture?,
 }
   claim @fate.is_true_of(@rule, @steps)
+  // The ant repeats for ever from its beginning, and doesn't from one step sooner.
+  claim if @beginning is some(first) {
+    @fate is :repeats(found) and first.is_beginning_of(@rule, found)
+  }
 
 // Frees the study's grid, and then uses the same memory to find when any repeat began.
 pub fn Sighting.of(take done: Study, take picture: Picture?) -> Sighting {
+  claim result.rule == done.walker.rule and result.fate == done.fate
+  claim result.steps == done.walker.steps and result.ant == done.walker.ant
+
   var sighting = Sighting {
     rule: done.walker.rule,
     fate: done.fate,

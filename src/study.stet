@@ -26,6 +26,7 @@ pub type Study {
   // The grid and the ant are just as single steps would leave them, even if memory ran out.
   claim @walker.is_true()
   claim @fate.is_true_of(@walker.rule, @walker.steps)
+  claim @settled.is_true_of(@walker.rule) and @fate.is_true_of(@walker.rule, @settled.steps)
 
 // Takes the ant further, whatever its fate.
 pub fn Study.walk_to(edit self, steps: Size) {

@@ -87,17 +87,30 @@ pub fn Walker.new(take rule: Rule, grid_bytes: Int) -> Walker {
 // A point in an ant's life that its walker can go back to. It holds a copy of the grid.
 pub type Bookmark { grid: Grid, ant: Ant, steps: Int, recalled_steps: Int }
 
+pub spec fn Bookmark.is_true_of(self, rule: Rule) -> Bool {
+  @steps >= 0 and place_of(@ant) == ant_at(rule, @steps) and @grid.shows(rule, @steps)
+}
+
 pub fn Walker.bookmark(self) -> Bookmark {
+  proved require @is_true()
+  claim result.is_true_of(@rule)
+
   Bookmark { grid: @grid, ant: @ant, steps: @steps, recalled_steps: @recalled_steps }
 }
 
 // The memo is kept. The leaps aren't, as their ids stand for other parts in the earlier grid.
 pub fn Walker.go_back_to(edit self, bookmark: Bookmark) {
+  require bookmark.grid.layout == @grid.layout
+  proved require @is_true(), bookmark.is_true_of(@rule)
+  claim @is_true() and @rule == old @rule
+
   // Freeing the later grid first means that there are never three.
   @grid = Grid.new(@grid.layout, 0)
   @grid = bookmark.grid
   (@ant, @steps, @recalled_steps) = (bookmark.ant, bookmark.steps, bookmark.recalled_steps)
   @leaps = Leaps.new()
+  @leaps.enter(Era { sweeps: @grid.sweeps, losses: @memo.losses })
+  @leaps_trees = proof_only(@grid.tree())
 }
 
 pub fn Walker.sight_kinds(self) -> Int { @bench.sight_kinds() }
