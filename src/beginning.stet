@@ -64,8 +64,9 @@ fn Search.narrow(edit self, rule: Rule, found: Repeat, bytes: Int, moves_bookmar
   var walker = Walker.new(rule, bytes)
   var bookmark = walker.bookmark()
   while @earliest < @latest.steps {
-    invariant @is_true_of(rule, found)
-    invariant walker.is_true() and walker.rule == rule and bookmark.is_true_of(rule)
+    // Each answer is about the step that the ant is really at, so the strides affect only the
+    // speed.
+    invariant @is_true_of(rule, found) and walker.is_true() and bookmark.is_true_of(rule)
 
     if walker.steps > @earliest { walker.go_back_to(bookmark) }
     walker.walk_to(@earliest + (@latest.steps - @earliest) / stretches)
@@ -112,7 +113,5 @@ proof fn closed_search_is_exact(search: Search, rule: Rule, found: Repeat) {
   if steps > 0 and history.looks_the_same(rule, steps - 1, steps - 1 + found.period) {
     first = Whole { value: steps }
     prove history.comes_round(rule, first.value, found.period, drift)
-    history.repeat_reaches_back(rule, steps - 1, found.period, drift)
-    prove found.is_true_of(rule, search.earliest - 1)
   }
 }

@@ -131,7 +131,6 @@ pub proof fn repeat_has_good_lap(scene: Scene, period: Int, drift: Cell) {
   require goes_on_for_ever(scene, period, drift)
   claim is_good_lap(scene, period, drift)
 
-  comes_round_at(scene, period, drift, 0)
   prove every cell: Cell {
     if is_visited(scene, period, cell) { is_clear(scene, period, drift, cell) }
   } by {
@@ -141,14 +140,6 @@ pub proof fn repeat_has_good_lap(scene: Scene, period: Int, drift: Cell) {
       }
     }
   }
-}
-
-proof fn comes_round_at(scene: Scene, period: Int, drift: Cell, time: Int) {
-  require goes_on_for_ever(scene, period, drift), time >= 0
-  claim comes_round(scene, period, drift, time)
-
-  now = Whole { value: time }
-  prove comes_round(scene, period, drift, now.value)
 }
 
 proof fn visited_is_clear(
@@ -180,7 +171,6 @@ proof fn next_is_visited(scene: Scene, period: Int, drift: Cell, time: Int, cell
   if is_visited(scene, time - 1, cell) {
     next_is_visited(scene, period, drift, time - 1, cell)
   } else {
-    comes_round_at(scene, period, drift, time - 1)
     unvisited_is_unchanged(scene, time - 1, cell)
     next_is_unchanged(scene, period, drift, time - 1, cell)
   }
@@ -192,10 +182,7 @@ proof fn next_is_unchanged(scene: Scene, period: Int, drift: Cell, time: Int, ce
   claim color_at(scene, time + period, moved(cell, drift))
     == color_at(scene, period, moved(cell, drift))
 
-  if time > 0 {
-    comes_round_at(scene, period, drift, time - 1)
-    next_is_unchanged(scene, period, drift, time - 1, cell)
-  }
+  if time > 0 { next_is_unchanged(scene, period, drift, time - 1, cell) }
 }
 
 pub proof fn unvisited_is_unchanged(scene: Scene, time: Int, cell: Cell) {
@@ -268,8 +255,6 @@ pub proof fn history_is_in_future(scene: Scene, age: Int, period: Int, drift: Po
   prove every time: Whole {
     if time.value >= 0 { comes_round(scene, period, cell_of(drift), time.value) }
   } by {
-    now = Whole { value: age + time.value }
-    prove history.comes_round(scene.rule, now.value, period, cell_of(drift))
     future_is_history(scene, age, time.value, ant_at(scene, time.value).at)
     future_is_history(scene, age, time.value + period, ant_at(scene, time.value + period).at)
   }

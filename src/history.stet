@@ -167,12 +167,6 @@ pub proof fn rest_is_unchanged(rule: Rule, since: Int, until: Int, area: Area) {
   if since < until { rest_is_unchanged(rule, since, until - 1, area) }
 }
 
-pub proof fn repeat_reaches_back(rule: Rule, time: Int, period: Int, drift: Cell) {
-  require time >= 0, period > 0
-  require comes_round(rule, time + 1, period, drift), looks_the_same(rule, time, time + period)
-  claim comes_round(rule, time, period, drift)
-}
-
 // A time, and the cell that a part of the grid is measured from.
 pub spec data View { time: Int, corner: Cell }
 
