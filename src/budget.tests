@@ -109,7 +109,7 @@ test "the largest picture fits in the rest of the program's share" {
   expect size > png.side * png.side
 }
 
-// No survey could get as far as a rule that differs from the first in its last 64 actions.
+// A tail of 64 actions is longer than any survey could get to.
 test "a full ranking of the largest rules leaves most of that share for a batch" {
   set_time_limit(120s)
   var late = largest_rule()
