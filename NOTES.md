@@ -6,19 +6,26 @@
   at most 255 of either.
 - **What makes a spiral, or disorder?** SPEC.md doesn't say, and no finite walk can settle either.
   So they are only guesses, and are always printed with a question mark.
+- **Should `--starts-with N` list both `NR` and `NL`?** The ticket gives a row to each string that
+  begins with TURNS, but SPEC.md lists mirror images once. They clash only if TURNS has no R or L, as
+  a string and its mirror image then both begin with it. There we keep rule 3, and list just `NR`.
 
 ## Rules that must always hold
 1. Jumping across patches leaves exactly the grid, the ant and the step count that moving one step
    at a time would.
 2. An ant that's said to build a highway really does so for ever, with the period and drift that are
    printed. Both the repeat and the clear ground ahead are verified first.
-3. A survey lists a table or its mirror image, never both and never neither.
+3. A survey lists a table or its mirror image, never both and never neither. With `--starts-with`,
+   that goes for each string that begins with TURNS.
 4. A run or a survey stays within its memory limit, and an ant is stopped only when what's really
    held for it won't fit. It's then reported as such, and never gets a made-up fate.
 5. A table's fate and its beginning are the same in a survey as on its own, on any number of cores.
 6. `--steps` is read as exactly the number that was written, or is refused.
 7. The step at which a repeat is said to have begun is exact: the ant repeats for ever from there,
    and doesn't from one step sooner.
+8. `--starts-with TURNS` lists no string that doesn't begin with TURNS.
+9. Each row has the fate, period, drift and beginning that a run of its string gives, with the same
+   steps and memory limit.
 
 ## Other rules
 - The ant starts at (0, 0) in state 0, facing north, on a grid of color 0. x grows to the east, and
@@ -26,6 +33,9 @@
 - Of two mirror images, a survey lists the one whose first turn to either side is to the right. No
   other tables are merged, so `RLRL` is listed though it walks as `RL` does, and so are tables that
   differ only in how their states are numbered.
+- If TURNS has an R or an L, `--starts-with` lists every string that begins with it, as none has its
+  mirror image among them. So `--starts-with LR` lists strings that a whole survey leaves out.
+- Spaces around TURNS are ignored, as they are around a rule for `run`.
 - A period counts steps until the ant has the same heading and state, and reads the same colors
   again. An ant that travels without leaving any paint still counts as a highway.
 - A repeat began at the smallest count of steps after which every step has the same state, heading
