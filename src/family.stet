@@ -8,6 +8,28 @@ pub data Family { colors: Count, states: Count?, has_all_turns: Bool, prefix: Li
     states is none or prefix.is_empty(),
     has_all_turns or prefix.all(turn => turn is :right | :left)
 
+// Each message reads on from the name of the option.
+pub table BadPrefix | message: Str {
+  has_states        | "is only for strings of turns, so it can't be used with --states"
+  bad_letter        | "can only have the letters R, L, N and U"
+  empty             | "can't be empty"
+  too_long          | "can't be longer than --colors"
+  needs_all_turns   | "can only have N or U with --all-turns"
+}
+
+// Returns the family with these turns as its prefix.
+pub fn Family.starting_with(self, text: Str) -> Family {
+  if @states is not none { fail BadPrefix.has_states }
+  prefix = rule.read_turns(text) else fail BadPrefix.bad_letter
+  if prefix.is_empty() { fail BadPrefix.empty }
+  if prefix.size > @colors { fail BadPrefix.too_long }
+  if not @has_all_turns and prefix.any(turn => turn is :straight | :back) {
+    fail BadPrefix.needs_all_turns
+  }
+
+  Family { ..self, prefix }
+}
+
 // Whether the rule is one of the family, listed or not.
 spec fn Family.has(self, rule: Rule) -> Bool {
   rule.colors == @colors and rule.states == (@states else 1) and every i, action in rule.actions {

@@ -43,6 +43,7 @@ data Survey {
   // go through the full tables with this many states, and not strings of turns
   states: rule.Count?,
   all_turns: Bool,  // include N (no turn) and U (U-turn), as well as R and L
+  starts_with: Text?,  // follow only the strings that begin with these turns, such as RRL
   steps: Steps = Steps { count: 1_000_000 },  // how far to follow each ant
   pictures: Bool,  // print a small picture of each
   latest: ranking.Places?,  // list only the N highways and loops that began latest
@@ -52,6 +53,7 @@ data Survey {
 Survey is cli.Cli {
   colors as "-c --colors N",
   states as "-s --states N",
+  starts_with as "--starts-with TURNS",
   steps as "-n --steps N",
   latest as "--latest N",
   memory as "-m --memory SIZE"
@@ -138,10 +140,8 @@ fn run_survey(options: Survey) -> u8 {
   claim before pairs.study_all(_, _, _, _, _) { is_all_written() }
 
   plan = Plan {
-    family: Family {
-      colors: options.colors,
-      states: options.states,
-      has_all_turns: options.all_turns,
+    family: options.family() catch problem {
+      return complain(bad_usage, "--starts-with {problem.message}")
     },
     steps: options.steps.count,
     memory: options.memory.bytes,
@@ -149,6 +149,11 @@ fn run_survey(options: Survey) -> u8 {
   }
 
   print_survey(options, deliver => plan.carry_out(cores.count(), deliver))
+}
+
+fn Survey.family(self) -> Family {
+  whole = Family { colors: @colors, states: @states, has_all_turns: @all_turns }
+  if @starts_with is some(turns) { whole.starting_with(turns) } else { whole }
 }
 
 // Prints the batches that `carry_out` passes to its argument, and returns the exit code.

@@ -235,7 +235,137 @@ test "a bad --latest is refused by name" with scenarios {
   )
 }
 
-// No family has an ant that fills 32M in under a minute. So this stands in for main, and surveys
+test "--starts-with lists and counts only the strings that begin so" with scenarios {
+  rows = """
+    fate       period     drift       began       steps  rule
+    disorder?       -         -           -     1000000  RRLRRR
+    highway        18      1,-1          55         142  RRLRRL
+    disorder?       -         -           -     1000000  RRLRLR
+    disorder?       -         -           -     1000000  RRLRLL
+    disorder?       -         -           -     1000000  RRLLRR
+    disorder?       -         -           -     1000000  RRLLRL
+    disorder?       -         -           -     1000000  RRLLLR
+    disorder?       -         -           -     1000000  RRLLLL
+
+    """
+  with_tool(() => {
+    result = run_command("survey -c 6 --starts-with RRL")
+    expect result.exit_code == 0 and result.stdout == rows
+    expect result.stderr == "8 tables: 7 disorder?, 1 highway\n"
+  })
+}
+
+test "--starts-with is written as for run, and may have U with --all-turns" with scenarios {
+  rows = """
+    fate       period     drift       began       steps  rule
+    highway         9       0,1           3          68  RURR
+    disorder?       -         -           -      100000  RURL
+    disorder?       -         -           -      100000  RURN
+    loop           48       0,0           0        4224  RURU
+    highway       339      -5,0       43564       45122  RULR
+    highway        18       0,2           0         100  RULL
+    disorder?       -         -           -      100000  RULN
+    highway       196     -2,-2       19449       24196  RULU
+    highway        34       0,2         605         978  RUNR
+    disorder?       -         -           -      100000  RUNL
+    disorder?       -         -           -      100000  RUNN
+    pattern?        -         -           -      100000  RUNU
+    disorder?       -         -           -      100000  RUUR
+    pattern?        -         -           -      100000  RUUL
+    highway        40       2,0          48         284  RUUN
+    loop           48       0,0           0        4224  RUUU
+
+    """
+  with_tool(() => {
+    result = run_command("survey -c 4 --all-turns --starts-with ru -n 1e5")
+    expect result.exit_code == 0 and result.stdout == rows
+    expect result.stderr == "16 tables: 6 disorder?, 6 highway, 2 loop, 2 pattern?\n"
+    expect run_command("survey -c 4 --all-turns --starts-with ' Ru ' -n 1e5") == result
+  })
+}
+
+test "--latest ranks only the strings that begin with --starts-with" with scenarios {
+  set_time_limit(120s)
+  rows = """
+    fate       period     drift       began       steps  rule
+    highway       144       2,2      607010      621992  RRLLLRLLLLLR
+    highway       176      2,-2      484879      502506  RRLLLRRLRLRR
+    highway       168       2,2      387081      405883  RRLLRRLLLRRR
+
+    """
+  with_tool(() => {
+    result = run_command("survey -c 12 --starts-with RRLL --latest 3")
+    expect result.exit_code == 0 and result.stdout == rows
+    expect result.stderr.starts_with("256 tables: ")
+  })
+}
+
+test "--starts-with may leave just one string" with scenarios {
+  rows = """
+    fate       period     drift       began       steps  rule
+    highway       384      -4,4      256241      274284  RRLR
+
+    """
+  with_tool(() => {
+    result = run_command("survey -c 4 --starts-with RRLR")
+    expect result.exit_code == 0 and result.stdout == rows
+    expect result.stderr == "1 table: 1 highway\n"
+  })
+}
+
+test "--starts-with goes straight to four strings of 40 turns" with scenarios {
+  rows = """
+    fate       period     drift       began       steps  rule
+    disorder?       -         -           -     1000000  RLLRLLRRLRRLRRLRRLRRLRRLRRLRRLRRLRRLRLRR
+    disorder?       -         -           -     1000000  RLLRLLRRLRRLRRLRRLRRLRRLRRLRRLRRLRRLRLRL
+    disorder?       -         -           -     1000000  RLLRLLRRLRRLRRLRRLRRLRRLRRLRRLRRLRRLRLLR
+    disorder?       -         -           -     1000000  RLLRLLRRLRRLRRLRRLRRLRRLRRLRRLRRLRRLRLLL
+
+    """
+  with_tool(() => {
+    result = run_command("survey -c 40 --starts-with RLLRLLRRLRRLRRLRRLRRLRRLRRLRRLRRLRRLRL")
+    expect result.exit_code == 0 and result.stdout == rows
+    expect result.stderr == "4 tables: 4 disorder?\n"
+  })
+}
+
+test "--starts-with lists a string that turns left first, with its own drift and picture"
+    with scenarios {
+  with_tool(() => {
+    expect has_line(run_command("run LR"), "fate     highway, with period 104 and drift (2, -2)")
+    row = run_command("survey -c 2 --starts-with L").stdout.lines()[1]
+    expect row.words().list() is ["highway", "104", "2,-2", "9977", _, "LR"]
+    expect run_command("survey -c 2 --starts-with LR -n 6 --pictures").stdout
+      .ends_with("LR\n█▄▀\n\n")
+  })
+}
+
+test "a bad --starts-with is refused by name, with its reason" with scenarios {
+  bad_letter = "can only have the letters R, L, N and U"
+  has_states = "is only for strings of turns, so it can't be used with --states"
+  refusals: List<(Text, Text)> = [
+    ("''", "can't be empty"),
+    ("' '", "can't be empty"),
+    ("RRLR", "can't be longer than --colors"),
+    ("R".repeat(256), "can't be longer than --colors"),
+    ("RX", bad_letter),
+    ("'R L'", bad_letter),
+    ("éé", bad_letter),
+    (`'{{{1,2,0},{0,8,0}}}'`, bad_letter),
+    ("RU", "can only have N or U with --all-turns"),
+    ("n", "can only have N or U with --all-turns"),
+    ("R -s 1", has_states),
+    ("R -s 2", has_states),
+  ]
+  with_tool(
+    () => for (arguments, reason) in refusals {
+      expect run_command("survey -c 3 --starts-with {arguments}")
+        == CommandResult { exit_code: 2, stderr: "ants: --starts-with {reason}\n" }
+    }
+  )
+}
+
+// A string of turns takes too many steps to fill 32M here. So this stands in for main, and surveys
 // RLR, RL and RR with next to no memory.
 fn survey_with_tiny_budget() -> u8 {
   options = cli.read<Survey>("ants") catch e { return cli.report(e) }

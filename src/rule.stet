@@ -66,19 +66,24 @@ pub table Problem | message: Str {
 
 // Reads a string of turns such as RL, or a table such as {{{1,2,0},{0,8,0}}}.
 pub fn Rule.parse(text: Str) -> Rule {
-  if text.trim().starts_with("\{") { parse_table(text) } else { parse_turns(text.trim()) }
+  if text.trim().starts_with("\{") { parse_table(text) } else { parse_turns(text) }
 }
 
 fn parse_turns(text: Str) -> Rule {
-  var turns = List<Turn>()
-  for letter in text.upper_ascii().bytes {
-    turn = Turn.all.first_where(turn => turn.letter.has(letter)) else fail Problem.bad_letter
-    turns.push(turn)
-  }
-
+  turns = read_turns(text) else fail Problem.bad_letter
   if turns.is_empty() { fail Problem.bad_letter }
   if turns.size > max_count { fail Problem.too_large }
   Rule.of_turns(turns)
+}
+
+// Reads any number of turns, in either case, or returns none if a letter isn't one.
+pub fn read_turns(text: Str) -> List<Turn>? {
+  var turns = List<Turn>()
+  for letter in text.trim().upper_ascii().bytes {
+    turns.push(try Turn.all.first_where(turn => turn.letter.has(letter)))
+  }
+
+  turns
 }
 
 fn parse_table(text: Str) -> Rule {
