@@ -38,18 +38,21 @@ pub fn Plan.carry_out<E>(self, core_count: Int, deliver: fn([Sighting]) fails E)
   deliver(@sight_all(batch, ants))
 }
 
-// Each of `ants` cores takes two ants at once if there's room. One that outgrows its share gets a
-// core to itself, and then all of the memory, so that the results don't depend on the number of
-// cores.
+// An ant that outgrows its share gets a core to itself, and then all of the memory, so that the
+// results don't depend on the number of cores.
 fn Plan.sight_all(self, rules: [Rule], ants: Int) -> List<Sighting> {
-  has_pairs = 2 * ants <= budget.max_ants(@memory)
-  var sightings = @sight_with(Crew { cores: ants, ants_each: if has_pairs { 2 } else { 1 } }, rules)
-  if has_pairs {
-    @try_again(Crew { cores: ants, ants_each: 1 }, edit sightings)
-  }
-
-  if ants > 1 { @try_again(Crew { cores: 1, ants_each: 1 }, edit sightings) }
+  crew = @crew_for(rules.size, ants)
+  var sightings = @sight_with(crew, rules)
+  if crew.ants_each > 1 { @try_again(Crew { ..crew, ants_each: 1 }, edit sightings) }
+  if crew.cores > 1 { @try_again(Crew { cores: 1, ants_each: 1 }, edit sightings) }
   sightings
+}
+
+// Each of `ants` cores takes two ants at once if there's room. A few rules get a smaller crew, so
+// that a lone one has all of the memory from the start, as a run does.
+fn Plan.crew_for(self, rule_count: Int, ants: Int) -> Crew {
+  has_pairs = rule_count > ants and 2 * ants <= budget.max_ants(@memory)
+  Crew { cores: min(ants, max(rule_count, 1)), ants_each: if has_pairs { 2 } else { 1 } }
 }
 
 fn Plan.try_again(self, crew: Crew, edit sightings: [Sighting]) {

@@ -27,12 +27,34 @@ fn plan_of(steps: Size, memory: Limit) -> Plan {
   }
 }
 
+test "a few rules get a core each, and share all of the memory" {
+  plan = plan_of(1000, 1 << 30)
+  for count in 1..=4 {
+    expect plan.crew_for(count, 4) == Crew { cores: count, ants_each: 1 }
+  }
+
+  expect plan.crew_for(5, 4) == Crew { cores: 4, ants_each: 2 }
+  expect plan_of(1000, 64 << 20).crew_for(5, 4) == Crew { cores: 4, ants_each: 1 }
+  expect plan.sight_all([], 4).is_empty()
+}
+
+// The longer of these are far beyond where a whole survey gets to.
+test "the strings that begin with a prefix end up just as they would alone" {
+  start = each("L", "LRR", "LRRRRRL", "LRRL".repeat(10), "RLL".repeat(84))
+  whole = Family { colors: start.size + min(start.size, 3), states: none, has_all_turns: false }
+  plan = Plan { ..plan_of(100_000, 1 << 30), family: whole.starting_with(start) }
+  var alone = List<Sighting>(), found = List<Sighting>()
+  plan.family.each_rule(rule => alone.push(plan.sight(rule, Budget.alone(plan.memory))))
+  plan.carry_out(each(1, 4), batch => found.extend(batch))
+  expect found.size == 1 << (whole.colors - start.size) and found == alone
+}
+
 test "an ant that outgrows its share is tried again alone" {
   set_time_limit(120s)
   plan = plan_of(4_000_000, 64 << 20)
   expect plan.sight(scribbler(), Budget.shared(plan.memory, 4)).fate is :out_of_memory
 
-  rules = [scribbler(), Rule.parse("RL")]
+  rules = [scribbler(), Rule.parse("RL"), Rule.parse("RR"), Rule.parse("RRL")]
   sightings = plan.sight_all(rules, 4)
   expect sightings[0].steps == plan.steps
   expect sightings == plan.sight_all(rules, 1)
