@@ -53,6 +53,13 @@ pub fn Budget.shared(limit: Limit, ants: Int) -> Budget {
   }
 }
 
+// A limit, and the number of ants that share it, decide nothing but how much room each has.
+pub proof fn only_room_depends_on_the_limit(a: Limit, a_ants: Int, b: Limit, b_ants: Int) {
+  require 1 <= a_ants <= max_ants(a), 1 <= b_ants <= max_ants(b)
+  claim Budget { ..Budget.shared(a, a_ants), grid_bytes: 0, lap_bytes: 0 }
+    == Budget { ..Budget.shared(b, b_ants), grid_bytes: 0, lap_bytes: 0 }
+}
+
 // Returns how many ants can be followed at once, leaving each as much again as its fixed needs.
 pub fn max_ants(limit: Limit) -> Int {
   claim result >= 1

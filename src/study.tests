@@ -2,6 +2,7 @@ import bytes
 import ./ant { Point }
 import ./plain { Plain }
 import ./samples { Recipe }
+import ./sighting { Sighting }
 
 fn studied(rule: Str, steps: Size) -> Study {
   study(Rule.parse(rule), steps, Budget.alone(1 << 30))
@@ -50,6 +51,31 @@ test "what's said of an ant is what the plain ant does" (recipe: Recipe, length:
   for shorter in 1..repeat.period { expect not plain.repeats(shorter, 2 * repeat.period) }
   plain.walk(repeat.period)
   expect found.walker.ant.at.plus(repeat.drift) == Point { x: plain.x, y: plain.y }
+}
+
+fn expect_same_as_by_default(rule: Rule, steps: Size, budget: Budget) {
+  found = Sighting.of(study(rule, steps, budget), none)
+  if found.fate is :out_of_memory { return }
+  expect found == Sighting.of(study(rule, steps, Budget.alone(1 << 30)), none)
+}
+
+// This is enough steps for the smallest limits to matter, if they had a say in the watching.
+test "an ant that fits is reported alike under any limit, however that's shared" (
+  recipe: Recipe,
+  doublings: u8,
+  sharers: u8,
+) {
+  set_time_limit(120s)
+  limit = budget.min_limit << (doublings % 8)
+  ants = 1 + sharers % budget.max_ants(limit)
+  expect_same_as_by_default(recipe.rule(), 1_500_000, Budget.shared(limit, ants))
+}
+
+test "and so is an orderly one, whose grid is swept sooner when it has less room" {
+  set_time_limit(120s)
+  rule = Rule.parse(each("URRR", "LRRRRRLLR", "RRLLLRLLLRRR", "LRRRRRLLR".repeat(8)))
+  tight = each(Budget.alone(budget.min_limit), Budget.shared(64 << 20, 4))
+  expect_same_as_by_default(rule, 5_000_000, tight)
 }
 
 test "an ant that outgrows its memory has no other fate" {
