@@ -26,6 +26,8 @@
 8. `--starts-with TURNS` lists no string that doesn't begin with TURNS.
 9. Each row has the fate, period, drift and beginning that a run of its string gives, with the same
    steps and memory limit.
+10. `--memory` never changes a fate, a guess or a beginning. It can only leave one unknown, and the
+    program then says so. An ant that fits gets the same report or row under every limit.
 
 ## Other rules
 - The ant starts at (0, 0) in state 0, facing north, on a grid of color 0. x grows to the east, and
@@ -42,11 +44,9 @@
   and color read as the step one period later. That may be 0. Once the repeat is proved, it doesn't
   depend on `--steps`, `--keep-going`, `--memory` or the cores.
 - A repeat is sure to be found if it begins before the last sixteenth of the steps (or the last
-  512), and two of its laps fit in those. The longest period that's looked for is the memory limit
-  over 1,024, so about a million by default.
+  512), and two of its laps fit in those. The longest period that's looked for is 1,048,576.
 - The step at which a repeat is proved, the share that's `looked up` and the guess at a shape depend
-  on which crossings are remembered, and on when the ant walks without them. The memory limit can
-  change them too, as it sets how long an ant is watched. Under one limit they're the same on every
+  on which crossings are remembered, and on when the ant walks without them. They're the same on every
   machine, and making the program faster mustn't change them.
 - `spiral?` means that the ant has gone right round the origin since it was last near it, or last on
   ground too unfamiliar to look up. Otherwise `disorder?` means that most of its tiles differ, and
@@ -54,9 +54,9 @@
   `LLRR` counts as disorder.
 - Ground that's stored once counts once. An ant also holds about two bytes for each page that it has
   come near, so even one on a blank highway is stopped in the end.
-- About 21M of the limit is set aside for the program, its pictures and the memo, and a seventh of
-  the rest for watching the ant and verifying a repeat. The grid has what's left, which is 9M of 32M
-  and 863M of 1G.
+- About 14M of the limit is set aside for the program and the memo. Another 7M, and a seventh of the
+  rest, are for watching the ant, verifying a repeat and drawing. The grid has what's left, which is
+  9M of 32M and 863M of 1G.
 - For one rule, `--steps` and limit, an ant is stopped at the same step on every machine.
 - A run that's out of memory still prints what it has, with any fate that was already proved. A
   survey tries such an ant again with the whole limit before it says `too-big`, and then goes on.

@@ -142,8 +142,8 @@ pub spec fn Bench.has_walked(self, ant: Pacer, earlier: Bench, start: Pacer) -> 
 pub fn Bench.new(rule: Rule) -> Bench {
   claim result.rule == rule and every color in result.cells() { color == wall }
 
-  color_bits = (rule.colors - 1).bit_width()
-  moves = List.filled_by((rule.states * 4) << color_bits, sight => Move.of(rule, color_bits, sight))
+  color_bits = color_bits_of(rule)
+  moves = List.filled_by(sight_kinds(rule), sight => Move.of(rule, color_bits, sight))
   gait = gait_for(rule, moves)
   var surface = Box.of(Surface { paints: [0; 256], rows: [0; 256], cells: [wall; side * side] })
   if gait is not :by_table {
@@ -175,8 +175,10 @@ pub fn bits_where<T>(items: [T], passes: fn(T) -> Bool) -> u64 {
   bits
 }
 
-// Every sight is below this.
-pub fn Bench.sight_kinds(self) -> Int { @moves.size }
+// Every sight of this rule's ant is below this.
+pub fn sight_kinds(rule: Rule) -> Int { (rule.states * 4) << color_bits_of(rule) }
+
+fn color_bits_of(rule: Rule) -> ColorBits { (rule.colors - 1).bit_width() }
 
 // Walks the ant until it stands on a wall, or has taken `limit` more steps.
 pub simd fn Bench.run(edit self, edit ant: Pacer, limit: Int) {

@@ -72,9 +72,9 @@ test "a walker's parts fit in what's set aside for them, all at their largest" {
 }
 
 test "the longest trace fits in what's set aside for it" {
-  window = 2 * Budget.alone(min_limit).max_period
-  room = fixed_bytes(min_limit) - walker_bytes
-  size = tasks.isolated(limits: tasks.Limits { memory: room }, () => {
+  smallest = Budget.alone(min_limit)
+  window = 2 * smallest.max_period
+  size = tasks.isolated(limits: tasks.Limits { memory: smallest.watch_bytes }, () => {
     var trace = Trace.new(1 << 18, window)
     trace.record(window, see => for step in 1..=window { see(u32(step.trailing_zeros())) })
     trace.settle()
@@ -82,6 +82,16 @@ test "the longest trace fits in what's set aside for it" {
   })
 
   expect size == window
+}
+
+test "a grid has the same room as ever, and gives some up only for a trace in a small share" {
+  expect Budget.alone(min_limit).grid_bytes == 9_633_792
+  expect Budget.alone(1 << 30).grid_bytes == 905_576_448
+
+  quarter = Budget.shared(64 << 20, 4)
+  expect quarter.grid_bytes == 5_505_024
+  expect quarter.with_trace(trace.bytes_for(256, 2 * quarter.max_period)) == quarter
+  expect quarter.with_trace(quarter.watch_bytes + 9).grid_bytes == quarter.grid_bytes - 9
 }
 
 // A map takes the most room for each cell as it's regrown, so this tries several sizes.
@@ -97,20 +107,23 @@ test "a lap is given up before it outgrows its share" {
 }
 
 // The built program's code and stacks measure under 6 MB.
-test "the largest picture fits in the rest of the program's share" {
+test "the largest picture fits in the rest of what no grid may use" {
   set_time_limit(120s)
   var walker = Walker.new(Rule.parse("LRRRRRLLR"), 1 << 30)
   walker.walk_to(100_000)
   bounds = ant.Bounds { low: Point { x: -500, y: -500 }, high: Point { x: 499, y: 499 } }
-  size = tasks.isolated(limits: tasks.Limits { memory: program_bytes - (6 << 20) }, () => {
-    png.encode(picture.draw(walker.grid, 9, bounds, png.side)).size
-  })
+  size = tasks.isolated(
+    limits: tasks.Limits { memory: program_bytes + scratch_bytes - (6 << 20) },
+    () => {
+      png.encode(picture.draw(walker.grid, 9, bounds, png.side)).size
+    },
+  )
 
   expect size > png.side * png.side
 }
 
 // A tail of 64 actions is longer than any survey could get to.
-test "a full ranking of the largest rules leaves most of that share for a batch" {
+test "a full ranking of the largest rules fits in a third of the program's share" {
   set_time_limit(120s)
   var late = largest_rule()
   late.actions[late.actions.size - 64].turn = :left
@@ -120,7 +133,7 @@ test "a full ranking of the largest rules leaves most of that share for a batch"
   )
   expect sightings.all(one => one.beginning is not none)
 
-  tasks.isolated(limits: tasks.Limits { memory: 3 << 20 }, () => {
+  tasks.isolated(limits: tasks.Limits { memory: program_bytes / 3 }, () => {
     var latest = Ranking.new(ranking.max_places)
     latest.offer(sightings[0])
     for _ in 0..3 * ranking.max_places { latest.offer(sightings[1]) }

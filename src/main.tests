@@ -369,7 +369,7 @@ test "a bad --starts-with is refused by name, with its reason" with scenarios {
 // RLR, RL and RR with next to no memory.
 fn survey_with_tiny_budget() -> u8 {
   options = cli.read<Survey>("ants") catch e { return cli.report(e) }
-  tiny = Budget { max_period: 1000, grid_bytes: 10_000, lap_bytes: 1 << 20 }
+  tiny = Budget { max_period: 1000, grid_bytes: 10_000, watch_bytes: 1 << 20 }
   print_survey(
     options,
     deliver => for name in ["RLR", "RL", "RR"] {

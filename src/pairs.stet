@@ -23,7 +23,7 @@ type Agenda<T: Owned> {
   begun: Size = 0,
   progress: Progress<T>,
 }
-  claim @budget.grid_bytes >= 0 and @budget.lap_bytes >= 0
+  claim @budget.grid_bytes >= 0 and @budget.watch_bytes >= 0
   claim @budget.fits(@crew.cores * @crew.ants_each, @memory)
   // The ants that have been begun and not yet closed never have more than the limit between them.
   claim @budget.fits(@begun - @progress.closed.size, @memory)

@@ -81,4 +81,4 @@ pub fn tiring_scribbler() -> Rule {
 
 // A grid of few pages may go over its share. So within this RR is proved to loop, and then there's
 // no room to find when it began.
-pub const no_room_to_search = Budget { max_period: 8, grid_bytes: 2560, lap_bytes: 400 }
+pub const no_room_to_search = Budget { max_period: 8, grid_bytes: 2560, watch_bytes: 420 }

@@ -1,21 +1,21 @@
 // Watches an ant for a while, guesses its period, and has the guess verified.
+import ./bench
 import ./future { Scene }
 import ./repeat { Repeat }
 import ./shape { Track }
-import ./trace { Trace }
+import ./trace { Trace, bytes_for }
 import ./walker { Stretch, Walker }
 
-// The memory that's set aside for each step that's watched.
-pub const step_bytes = 8
-
 // Takes at most `window` single steps. If the ant is already repeating itself for good, with a
-// period of up to half the window, it returns that repeat.
-pub fn scout(edit walker: Walker, edit track: Track, window: Int, lap_bytes: Int) -> Repeat? {
+// period of up to half the window, it returns that repeat. `bytes` is for the trace and a lap.
+pub fn scout(edit walker: Walker, edit track: Track, window: Int, bytes: Int) -> Repeat? {
   proved require walker.is_true()
   claim if succeeds and result is some(found) { found.is_true_of(walker.rule, walker.steps) }
   claim walker.is_true() and walker.follows(old walker)
 
-  var trace = Trace.new(walker.sight_kinds(), window)
+  kinds = bench.sight_kinds(walker.rule)
+  lap_bytes = bytes - bytes_for(kinds, window)
+  var trace = Trace.new(kinds, window)
   while trace.size() < window {
     watch_until_likely(edit walker, edit trace, edit track, window)
 

@@ -36,7 +36,7 @@ pub fn Sighting.of(take done: Study, take picture: Picture?) -> Sighting {
     picture,
   }
 
-  (proved, bytes) = (done.settled, done.budget.search_bytes())
+  (proved, bytes) = (done.settled, done.budget.bytes())
   drop(take done)
   if sighting.fate is :repeats(found) {
     sighting.beginning = beginning.find(sighting.rule, found, proved, bytes)

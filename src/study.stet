@@ -1,5 +1,6 @@
 // Follows an ant until its fate is proved, or its steps or its memory run out.
 import ./beginning { Milestone }
+import ./bench
 import ./budget { Budget }
 import ./grid { OutOfMemory }
 import ./lookout { Lookout }
@@ -7,6 +8,7 @@ import ./repeat { Repeat }
 import ./rule { Rule }
 import ./scout { scout }
 import ./shape { Shape }
+import ./trace
 import ./walker { Outing, Walker }
 
 pub type Fate = repeats(Repeat) | open(Shape) | out_of_memory
@@ -65,12 +67,14 @@ pub spec fn Inquiry.can_end_with(self, fate: Fate) -> Bool {
 pub fn Inquiry.new(take rule: Rule, steps: Size, budget: Budget) -> Inquiry {
   claim result.walker.rule == rule
 
-  last_look = max(steps - window(steps, budget), 0)
+  longest = window(steps, budget)
+  fitted = budget.with_trace(trace.bytes_for(bench.sight_kinds(rule), longest))
+  last_look = max(steps - longest, 0)
   Inquiry {
-    walker: Walker.new(rule, budget.grid_bytes),
+    walker: Walker.new(rule, fitted.grid_bytes),
     lookout: Lookout { last_step: last_look, due_age: 0, due_distance: 64, next_note: 1 },
     steps,
-    budget,
+    budget: fitted,
   }
 }
 
@@ -116,7 +120,7 @@ fn Inquiry.follow(edit self) -> Fate? {
 
     reach = @walker.ant.at.distance()
     length = min(window(@walker.steps, @budget), last_look - @walker.steps)
-    if scout(edit @walker, edit @lookout.track, length, @budget.lap_bytes) is some(found) {
+    if scout(edit @walker, edit @lookout.track, length, @budget.watch_bytes) is some(found) {
       return :repeats(found)
     }
 
@@ -126,7 +130,7 @@ fn Inquiry.follow(edit self) -> Fate? {
   }
 
   steps_left = @steps - last_look
-  if scout(edit @walker, edit @lookout.track, steps_left, @budget.lap_bytes) is some(found) {
+  if scout(edit @walker, edit @lookout.track, steps_left, @budget.watch_bytes) is some(found) {
     return :repeats(found)
   }
 

@@ -79,14 +79,14 @@ test "and so is an orderly one, whose grid is swept sooner when it has less room
 }
 
 test "an ant that outgrows its memory has no other fate" {
-  small = Budget { max_period: 1000, grid_bytes: 5000, lap_bytes: 1 << 20 }
+  small = Budget { max_period: 1000, grid_bytes: 5000, watch_bytes: 1 << 20 }
   expect study(Rule.parse("RLR"), 1 << 40, small).fate is :out_of_memory
 }
 
 // The runtime measures the grid here, and knows nothing of how the program counts it. Up to a few
 // hundred pages that are waiting to be swept have their own room in the budget.
 fn expect_stopped_only_when_full(rule: Rule, steps: Size, grid_bytes: Int) {
-  var found = study(rule, steps, Budget { max_period: 1000, grid_bytes, lap_bytes: 1 << 20 })
+  var found = study(rule, steps, Budget { max_period: 1000, grid_bytes, watch_bytes: 1 << 20 })
   var is_stopped = found.fate is :out_of_memory
   if not is_stopped {
     found.walk_to(steps) catch OutOfMemory(_) { is_stopped = true }
@@ -116,13 +116,14 @@ test "and so is one that goes far, whether it's orderly or not" {
 }
 
 test "a lap is given up only if it won't fit in the room that the grid has left either" {
-  tight = Budget { max_period: 1000, grid_bytes: 1 << 20, lap_bytes: 1000 }
+  tight = Budget { max_period: 1000, grid_bytes: 1 << 20, watch_bytes: 2000 }
   expect study(Rule.parse("RL"), 20_000, tight).fate == studied("RL", 20_000).fate
 
   // This grid has room for the ant's pages, and no more.
   walker = studied("RL", 20_000).walker
   full = Budget { ..tight, grid_bytes: 640 * walker.grid.made.size() }
-  expect study(Rule.parse("RL"), 20_000, Budget { ..full, lap_bytes: 1 << 20 }).fate is :repeats(_)
+  expect study(Rule.parse("RL"), 20_000, Budget { ..full, watch_bytes: 1 << 20 }).fate
+    is :repeats(_)
   expect study(Rule.parse("RL"), 20_000, full).fate is :out_of_memory
 }
 

@@ -25,10 +25,17 @@ const slack = 4
 
 // Makes room for `capacity` sights, each of them below `kinds`.
 pub fn Trace.new(kinds: Int, capacity: Int) -> Trace {
-  width = if kinds <= 256 { 1 } else { 4 }
+  width = width_for(kinds)
   var trace = Trace { width, shift: width }
-  trace.bytes.reserve_exact(capacity * width + slack)
+  trace.bytes.reserve_exact(bytes_for(kinds, capacity))
   trace
+}
+
+// Returns the memory that such a trace takes.
+pub fn bytes_for(kinds: Int, capacity: Int) -> Int { capacity * width_for(kinds) + slack }
+
+fn width_for(kinds: Int) -> Int {
+  if kinds <= 1 << 8 { 1 } else if kinds <= 1 << 16 { 2 } else { 4 }
 }
 
 pub fn Trace.size(self) -> Int { @end / @width }
@@ -54,7 +61,8 @@ pub inline fn Trace.record(edit self, limit: Int, walk: fn(fn(Sight))) {
 pub inline fn Trace.goes_on_with(edit self, sight: Sight) -> Bool {
   @record(1, see => see(sight))
   earlier = @end - @width - @shift
-  sight == if @width == 1 { u32(@bytes[earlier]) } else { @bytes.load_le32(earlier) }
+  if @width == 1 { return sight == u32(@bytes[earlier]) }
+  sight == if @width == 2 { u32(@bytes.load_le16(earlier)) } else { @bytes.load_le32(earlier) }
 }
 
 // Brings the period up to date.

@@ -30,8 +30,9 @@ test "every short trace knows its shortest period" {
 }
 
 // Each piece copies a start of what came before it, which makes repeats within repeats.
-test "so does one that stutters, at either width" (pieces: [(u8, Bool); 12], stride: u8) {
-  (kinds, low, high) = each<(Int, Sight, Sight)>((256, 0, 255), (1 << 18, 1, 1 << 16))
+test "so does one that stutters, at any width" (pieces: [(u8, Bool); 12], stride: u8) {
+  (kinds, low, high) =
+    each<(Int, Sight, Sight)>((256, 0, 255), (1 << 16, 1, 1 << 8), (1 << 18, 1, 1 << 16))
   var sights: List<Sight> = [low]
   for (size, is_high) in pieces {
     for i in 0..Int(size) % 50 { sights.push(sights[i]) }
@@ -42,7 +43,7 @@ test "so does one that stutters, at either width" (pieces: [(u8, Bool); 12], str
 }
 
 test "a sight is compared with the one a period earlier" {
-  var trace = Trace.new(each(256, 257), 10)
+  var trace = Trace.new(each(256, 257, 1 << 16, (1 << 16) + 1), 10)
   trace.record(2, see => {
     see(7)
     see(8)

@@ -113,8 +113,6 @@ pub fn Walker.go_back_to(edit self, bookmark: Bookmark) {
   @leaps_trees = proof_only(@grid.tree())
 }
 
-pub fn Walker.sight_kinds(self) -> Int { @bench.sight_kinds() }
-
 // Some steps to record. If it's `while_periodic`, it ends after a step that breaks the period.
 pub data Stretch { steps: Int, while_periodic: Bool }
 

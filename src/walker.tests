@@ -31,7 +31,7 @@ fn expect_plain_result(walker: Walker) {
 }
 
 fn Walker.step(edit self) {
-  var trace = Trace.new(@sight_kinds(), 1), track = Track.new()
+  var trace = Trace.new(bench.sight_kinds(@rule), 1), track = Track.new()
   @watch(
     edit trace,
     edit track,

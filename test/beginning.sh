@@ -37,9 +37,9 @@ expect_output 0 run RRLRLLRRLLRL -n 1e8 -m 32M -w 0 <<END
 rule     RRLRLLRRLLRL
 fate     highway, with period 152 and drift (-2, 2)
 began    step 96,822,182, at (-339, 203)
-steps    96,836,992 (0% looked up)
-ant      at (-530, 398), facing south
-painted  478,839 cells, from (-534, -406) to (355, 402)
+steps    96,842,373 (0% looked up)
+ant      at (-605, 470), facing west
+painted  479,726 cells, from (-606, -406) to (355, 473)
 END
 
 # The grid is full by the end, and the ant is stopped at the same step as ever.
@@ -56,9 +56,9 @@ expect_output 0 run RRRRLRRRLRLL -n 2e9 -m 32M -w 0 <<END
 rule     RRRRLRRRLRLL
 fate     highway, with period 1,052 and drift (4, 4)
 began    step 1,197,558,537, at (-19, 966)
-steps    1,197,655,276 (0% looked up)
-ant      at (352, 1328), facing south
-painted  2,451,760 cells, from (-1128, -889) to (1029, 1348)
+steps    1,197,724,440 (0% looked up)
+ant      at (614, 1602), facing north
+painted  2,457,936 cells, from (-1128, -889) to (1029, 1611)
 END
 
 expect_output 0 survey -c 10 --latest 4 <<END

@@ -19,11 +19,7 @@ grep -q '^highway  *1968  *16,0 .* RRLLLRLRLRRL$' rows || fail "a known highway 
 "$PROGRAM" survey --colors 2 --states 2 --steps 1e5 --pictures --memory 32M > one 2> summary
 cmp many one
 
-# A tight limit gives the same fates and beginnings. It sets how long an ant is watched, and so the
-# step at which a repeat is proved, which is left out here.
+# So does a tight limit, on ants that are followed far enough to be watched for the longest periods.
 "$PROGRAM" survey --colors 4 --all-turns --steps 1e8 > roomy 2> summary
 "$PROGRAM" survey --colors 4 --all-turns --steps 1e8 --memory 64M > tight 2> summary
-for rows in roomy tight; do
-  awk '$1 == "highway" || $1 == "loop" { $5 = "" } { print }' $rows > $rows.fates
-done
-cmp roomy.fates tight.fates
+cmp roomy tight
