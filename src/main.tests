@@ -115,6 +115,22 @@ test "a bad command line is refused" with scenarios {
   })
 }
 
+test "a guess says up to which period it looked" with scenarios {
+  entry = """
+    rule     RRRRRRRLLRRLRRR
+    fate     pattern? This is a guess, as no period up to 31,250 was found
+    steps    1,000,000 (3% looked up)
+    ant      at (546, -536), facing north
+    painted  23,425 cells, from (-34, -552) to (552, 38)
+
+    """
+  with_tool(() => {
+    expect run_command("run RRRRRRRLLRRLRRR -n 1e6 -w 0") == CommandResult { stdout: entry }
+    expect run_command("survey -c 15 --starts-with RRRRRRRLLRRLRRR").stderr
+      == "1 table: 1 pattern?\nperiods over 31,250 weren't looked for\n"
+  })
+}
+
 test "a decimal point in --steps is taken, and a decimal comma is refused" with scenarios {
   entry = """
     rule     RLR
