@@ -1,6 +1,6 @@
 // These tests run the real main on a simulated machine.
 import server/scenarios { CommandResult, read_file_bytes, run_command }
-import ./samples
+import ./samples { Recipe }
 
 fn with_tool(scene: fn()) { scenarios.run(main, autostart: false, scene) }
 
@@ -129,6 +129,32 @@ test "a guess says up to which period it looked" with scenarios {
     expect run_command("survey -c 15 --starts-with RRRRRRRLLRRLRRR").stderr
       == "1 table: 1 pattern?\nperiods over 31,250 weren't looked for\n"
   })
+}
+
+// Returns the number that a run's guess gives, or none if the fate isn't a guess.
+fn periods_ruled_out(result: CommandResult) -> Int? {
+  (_, some(reason)) = result.stdout.lines()[1].cut_text("? This is a guess") else return none
+  number = reason.strip_prefix(", as no period up to ")?.strip_suffix(" was found")
+  number?.replace(",", "").to_int() else panic("the guess gives no period")
+}
+
+// A long run gives the ant's repeat. Then it gets about as few steps as could find that.
+test "a guess hides no period up to its number, unless the repeat began late" (recipe: Recipe)
+    with scenarios {
+  set_time_limit(120s)
+  known = Sighting.of(study(recipe.rule(), 100_000, Budget.alone(1 << 30)), none)
+  (:repeats(found), some(first)) = (known.fate, known.beginning) else return
+  (period, began) = (found.period, first.steps)
+  with_tool(
+    () => for edge in [2 * period, 32 * period, began + 512, began * 16 / 15] {
+      for steps in max(edge - 1, 0)..=edge + 1 {
+        result = run_command("run '{known.rule.name()}' -n {steps} -w 0")
+        longest = periods_ruled_out(result) else continue
+        expect longest == min(max(steps / 32, 256), steps / 2)
+        expect period > longest or began > steps - max(steps / 16, 512)
+      }
+    }
+  )
 }
 
 test "a decimal point in --steps is taken, and a decimal comma is refused" with scenarios {
