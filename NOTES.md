@@ -28,6 +28,8 @@
    steps and memory limit.
 10. `--memory` never changes a fate, a guess or a beginning. It can only leave one unknown, and the
     program then says so. An ant that fits gets the same report or row under every limit.
+11. A guess never hides a period up to the number that it gives, unless that repeat began in the last
+    sixteenth of the steps, or the last 512.
 
 ## Other rules
 - The ant starts at (0, 0) in state 0, facing north, on a grid of color 0. x grows to the east, and
@@ -43,8 +45,6 @@
 - A repeat began at the smallest count of steps after which every step has the same state, heading
   and color read as the step one period later. That may be 0. Once the repeat is proved, it doesn't
   depend on `--steps`, `--keep-going`, `--memory` or the cores.
-- A repeat is sure to be found if it begins before the last sixteenth of the steps (or the last
-  512), and two of its laps fit in those. The longest period that's looked for is 1,048,576.
 - The step at which a repeat is proved, the share that's `looked up` and the guess at a shape depend
   on which crossings are remembered, and on when the ant walks without them. They're the same on every
   machine, and making the program faster mustn't change them.

@@ -16,7 +16,7 @@ const scratch_bytes = 7 << 20
 // rule, and a few hundred pages that are waiting to be swept.
 const walker_bytes = 5 << 20
 
-const max_period = 1 << 20
+pub const default_max_period = 1 << 20
 
 // What one ant may use. Only `max_period` can change what's found, short of running out of memory.
 // `watch_bytes` is for the trace of the steps that are watched, and for a lap that's verified.
@@ -57,12 +57,12 @@ pub fn Budget.shared(limit: Limit, ants: Int) -> Budget {
   claim result.grid_bytes >= 4 << 20 and result.watch_bytes > 0
 
   // However many share the limit, they look for the same periods.
-  claim result.max_period == max_period
+  claim result.max_period == default_max_period
 
   spare = (limit - program_bytes - scratch_bytes) / ants - fixed_bytes(limit)
   grid_bytes = spare - spare / 8
   Budget {
-    max_period,
+    max_period: default_max_period,
     grid_bytes,
     watch_bytes: (limit - program_bytes) / ants - walker_bytes - grid_bytes,
   }

@@ -15,7 +15,7 @@ import ./ranking { Ranking }
 import ./report
 import ./rule { Rule }
 import ./sighting { Sighting }
-import ./study { Study, study }
+import ./study { Study, longest_period, study }
 import ./survey { Plan }
 
 // A field guide to grid ants. A RULE is a string of turns, such as RL or LLRR, or a table such as
@@ -84,7 +84,7 @@ fn run(rule_text: Str, options: Run) -> u8 {
   claim before study(_, _, budget) { budget.fits(1, options.memory.bytes) }
 
   // The study that's printed is of the rule that was asked for.
-  claim before report.entry(shown, _) {
+  claim before report.entry(shown, _, _) {
     any Rule.parse(text) returned asked { text == rule_text and shown.rule == asked }
   }
 
@@ -109,9 +109,10 @@ fn finish_run(take found: Study, options: Run) -> u8 {
   }
 
   large = options.png.map(file => (file, picture.draw(grid, colors, census.bounds, png.side)))
+  longest = longest_period(options.steps.count, found.budget.max_period)
   sighting = Sighting.of(take found, small)
 
-  Console.print(report.entry(sighting, census))
+  Console.print(report.entry(sighting, census, longest))
   if sighting.picture is some(drawing) {
     Console.print("scale    1:{drawing.scale}\n\n{drawing.text(is_color_wanted())}")
   }
@@ -162,7 +163,7 @@ fn print_survey(
   carry_out: fn(fn([Sighting]) fails system.FsError) fails system.FsError,
 ) -> u8 {
   in_color = is_color_wanted()
-  var counts = Map<Text, Int>(), is_cut_short = false, lacks_beginning = false
+  var counts = Map<Text, Int>(), has_guess = false, is_cut_short = false, lacks_beginning = false
   var latest = options.latest.map(places => Ranking.new(places))
   Console.print(report.heading())
   flush() catch lost { return report_loss(lost) }
@@ -176,6 +177,7 @@ fn print_survey(
       }
 
       counts.increment(report.label(sighting.fate))
+      if sighting.fate is :open(_) { has_guess = true }
       if sighting.fate is :out_of_memory { is_cut_short = true }
       if sighting.lacks_beginning() { lacks_beginning = true }
     }
@@ -191,6 +193,10 @@ fn print_survey(
   }
 
   io.print_error(report.summary(counts))
+  if has_guess {
+    io.print_error(report.caveat(longest_period(options.steps.count, budget.default_max_period)))
+  }
+
   var exit_code: u8 = 0
   if is_cut_short {
     exit_code = ask_for_memory("the ants marked too-big need", options.memory)

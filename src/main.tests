@@ -160,7 +160,7 @@ test "a guess hides no period up to its number, unless the repeat began late" (r
 test "a decimal point in --steps is taken, and a decimal comma is refused" with scenarios {
   entry = """
     rule     RLR
-    fate     disorder? This is a guess, as no repeat was found
+    fate     disorder? This is a guess, as no period up to 256 was found
     steps    2,500 (0% looked up)
     ant      at (-2, -6), facing north
     painted  216 cells, from (-12, -11) to (10, 13)
@@ -182,15 +182,17 @@ test "a decimal point in --steps is taken, and a decimal comma is refused" with 
     }
 
     expect run_command("run RLR -n 2.5e3 -w 0") == CommandResult { stdout: entry }
-    expect run_command("survey -c 3 -n 1.5e3")
-      == CommandResult { stdout: rows, stderr: "4 tables: 2 disorder?, 1 highway, 1 loop\n" }
+    expect run_command("survey -c 3 -n 1.5e3") == CommandResult {
+      stdout: rows,
+      stderr: "4 tables: 2 disorder?, 1 highway, 1 loop\nperiods over 256 weren't looked for\n",
+    }
   })
 }
 
 test "run prints a whole entry, with a picture unless the width is 0" with scenarios {
   entry = """
     rule     RL
-    fate     disorder? This is a guess, as no repeat was found
+    fate     disorder? This is a guess, as no period up to 3 was found
     steps    6 (0% looked up)
     ant      at (-1, 1), facing north
     painted  4 cells, from (-1, -1) to (1, 0)
@@ -263,8 +265,10 @@ test "--latest lists all that there are, with their usual pictures" with scenari
     expect run_command("survey -c 2 --pictures --latest 1000").stdout
       == "{heading}highway{rl}loop{rr}"
     expect run_command("survey -c 2 --pictures --latest 1").stdout == "{heading}highway{rl}"
-    expect run_command("survey -c 2 -n 6 --latest 5")
-      == CommandResult { stdout: heading, stderr: "2 tables: 2 disorder?\n" }
+    expect run_command("survey -c 2 -n 6 --latest 5") == CommandResult {
+      stdout: heading,
+      stderr: "2 tables: 2 disorder?\nperiods over 3 weren't looked for\n",
+    }
   })
 }
 
@@ -293,7 +297,8 @@ test "--starts-with lists and counts only the strings that begin so" with scenar
   with_tool(() => {
     result = run_command("survey -c 6 --starts-with RRL")
     expect result.exit_code == 0 and result.stdout == rows
-    expect result.stderr == "8 tables: 7 disorder?, 1 highway\n"
+    expect result.stderr
+      == "8 tables: 7 disorder?, 1 highway\nperiods over 31,250 weren't looked for\n"
   })
 }
 
@@ -321,7 +326,8 @@ test "--starts-with is written as for run, and may have U with --all-turns" with
   with_tool(() => {
     result = run_command("survey -c 4 --all-turns --starts-with ru -n 1e5")
     expect result.exit_code == 0 and result.stdout == rows
-    expect result.stderr == "16 tables: 6 disorder?, 6 highway, 2 loop, 2 pattern?\n"
+    expect result.stderr
+      == "16 tables: 6 disorder?, 6 highway, 2 loop, 2 pattern?\nperiods over 3,125 weren't looked for\n"
     expect run_command("survey -c 4 --all-turns --starts-with ' Ru ' -n 1e5") == result
   })
 }
@@ -367,7 +373,7 @@ test "--starts-with goes straight to four strings of 40 turns" with scenarios {
   with_tool(() => {
     result = run_command("survey -c 40 --starts-with RLLRLLRRLRRLRRLRRLRRLRRLRRLRRLRRLRRLRL")
     expect result.exit_code == 0 and result.stdout == rows
-    expect result.stderr == "4 tables: 4 disorder?\n"
+    expect result.stderr == "4 tables: 4 disorder?\nperiods over 31,250 weren't looked for\n"
   })
 }
 

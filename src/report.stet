@@ -4,15 +4,15 @@ import ./census { Census }
 import ./sighting { Sighting }
 import ./study { Fate }
 
-// Describes one ant in full.
-pub fn entry(sighting: Sighting, census: Census) -> Text {
+// Describes one ant in full. No period above `longest_period` was looked for.
+pub fn entry(sighting: Sighting, census: Census, longest_period: Int) -> Text {
   Sighting { rule, fate, steps, recalled_steps, ant: last, .. } = sighting
   bounds = census.bounds
   state = if rule.states > 1 { ", in state {last.state}" } else { "" }
   began = if fate is :repeats(_) { "\nbegan    {beginning_text(sighting)}" } else { "" }
   """
     rule     {rule.name()}
-    fate     {fate_text(fate)}{began}
+    fate     {fate_text(fate, longest_period)}{began}
     steps    {steps.with_commas()} ({percent(recalled_steps, steps)}% looked up)
     ant      at {point_text(last.at)}, facing {last.heading}{state}
     painted  {census.painted.with_noun("cell")}, from {point_text(bounds.low)} to {point_text(bounds.high)}
@@ -61,6 +61,11 @@ pub fn summary(counts: Map<Text, Int>) -> Text {
   "{counts.values().sum().with_noun("table")}: {parts.join(", ")}"
 }
 
+// Follows the summary of a survey that has a guess.
+pub fn caveat(longest_period: Int) -> Text {
+  "periods over {longest_period.with_commas()} weren't looked for"
+}
+
 pub fn label(fate: Fate) -> Text {
   match fate {
     :repeats(found) => if found.drift == ant.origin { "loop" } else { "highway" }
@@ -69,12 +74,13 @@ pub fn label(fate: Fate) -> Text {
   }
 }
 
-fn fate_text(fate: Fate) -> Text {
+fn fate_text(fate: Fate, longest_period: Int) -> Text {
   match fate {
     :repeats(found) if found.drift == ant.origin => "loop, with period {found.period.with_commas()}"
     :repeats(found) =>
       "highway, with period {found.period.with_commas()} and drift {point_text(found.drift)}"
-    :open(shape) => "{shape}? This is a guess, as no repeat was found"
+    :open(shape) =>
+      "{shape}? This is a guess, as no period up to {longest_period.with_commas()} was found"
     :out_of_memory => "unknown, as memory ran out"
   }
 }

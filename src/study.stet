@@ -48,7 +48,17 @@ pub fn study(take rule: Rule, steps: Size, budget: Budget) -> Study {
 }
 
 // Returns how many steps to watch, for an ant of this age. Watching is slow, so it's a small share.
-pub fn window(age: Size, budget: Budget) -> Int { min(max(age / 16, 512), 2 * budget.max_period) }
+fn window(age: Size, max_period: Int) -> Int { min(max(age / 16, 512), 2 * max_period) }
+
+// Returns how many steps are watched at the end of a study.
+fn last_window(steps: Size, max_period: Int) -> Int { min(window(steps, max_period), steps) }
+
+// Returns the longest period that a study looks for. Two laps have to be watched to see one.
+pub fn longest_period(steps: Size, max_period: Int) -> Int {
+  claim result == min(min(max(steps / 32, 256), steps / 2), max_period)
+
+  last_window(steps, max_period) / 2
+}
 
 // A study that's under way. It pauses at each stroll that would be faster with another ant's.
 pub type Inquiry {
@@ -67,9 +77,14 @@ pub spec fn Inquiry.can_end_with(self, fate: Fate) -> Bool {
 pub fn Inquiry.new(take rule: Rule, steps: Size, budget: Budget) -> Inquiry {
   claim result.walker.rule == rule
 
-  longest = window(steps, budget)
-  fitted = budget.with_trace(trace.bytes_for(bench.sight_kinds(rule), longest))
-  last_look = max(steps - longest, 0)
+  // The last look has two laps of the longest period, and is within the last sixteenth or 512
+  // steps.
+  claim steps - result.lookout.last_step >= 2 * longest_period(steps, budget.max_period)
+  claim steps - result.lookout.last_step <= max(steps / 16, 512)
+
+  watched = last_window(steps, budget.max_period)
+  fitted = budget.with_trace(trace.bytes_for(bench.sight_kinds(rule), watched))
+  last_look = steps - watched
   Inquiry {
     walker: Walker.new(rule, fitted.grid_bytes),
     lookout: Lookout { last_step: last_look, due_age: 0, due_distance: 64, next_note: 1 },
@@ -119,7 +134,7 @@ fn Inquiry.follow(edit self) -> Fate? {
     if not @travel() { return none }
 
     reach = @walker.ant.at.distance()
-    length = min(window(@walker.steps, @budget), last_look - @walker.steps)
+    length = min(window(@walker.steps, @budget.max_period), last_look - @walker.steps)
     if scout(edit @walker, edit @lookout.track, length, @budget.watch_bytes) is some(found) {
       return :repeats(found)
     }

@@ -4,15 +4,16 @@
 # memory runs out, the share of steps that's looked up, and the guess at a shape.
 set -eu
 
-# Beginnings weren't printed then. They're checked in beginning.sh.
-without_beginnings() {
-  sed -E '/^began /d; /^(fate +period|highway|loop|too-big|[a-z]+\?) /s/^(.{27}).{12}/\1/'
+# Beginnings weren't printed then, and nor was the longest period. Other tests check those.
+as_printed_then() {
+  sed -E 's/no period up to [0-9,]+ was/no repeat was/
+    /^began /d; /^(fate +period|highway|loop|too-big|[a-z]+\?) /s/^(.{27}).{12}/\1/'
 }
 
 expect_sum() {
   expected=$1
   shift
-  found=$("$PROGRAM" "$@" 2> errors | without_beginnings | cksum | cut -d ' ' -f 1)
+  found=$("$PROGRAM" "$@" 2> errors | as_printed_then | cksum | cut -d ' ' -f 1)
   [ "$found" = "$expected" ] || { echo "ants $*: the output has changed"; cat errors; exit 1; }
 }
 

@@ -27,7 +27,7 @@ END
 
 expect_under_any_limit run RLLLLRLRRLLR -n 5e7 -w 0 <<END
 rule     RLLLLRLRRLLR
-fate     disorder? This is a guess, as no repeat was found
+fate     disorder? This is a guess, as no period up to 1,048,576 was found
 steps    50,000,000 (0% looked up)
 ant      at (214, 110), facing south
 painted  270,438 cells, from (-266, -279) to (291, 280)

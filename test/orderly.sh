@@ -36,7 +36,7 @@ END
 
 expect_lines run "$spiral" -n 1e9 -m 32M -w 0 <<END
 rule     $spiral
-fate     spiral? This is a guess, as no repeat was found
+fate     spiral? This is a guess, as no period up to 1,048,576 was found
 steps    1,000,000,000 (98% looked up)
 ant      at (-2997, -7575), facing east, in state 1
 painted  250,026,707 cells, from (-8456, -18558) to (17713, 10948)
@@ -44,7 +44,7 @@ END
 
 expect_lines run URRR -n 1e8 -m 32M -w 0 <<END
 rule     URRR
-fate     spiral? This is a guess, as no repeat was found
+fate     spiral? This is a guess, as no period up to 1,048,576 was found
 steps    100,000,000 (95% looked up)
 ant      at (-1814, -1960), facing north
 painted  30,752,531 cells, from (-3919, -1961) to (3918, 1962)
