@@ -25,7 +25,7 @@
    and doesn't from one step sooner.
 8. `--starts-with TURNS` lists no string that doesn't begin with TURNS.
 9. Each row has the fate, period, drift and beginning that a run of its string gives, with the same
-   steps and memory limit.
+   steps, longest period and memory limit.
 10. `--memory` never changes a fate, a guess or a beginning. It can only leave one unknown, and the
     program then says so. An ant that fits gets the same report or row under every limit.
 11. A guess never hides a period up to the number that it gives, unless that repeat began in the last
@@ -44,7 +44,7 @@
   again. An ant that travels without leaving any paint still counts as a highway.
 - A repeat began at the smallest count of steps after which every step has the same state, heading
   and color read as the step one period later. That may be 0. Once the repeat is proved, it doesn't
-  depend on `--steps`, `--keep-going`, `--memory` or the cores.
+  depend on `--steps`, `--keep-going`, `--max-period`, `--memory` or the cores.
 - The step at which a repeat is proved, the share that's `looked up` and the guess at a shape depend
   on which crossings are remembered, and on when the ant walks without them. They're the same on every
   machine, and making the program faster mustn't change them.
@@ -57,7 +57,7 @@
 - About 14M of the limit is set aside for the program and the memo. Another 7M, and a seventh of the
   rest, are for watching the ant, verifying a repeat and drawing. The grid has what's left, which is
   9M of 32M and 863M of 1G.
-- For one rule, `--steps` and limit, an ant is stopped at the same step on every machine.
+- For one rule and its options, an ant is stopped at the same step on every machine.
 - A run that's out of memory still prints what it has, with any fate that was already proved. A
   survey tries such an ant again with the whole limit before it says `too-big`, and then goes on.
 - A beginning is looked for once the ant's grid has been freed, so it has all of the ant's share,
@@ -72,6 +72,9 @@
 - `--steps` goes up to 2^56, and underscores in it are ignored. With an exponent it may have a
   decimal point between digits, if its value is whole, as in `2.5e9`. Without one it may have commas,
   after one to three digits and with three after each, as in `2,000,000`.
+- `--max-period` is checked against `--memory` even if `--steps` is too small for it to matter. It
+  sets how long an ant is watched, so like `--steps` it can change a guess, and when a repeat is
+  proved.
 - The bounds of the paint always include the origin, and so do pictures.
 - A picture that's scaled down shows the average color, and a pixel with any paint is never blank.
   It's in color on a terminal, unless NO_COLOR is set. A PNG is at most 1,000 pixels on a side, and

@@ -28,6 +28,7 @@ Command is cli.Cli
 
 data Run {
   steps: Steps = Steps { count: 10_000_000 },  // how far to follow it, such as 2e9
+  max_period: Steps = default_max_period,      // the longest period to look for
   keep_going: Bool,                            // take all the steps, even once its fate is proved
   width: Width = 78,                           // the most columns for the picture, or 0 for none
   png: cli.File?,                              // also save a larger picture here
@@ -35,7 +36,10 @@ data Run {
 }
 
 Run is cli.Cli {
-  steps as "-n --steps N", width as "-w --width N", memory as "-m --memory SIZE"
+  steps as "-n --steps N",
+  max_period as "--max-period N",
+  width as "-w --width N",
+  memory as "-m --memory SIZE"
 }
 
 data Survey {
@@ -45,6 +49,7 @@ data Survey {
   all_turns: Bool,  // include N (no turn) and U (U-turn), as well as R and L
   starts_with: Text?,  // follow only the strings that begin with these turns, such as RRL
   steps: Steps = Steps { count: 1_000_000 },  // how far to follow each ant
+  max_period: Steps = default_max_period,  // the longest period to look for
   pictures: Bool,  // print a small picture of each
   latest: ranking.Places?,  // list only the N highways and loops that began latest
   memory: Memory = Memory { bytes: 1 << 30 },  // the memory limit for the whole survey
@@ -55,12 +60,15 @@ Survey is cli.Cli {
   states as "-s --states N",
   starts_with as "--starts-with TURNS",
   steps as "-n --steps N",
+  max_period as "--max-period N",
   latest as "--latest N",
   memory as "-m --memory SIZE"
 }
 
 // The widest picture, in color, has to fit in the memory that's set aside for pictures.
 type Width = Int where 0 <= it <= 400
+
+const default_max_period = Steps { count: budget.default_max_period }
 
 const not_saved: u8 = 1
 const bad_usage: u8 = 2
@@ -81,7 +89,9 @@ spec fn is_all_written() -> Bool {
 
 fn run(rule_text: Str, options: Run) -> u8 {
   claim result == not_saved or is_all_written()
-  claim before study(_, _, budget) { budget.fits(1, options.memory.bytes) }
+  claim before study(_, _, budget) {
+    budget.fits(1, options.memory.bytes) and budget.max_period == options.max_period.count
+  }
 
   // The study that's printed is of the rule that was asked for.
   claim before report.entry(shown, _, _) {
@@ -89,7 +99,20 @@ fn run(rule_text: Str, options: Run) -> u8 {
   }
 
   rule = Rule.parse(rule_text) catch problem { return complain(bad_usage, problem.message) }
-  finish_run(study(rule, options.steps.count, Budget.alone(options.memory.bytes)), options)
+  if why_refused(options.max_period, options.memory) is some(reason) {
+    return complain(bad_usage, reason)
+  }
+
+  share = Budget.alone(options.memory.bytes, options.max_period.count)
+  finish_run(study(rule, options.steps.count, share), options)
+}
+
+fn why_refused(max_period: Steps, memory: Memory) -> Text? {
+  if budget.allows_period(memory.bytes, max_period.count) { return none }
+  if max_period.count < 1 { return "--max-period must be at least 1" }
+
+  megabytes = max_period.count.ceil_div((1 << 20) / budget.bytes_per_period)
+  "--max-period {max_period} needs --memory of at least 1,024 times that, such as {megabytes}M"
 }
 
 // Does all that comes after the study, and returns the exit code.
@@ -138,13 +161,18 @@ fn run_survey(options: Survey) -> u8 {
   claim result == not_saved or is_all_written()
 
   // No more ants are followed once a row has been lost.
-  claim before pairs.study_all(_, _, _, _, _) { is_all_written() }
+  claim before pairs.study_all(_, _, _, _, _, _) { is_all_written() }
+
+  if why_refused(options.max_period, options.memory) is some(reason) {
+    return complain(bad_usage, reason)
+  }
 
   plan = Plan {
     family: options.family() catch problem {
       return complain(bad_usage, "--starts-with {problem.message}")
     },
     steps: options.steps.count,
+    max_period: options.max_period.count,
     memory: options.memory.bytes,
     has_pictures: options.pictures,
   }
@@ -194,7 +222,7 @@ fn print_survey(
 
   io.print_error(report.summary(counts))
   if has_guess {
-    io.print_error(report.caveat(longest_period(options.steps.count, budget.default_max_period)))
+    io.print_error(report.caveat(longest_period(options.steps.count, options.max_period.count)))
   }
 
   var exit_code: u8 = 0

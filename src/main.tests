@@ -157,6 +157,52 @@ test "a guess hides no period up to its number, unless the repeat began late" (r
   )
 }
 
+test "--max-period is the longest period that's found, by a run or a survey" with scenarios {
+  with_tool(() => {
+    expect has_line(
+      run_command("run RL -n 20,000 --max-period 1.04e2"),
+      "fate     highway, with period 104 and drift (-2, -2)",
+    )
+
+    for longest in [1, 2, 103] {
+      expect periods_ruled_out(run_command("run RL -n 20,000 --max-period {longest}")) == longest
+    }
+
+    expect run_command("survey -c 2 -n 20,000 --max-period 104").stderr
+      == "2 tables: 1 highway, 1 loop\n"
+    expect run_command("survey -c 2 -n 20,000 --max-period 103").stderr
+      .ends_with(" 1 loop, 1 pattern?\nperiods over 103 weren't looked for\n")
+  })
+}
+
+test "--max-period is at least 1, and above the default it needs the memory" with scenarios {
+  command = each("run RL -n 6", "survey -c 2 -n 6")
+  needs = "needs --memory of at least 1,024 times that, such as"
+  refusals: List<(Text, Text)> = [
+    ("0", "must be at least 1"),
+    ("1048577", "1,048,577 {needs} 1025M"),
+    ("3e6", "3,000,000 {needs} 2930M"),
+    ("3e6 -m 3071999999", "3,000,000 {needs} 2930M"),
+    ("7e16 -m 1000G", "70,000,000,000,000,000 {needs} 68359375000000M"),
+  ]
+  with_tool(() => {
+    for (arguments, reason) in refusals {
+      expect run_command("{command} --max-period {arguments}")
+        == CommandResult { exit_code: 2, stderr: "ants: --max-period {reason}\n" }
+    }
+
+    for arguments in ["x", "-1", "2,5e3", "1.5", "8e16", ""] {
+      result = run_command("{command} --max-period {arguments}")
+      expect result.exit_code == 2 and result.stdout == ""
+      expect result.stderr.contains("--max-period")
+    }
+
+    for arguments in ["1", "1,048,576 -m 32M", "3e6 -m 3072000000", "3e6 -m 2930M"] {
+      expect run_command("{command} --max-period {arguments}").exit_code == 0
+    }
+  })
+}
+
 test "a decimal point in --steps is taken, and a decimal comma is refused" with scenarios {
   entry = """
     rule     RLR

@@ -32,11 +32,12 @@ type Agenda<T: Owned> {
 pub fn study_all<T: Owned + Copy>(
   rules: [Rule],
   steps: Size,
+  max_period: Int,
   memory: Limit,
   crew: Crew,
   keep: pure fn(take Study) -> T,
 ) -> List<T> {
-  budget = Budget.shared(memory, crew.seats())
+  budget = Budget.shared(memory, crew.seats(), max_period)
   done = parallel.work_through(
     Agenda<T> { crew, memory, budget, progress: Progress<T> {} },
     at_once: crew.cores,

@@ -15,13 +15,21 @@ const picture_side = 40
 const rules_per_core = 64
 const max_batch_actions = 1 << 18
 
-pub data Plan { family: Family, steps: Size, memory: Limit, has_pictures: Bool }
+pub data Plan {
+  family: Family,
+  steps: Size,
+  max_period: Int = budget.default_max_period,
+  memory: Limit,
+  has_pictures: Bool,
+}
 
 // Passes the sightings to `deliver` in the family's order, a batch at a time, until it fails.
 pub fn Plan.carry_out<E>(self, core_count: Int, deliver: fn([Sighting]) fails E) {
   // Ants are only followed by a crew that shares the plan's memory.
   claim never uses study.Inquiry.new except [pairs.study_all]
-  claim before pairs.study_all(_, _, memory, _, _) { memory == @memory }
+  claim before pairs.study_all(_, _, period, memory, _, _) {
+    period == @max_period and memory == @memory
+  }
 
   ants = min(core_count, budget.max_ants(@memory))
   cores.at_most(ants)
@@ -68,7 +76,14 @@ fn Plan.try_again(self, crew: Crew, edit sightings: [Sighting]) {
 }
 
 fn Plan.sight_with(self, crew: Crew, rules: [Rule]) -> List<Sighting> {
-  pairs.study_all(rules, @steps, @memory, crew, (take found) => @sighting_of(take found))
+  pairs.study_all(
+    rules,
+    @steps,
+    @max_period,
+    @memory,
+    crew,
+    (take found) => @sighting_of(take found),
+  )
 }
 
 fn Plan.sighting_of(self, take found: Study) -> Sighting {
