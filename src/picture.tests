@@ -1,7 +1,11 @@
+import tasks
+import ./budget { Budget }
 import ./census { Census }
+import ./family { Family }
 import ./plain { Plain }
 import ./rule { Rule }
 import ./samples { Recipe }
+import ./study { study }
 import ./walker { Walker }
 
 fn drawn(take rule: Rule, steps: Int, side: Int) -> (Picture, Bounds) {
@@ -64,4 +68,57 @@ test "a long road is drawn right, where many of its pages and nodes are shared" 
 
 test "a long road with no paint takes no time to draw" {
   expect drawn(Rule.parse("N"), 20_000_000, 80).0.shades == [0]
+}
+
+// Calls `visit` with each highway of four turns, and some with more colors, once it's this long.
+fn each_road(length: Int, visit: fn(Walker)) {
+  var rules = ["RLN".repeat(6), "RRLLLRLRLRRL", "LLR".repeat(6)].map(name => Rule.parse(name))
+  Family { colors: 4, states: none, has_all_turns: true }.each_rule(rule => rules.push(rule))
+  for rule in rules {
+    var found = study(rule, 1_000_000, Budget.alone(1 << 30))
+    :repeats(road) = found.fate else continue
+    if road.drift == ant.origin or road.period > 200 * road.drift.distance() { continue }
+    found.walk_to(found.walker.steps + length / road.drift.distance() * road.period)
+    visit(found.walker)
+  }
+}
+
+// Returns the bounds of the paint, and some wider ones that put the edge of a row or column of
+// pixels right along the road, if it's straight. Paint that's far to one side can do that.
+fn framings(walker: Walker, side: Int) -> List<Bounds> {
+  tight = Census.of(walker.grid).bounds
+  scale = max(tight.width(), tight.height()).ceil_div(side)
+  var all: List<Bounds> = [tight]
+  for shift in 0..=1 {
+    all.push(tight.including(Point { x: 0, y: walker.ant.at.y + scale - shift }))
+    all.push(tight.including(Point { x: walker.ant.at.x - scale + shift, y: 0 }))
+  }
+
+  all
+}
+
+test "a road is drawn right in any direction, wherever the pixels' edges fall" {
+  set_time_limit(120s)
+  each_road(5000, walker => {
+    var plain = Plain { rule: walker.rule }
+    plain.walk(walker.steps)
+    for side in [2, 7] {
+      for bounds in framings(walker, side) {
+        expect_averages(draw(walker.grid, walker.rule.colors, bounds, side), bounds, plain)
+      }
+    }
+  })
+}
+
+// A test measures this limit in steps, so it comes out the same on any machine.
+test "and a very long one is drawn without going along it" {
+  set_time_limit(120s)
+  each_road(10_000_000, walker => {
+    for bounds in framings(walker, 20) {
+      _ = tasks.isolated(
+        limits: tasks.Limits { cpu: :total(200ms) },
+        () => draw(walker.grid, walker.rule.colors, bounds, 20),
+      )
+    }
+  })
 }
