@@ -3,6 +3,7 @@ import ./ant { Bounds, Point }
 import ./census { Ledger }
 import ./grid { Grid, Part }
 import ./page
+import ./pool { Id }
 import ./rule
 
 // A pixel covers `scale` by `scale` cells, and its shade is 0 only if they're all blank. Otherwise
@@ -31,7 +32,13 @@ pub fn draw(grid: Grid, colors: rule.Count, bounds: Bounds, side: Int) -> Pictur
   Picture { width, height, scale, shades }
 }
 
-// `sums` has the total of the colors in each pixel, and `colors` is for unpacking a page.
+// A node that lies in two pixels, and how far into it the eastern or southern one starts.
+type Cut { node: Id, is_upright: Bool, depth: Int }
+
+const max_cuts = 1 << 13
+
+// `sums` has the total of the colors in each pixel, and `colors` is for unpacking a page. `cuts`
+// has what some recent nodes added to the first of their two pixels.
 type Canvas {
   bounds: Bounds,
   scale: Int,
@@ -39,6 +46,7 @@ type Canvas {
   sums: List<Int>,
   ledger: Ledger,
   colors: List<u8>,
+  cuts: Map<Cut, Int> = Map(),
 }
 
 // Returns the column and row of a cell's pixel, which may be outside the picture.
@@ -59,14 +67,47 @@ fn Canvas.add(edit self, grid: Grid, part: Part) {
   if part.level > 0 and @ledger.tally(grid, part).painted == 0 { return }
 
   cells = grid.cells_of(part)
-  pixel = @pixel(cells.low)
-  if pixel == @pixel(cells.high) {
-    @add_sum(pixel, @ledger.tally(grid, part).color_sum)
-  } else if part.level > 0 {
-    grid.each_part(part, inner => @add(grid, inner))
-  } else {
+  first = @nearest_pixel(cells.low.x, cells.high.y)
+  last = @nearest_pixel(cells.high.x, cells.low.y)
+  if first == last {
+    @add_sum(first, @ledger.tally(grid, part).color_sum)
+  } else if part.level == 0 {
     @add_page(grid, part)
+  } else if (last.x - first.x) + (last.y - first.y) == 1 {
+    @add_to_pair(grid, part, first, last)
+  } else {
+    grid.each_part(part, inner => @add(grid, inner))
   }
+}
+
+// Every cell outside the bounds is blank, so it doesn't matter which pixel those are counted in.
+inline fn Canvas.nearest_pixel(self, x: Int, y: Int) -> Point {
+  Bounds { low, high } = @bounds
+  @pixel(Point { x: x.clamp(low.x, high.x), y: y.clamp(low.y, high.y) })
+}
+
+// A road that runs along the edge between two pixels has the same few nodes cut in the same place,
+// over and over.
+fn Canvas.add_to_pair(edit self, grid: Grid, node: Part, first: Point, last: Point) {
+  (cells, is_upright) = (grid.cells_of(node), first.y == last.y)
+  depth = if is_upright {
+    @bounds.low.x + last.x * @scale - cells.low.x
+  } else {
+    cells.high.y - (@bounds.high.y - last.y * @scale)
+  }
+
+  cut = Cut { node: node.id, is_upright, depth }
+  if @cuts.get(cut) is some(sum) {
+    @add_sum(first, sum)
+    @add_sum(last, @ledger.tally(grid, node).color_sum - sum)
+    return
+  }
+
+  at = first.y * @width + first.x
+  before = @sums[at]
+  grid.each_part(node, inner => @add(grid, inner))
+  if @cuts.size >= max_cuts { @cuts.clear() }
+  @cuts[cut] = @sums[at] - before
 }
 
 // No page has more cells than this on a side.

@@ -115,10 +115,12 @@ test "and a very long one is drawn without going along it" {
   set_time_limit(120s)
   each_road(10_000_000, walker => {
     for bounds in framings(walker, 20) {
-      _ = tasks.isolated(
+      picture = tasks.isolated(
         limits: tasks.Limits { cpu: :total(200ms) },
         () => draw(walker.grid, walker.rule.colors, bounds, 20),
       )
+
+      expect picture.shades.any(shade => shade > 0) == (Census.of(walker.grid).painted > 0)
     }
   })
 }
