@@ -1,5 +1,5 @@
 // These tests run the real main on a simulated machine.
-import server/scenarios { CommandResult, read_file_bytes, run_command }
+import server/scenarios { CommandResult, main_host, read_file_bytes, run_command }
 import ./samples { Recipe }
 
 fn with_tool(scene: fn()) { scenarios.run(main, autostart: false, scene) }
@@ -258,6 +258,24 @@ test "--png saves an image, or says why it can't" with scenarios {
 
     result = run_command("run RL -n 6 --png missing/ant.png")
     expect result.exit_code == 1 and result.stderr.contains("missing/ant.png")
+  })
+}
+
+test "a mistyped --png is refused with no report" with scenarios {
+  with_tool(() => {
+    expect run_command("run RLR -n 1e6 --png missing/a.png")
+      == CommandResult { exit_code: 1, stderr: "ants: \"missing/a.png\": no such file or folder\n" }
+  })
+}
+
+test "a PNG that fails at the end doesn't hide the report, or that memory ran out" with scenarios {
+  with_tool(() => {
+    main_host().edit_disk((edit disk) => { disk.free_bytes = 100 })
+    result = run_command("run NNNNN --steps 1e12 --keep-going --memory 32M --png a.png")
+    expect result.exit_code == 1
+    expect has_line(result, "fate     highway, with period 1 and drift (0, 1)")
+    expect result.stderr.contains("a.png")
+    expect result.stderr.contains("ants: stopped early, as the ant needs more than --memory 32M\n")
   })
 }
 
