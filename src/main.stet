@@ -117,6 +117,13 @@ fn why_refused(max_period: Steps, memory: Memory) -> Text? {
 
 // Does all that comes after the study, and returns the exit code.
 fn finish_run(take found: Study, options: Run) -> u8 {
+  // Whatever else goes wrong, the user is told if memory ran out.
+  claim if found.fate is :out_of_memory { ask_for_memory called }
+  claim after Study.walk_to(_, _) failed _ { ask_for_memory called }
+  claim after Sighting.of(_, _) returned seen {
+    if seen.lacks_beginning() { ask_for_memory called }
+  }
+
   var is_cut_short = found.fate is :out_of_memory
   if options.keep_going and not is_cut_short {
     found.walk_to(options.steps.count) catch OutOfMemory(_) { is_cut_short = true }

@@ -1,5 +1,7 @@
 // These tests run the real main on a simulated machine.
-import server/scenarios { CommandResult, main_host, read_file_bytes, run_command }
+import server/scenarios {
+  CommandResult, main_host, read_file, read_file_bytes, run_command, write_file,
+}
 import ./samples { Recipe }
 
 fn with_tool(scene: fn()) { scenarios.run(main, autostart: false, scene) }
@@ -265,6 +267,32 @@ test "a mistyped --png is refused with no report" with scenarios {
   with_tool(() => {
     expect run_command("run RLR -n 1e6 --png missing/a.png")
       == CommandResult { exit_code: 1, stderr: "ants: \"missing/a.png\": no such file or folder\n" }
+  })
+}
+
+// The disk has the file old.png, and the folder `folder` with another in it.
+test "a run is taken only if its --png is a file's name in a folder that's there" with scenarios {
+  (start, is_in_folder) = each<(Str, Bool)>(
+    ("", true),
+    ("./", true),
+    ("folder/", true),
+    ("missing/", false),
+    ("folder/missing/", false),
+    ("old.png/", false),
+  )
+
+  with_tool(() => {
+    for name in ["old.png", "folder/old.png", "folder/folder/old.png"] { write_file(name, "old") }
+    for end in ["folder", "folder/", ".", "missing/", "old.png/", "new.png", "old.png"] {
+      path = start + end
+      result = run_command("run RL -n 6 --png {path}")
+      if is_in_folder and end.ends_with(".png") {
+        expect result.exit_code == 0 and read_file_bytes(path.trim_prefix("./"))?.be32(16) == 999
+      } else {
+        expect result.exit_code == 1 and result.stdout == "" and result.stderr.contains(path)
+        expect read_file("old.png") == "old"
+      }
+    }
   })
 }
 
