@@ -79,4 +79,7 @@
 - A picture that's scaled down shows the average color, and a pixel with any paint is never blank.
   It's in color on a terminal, unless NO_COLOR is set. A PNG is at most 1,000 pixels on a side, and
   replaces any file of that name.
+- A `--png` path that ends in a slash, or can't be a file's name, is refused before the walk too. Any
+  other trouble with it, such as a folder that can't be written, is only found at the end.
+- If a run loses its PNG or its output and also runs out of memory, it says each, and exits with 1.
 - A survey's summary goes to standard error, so that its rows can be piped.

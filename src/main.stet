@@ -103,6 +103,10 @@ fn run(rule_text: Str, options: Run) -> u8 {
     return complain(bad_usage, reason)
   }
 
+  if options.png is some(file) {
+    check_place(file.path()) catch e { return io.report(not_saved, "ants: {e}") }
+  }
+
   share = Budget.alone(options.memory.bytes, options.max_period.count)
   finish_run(study(rule, options.steps.count, share), options)
 }
@@ -113,6 +117,24 @@ fn why_refused(max_period: Steps, memory: Memory) -> Text? {
 
   megabytes = max_period.count.ceil_div((1 << 20) / budget.bytes_per_period)
   "--max-period {max_period} needs --memory of at least 1,024 times that, such as {megabytes}M"
+}
+
+data OnlyTrying {}
+
+// Fails if the path is a folder, or isn't in one. Any other trouble is left for the real save.
+fn check_place(path: Path) {
+  found = io.stat(path) catch _ { return }
+  if found is some(stat) {
+    if stat.kind is :folder { fail io.error(path, :is_folder) }
+    return
+  }
+
+  // The program may not look at the path's folder. But a save that's given up leaves nothing there.
+  io.save_with(path, durable: false, _ => fail OnlyTrying {}) catch e {
+    if e is io.Error(refusal) and refusal.reason is :missing | :not_folder | :invalid {
+      fail io.error(path, refusal.reason)
+    }
+  }
 }
 
 // Does all that comes after the study, and returns the exit code.
@@ -138,7 +160,7 @@ fn finish_run(take found: Study, options: Run) -> u8 {
     none
   }
 
-  large = options.png.map(file => (file, picture.draw(grid, colors, census.bounds, png.side)))
+  large = options.png.map(_ => picture.draw(grid, colors, census.bounds, png.side))
   longest = longest_period(options.steps.count, found.budget.max_period)
   sighting = Sighting.of(take found, small)
 
@@ -147,12 +169,15 @@ fn finish_run(take found: Study, options: Run) -> u8 {
     Console.print("scale    1:{drawing.scale}\n\n{drawing.text(is_color_wanted())}")
   }
 
-  if large is some((file, drawing)) {
-    io.save(file.path(), png.encode(drawing)) catch e { return io.report(not_saved, "ants: {e}") }
+  // Each thing that went wrong is said, but the exit code for a loss outranks the one for memory.
+  var loss_code: u8? = none, exit_code: u8 = 0
+  if options.png is some(file) and large is some(drawing) {
+    io.save(file.path(), png.encode(drawing)) catch e {
+      loss_code = io.report(not_saved, "ants: {e}")
+    }
   }
 
-  flush() catch lost { return report_loss(lost) }
-  var exit_code: u8 = 0
+  flush() catch lost { loss_code = report_loss(lost) }
   if is_cut_short {
     exit_code = ask_for_memory("stopped early, as the ant needs", options.memory)
   }
@@ -161,7 +186,7 @@ fn finish_run(take found: Study, options: Run) -> u8 {
     exit_code = ask_for_memory("finding when the repeat began needs", options.memory)
   }
 
-  exit_code
+  loss_code else exit_code
 }
 
 fn run_survey(options: Survey) -> u8 {

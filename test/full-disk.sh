@@ -25,6 +25,7 @@ expect_loss_reported survey --colors 30 --latest 5
 # Running out of memory mustn't hide the loss.
 expect_loss_reported survey --colors 8 --steps 4e8 --memory 32M
 expect_loss_reported run LRRRRRLLR --steps 1e9 --memory 32M
+grep -q '^ants: stopped early' errors || { echo "the loss hid the lack of memory"; status=1; }
 
 # The picture is still saved.
 expect_loss_reported run RL --png ant.png
