@@ -31,4 +31,13 @@ expect_trickle() {
 
 expect_trickle 4 1 -c 10 -n 1e9
 
+# One core, with pictures.
+expect_trickle 1 10 -c 5 -n 3e8 --pictures
+
+# Only some of these can walk in pairs.
+expect_trickle 2 16 -c 5 --all-turns --starts-with RLL -n 2e8
+
+# RLLLLRRL outgrows its share, and has to wait for all of the memory.
+expect_trickle 4 28 -c 8 --starts-with RLL -n 2.1e8 -m 64M
+
 exit $status
