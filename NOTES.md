@@ -60,6 +60,8 @@
 - For one rule and its options, an ant is stopped at the same step on every machine.
 - A run that's out of memory still prints what it has, with any fate that was already proved. A
   survey tries such an ant again with the whole limit before it says `too-big`, and then goes on.
+- While a survey's ant has the whole limit, no other is followed. That begins after the cores have
+  taken a few more rules, and its row and all later ones wait for it.
 - A beginning is looked for once the ant's grid has been freed, so it has all of the ant's share,
   even after `--keep-going` has filled that. If there's still no room, the fate stands and the exit
   code is 3. A run says that the beginning is unknown. A survey tries again with the whole limit, and

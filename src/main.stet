@@ -8,7 +8,6 @@ import ./budget { Budget }
 import ./census { Census }
 import ./family { Family }
 import ./grid { OutOfMemory }
-import ./pairs
 import ./picture { Picture }
 import ./png
 import ./ranking { Ranking }
@@ -190,11 +189,6 @@ fn finish_run(take found: Study, options: Run) -> u8 {
 }
 
 fn run_survey(options: Survey) -> u8 {
-  claim result == not_saved or is_all_written()
-
-  // No more ants are followed once a row has been lost.
-  claim before pairs.study_all(_, _, _, _, _, _) { is_all_written() }
-
   if why_refused(options.max_period, options.memory) is some(reason) {
     return complain(bad_usage, reason)
   }
@@ -209,7 +203,18 @@ fn run_survey(options: Survey) -> u8 {
     has_pictures: options.pictures,
   }
 
-  print_survey(options, deliver => plan.carry_out(cores.count(), deliver))
+  core_count = cores.count()
+  plan.with_workers(() => conduct(plan, core_count, options))
+}
+
+// Only this thread prints.
+fn conduct(plan: Plan, core_count: Int, options: Survey) -> u8 {
+  claim result == not_saved or is_all_written()
+
+  // No more rules are taken on once a row has been lost.
+  claim before survey.Plan.add_batch(_, _, _, _, _) { is_all_written() }
+
+  print_survey(options, deliver => plan.carry_out(core_count, deliver))
 }
 
 fn Survey.family(self) -> Family {
@@ -217,7 +222,7 @@ fn Survey.family(self) -> Family {
   if @starts_with is some(turns) { whole.starting_with(turns) } else { whole }
 }
 
-// Prints the batches that `carry_out` passes to its argument, and returns the exit code.
+// Prints the sightings that `carry_out` passes to its argument, and returns the exit code.
 fn print_survey(
   options: Survey,
   carry_out: fn(fn([Sighting]) fails system.FsError) fails system.FsError,
@@ -227,8 +232,8 @@ fn print_survey(
   var latest = options.latest.map(places => Ranking.new(places))
   Console.print(report.heading())
   flush() catch lost { return report_loss(lost) }
-  carry_out(batch => {
-    for sighting in batch {
+  carry_out(ready => {
+    for sighting in ready {
       if edit latest is some(ranked) {
         ranked.offer(sighting)
         if report.why_unranked(sighting) is some(reason) { io.print_error("ants: {reason}") }
@@ -249,9 +254,9 @@ fn print_survey(
 
   if latest is some(ranked) {
     ranked.each_row((row, drawing) => print_row(row, drawing, in_color))
-    flush() catch lost { return report_loss(lost) }
   }
 
+  flush() catch lost { return report_loss(lost) }
   io.print_error(report.summary(counts))
   if has_guess {
     io.print_error(report.caveat(longest_period(options.steps.count, options.max_period.count)))

@@ -1,123 +1,78 @@
-// Studies many rules on several cores, with two ants strolling side by side on each.
-import parallel
-import ./budget { Budget, Limit }
-import ./rule { Rule }
+// Studies one rule after another on one core, with two ants strolling side by side where they can.
+import ./agenda { Task }
+import ./budget { Budget }
 import ./study { Inquiry, Study }
 
-// A rule's place in the list, and its inquiry.
-type Case { number: Int, inquiry: Inquiry }
+// `waited` counts the steps that other ants have taken, while this one had nobody to stroll with.
+type Case { number: Size, inquiry: Inquiry, waited: Int = 0 }
 
-// A core takes one case or two until either is closed, and hands back any that's still `open`.
-type Job { open: List<Case>, fresh: List<Int>, budget: Budget }
-type Progress<T: Owned> { open: List<Case> = [], closed: List<(Int, T)> = [] }
+type Core { seats: Int, open: List<Case> = [], wants_more: Bool = true }
+  claim @open.size <= @seats
 
-// How many cores are at work, and how many ants each follows at once.
-pub data Crew { cores: Int, ants_each: Int } where cores >= 1, 1 <= ants_each <= 2
-
-pub fn Crew.seats(self) -> Int { @cores * @ants_each }
-
-type Agenda<T: Owned> {
-  crew: Crew,
-  memory: Limit,
+// Follows up to `seats` ants at once, and passes each study to `close` with its task's number. It
+// ends when it has no ant and `next` has no task. Once `close` returns false, it begins no more.
+pub fn study_each(
+  seats: Int,
+  steps: Size,
   budget: Budget,
-  begun: Size = 0,
-  progress: Progress<T>,
-}
-  claim @budget.grid_bytes >= 0 and @budget.watch_bytes >= 0
-  claim @budget.fits(@crew.cores * @crew.ants_each, @memory)
-  // The ants that have been begun and not yet closed never have more than the limit between them.
-  claim @budget.fits(@begun - @progress.closed.size, @memory)
+  next: fn() -> Task?,
+  close: fn(Size, take Study) -> Bool,
+) {
+  require 1 <= seats <= 2
+  claim before Inquiry.new(_, _, given) { given == budget } except [next, close]
 
-// Returns what `keep` makes of each rule's study, in order. The crew's ants share the memory.
-pub fn study_all<T: Owned + Copy>(
-  rules: [Rule],
-  steps: Size,
-  max_period: Int,
-  memory: Limit,
-  crew: Crew,
-  keep: pure fn(take Study) -> T,
-) -> List<T> {
-  budget = Budget.shared(memory, crew.seats(), max_period)
-  done = parallel.work_through(
-    Agenda<T> { crew, memory, budget, progress: Progress<T> {} },
-    at_once: crew.cores,
-    next: (edit agenda) => agenda.next_job(rules.size),
-    run: (take job) => work_on(job, rules, steps, keep),
-    finish: (edit agenda, take progress) => agenda.take_back(progress),
-  )
+  // An ant is only begun if there's a seat for it, and every one that's begun is ended.
+  claim before Inquiry.new(_, _, _) { under_way() < seats } except [next, close]
+  claim under_way() == 0 except [next, close]
 
-  done.progress.closed.sorted_by(((number, _)) => number).map(((_, kept)) => kept)
-}
+  var core = Core { seats }
+  loop {
+    invariant core.seats == seats and under_way() == core.open.size
 
-fn Agenda.next_job(edit self, rule_count: Int) -> Job? {
-  // Each fresh case is counted as begun, and gets the agenda's budget.
-  claim @begun == old @begun + (result?.fresh.size else 0)
-  claim if result is some(job) { job.budget == @budget }
-
-  open = @progress.open.split_off(max(@progress.open.size - @crew.ants_each, 0))
-  var job = Job { open, fresh: [], budget: @budget }
-  while job.open.size + job.fresh.size < @crew.ants_each
-      and @begun < rule_count
-      and @begun - @progress.closed.size < @crew.seats() {
-    job.fresh.push(@begun)
-    @begun += 1
-  }
-
-  if job.open.is_empty() and job.fresh.is_empty() { none } else { job }
-}
-
-fn Agenda.take_back(edit self, take progress: Progress<T>) {
-  @progress.open.append(take progress.open)
-  @progress.closed.append(take progress.closed)
-}
-
-fn work_on<T: Owned>(
-  take job: Job,
-  rules: [Rule],
-  steps: Size,
-  keep: fn(take Study) -> T,
-) -> Progress<T> {
-  claim before Inquiry.new(_, _, given) { given == job.budget }
-  claim Inquiry.new.calls.size <= job.fresh.size
-
-  // Each case is handed back, as open or as closed.
-  claim result.size() == job.open.size + job.fresh.size
-
-  Job { open, fresh, budget } = take job
-  spec handed_over = open.size
-  var progress = Progress<T> { open }
-  for done, number in fresh {
-    invariant progress.size() == handed_over + done
-
-    progress.advance(Case { number, inquiry: Inquiry.new(rules[number], steps, budget) }, keep)
-  }
-
-  while progress.closed.is_empty() {
-    if progress.open.size == 1 {
-      progress.open[0].inquiry.stroll_alone()
+    if core.is_ready_for_more(steps) and next() is some(task) {
+      core.begin(task.number, Inquiry.new(task.rule, steps, budget), close)
+    } else if core.open.is_empty() {
+      return
     } else {
-      progress.open.edit_two(
-        0,
-        1,
-        (edit one, edit other) => one.inquiry.stroll_with(edit other.inquiry),
-      )
-    }
-
-    spec others = progress.closed.size
-    for done, case in take progress.open.take() {
-      invariant progress.size() == others + done
-
-      progress.advance(case, keep)
+      core.stroll(close)
     }
   }
-
-  progress
 }
 
-spec fn Progress.size(self) -> Int { @open.size + @closed.size }
+spec fn under_way() -> Int { Inquiry.new.calls.size - Inquiry.ended.calls.size }
 
-fn Progress.advance(edit self, take case: Case, keep: fn(take Study) -> T) {
-  fate = case.inquiry.advance() else return @open.push(case)
-  Case { number, inquiry } = take case
-  @closed.push((number, keep(inquiry.ended(fate))))
+// An ant holds up all the later rows, so it waits for company only about as long as a run takes.
+fn Core.is_ready_for_more(self, steps: Size) -> Bool {
+  @wants_more and @open.size < @seats and @open.all(case => case.waited < steps)
+}
+
+fn Core.begin(edit self, number: Size, take inquiry: Inquiry, close: fn(Size, take Study) -> Bool) {
+  proved require @open.size < @seats
+
+  fate = inquiry.advance() else return @open.push(Case { number, inquiry })
+  found = inquiry.ended(fate)
+  for edit case in @open { case.waited += found.walker.steps }
+  if not close(number, found) { @wants_more = false }
+}
+
+fn Core.stroll(edit self, close: fn(Size, take Study) -> Bool) {
+  claim @open.size + Inquiry.ended.calls.size == old @open.size except [close]
+
+  if @open.size == 1 {
+    @open[0].inquiry.stroll_alone()
+  } else {
+    @open.edit_two(0, 1, (edit one, edit other) => one.inquiry.stroll_with(edit other.inquiry))
+  }
+
+  for done, case in take @open.take() {
+    invariant @open.size + Inquiry.ended.calls.size == done
+
+    var going = case
+    if going.inquiry.advance() is some(fate) {
+      Case { number, inquiry, .. } = take going
+      if not close(number, inquiry.ended(fate)) { @wants_more = false }
+    } else {
+      @open.push(going)
+    }
+  }
 }

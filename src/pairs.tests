@@ -1,43 +1,36 @@
-// Takes a job if a core is free, or else has one of the busy cores hand back its job.
-type Move = take_job | finish(core: u8, closes_both: Bool)
+import ./rule { Rule }
 
-type FewCores = Int where 1 <= it <= 3
+// Returns the numbers of the rules, in the order that their studies end.
+fn closing_order(names: [Str], seats: Int, stops_after: Int = Int.max_value()) -> List<Int> {
+  var begun = 0, closed = List<Int>()
+  study_each(
+    seats,
+    1_000_000,
+    Budget.alone(1 << 30),
+    () => {
+      name = try names.get(begun)
+      begun += 1
+      Task { number: begun - 1, rule: Rule.parse(name) catch _ { panic("these are all rules") } }
+    },
+    (number, take _) => {
+      closed.push(number)
+      closed.size < stops_after
+    },
+  )
 
-// In a test, `work_through` finishes each job before the next, so this plays the cores' parts.
-test "cores that overlap keep to their seats, and none waits for one" (
-  cores: FewCores,
-  has_pairs: Bool,
-  moves: List<Move>,
-) {
-  crew = Crew { cores, ants_each: if has_pairs { 2 } else { 1 } }
-  (rule, memory) = (Rule.parse("RL"), 1 << 30)
-  budget = Budget.shared(memory, crew.seats())
-  var agenda = Agenda<Int> { crew, memory, budget, progress: Progress<Int> {} }, busy = List<Job>()
-  for move in moves {
-    match move {
-      :take_job if busy.size < cores => {
-        job = agenda.next_job(1000) else panic("there are rules left")
-        expect job.open.size + job.fresh.size == crew.ants_each
-        busy.push(job)
-      }
-      :finish(core, closes_both) if not busy.is_empty() => {
-        job = busy.remove(core % busy.size)
-        var progress = Progress<Int> {}
-        for number in job.open.map(case => case.number) + job.fresh {
-          if closes_both or progress.closed.is_empty() {
-            progress.closed.push((number, number))
-          } else {
-            progress.open.push(Case { number, inquiry: Inquiry.new(rule, 0, job.budget) })
-          }
-        }
+  closed
+}
 
-        agenda.take_back(progress)
-      }
-      else => {}
-    }
+test "an ant waits for company while quick ones go by" {
+  expect closing_order(["RLR", "RR", "N", "RLL"], 2)[..2] == [1, 2]
+  expect closing_order(["RLR", "RR", "N", "RLL"], 1) == [0, 1, 2, 3]
+}
 
-    under_way = agenda.progress.open.size + busy.sum(job => job.open.size + job.fresh.size)
-    expect under_way <= crew.seats()
-    expect under_way + agenda.progress.closed.size == agenda.begun
-  }
+// These others are disorder too, but can't walk in pairs.
+test "but not for more than a run's worth of slow ones" {
+  expect closing_order(["RLR", "RLLRN", "RLLRU", "RLLLN", "RLLLU"], 2) == [1, 0, 2, 3, 4]
+}
+
+test "a core that's told to stop still finishes the ant that it has begun" {
+  expect closing_order(["RLR", "RR", "N", "RLL"], 2, stops_after: 1) == [1, 0]
 }

@@ -46,3 +46,6 @@ pub fn Sighting.of(take done: Study, take picture: Picture?) -> Sighting {
 }
 
 pub fn Sighting.lacks_beginning(self) -> Bool { @fate is :repeats(_) and @beginning is none }
+
+// Whether more memory might tell more.
+pub fn Sighting.lacks_room(self) -> Bool { @fate is :out_of_memory or @lacks_beginning() }

@@ -1,21 +1,43 @@
 import tasks
-import ./budget { Budget }
 import ./samples { scribbler }
 
-fn Plan.sight(self, rule: Rule, budget: Budget) -> Sighting {
-  @sighting_of(study.study(rule, @steps, budget))
+fn Plan.sight_family(self, core_count: Int) -> List<Sighting> {
+  @with_workers(() => {
+    var found = List<Sighting>()
+    @carry_out(core_count, ready => found.extend(ready))
+    found
+  })
+}
+
+fn Plan.sight_all(self, rules: [Rule], ants: Int) -> List<Sighting> {
+  @with_workers(() => @sight_batch(rules, ants))
+}
+
+fn Plan.sight_batch(self, rules: [Rule], ants: Int) -> List<Sighting> {
+  var found = List<Sighting>()
+  @add_batch(copy rules, @crew_for(rules.size, ants), 0, ready => found.extend(ready))
+  found
 }
 
 test "several cores find what each rule's own study does, in order" {
   family = Family { colors: 8, states: none, has_all_turns: false }
   plan = Plan { family, steps: 2000, memory: 1 << 30, has_pictures: false }
-  var expected = List<Sighting>(), found = List<Sighting>()
+  var expected = List<Sighting>()
   family.each_rule(rule => {
-    expected.push(Sighting.of(study.study(rule, plan.steps, Budget.alone(plan.memory)), none))
+    expected.push(Sighting.of(study(rule, plan.steps, Budget.alone(plan.memory)), none))
   })
 
-  plan.carry_out(each(1, 3), batch => found.extend(batch))
+  found = plan.sight_family(each(1, 3))
   expect found.size == 128 and found == expected
+}
+
+test "and they do in whatever order they get to the agenda" {
+  set_time_limit(120s)
+  family = Family { colors: 7, states: none, has_all_turns: false }
+  plan = Plan { family, steps: 600, memory: 1 << 30, has_pictures: false }
+  var expected = List<Sighting>()
+  family.each_rule(rule => expected.push(plan.sight(rule, Budget.alone(plan.memory))))
+  simulate(only: [], () => { expect plan.sight_family(3) == expected })
 }
 
 fn plan_of(steps: Size, memory: Limit) -> Plan {
@@ -43,9 +65,9 @@ test "the strings that begin with a prefix end up just as they would alone" {
   start = each("L", "LRR", "LRRRRRL", "LRRL".repeat(10), "RLL".repeat(84))
   whole = Family { colors: start.size + min(start.size, 3), states: none, has_all_turns: false }
   plan = Plan { ..plan_of(100_000, 1 << 30), family: whole.starting_with(start) }
-  var alone = List<Sighting>(), found = List<Sighting>()
+  var alone = List<Sighting>()
   plan.family.each_rule(rule => alone.push(plan.sight(rule, Budget.alone(plan.memory))))
-  plan.carry_out(each(1, 4), batch => found.extend(batch))
+  found = plan.sight_family(each(1, 4))
   expect found.size == 1 << (whole.colors - start.size) and found == alone
 }
 
@@ -64,9 +86,15 @@ test "an ant that outgrows its share is tried again alone" {
 test "so is one whose beginning there was no room to find" {
   plan = plan_of(10_000, budget.min_limit)
   rule = Rule.parse("RR")
-  var sightings = [plan.sight(rule, samples.no_room_to_search)]
-  expect sightings[0].lacks_beginning()
-  plan.try_again(Crew { cores: 1, ants_each: 1 }, edit sightings)
+  first = plan.sight(rule, samples.no_room_to_search)
+  expect first.lacks_beginning()
+
+  crew = Crew { cores: 2, ants_each: 1 }
+  Desk.add([rule], crew)
+  hand_in(Desk.next_task()?.number else panic("it was just added"), first, crew)
+  expect Desk.take_ready().is_empty()
+  plan.sight_put_off()
+  sightings = Desk.take_ready()
   expect sightings[0] == plan.sight(rule, Budget.alone(plan.memory))
   expect sightings[0].beginning?.steps == 0
 }
@@ -85,7 +113,7 @@ test "an ant that outgrows the whole limit is stopped within it, and the survey 
   plan = plan_of(1 << 40, budget.min_limit)
   sightings = tasks.isolated(
     limits: tasks.Limits { memory: 16 << 20 },  // This is the part of the limit that's for ants.
-    () => plan.sight_all([scribbler(), Rule.parse("RL")], 1),
+    () => plan.sight_batch([scribbler(), Rule.parse("RL")], 1),
   )
 
   expect sightings[0].fate is :out_of_memory

@@ -1,0 +1,116 @@
+// What the cores of a survey share: the rules that are next, and the sightings that are waiting
+// their turn. A core signs on, takes tasks until there are none for it, and signs off.
+import tasks
+import ./rule { Rule }
+import ./sighting { Sighting }
+
+// How many cores are at work, and how many ants each follows at once.
+pub data Crew { cores: Int, ants_each: Int } where cores >= 1, 1 <= ants_each <= 2
+
+pub fn Crew.seats(self) -> Int { @cores * @ants_each }
+
+// A rule, and its place in the survey.
+pub data Task { number: Size, rule: Rule }
+
+// This is woken once the agenda `has_news`.
+pub const news = tasks.Notify.new()
+
+// So many quick rows are worth printing at once, to make room for more rules.
+const many_rows = 32
+
+// A `cramped` task needs all of a core's share of the memory, and one that's `put_off` needs every
+// core's. While any is put off, only `grace` more rules are begun. `waiting` has a place for each
+// task that has been begun, from number `delivered` on.
+pub port type Agenda {
+  crew: Crew = Crew { cores: 1, ants_each: 1 },
+  at_work: Size = 0,
+  fresh: Deque<Rule> = Deque(),
+  cramped: Deque<Task> = Deque(),
+  put_off: List<Task> = [],
+  grace: Size = 0,
+  waiting: Deque<Sighting?> = Deque(),
+  delivered: Size = 0,
+}
+  claim @at_work <= @crew.cores
+
+pub fn Agenda.new() -> Agenda { Agenda {} }
+
+pub fn Agenda.add(edit self, take rules: List<Rule>, crew: Crew) {
+  require @at_work == 0 or crew == @crew
+
+  @crew = crew
+  for rule in take rules { @fresh.push_back(rule) }
+}
+
+// Drops the work that hasn't been begun.
+pub fn Agenda.give_up(edit self) {
+  @fresh.clear()
+  @cramped.clear()
+}
+
+// Returns how many rules have been added, and not yet delivered.
+pub fn Agenda.backlog(self) -> Int { @fresh.size + @waiting.size }
+
+// Returns whether there's work and room for another core.
+pub fn Agenda.sign_on(edit self) -> Bool {
+  claim @at_work == old @at_work + Int(result)
+
+  has_work = @can_begin() or not @cramped.is_empty()
+  if @at_work >= @crew.cores or not has_work { return false }
+  @at_work += 1
+  true
+}
+
+pub fn Agenda.sign_off(edit self) {
+  @at_work -= 1
+  if @has_news() { news.wake_all() }
+}
+
+pub fn Agenda.has_news(self) -> Bool {
+  @at_work == 0 or @waiting.size >= many_rows and @waiting[0] is not none
+}
+
+fn Agenda.can_begin(self) -> Bool {
+  not @fresh.is_empty() and (@put_off.is_empty() or @grace > 0)
+}
+
+pub fn Agenda.next_task(edit self) -> Task? {
+  if not @can_begin() { return none }
+  if @grace > 0 { @grace -= 1 }
+  @waiting.push_back(none)
+  Task { number: @delivered + @waiting.size - 1, rule: try @fresh.pop_front() }
+}
+
+pub fn Agenda.hand_in(edit self, number: Size, take sighting: Sighting) {
+  @waiting[number - @delivered] = sighting
+  if @has_news() { news.wake_all() }
+}
+
+pub fn Agenda.add_cramped(edit self, take task: Task) { @cramped.push_back(task) }
+pub fn Agenda.next_cramped(edit self) -> Task? { @cramped.pop_front() }
+
+// Cores stand idle while the last of them finishes. So they first go on a little, in case there are
+// others to put off too.
+pub fn Agenda.put_off(edit self, take task: Task) {
+  if @put_off.is_empty() { @grace = @crew.seats() }
+  @put_off.insert(@put_off.partition_point(other => other.number < task.number), task)
+}
+
+// Returns the first task that was put off, unless any core is still using its share of the memory.
+pub fn Agenda.next_put_off(edit self) -> Task? {
+  claim if result is not none { @at_work == 0 }
+
+  if @at_work > 0 or @put_off.is_empty() { none } else { @put_off.remove(0) }
+}
+
+// Takes out the sightings that are known, along with all before them.
+pub fn Agenda.take_ready(edit self) -> List<Sighting> {
+  var ready = List<Sighting>()
+  while @waiting.first() is some(some(_)) {
+    some(some(sighting)) = @waiting.pop_front() else panic("it was just there")
+    ready.push(sighting)
+  }
+
+  @delivered += ready.size
+  ready
+}
