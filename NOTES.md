@@ -6,9 +6,6 @@
   at most 255 of either.
 - **What makes a spiral, or disorder?** SPEC.md doesn't say, and no finite walk can settle either.
   So they are only guesses, and are always printed with a question mark.
-- **Should `--starts-with N` list both `NR` and `NL`?** The ticket gives a row to each string that
-  begins with TURNS, but SPEC.md lists mirror images once. They clash only if TURNS has no R or L, as
-  a string and its mirror image then both begin with it. There we keep rule 3, and list just `NR`.
 
 ## Rules that must always hold
 1. Jumping across patches leaves exactly the grid, the ant and the step count that moving one step
@@ -16,7 +13,7 @@
 2. An ant that's said to build a highway really does so for ever, with the period and drift that are
    printed. Both the repeat and the clear ground ahead are verified first.
 3. A survey lists a table or its mirror image, never both and never neither. With `--starts-with`,
-   that goes for each string that begins with TURNS.
+   that goes for each string that begins with TURNS, so `--starts-with N` lists `NR` and not `NL`.
 4. A run or a survey stays within its memory limit, and an ant is stopped only when what's really
    held for it won't fit. It's then reported as such, and never gets a made-up fate.
 5. A table's fate and its beginning are the same in a survey as on its own, on any number of cores.
