@@ -32,6 +32,7 @@ expect_sum 1388987729 run RL --steps 2e8 --keep-going --memory 32M
 expect_sum 750512641 run '{{{1,8,1},{1,8,1}},{{1,2,1},{0,1,0}}}' --steps 3e8
 expect_sum 750512641 run '{{{1,8,1},{1,8,1}},{{1,2,1},{0,1,0}}}' --steps 3e8 --memory 32M
 
-# These two are stopped, one for its pages and one for the record of where it has made them.
+# These two are stopped, one for its pages and one for the record of where it has made them. The
+# first sum is a later one, from when 32M began to watch an ant for as long as the default does.
 expect_sum 459847871 run LRRRRRLLR --steps 1e9 --memory 32M
 expect_sum 1275415085 run N --steps 1e10 --keep-going --memory 32M
