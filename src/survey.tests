@@ -40,6 +40,13 @@ test "and they do in whatever order they get to the agenda" {
   simulate(only: [], () => { expect plan.sight_family(3) == expected })
 }
 
+test "and so do just a few rules, which can be tried in many more orders" {
+  plan = plan_of(20, 1 << 30)
+  rules = ["RL", "RR", "RLR", "N", "RRL"].map(name => Rule.parse(name))
+  expected = rules.map(rule => plan.sight(rule, Budget.alone(plan.memory)))
+  simulate(only: [], () => { expect plan.sight_all(rules, 2) == expected })
+}
+
 fn plan_of(steps: Size, memory: Limit) -> Plan {
   Plan {
     family: Family { colors: 2, states: none, has_all_turns: false },
