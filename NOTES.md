@@ -12,73 +12,71 @@
    at a time would.
 2. An ant that's said to build a highway really does so for ever, with the period and drift that are
    printed. Both the repeat and the clear ground ahead are verified first.
-3. A survey lists a table or its mirror image, never both and never neither. With `--starts-with`,
-   that goes for each string that begins with TURNS, so `--starts-with N` lists `NR` and not `NL`.
-4. A run or a survey stays within its memory limit, and an ant is stopped only when what's really
+3. The step at which a repeat is said to have begun is exact: the ant repeats for ever from there,
+   and doesn't from one step sooner. So it may be 0, and no option changes it.
+4. A guess never hides a period up to the number that it gives, unless that repeat began in the last
+   sixteenth of the steps, or the last 512.
+5. A survey lists each table of its family or that table's mirror image, never both and never
+   neither, and lists nothing else. With `--starts-with TURNS`, the family is the strings that begin
+   with TURNS. So `--starts-with LR` lists them all, and `--starts-with N` lists `NR` and not `NL`.
+6. On any number of cores, a survey's row has the fate, period, drift and beginning that a run of its
+   table gives, with the same steps, longest period and memory limit.
+7. A run or a survey stays within its memory limit, and an ant is stopped only when what's really
    held for it won't fit. It's then reported as such, and never gets a made-up fate.
-5. A table's fate and its beginning are the same in a survey as on its own, on any number of cores.
-6. `--steps` is read as exactly the number that was written, or is refused.
-7. The step at which a repeat is said to have begun is exact: the ant repeats for ever from there,
-   and doesn't from one step sooner.
-8. `--starts-with TURNS` lists no string that doesn't begin with TURNS.
-9. Each row has the fate, period, drift and beginning that a run of its string gives, with the same
-   steps, longest period and memory limit.
-10. `--memory` never changes a fate, a guess or a beginning. It can only leave one unknown, and the
-    program then says so. An ant that fits gets the same report or row under every limit.
-11. A guess never hides a period up to the number that it gives, unless that repeat began in the last
-    sixteenth of the steps, or the last 512.
+8. `--memory` never changes a fate, a guess or a beginning. It can only leave one unknown, and the
+   program then says so. An ant that fits gets the same report or row under every limit.
+9. `--steps` is read as exactly the number that was written, or is refused.
 
 ## Other rules
+### Ants and their fates
+- The answers are the same on every machine. That includes the step at which a repeat is proved or
+  memory runs out, the share that's `looked up`, and the guess at a shape.
 - The ant starts at (0, 0) in state 0, facing north, on a grid of color 0. x grows to the east, and
   y to the north.
-- Of two mirror images, a survey lists the one whose first turn to either side is to the right. No
-  other tables are merged, so `RLRL` is listed though it walks as `RL` does, and so are tables that
-  differ only in how their states are numbered.
-- If TURNS has an R or an L, `--starts-with` lists every string that begins with it, as none has its
-  mirror image among them. So `--starts-with LR` lists strings that a whole survey leaves out.
-- Spaces around TURNS are ignored, as they are around a rule for `run`.
 - A period counts steps until the ant has the same heading and state, and reads the same colors
   again. An ant that travels without leaving any paint still counts as a highway.
-- A repeat began at the smallest count of steps after which every step has the same state, heading
-  and color read as the step one period later. That may be 0. Once the repeat is proved, it doesn't
-  depend on `--steps`, `--keep-going`, `--max-period`, `--memory` or the cores.
-- The step at which a repeat is proved, the share that's `looked up` and the guess at a shape depend
-  on which crossings are remembered, and on when the ant walks without them. They're the same on every
-  machine, and making the program faster mustn't change them.
 - `spiral?` means that the ant has gone right round the origin since it was last near it, or last on
   ground too unfamiliar to look up. Otherwise `disorder?` means that most of its tiles differ, and
   `pattern?` that they don't, or that it has hardly spread. A symmetric but speckled ant such as
   `LLRR` counts as disorder.
-- Ground that's stored once counts once. An ant also holds about two bytes for each page that it has
-  come near, so even one on a blank highway is stopped in the end.
-- About 14M of the limit is set aside for the program and the memo. Another 7M, and a seventh of the
-  rest, are for watching the ant, verifying a repeat and drawing. The grid has what's left, which is
-  9M of 32M and 863M of 1G.
-- For one rule and its options, an ant is stopped at the same step on every machine.
-- A run that's out of memory still prints what it has, with any fate that was already proved. A
-  survey tries such an ant again with the whole limit before it says `too-big`, and then goes on.
-- While a survey's ant has the whole limit, no other is followed. That begins after the cores have
-  taken a few more rules, and its row and all later ones wait for it.
-- A beginning is looked for once the ant's grid has been freed, so it has all of the ant's share,
-  even after `--keep-going` has filled that. If there's still no room, the fate stands and the exit
-  code is 3. A run says that the beginning is unknown. A survey tries again with the whole limit, and
-  then shows `?`.
-- `--latest N` lists the N highways and loops that began latest, and ties keep the survey's order. The
-  heading comes at once, and the rows at the end. A table that's `too-big`, or whose beginning is
-  unknown, is named on standard error when it's met, and isn't ranked. The summary counts them all.
-- The rows that `--latest` keeps come out of what's set aside for the program, so it changes no row.
-- The memory limit is at least 32M, and K, M and G are powers of 1,024.
+
+### Options
 - `--steps` goes up to 2^56, and underscores in it are ignored. With an exponent it may have a
-  decimal point between digits, if its value is whole, as in `2.5e9`. Without one it may have commas,
-  after one to three digits and with three after each, as in `2,000,000`.
+  decimal point between digits, if its value is whole. Without one it may have commas, after one to
+  three digits and with three after each.
 - `--max-period` is checked against `--memory` even if `--steps` is too small for it to matter. It
   sets how long an ant is watched, so like `--steps` it can change a guess, and when a repeat is
   proved.
+- Spaces around a rule, or around the turns of `--starts-with`, are ignored.
+
+### Surveys
+- Of two mirror images, a survey lists the one whose first turn to either side is to the right. No
+  other tables are merged, so `RLRL` is listed though it walks as `RL` does, and so are tables that
+  differ only in how their states are numbered.
+- A survey's summary goes to standard error, so that its rows can be piped.
+- With `--latest`, the heading comes at once, and ties keep the survey's order. A table that's
+  `too-big`, or whose beginning is unknown, is named when it's met, and isn't ranked. The summary
+  counts them all.
+
+### Memory
+- The memory limit is at least 32M, and K, M and G are powers of 1,024.
+- About 14M of the limit is set aside for the program, the memo and the rows that `--latest` keeps.
+  Another 7M, and a seventh of the rest, are for watching the ant, verifying a repeat and drawing.
+  The grid has what's left, which is 9M of 32M and 863M of 1G.
+- An ant holds about two bytes for each page that it has come near, so even one on a blank highway is
+  stopped in the end.
+- A run that's out of memory still prints what it has, with any fate that was already proved.
+- A beginning is looked for once the ant's grid has been freed, so it has all of the ant's share,
+  even after `--keep-going` has filled that. If there's still no room, the fate stands.
+- A survey tries an ant again with the whole limit before it says `too-big`, or shows `?` for its
+  beginning, and then goes on. That try begins after the cores have taken a few more rules. No other
+  ant is followed meanwhile, and its row and all later ones wait for it.
+
+### Pictures
 - The bounds of the paint always include the origin, and so do pictures.
 - A picture that's scaled down shows the average color, and a pixel with any paint is never blank.
   It's in color on a terminal, unless NO_COLOR is set. A PNG is at most 1,000 pixels on a side, and
   replaces any file of that name.
-- A `--png` path that ends in a slash, or can't be a file's name, is refused before the walk too. Any
-  other trouble with it, such as a folder that can't be written, is only found at the end.
+- A `--png` path that ends in a slash, or can't be a file's name, is refused before the walk, as a
+  folder is. Trouble such as a folder that can't be written is only found at the end.
 - If a run loses its PNG or its output and also runs out of memory, it says each, and exits with 1.
-- A survey's summary goes to standard error, so that its rows can be piped.
