@@ -1,22 +1,20 @@
 #!/bin/sh
 # Has the built program, $PROGRAM, survey a family in which one ant outgrows the memory limit. No
 # smaller family has one that does so sooner, and this takes over a minute.
-set -u
+. "$(dirname "$0")/../test/helpers.sh"
 
-fail() {
-  echo "$1"
-  cat rows errors
-  exit 1
-}
+# Each survey has room for only one core, so the one with --latest runs meanwhile, in its own folder.
+mkdir -p ranked
+(
+  cd ranked || exit 1
+  ants 3 survey --colors 8 --steps 4e8 --memory 32M --latest 1000
+  expect_line errors 'ants: RLLLLRRL is too-big.*'
+) &
+ranked=$!
+trap wait EXIT
 
-"$PROGRAM" survey --colors 8 --steps 4e8 --memory 32M --latest 1000 > ranked 2> unranked &
-"$PROGRAM" survey --colors 8 --steps 4e8 --memory 32M > rows 2> errors
-code=$?
-wait $!
-ranked_code=$?
-[ "$code" -eq 3 ] || fail "the exit code was $code"
-grep -q '^too-big  *-  *-  *- .* RLLLLRRL$' rows || fail "RLLLLRRL isn't marked too-big"
-grep -q '^128 tables: .* 1 too-big$' errors || fail "the survey didn't go on to its end"
-grep -qx 'ants: the ants marked too-big need more than --memory 32M' errors || fail "no message"
-[ "$ranked_code" -eq 3 ] || fail "with --latest, the exit code was $ranked_code"
-grep -q '^ants: RLLLLRRL is too-big' unranked || fail "--latest doesn't name RLLLLRRL"
+ants 3 survey --colors 8 --steps 4e8 --memory 32M
+expect_line out 'too-big  *-  *-  *- .* RLLLLRRL'
+expect_line errors '128 tables: .* 1 too-big'
+expect_line errors 'ants: the ants marked too-big need more than --memory 32M'
+wait $ranked

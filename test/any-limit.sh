@@ -1,22 +1,12 @@
 #!/bin/sh
 # Has the built program, $PROGRAM, follow the same ants under several memory limits.
-set -u
+. "$(dirname "$0")/helpers.sh"
 
-status=0
+limits='32M 64M 200M 1G 8G'
 
-# Checks that the command succeeds under each limit, and prints just what's on standard input.
-expect_under_any_limit() {
-  cat > expected
-  for limit in 32M 64M 200M 1G 8G; do
-    "$PROGRAM" "$@" --memory $limit > out 2> errors < /dev/null
-    code=$?
-    diff expected out && [ "$code" -eq 0 ] && continue
-    echo "ants $* --memory $limit: the exit code was $code, with: $(cat errors)"
-    status=1
-  done
-}
-
-expect_under_any_limit run RRLRLLRRLRRRRRR -n 1e8 -w 0 <<END
+for limit in $limits; do
+  ants 0 run RRLRLLRRLRRRRRR -n 1e8 -w 0 --memory $limit
+  expect_output <<END
 rule     RRLRLLRRLRRRRRR
 fate     highway, with period 790,488 and drift (420, 420)
 began    step 1,299,436, at (174, 184)
@@ -24,19 +14,24 @@ steps    39,172,460 (79% looked up)
 ant      at (20316, 20400), facing south
 painted  3,409,844 cells, from (-79, -91) to (20386, 20419)
 END
+done
 
-expect_under_any_limit run RLLLLRLRRLLR -n 5e7 -w 0 <<END
+for limit in $limits; do
+  ants 0 run RLLLLRLRRLLR -n 5e7 -w 0 --memory $limit
+  expect_output <<END
 rule     RLLLLRLRRLLR
 fate     disorder? This is a guess, as no period up to 1,048,576 was found
 steps    50,000,000 (0% looked up)
 ant      at (214, 110), facing south
 painted  270,438 cells, from (-266, -279) to (291, 280)
 END
+done
 
-expect_under_any_limit survey -c 15 --starts-with RRLRLLRRLRRRRR -n 1e8 <<END
+for limit in $limits; do
+  ants 0 survey -c 15 --starts-with RRLRLLRRLRRRRR -n 1e8 --memory $limit
+  expect_output <<END
 fate       period     drift       began       steps  rule
 highway    790488   420,420     1299436    39172460  RRLRLLRRLRRRRRR
 disorder?       -         -           -   100000000  RRLRLLRRLRRRRRL
 END
-
-exit $status
+done

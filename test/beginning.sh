@@ -1,21 +1,9 @@
 #!/bin/sh
 # Has the built program, $PROGRAM, find beginnings that are late, or that go unnoticed for long.
-set -u
+. "$(dirname "$0")/helpers.sh"
 
-status=0
-
-# Checks the command's exit code, and that it prints just what's on standard input.
-expect_output() {
-  expected=$1
-  shift
-  "$PROGRAM" "$@" > out 2> errors < /dev/null
-  code=$?
-  diff - out && [ "$code" -eq "$expected" ] && return
-  echo "ants $*: the exit code was $code, with: $(cat errors)"
-  status=1
-}
-
-expect_output 0 run '{{{1,4,1},{0,2,1}},{{0,2,1},{1,2,0}}}' -w 0 <<END
+ants 0 run '{{{1,4,1},{0,2,1}},{{0,2,1},{1,2,0}}}' -w 0
+expect_output <<END
 rule     {{{1,4,1},{0,2,1}},{{0,2,1},{1,2,0}}}
 fate     highway, with period 13,522 and drift (16, -4)
 began    step 57,292, at (2, 18)
@@ -24,7 +12,8 @@ ant      at (614, -135), facing west, in state 1
 painted  3,886 cells, from (-10, -140) to (618, 23)
 END
 
-expect_output 0 run '{{{1,2,1},{0,8,0}},{{1,1,0},{0,4,0}}}' -w 0 <<END
+ants 0 run '{{{1,2,1},{0,8,0}},{{1,1,0},{0,4,0}}}' -w 0
+expect_output <<END
 rule     {{{1,2,1},{0,8,0}},{{1,1,0},{0,4,0}}}
 fate     loop, with period 64
 began    step 561,798, at (84, -96)
@@ -33,7 +22,8 @@ ant      at (84, -95), facing south, in state 0
 painted  12,317 cells, from (-96, -142) to (114, 79)
 END
 
-expect_output 0 run RRLRLLRRLLRL -n 1e8 -m 32M -w 0 <<END
+ants 0 run RRLRLLRRLLRL -n 1e8 -m 32M -w 0
+expect_output <<END
 rule     RRLRLLRRLLRL
 fate     highway, with period 152 and drift (-2, 2)
 began    step 96,822,182, at (-339, 203)
@@ -44,7 +34,8 @@ END
 
 # This period is too long to be looked for by default.
 long='{{{1,8,1},{2,1,0},{2,8,1}},{{1,8,0},{1,2,0},{0,2,0}}}'
-expect_output 0 run "$long" -n 1e8 --max-period 3e6 -m 3G --keep-going -w 0 <<END
+ants 0 run "$long" -n 1e8 --max-period 3e6 -m 3G --keep-going -w 0
+expect_output <<END
 rule     $long
 fate     highway, with period 2,098,896 and drift (125, -1309)
 began    step 965,420, at (33, -567)
@@ -54,7 +45,8 @@ painted  4,138,083 cells, from (-30, -62612) to (6019, 31)
 END
 
 # The grid is full by the end, and the ant is stopped at the same step as ever.
-expect_output 3 run RL -n 1e12 --keep-going -m 32M -w 0 <<END
+ants 3 run RL -n 1e12 --keep-going -m 32M -w 0
+expect_output <<END
 rule     RL
 fate     highway, with period 104 and drift (-2, -2)
 began    step 9,977, at (-15, 10)
@@ -63,7 +55,8 @@ ant      at (-141177853, -141177833), facing south
 painted  847,067,742 cells, from (-141177855, -141177832) to (29, 22)
 END
 
-expect_output 0 run RRRRLRRRLRLL -n 2e9 -m 32M -w 0 <<END
+ants 0 run RRRRLRRRLRLL -n 2e9 -m 32M -w 0
+expect_output <<END
 rule     RRRRLRRRLRLL
 fate     highway, with period 1,052 and drift (4, 4)
 began    step 1,197,558,537, at (-19, 966)
@@ -72,7 +65,8 @@ ant      at (614, 1602), facing north
 painted  2,457,936 cells, from (-1128, -889) to (1029, 1611)
 END
 
-expect_output 0 survey -c 10 --latest 4 <<END
+ants 0 survey -c 10 --latest 4
+expect_output <<END
 fate       period     drift       began       steps  rule
 highway      3596     12,12      876125      937500  RRRLLLRRLL
 highway       168      2,-2      677343      690371  RLRRLLRRLR
@@ -83,16 +77,12 @@ END
 # These checksums came from a separate program in C, which compares each step with the one a period
 # before.
 expect_beginnings() {
-  expected=$1
-  shift
-  "$PROGRAM" survey "$@" > out 2> errors
-  found=$(awk '$1 == "highway" || $1 == "loop" { print $4 }' out | cksum | cut -d ' ' -f 1)
-  [ "$found" = "$expected" ] && return
-  echo "ants survey $*: the beginnings have changed"
-  status=1
+  awk '$1 == "highway" || $1 == "loop" { print $4 }' out > beginnings
+  expect_sum beginnings "$1"
 }
 
-expect_beginnings 822613619 -c 12
-expect_beginnings 1832329585 -c 2 -s 2 --all-turns
+ants 0 survey -c 12
+expect_beginnings 822613619
 
-exit $status
+ants 0 survey -c 2 -s 2 --all-turns
+expect_beginnings 1832329585

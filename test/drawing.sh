@@ -1,9 +1,7 @@
 #!/bin/sh
 # Has the built program, $PROGRAM, draw very long highways. That may take as long as the walk, or a
 # second if that's more. These are times on the processor, so a busy machine doesn't matter much.
-set -u
-
-status=0
+. "$(dirname "$0")/helpers.sh"
 
 # Runs the program, with its output in the file out, and prints the seconds that it used.
 seconds() {
@@ -12,16 +10,16 @@ seconds() {
 }
 
 expect_quick() {
+  last_command="ants run $*"
   walk=$(seconds run "$@" --keep-going -w 0)
   both=$(seconds run "$@" --keep-going -w 20 --png road.png)
-  awk "BEGIN { exit !($both - $walk <= ($walk > 1 ? $walk : 1)) }" && return
-  echo "ants run $*: the walk took $walk s, and $both s with its pictures"
-  status=1
+  awk "BEGIN { exit !($both - $walk <= ($walk > 1 ? $walk : 1)) }" ||
+    fail "the walk took $walk s, and $both s with its pictures"
 }
 
 expect_quick RLN -n 1e10
 expect_quick '{{{0,2,1},{0,4,1}},{{1,1,0},{0,4,0}}}' -n 3e11
-diff - out <<END || status=1
+expect_output <<END
 rule     {{{0,2,1},{0,4,1}},{{1,1,0},{0,4,0}}}
 fate     highway, with period 208 and drift (-4, 0)
 began    step 19,954, at (-4, 24)
@@ -32,5 +30,3 @@ scale    1:288461522
 
 ▀▀▀▀▀▀▀▀▀▀▀▀▀▀▀▀▀▀▀▀
 END
-
-exit $status

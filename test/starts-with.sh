@@ -1,13 +1,7 @@
 #!/bin/sh
 # Has the built program, $PROGRAM, survey a few strings by --starts-with, and compares each row with
 # a run of its string.
-set -u
-
-fail() {
-  echo "$1"
-  cat rows errors
-  exit 1
-}
+. "$(dirname "$0")/helpers.sh"
 
 # Prints a run's fate, period, drift and beginning as a row has them.
 run_as_row() {
@@ -23,13 +17,11 @@ run_as_row() {
 # Takes the exit code and the count of rows to expect, the colors, the prefix, and other options.
 # Those have to include --steps, as a run and a survey have different defaults.
 compare() {
-  code=$1 count=$2 colors=$3 start=$4
+  exit_code=$1 count=$2 colors=$3 start=$4
   shift 4
-  "$PROGRAM" survey --colors "$colors" --starts-with "$start" "$@" > table 2> errors
-  found=$?
-  sed 1d table > rows
-  [ "$found" -eq "$code" ] || fail "$start: the exit code was $found"
-  [ "$(wc -l < rows)" -eq "$count" ] || fail "$start: there should be $count rows"
+  ants "$exit_code" survey --colors "$colors" --starts-with "$start" "$@"
+  sed 1d out > rows
+  [ "$(wc -l < rows)" -eq "$count" ] || fail "there should be $count rows"
   while read -r fate period drift began _ rule; do
     [ "${rule#"$start"}" != "$rule" ] || fail "$rule doesn't begin with $start"
     alone=$(run_as_row "$rule" "$@")
