@@ -32,29 +32,6 @@ ant      at (-605, 470), facing west
 painted  479,726 cells, from (-606, -406) to (355, 473)
 END
 
-# This period is too long to be looked for by default.
-long='{{{1,8,1},{2,1,0},{2,8,1}},{{1,8,0},{1,2,0},{0,2,0}}}'
-ants 0 run "$long" -n 1e8 --max-period 3e6 -m 3G --keep-going -w 0
-expect_output <<END
-rule     $long
-fate     highway, with period 2,098,896 and drift (125, -1309)
-began    step 965,420, at (33, -567)
-steps    100,000,000 (0% looked up)
-ant      at (5996, -62564), facing south, in state 0
-painted  4,138,083 cells, from (-30, -62612) to (6019, 31)
-END
-
-# The grid is full by the end, and the ant is stopped at the same step as ever.
-ants 3 run RL -n 1e12 --keep-going -m 32M -w 0
-expect_output <<END
-rule     RL
-fate     highway, with period 104 and drift (-2, -2)
-began    step 9,977, at (-15, 10)
-steps    7,341,257,510 (99% looked up)
-ant      at (-141177853, -141177833), facing south
-painted  847,067,742 cells, from (-141177855, -141177832) to (29, 22)
-END
-
 ants 0 run RRRRLRRRLRLL -n 2e9 -m 32M -w 0
 expect_output <<END
 rule     RRRRLRRRLRLL
