@@ -160,6 +160,12 @@ test "a guess hides no period up to its number, unless the repeat began late" (r
 }
 
 test "--max-period is the longest period that's found, by a run or a survey" with scenarios {
+  rows = """
+    fate       period     drift       began       steps  rule
+    loop            8       0,0           0        4112  RR
+    pattern?        -         -           -       20000  RL
+
+    """
   with_tool(() => {
     expect has_line(
       run_command("run RL -n 20,000 --max-period 1.04e2"),
@@ -172,8 +178,10 @@ test "--max-period is the longest period that's found, by a run or a survey" wit
 
     expect run_command("survey -c 2 -n 20,000 --max-period 104").stderr
       == "2 tables: 1 highway, 1 loop\n"
-    expect run_command("survey -c 2 -n 20,000 --max-period 103").stderr
-      .ends_with(" 1 loop, 1 pattern?\nperiods over 103 weren't looked for\n")
+    expect run_command("survey -c 2 -n 20,000 --max-period 103") == CommandResult {
+      stdout: rows,
+      stderr: "2 tables: 1 loop, 1 pattern?\nperiods over 103 weren't looked for\n",
+    }
   })
 }
 
@@ -252,6 +260,36 @@ test "run prints a whole entry, with a picture unless the width is 0" with scena
   })
 }
 
+test "a picture is scaled down to fit its width" with scenarios {
+  entry = """
+    rule     RL
+    fate     highway, with period 104 and drift (-2, -2)
+    began    step 9,977, at (-15, 10)
+    steps    12,998 (16% looked up)
+    ant      at (-73, -51), facing south
+    painted  1,062 cells, from (-75, -54) to (29, 22)
+    scale    1:3
+
+                       ▄▄░▒▒▀░▒▒▒▒▄
+                      ▄▒▒▒▓▓▓▓▓▒▒█▒▒░
+                     ▄▒▒▒▒▒▓▓▒▒▒▒▓▓▒▒▒
+                   ▄▒▒▓▒▒▒▓▓▓▓▓▒▓▓▓▒▒▒░
+                 ▄▒▒▓▒▀░▄▒▓▓▒▓▓▒▒▓▓▓▒▒
+               ▄▒▒▓▒▀     ▀▒░▒▒▓▒▒▒▓▓▒
+             ▄▒▒▓▒▀          ▀ ▀ ▀░▓▓▓▒
+           ▄▒▒▓▒▀                 ▀▀▀▀▀
+         ▄▒▒▓▒▀
+       ▄▒▒▓▒▀
+     ▄▒▒▓▒▀
+    ▒▒▓▒▀
+    ▒▒▀
+
+    """
+  with_tool(() => {
+    expect run_command("run RL -w 40") == CommandResult { stdout: entry }
+  })
+}
+
 test "--png saves an image, or says why it can't" with scenarios {
   with_tool(() => {
     expect run_command("run RL -n 6 --png ant.png").exit_code == 0
@@ -296,6 +334,17 @@ test "a run is taken only if its --png is a file's name in a folder that's there
   })
 }
 
+test "a --png that's a folder is refused before the walk, and the folder is left as it was"
+    with scenarios {
+  with_tool(() => {
+    write_file("pictures/old.txt", "old\n")
+    before = main_host().edit_disk((edit disk) => (disk.files, disk.folders))
+    result = run_command("run RLR -n 1e12 --png pictures")
+    expect result.exit_code == 1 and result.stdout == "" and result.stderr.contains("pictures")
+    expect main_host().edit_disk((edit disk) => (disk.files, disk.folders)) == before
+  })
+}
+
 test "a PNG that fails at the end doesn't hide the report, or that memory ran out" with scenarios {
   with_tool(() => {
     main_host().edit_disk((edit disk) => { disk.free_bytes = 100 })
@@ -320,6 +369,25 @@ test "survey prints a row for each rule, and then a summary" with scenarios {
     expect run_command("survey --colors 2 --steps 6 --pictures").stdout.ends_with("RL\n▀▄█\n\n")
     expect run_command("survey -c 1 -s 2 --all-turns").stderr.starts_with("40 tables: ")
     expect run_command(each("survey", "survey -c 0", "survey -c 2 -s 256")).exit_code == 2
+  })
+}
+
+test "--states surveys full tables" with scenarios {
+  rows = """
+    fate       period     drift       began       steps  rule
+    loop            4       0,0           0        4104  \{\{\{0,2,0}},\{\{0,2,0}}}
+    loop            4       0,0           0        4104  \{\{\{0,2,0}},\{\{0,2,1}}}
+    loop            4       0,0           0        4104  \{\{\{0,2,0}},\{\{0,8,0}}}
+    loop            4       0,0           0        4104  \{\{\{0,2,0}},\{\{0,8,1}}}
+    loop            4       0,0           0        4104  \{\{\{0,2,1}},\{\{0,2,0}}}
+    loop            4       0,0           1        4104  \{\{\{0,2,1}},\{\{0,2,1}}}
+    highway         2       1,1           0          19  \{\{\{0,2,1}},\{\{0,8,0}}}
+    loop            4       0,0           1        4104  \{\{\{0,2,1}},\{\{0,8,1}}}
+
+    """
+  with_tool(() => {
+    expect run_command("survey -c 1 -s 2")
+      == CommandResult { stdout: rows, stderr: "8 tables: 1 highway, 7 loop\n" }
   })
 }
 
@@ -360,6 +428,29 @@ test "--latest lists all that there are, with their usual pictures" with scenari
     expect run_command("survey -c 2 -n 6 --latest 5") == CommandResult {
       stdout: heading,
       stderr: "2 tables: 2 disorder?\nperiods over 3 weren't looked for\n",
+    }
+  })
+}
+
+test "a ranked row keeps its picture, even if that's blank" with scenarios {
+  rows = """
+    fate       period     drift       began       steps  rule
+    highway        18      1,-1          39         142  RRL
+     ▄▀▀▄
+    █  ▀▓
+     ▀▄  ▀▄
+       ▀▄ ▄▓▄
+         ▀█▄
+
+    loop           12       0,0           0        4128  RRR
+
+
+
+    """
+  with_tool(() => {
+    expect run_command("survey -c 3 -n 1e4 --pictures --latest 2") == CommandResult {
+      stdout: rows,
+      stderr: "4 tables: 2 disorder?, 1 highway, 1 loop\nperiods over 312 weren't looked for\n",
     }
   })
 }
@@ -477,6 +568,20 @@ test "--starts-with lists a string that turns left first, with its own drift and
     expect row.words().list() is ["highway", "104", "2,-2", "9977", _, "LR"]
     expect run_command("survey -c 2 --starts-with LR -n 6 --pictures").stdout
       .ends_with("LR\n█▄▀\n\n")
+  })
+}
+
+test "--starts-with lists mirror images once if it has no R or L" with scenarios {
+  rows = """
+    fate       period     drift       began       steps  rule
+    highway         1       0,1           0          10  NR
+    highway         1       0,1           0          10  NN
+    highway         1       0,1           0          10  NU
+
+    """
+  with_tool(() => {
+    expect run_command("survey -c 2 --all-turns --starts-with N")
+      == CommandResult { stdout: rows, stderr: "3 tables: 3 highway\n" }
   })
 }
 
