@@ -1,5 +1,4 @@
-import ./budget { Budget }
-import ./study { study }
+import ./setup { sighted }
 
 // What a core, or the thread that delivers, does next. `core` picks one of those that are at work.
 type Move =
@@ -15,8 +14,7 @@ type FewCores = Int where 1 <= it <= 3
 
 // This stands for task `number`'s sighting, which is told by its steps.
 fn sighting_for(number: Size) -> Sighting {
-  rule = Rule.of_turns([:right, :left, :right])
-  Sighting.of(study(rule, number, Budget.alone(1 << 30)), none)
+  sighted(Rule.of_turns([:right, :left, :right]), number)
 }
 
 // `busy` has the tasks of each core that's at work.

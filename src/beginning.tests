@@ -1,15 +1,13 @@
 import tasks
-import ./budget { Budget }
 import ./family
 import ./plain { Plain }
 import ./samples { Recipe }
+import ./setup { plenty, roomy_budget, walked }
 import ./study { study }
-
-const plenty = 1 << 30
 
 // Returns the rule's repeat and where it's proved, if that's within these steps.
 fn proof_of(rule: Rule, steps: Size) -> (Repeat, Milestone)? {
-  done = study(rule, steps, Budget.alone(plenty))
+  done = study(rule, steps, roomy_budget)
   :repeats(found) = done.fate else return none
   (found, done.settled)
 }
@@ -58,8 +56,7 @@ test "some known beginnings" {
 test "it doesn't matter how long a repeat has gone unnoticed" {
   rule = Rule.parse("RL")
   (found, _) = proof_of(rule, 20_000) else panic("it's a highway")
-  var walker = Walker.new(rule, plenty)
-  walker.walk_to(each(9977, 9978, 10_081, 1_000_000_000))
+  walker = walked(rule, each(9977, 9978, 10_081, 1_000_000_000))
   proved = Milestone { steps: walker.steps, at: walker.ant.at }
   expect find(rule, found, proved, plenty) == plain_milestone(rule, 9977)
 }

@@ -12,8 +12,7 @@ import ./png
 import ./ranking { Ranking }
 import ./repeat
 import ./rule { Action, Rule }
-import ./sighting { Sighting }
-import ./study { study }
+import ./setup { plenty, sighted, smallest_budget, walked }
 import ./trace { Trace }
 import ./walker { Walker }
 
@@ -59,8 +58,8 @@ fn full_leaps() -> Leaps {
 test "a walker's parts fit in what's set aside for them, all at their largest" {
   set_time_limit(120s)
   were_full = tasks.isolated(limits: tasks.Limits { memory: walker_bytes }, () => {
-    walker = Walker.new(largest_rule(), 1 << 30)
-    var leaps = full_leaps(), memo = full_memo(), garbage = Grid.new(:one_bit, 1 << 30)
+    walker = Walker.new(largest_rule(), plenty)
+    var leaps = full_leaps(), memo = full_memo(), garbage = Grid.new(:one_bit, plenty)
 
     // These stand for the pages that are waiting to be swept.
     for n in 0..512 { _ = garbage.own_page(Point { x: n % 32, y: n / 32 }) }
@@ -72,9 +71,8 @@ test "a walker's parts fit in what's set aside for them, all at their largest" {
 }
 
 test "the longest trace fits in what's set aside for it" {
-  smallest = Budget.alone(min_limit)
-  window = 2 * smallest.max_period
-  size = tasks.isolated(limits: tasks.Limits { memory: smallest.watch_bytes }, () => {
+  window = 2 * smallest_budget.max_period
+  size = tasks.isolated(limits: tasks.Limits { memory: smallest_budget.watch_bytes }, () => {
     var trace = Trace.new(1 << 18, window)
     trace.record(window, see => for step in 1..=window { see(u32(step.trailing_zeros())) })
     trace.settle()
@@ -109,8 +107,7 @@ test "a lap is given up before it outgrows its share" {
 // The built program's code and stacks measure under 6 MB.
 test "the largest picture fits in the rest of what no grid may use" {
   set_time_limit(120s)
-  var walker = Walker.new(Rule.parse("LRRRRRLLR"), 1 << 30)
-  walker.walk_to(100_000)
+  walker = walked(Rule.parse("LRRRRRLLR"), 100_000)
   bounds = ant.Bounds { low: Point { x: -500, y: -500 }, high: Point { x: 499, y: 499 } }
   size = tasks.isolated(
     limits: tasks.Limits { memory: program_bytes + scratch_bytes - (6 << 20) },
@@ -128,9 +125,7 @@ test "a full ranking of the largest rules fits in a third of the program's share
   var late = largest_rule()
   late.actions[late.actions.size - 64].turn = :left
   drawing = picture.Picture { width: 40, height: 40, scale: 1, shades: List.filled(40 * 40, 1) }
-  sightings = [largest_rule(), late].map(
-    rule => Sighting.of(study(rule, 10_000, Budget.alone(min_limit)), drawing)
-  )
+  sightings = [largest_rule(), late].map(rule => sighted(rule, 10_000, smallest_budget, drawing))
   expect sightings.all(one => one.beginning is not none)
 
   tasks.isolated(limits: tasks.Limits { memory: program_bytes / 3 }, () => {

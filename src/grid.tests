@@ -1,5 +1,6 @@
 import tasks
 import ./census { Census }
+import ./setup { plenty }
 
 fn Grid.put(edit self, place: Point, tile: Tile) { @store(@slot(place.x, place.y), tile) }
 
@@ -12,7 +13,7 @@ fn Grid.tidy_now(edit self) {
 type Stroke { x: i8, y: i8, zoom: u8, color: u8, is_tidied: Bool }
 
 test "a grid keeps its tiles, near or far, whenever it's tidied" (strokes: List<Stroke>) {
-  var grid = Grid.new(:eight_bits, 1 << 30), expected = Map<Point, u8>()
+  var grid = Grid.new(:eight_bits, plenty), expected = Map<Point, u8>()
   for stroke in strokes + strokes.map(first => Stroke { ..first, color: first.color / 4 }) {
     scale = 1 << (stroke.zoom % 40)
     place = Point { x: stroke.x * scale, y: stroke.y * scale }
@@ -29,7 +30,7 @@ test "a grid keeps its tiles, near or far, whenever it's tidied" (strokes: List<
 }
 
 test "pages that are alike are kept once, and editing one leaves the others" {
-  var grid = Grid.new(:one_bit, 1 << 30)
+  var grid = Grid.new(:one_bit, plenty)
   for n in 0..5000 {
     grid.put(Point { x: 8 * n, y: -8 * n }, 1)
     grid.tidy()

@@ -3,6 +3,7 @@ import server/scenarios {
   CommandResult, main_host, read_file, read_file_bytes, run_command, write_file,
 }
 import ./samples { Recipe }
+import ./setup { sighted }
 
 fn with_tool(scene: fn()) { scenarios.run(main, autostart: false, scene) }
 
@@ -144,7 +145,7 @@ fn periods_ruled_out(result: CommandResult) -> Int? {
 test "a guess hides no period up to its number, unless the repeat began late" (recipe: Recipe)
     with scenarios {
   set_time_limit(120s)
-  known = Sighting.of(study(recipe.rule(), 100_000, Budget.alone(1 << 30)), none)
+  known = sighted(recipe.rule(), 100_000)
   (:repeats(found), some(first)) = (known.fate, known.beginning) else return
   (period, began) = (found.period, first.steps)
   with_tool(
@@ -619,7 +620,7 @@ fn survey_with_tiny_budget() -> u8 {
     options,
     deliver => for name in ["RLR", "RL", "RR"] {
       rule = Rule.parse(name) catch _ { panic("these are all rules") }
-      deliver([Sighting.of(study(rule, 1 << 40, tiny), none)])
+      deliver([sighted(rule, 1 << 40, tiny)])
     },
   )
 }
@@ -651,8 +652,8 @@ test "a survey with an ant that's too big goes on, exits with 3 and says why" wi
 fn survey_with_no_room_to_search() -> u8 {
   options = cli.read<Survey>("ants") catch e { return cli.report(e) }
   print_survey(options, deliver => deliver([
-    Sighting.of(study(Rule.of_turns([:right, :right]), 10_000, samples.no_room_to_search), none),
-    Sighting.of(study(Rule.of_turns([:right, :left]), 20_000, Budget.alone(1 << 30)), none),
+    sighted(Rule.of_turns([:right, :right]), 10_000, samples.no_room_to_search),
+    sighted(Rule.of_turns([:right, :left]), 20_000),
   ]))
 }
 

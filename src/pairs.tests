@@ -1,4 +1,5 @@
 import ./rule { Rule }
+import ./setup { roomy_budget }
 
 // Returns the numbers of the rules, in the order that their studies end.
 fn closing_order(names: [Str], seats: Int, stops_after: Int = Int.max_value()) -> List<Int> {
@@ -6,7 +7,7 @@ fn closing_order(names: [Str], seats: Int, stops_after: Int = Int.max_value()) -
   study_each(
     seats,
     1_000_000,
-    Budget.alone(1 << 30),
+    roomy_budget,
     () => {
       name = try names.get(begun)
       begun += 1

@@ -1,16 +1,15 @@
 import tasks
-import ./budget { Budget }
 import ./census { Census }
 import ./family { Family }
 import ./plain { Plain }
 import ./rule { Rule }
 import ./samples { Recipe }
+import ./setup { roomy_budget, walked }
 import ./study { study }
 import ./walker { Walker }
 
 fn drawn(take rule: Rule, steps: Int, side: Int) -> (Picture, Bounds) {
-  var walker = Walker.new(rule, 1 << 30)
-  walker.walk_to(steps)
+  walker = walked(rule, steps)
   bounds = Census.of(walker.grid).bounds
   (draw(walker.grid, walker.rule.colors, bounds, side), bounds)
 }
@@ -59,8 +58,8 @@ test "no two shades look the same" {
 
 test "a long road is drawn right, where many of its pages and nodes are shared" {
   steps = 60_000
-  var walker = Walker.new(Rule.parse("LLR".repeat(6)), 1 << 30), plain = Plain { rule: walker.rule }
-  walker.walk_to(steps)
+  walker = walked(Rule.parse("LLR".repeat(6)), steps)
+  var plain = Plain { rule: walker.rule }
   plain.walk(steps)
   bounds = Census.of(walker.grid).bounds
   expect_averages(draw(walker.grid, 18, bounds, each(1, 3, 50)), bounds, plain)
@@ -75,7 +74,7 @@ fn each_road(length: Int, visit: fn(Walker)) {
   var rules = ["RLN".repeat(6), "RRLLLRLRLRRL", "LLR".repeat(6)].map(name => Rule.parse(name))
   Family { colors: 4, states: none, has_all_turns: true }.each_rule(rule => rules.push(rule))
   for rule in rules {
-    var found = study(rule, 1_000_000, Budget.alone(1 << 30))
+    var found = study(rule, 1_000_000, roomy_budget)
     :repeats(road) = found.fate else continue
     if road.drift == ant.origin or road.period > 200 * road.drift.distance() { continue }
     found.walk_to(found.walker.steps + length / road.drift.distance() * road.period)

@@ -1,11 +1,10 @@
-import ./budget { Budget }
 import ./family { Family }
-import ./study { study }
+import ./setup { sighted, smallest_budget }
 
 // The rule's own picture would do, but this costs less to tell apart from the others.
 fn sight(rule: Rule, number: u8) -> Sighting {
   drawing = Picture { width: 1, height: 1, scale: 1, shades: [number] }
-  Sighting.of(study(rule, 2000, Budget.alone(budget.min_limit)), drawing)
+  sighted(rule, 2000, smallest_budget, drawing)
 }
 
 type FewPlaces = Int where 1 <= it <= 12

@@ -1,14 +1,7 @@
 import ./plain { Plain }
 import ./samples { Recipe }
+import ./setup { plenty, walked }
 import ./walker { Walker }
-
-const plenty = 1 << 30
-
-fn walked(take rule: Rule, steps: Int) -> Walker {
-  var walker = Walker.new(rule, plenty)
-  walker.walk_to(steps)
-  walker
-}
 
 fn verified(walker: Walker, period: Int) -> Repeat? {
   verify(walker.rule, walker.grid, walker.ant, period, plenty)

@@ -2,11 +2,9 @@ import bytes
 import ./ant { Point }
 import ./plain { Plain }
 import ./samples { Recipe }
-import ./sighting { Sighting }
+import ./setup { roomy_budget, sighted, smallest_budget }
 
-fn studied(rule: Str, steps: Size) -> Study {
-  study(Rule.parse(rule), steps, Budget.alone(1 << 30))
-}
+fn studied(rule: Str, steps: Size) -> Study { study(Rule.parse(rule), steps, roomy_budget) }
 
 fn period_and_drift(rule: Str) -> (Int, Int, Int)? {
   :repeats(found) = studied(rule, 500_000).fate else return none
@@ -37,7 +35,7 @@ test "a highway is caught soon after it starts, even at the very end" {
 
 test "what's said of an ant is what the plain ant does" (recipe: Recipe, length: u8) {
   steps = Int(length) * 9
-  found = study(recipe.rule(), steps, Budget.alone(budget.min_limit))
+  found = study(recipe.rule(), steps, smallest_budget)
   var plain = Plain { rule: recipe.rule() }
   plain.walk(found.walker.steps)
   expect found.walker.ant.at == Point { x: plain.x, y: plain.y }
@@ -54,9 +52,9 @@ test "what's said of an ant is what the plain ant does" (recipe: Recipe, length:
 }
 
 fn expect_same_as_by_default(rule: Rule, steps: Size, budget: Budget) {
-  found = Sighting.of(study(rule, steps, budget), none)
+  found = sighted(rule, steps, budget)
   if found.fate is :out_of_memory { return }
-  expect found == Sighting.of(study(rule, steps, Budget.alone(1 << 30)), none)
+  expect found == sighted(rule, steps)
 }
 
 // This is enough steps for the smallest limits to matter, if they had a say in the watching.
@@ -74,7 +72,7 @@ test "an ant that fits is reported alike under any limit, however that's shared"
 test "and so is an orderly one, whose grid is swept sooner when it has less room" {
   set_time_limit(120s)
   rule = Rule.parse(each("URRR", "LRRRRRLLR", "RRLLLRLLLRRR", "LRRRRRLLR".repeat(8)))
-  tight = each(Budget.alone(budget.min_limit), Budget.shared(64 << 20, 4))
+  tight = each(smallest_budget, Budget.shared(64 << 20, 4))
   expect_same_as_by_default(rule, 5_000_000, tight)
 }
 

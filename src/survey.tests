@@ -1,5 +1,10 @@
 import tasks
 import ./samples { scribbler }
+import ./setup { plenty, sighted }
+
+fn Plan.sight_alone(self, rule: Rule) -> Sighting {
+  @sight(rule, Budget.alone(@memory, @max_period))
+}
 
 fn Plan.sight_family(self, core_count: Int) -> List<Sighting> {
   @with_workers(() => {
@@ -21,12 +26,9 @@ fn Plan.sight_batch(self, rules: [Rule], ants: Int) -> List<Sighting> {
 
 test "several cores find what each rule's own study does, in order" {
   family = Family { colors: 8, states: none, has_all_turns: false }
-  plan = Plan { family, steps: 2000, memory: 1 << 30, has_pictures: false }
+  plan = Plan { family, steps: 2000, memory: plenty, has_pictures: false }
   var expected = List<Sighting>()
-  family.each_rule(rule => {
-    expected.push(Sighting.of(study(rule, plan.steps, Budget.alone(plan.memory)), none))
-  })
-
+  family.each_rule(rule => expected.push(sighted(rule, plan.steps)))
   found = plan.sight_family(each(1, 3))
   expect found.size == 128 and found == expected
 }
@@ -34,16 +36,16 @@ test "several cores find what each rule's own study does, in order" {
 test "and they do in whatever order they get to the agenda" {
   set_time_limit(120s)
   family = Family { colors: 7, states: none, has_all_turns: false }
-  plan = Plan { family, steps: 600, memory: 1 << 30, has_pictures: false }
+  plan = Plan { family, steps: 600, memory: plenty, has_pictures: false }
   var expected = List<Sighting>()
-  family.each_rule(rule => expected.push(plan.sight(rule, Budget.alone(plan.memory))))
+  family.each_rule(rule => expected.push(plan.sight_alone(rule)))
   simulate(only: [], () => { expect plan.sight_family(3) == expected })
 }
 
 test "and so do just a few rules, which can be tried in many more orders" {
-  plan = plan_of(20, 1 << 30)
+  plan = plan_of(20, plenty)
   rules = ["RL", "RR", "RLR", "N", "RRL"].map(name => Rule.parse(name))
-  expected = rules.map(rule => plan.sight(rule, Budget.alone(plan.memory)))
+  expected = rules.map(rule => plan.sight_alone(rule))
   simulate(only: [], () => { expect plan.sight_all(rules, 2) == expected })
 }
 
@@ -57,7 +59,7 @@ fn plan_of(steps: Size, memory: Limit) -> Plan {
 }
 
 test "a few rules get a core each, and share all of the memory" {
-  plan = plan_of(1000, 1 << 30)
+  plan = plan_of(1000, plenty)
   for count in 1..=4 {
     expect plan.crew_for(count, 4) == Crew { cores: count, ants_each: 1 }
   }
@@ -71,9 +73,9 @@ test "a few rules get a core each, and share all of the memory" {
 test "the strings that begin with a prefix end up just as they would alone" {
   start = each("L", "LRR", "LRRRRRL", "LRRL".repeat(10), "RLL".repeat(84))
   whole = Family { colors: start.size + min(start.size, 3), states: none, has_all_turns: false }
-  plan = Plan { ..plan_of(100_000, 1 << 30), family: whole.starting_with(start) }
+  plan = Plan { ..plan_of(100_000, plenty), family: whole.starting_with(start) }
   var alone = List<Sighting>()
-  plan.family.each_rule(rule => alone.push(plan.sight(rule, Budget.alone(plan.memory))))
+  plan.family.each_rule(rule => alone.push(plan.sight_alone(rule)))
   found = plan.sight_family(each(1, 4))
   expect found.size == 1 << (whole.colors - start.size) and found == alone
 }
@@ -102,7 +104,7 @@ test "so is one whose beginning there was no room to find" {
   expect Desk.take_ready().is_empty()
   plan.sight_put_off()
   sightings = Desk.take_ready()
-  expect sightings[0] == plan.sight(rule, Budget.alone(plan.memory))
+  expect sightings[0] == plan.sight_alone(rule)
   expect sightings[0].beginning?.steps == 0
 }
 
@@ -111,7 +113,7 @@ test "a late beginning is the same on any number of cores" {
   plan = plan_of(10_000_000, 64 << 20)
   rules = [samples.tiring_scribbler(), Rule.parse("RL"), Rule.parse("RRLR"), Rule.parse("RR")]
   sightings = plan.sight_all(rules, each(1, 2, 4))
-  expect sightings == rules.map(rule => plan.sight(rule, Budget.alone(plan.memory)))
+  expect sightings == rules.map(rule => plan.sight_alone(rule))
   expect sightings.all(sighting => sighting.beginning is not none)
 }
 
@@ -130,7 +132,7 @@ test "an ant that outgrows the whole limit is stopped within it, and the survey 
 test "ants that stroll in pairs end up just as they would alone" {
   names = ["RLR", "LLRR", "RL", "LRRLRLLLRLLRLRRLLR", "RLUN", "RRLRLLRR", "RR", "RRRLRLLR", "RLLLR"]
   rules = names.map(name => Rule.parse(name))
-  plan = plan_of(each(400_000, 400_001), 1 << 30)
-  alone = rules.map(rule => plan.sight(rule, Budget.alone(plan.memory)))
+  plan = plan_of(each(400_000, 400_001), plenty)
+  alone = rules.map(rule => plan.sight_alone(rule))
   expect plan.sight_all(rules, each(1, 3)) == alone
 }

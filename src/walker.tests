@@ -4,8 +4,7 @@ import ./census { Census }
 import ./plain { Plain }
 import ./rule { Turn }
 import ./samples { Recipe }
-
-const plenty = 1 << 30
+import ./setup { plenty, walked }
 
 // Compares the ant and every cell with the plain version's, after as many steps.
 fn expect_plain_result(walker: Walker) {
@@ -83,8 +82,7 @@ test "jumps and steps, in any mix, match the plain version" (recipe: Recipe, leg
 
 test "a walker that goes back to a bookmark walks on from there" (recipe: Recipe, legs: [u8; 3]) {
   [first, second, third] = legs
-  var walker = Walker.new(recipe.rule(), plenty)
-  walker.walk_to(Int(first) * 5)
+  var walker = walked(recipe.rule(), Int(first) * 5)
   bookmark = walker.bookmark()
   for length in [second, third] {
     walker.walk_to(walker.steps + Int(length) * 5)
@@ -97,8 +95,7 @@ test "a walker that goes back to a bookmark walks on from there" (recipe: Recipe
 
 test "and so does one that has made leaps since" {
   rule = Rule.parse(each("RL", "RRLLLRLLLRRR", "URRR"))
-  var walker = Walker.new(rule, plenty)
-  walker.walk_to(100_000)
+  var walker = walked(rule, 100_000)
   bookmark = walker.bookmark()
   walker.walk_to(3_000_000)
   walker.go_back_to(bookmark)
@@ -120,8 +117,7 @@ test "going back never holds a third grid" {
 }
 
 test "an ant that never leaves its patch still stops on time" {
-  var walker = Walker.new(Rule.parse(each("R", "U", "RRR")), plenty)
-  walker.walk_to(3 * patch.max_steps + 1)
+  walker = walked(Rule.parse(each("R", "U", "RRR")), 3 * patch.max_steps + 1)
   expect walker.steps == 3 * patch.max_steps + 1
   expect_plain_result(walker)
 }
@@ -129,8 +125,7 @@ test "an ant that never leaves its patch still stops on time" {
 test "the last color isn't taken for a wall, and the last state is kept" {
   last_color = "R".repeat(254) + "N"
   last_state = "\{" + `{{1,2,254},{0,2,254}},`.repeat(254) + `{{1,2,254},{0,8,254}}}`
-  var walker = Walker.new(Rule.parse(each(last_color, last_state)), plenty)
-  walker.walk_to(20_000)
+  walker = walked(Rule.parse(each(last_color, last_state)), 20_000)
   expect_plain_result(walker)
 }
 
@@ -142,15 +137,13 @@ test "no jump is made once memory is full" {
 }
 
 test "familiar ground is looked up, with the same result, in each layout" {
-  var walker = Walker.new(Rule.parse(each("RL", "RLRL", "RL".repeat(8), "LLR".repeat(6))), plenty)
-  walker.walk_to(40_000)
+  walker = walked(Rule.parse(each("RL", "RLRL", "RL".repeat(8), "LLR".repeat(6))), 40_000)
   expect walker.recalled_steps > 20_000
   expect_plain_result(walker)
 }
 
 test "a walk can stop at any step of a crossing that's remembered" {
-  var walker = Walker.new(Rule.parse("RL"), plenty)
-  walker.walk_to(15_000)
+  var walker = walked(Rule.parse("RL"), 15_000)
   for length in 1..=250 {
     goal = walker.steps + length
     walker.walk_to(goal)
@@ -296,8 +289,7 @@ test "leaps still match the plain version when the grid is often swept" {
 }
 
 test "leaps are forgotten when the memo loses a crossing" {
-  var walker = Walker.new(Rule.parse("RL"), plenty)
-  walker.walk_to(30_000)
+  var walker = walked(Rule.parse("RL"), 30_000)
   walker.jump(40_000)
   expect walker.leaps.hops.size > 100
 
@@ -316,9 +308,7 @@ test "leaps are forgotten when the memo loses a crossing" {
 
 test "a long highway takes little time or memory" {
   ant = tasks.isolated(limits: tasks.Limits { memory: 4 << 20 }, () => {
-    var walker = Walker.new(Rule.parse("RL"), plenty)
-    walker.walk_to(9977 + 104 * 2_000_000)
-    walker.ant
+    walked(Rule.parse("RL"), 9977 + 104 * 2_000_000).ant
   })
 
   var plain = Plain { rule: Rule.parse("RL") }
