@@ -9,6 +9,8 @@ fn with_tool(scene: fn()) { scenarios.run(main, autostart: false, scene) }
 
 fn has_line(result: CommandResult, line: Str) -> Bool { result.stdout.lines().has(line) }
 
+// ---- Runs ----
+
 test "run names a highway or a loop" with scenarios {
   with_tool(() => {
     expect has_line(run_command("run RL"), "fate     highway, with period 104 and drift (-2, -2)")
@@ -47,32 +49,6 @@ test "run says when a highway or a loop began, after its fate" with scenarios {
   })
 }
 
-test "a beginning is found under the smallest limit, for an ant that all but fills it"
-    with scenarios {
-  set_time_limit(120s)
-  with_tool(() => {
-    result = run_command("run '{samples.tiring_scribbler().name()}' --memory 32M -w 0")
-    expect result.exit_code == 0
-    expect has_line(result, "began    step 3,500,015, at (0, -233327)")
-  })
-}
-
-fn run_with_no_room_to_search() -> u8 {
-  options = cli.read<Run>("ants") catch e { return cli.report(e) }
-  rule = Rule.of_turns([:right, :right])
-  finish_run(study(rule, options.steps.count, samples.no_room_to_search), options)
-}
-
-test "with no room to find the beginning, the fate stands, and run says why" with scenarios {
-  scenarios.run(run_with_no_room_to_search, autostart: false, () => {
-    result = run_command("-m 32M")
-    expect result.exit_code == 3
-    expect result.stderr == "ants: finding when the repeat began needs more than --memory 32M\n"
-    expect has_line(result, "fate     loop, with period 8")
-    expect has_line(result, "began    unknown, as memory ran out")
-  })
-}
-
 test "--keep-going takes exactly the steps that were asked for" with scenarios {
   with_tool(() => {
     result = run_command("run NN --steps 2e3 --keep-going")
@@ -84,26 +60,52 @@ test "--keep-going takes exactly the steps that were asked for" with scenarios {
   })
 }
 
-test "running out of memory is said plainly, and a proved fate still stands" with scenarios {
+test "run prints a whole entry, with a picture unless the width is 0" with scenarios {
+  entry = """
+    rule     RL
+    fate     disorder? This is a guess, as no period up to 3 was found
+    steps    6 (0% looked up)
+    ant      at (-1, 1), facing north
+    painted  4 cells, from (-1, -1) to (1, 0)
+
+    """
   with_tool(() => {
-    result = run_command("run NNNNN --steps 1e12 --keep-going --memory 32M")
-    expect result.exit_code == 3
-    expect result.stderr == "ants: stopped early, as the ant needs more than --memory 32M\n"
-    expect has_line(result, "fate     highway, with period 1 and drift (0, 1)")
-    expect has_line(result, "began    step 0, at (0, 0)")
+    expect run_command("run RL -n 6") == CommandResult { stdout: entry + "scale    1:1\n\n▀▄█\n" }
+    expect run_command("run RL -n 6 -w 0") == CommandResult { stdout: entry }
   })
 }
 
-test "an ant whose ground really doesn't fit is stopped, with no fate" with scenarios {
-  set_time_limit(120s)
+test "a picture is scaled down to fit its width" with scenarios {
+  entry = """
+    rule     RL
+    fate     highway, with period 104 and drift (-2, -2)
+    began    step 9,977, at (-15, 10)
+    steps    12,998 (16% looked up)
+    ant      at (-73, -51), facing south
+    painted  1,062 cells, from (-75, -54) to (29, 22)
+    scale    1:3
+
+                       ▄▄░▒▒▀░▒▒▒▒▄
+                      ▄▒▒▒▓▓▓▓▓▒▒█▒▒░
+                     ▄▒▒▒▒▒▓▓▒▒▒▒▓▓▒▒▒
+                   ▄▒▒▓▒▒▒▓▓▓▓▓▒▓▓▓▒▒▒░
+                 ▄▒▒▓▒▀░▄▒▓▓▒▓▓▒▒▓▓▓▒▒
+               ▄▒▒▓▒▀     ▀▒░▒▒▓▒▒▒▓▓▒
+             ▄▒▒▓▒▀          ▀ ▀ ▀░▓▓▓▒
+           ▄▒▒▓▒▀                 ▀▀▀▀▀
+         ▄▒▒▓▒▀
+       ▄▒▒▓▒▀
+     ▄▒▒▓▒▀
+    ▒▒▓▒▀
+    ▒▒▀
+
+    """
   with_tool(() => {
-    result = run_command("run '{samples.scribbler().name()}' --steps 1e9 --memory 32M -w 0")
-    expect result.exit_code == 3
-    expect result.stderr == "ants: stopped early, as the ant needs more than --memory 32M\n"
-    expect has_line(result, "fate     unknown, as memory ran out")
-    expect not result.stdout.contains("began")
+    expect run_command("run RL -w 40") == CommandResult { stdout: entry }
   })
 }
+
+// ---- The command line, and --steps ----
 
 test "a bad command line is refused" with scenarios {
   with_tool(() => {
@@ -117,6 +119,40 @@ test "a bad command line is refused" with scenarios {
     }
   })
 }
+
+test "a decimal point in --steps is taken, and a decimal comma is refused" with scenarios {
+  entry = """
+    rule     RLR
+    fate     disorder? This is a guess, as no period up to 256 was found
+    steps    2,500 (0% looked up)
+    ant      at (-2, -6), facing north
+    painted  216 cells, from (-12, -11) to (10, 13)
+
+    """
+  rows = """
+    fate       period     drift       began       steps  rule
+    loop           12       0,0           0        1020  RRR
+    highway        18      1,-1          39         142  RRL
+    disorder?       -         -           -        1500  RLR
+    disorder?       -         -           -        1500  RLL
+
+    """
+  with_tool(() => {
+    for arguments in ["run RLR -n 2,5e3 -w 0", "survey -c 3 -n 2,5e3", "survey -c 3 -n 1.2345e3"] {
+      result = run_command(arguments)
+      expect result.exit_code == 2 and result.stdout == ""
+      expect result.stderr.contains("--steps") and result.stderr.contains("2,000,000 or 2.5e9")
+    }
+
+    expect run_command("run RLR -n 2.5e3 -w 0") == CommandResult { stdout: entry }
+    expect run_command("survey -c 3 -n 1.5e3") == CommandResult {
+      stdout: rows,
+      stderr: "4 tables: 2 disorder?, 1 highway, 1 loop\nperiods over 256 weren't looked for\n",
+    }
+  })
+}
+
+// ---- Guesses, and --max-period ----
 
 test "a guess says up to which period it looked" with scenarios {
   entry = """
@@ -214,98 +250,13 @@ test "--max-period is at least 1, and above the default it needs the memory" wit
   })
 }
 
-test "a decimal point in --steps is taken, and a decimal comma is refused" with scenarios {
-  entry = """
-    rule     RLR
-    fate     disorder? This is a guess, as no period up to 256 was found
-    steps    2,500 (0% looked up)
-    ant      at (-2, -6), facing north
-    painted  216 cells, from (-12, -11) to (10, 13)
+// ---- --png ----
 
-    """
-  rows = """
-    fate       period     drift       began       steps  rule
-    loop           12       0,0           0        1020  RRR
-    highway        18      1,-1          39         142  RRL
-    disorder?       -         -           -        1500  RLR
-    disorder?       -         -           -        1500  RLL
-
-    """
-  with_tool(() => {
-    for arguments in ["run RLR -n 2,5e3 -w 0", "survey -c 3 -n 2,5e3", "survey -c 3 -n 1.2345e3"] {
-      result = run_command(arguments)
-      expect result.exit_code == 2 and result.stdout == ""
-      expect result.stderr.contains("--steps") and result.stderr.contains("2,000,000 or 2.5e9")
-    }
-
-    expect run_command("run RLR -n 2.5e3 -w 0") == CommandResult { stdout: entry }
-    expect run_command("survey -c 3 -n 1.5e3") == CommandResult {
-      stdout: rows,
-      stderr: "4 tables: 2 disorder?, 1 highway, 1 loop\nperiods over 256 weren't looked for\n",
-    }
-  })
-}
-
-test "run prints a whole entry, with a picture unless the width is 0" with scenarios {
-  entry = """
-    rule     RL
-    fate     disorder? This is a guess, as no period up to 3 was found
-    steps    6 (0% looked up)
-    ant      at (-1, 1), facing north
-    painted  4 cells, from (-1, -1) to (1, 0)
-
-    """
-  with_tool(() => {
-    expect run_command("run RL -n 6") == CommandResult { stdout: entry + "scale    1:1\n\n▀▄█\n" }
-    expect run_command("run RL -n 6 -w 0") == CommandResult { stdout: entry }
-  })
-}
-
-test "a picture is scaled down to fit its width" with scenarios {
-  entry = """
-    rule     RL
-    fate     highway, with period 104 and drift (-2, -2)
-    began    step 9,977, at (-15, 10)
-    steps    12,998 (16% looked up)
-    ant      at (-73, -51), facing south
-    painted  1,062 cells, from (-75, -54) to (29, 22)
-    scale    1:3
-
-                       ▄▄░▒▒▀░▒▒▒▒▄
-                      ▄▒▒▒▓▓▓▓▓▒▒█▒▒░
-                     ▄▒▒▒▒▒▓▓▒▒▒▒▓▓▒▒▒
-                   ▄▒▒▓▒▒▒▓▓▓▓▓▒▓▓▓▒▒▒░
-                 ▄▒▒▓▒▀░▄▒▓▓▒▓▓▒▒▓▓▓▒▒
-               ▄▒▒▓▒▀     ▀▒░▒▒▓▒▒▒▓▓▒
-             ▄▒▒▓▒▀          ▀ ▀ ▀░▓▓▓▒
-           ▄▒▒▓▒▀                 ▀▀▀▀▀
-         ▄▒▒▓▒▀
-       ▄▒▒▓▒▀
-     ▄▒▒▓▒▀
-    ▒▒▓▒▀
-    ▒▒▀
-
-    """
-  with_tool(() => {
-    expect run_command("run RL -w 40") == CommandResult { stdout: entry }
-  })
-}
-
-test "--png saves an image, or says why it can't" with scenarios {
+test "--png saves an image" with scenarios {
   with_tool(() => {
     expect run_command("run RL -n 6 --png ant.png").exit_code == 0
     image = read_file_bytes("ant.png") else panic("it was just saved")
     expect (image.be32(16), image.be32(20)) == (999, 666)
-
-    result = run_command("run RL -n 6 --png missing/ant.png")
-    expect result.exit_code == 1 and result.stderr.contains("missing/ant.png")
-  })
-}
-
-test "a mistyped --png is refused with no report" with scenarios {
-  with_tool(() => {
-    expect run_command("run RLR -n 1e6 --png missing/a.png")
-      == CommandResult { exit_code: 1, stderr: "ants: \"missing/a.png\": no such file or folder\n" }
   })
 }
 
@@ -330,6 +281,10 @@ test "a run is taken only if its --png is a file's name in a folder that's there
       } else {
         expect result.exit_code == 1 and result.stdout == "" and result.stderr.contains(path)
         expect read_file("old.png") == "old"
+      }
+
+      if path == "missing/new.png" {
+        expect result.stderr == "ants: \"missing/new.png\": no such file or folder\n"
       }
     }
   })
@@ -356,6 +311,8 @@ test "a PNG that fails at the end doesn't hide the report, or that memory ran ou
     expect result.stderr.contains("ants: stopped early, as the ant needs more than --memory 32M\n")
   })
 }
+
+// ---- Surveys ----
 
 test "survey prints a row for each rule, and then a summary" with scenarios {
   rows = """
@@ -391,6 +348,8 @@ test "--states surveys full tables" with scenarios {
       == CommandResult { stdout: rows, stderr: "8 tables: 1 highway, 7 loop\n" }
   })
 }
+
+// ---- --latest ----
 
 test "--latest lists the latest first, with ties in the survey's order" with scenarios {
   set_time_limit(120s)
@@ -464,6 +423,8 @@ test "a bad --latest is refused by name" with scenarios {
     }
   )
 }
+
+// ---- --starts-with ----
 
 test "--starts-with lists and counts only the strings that begin so" with scenarios {
   rows = """
@@ -611,8 +572,49 @@ test "a bad --starts-with is refused by name, with its reason" with scenarios {
   )
 }
 
-// A string of turns takes too many steps to fill 32M here. So this stands in for main, and surveys
-// RLR, RL and RR with next to no memory.
+// ---- Runs that fill their memory ----
+
+test "a beginning is found under the smallest limit, for an ant that all but fills it"
+    with scenarios {
+  set_time_limit(120s)
+  with_tool(() => {
+    result = run_command("run '{samples.tiring_scribbler().name()}' --memory 32M -w 0")
+    expect result.exit_code == 0
+    expect has_line(result, "began    step 3,500,015, at (0, -233327)")
+  })
+}
+
+test "running out of memory is said plainly, and a proved fate still stands" with scenarios {
+  with_tool(() => {
+    result = run_command("run NNNNN --steps 1e12 --keep-going --memory 32M")
+    expect result.exit_code == 3
+    expect result.stderr == "ants: stopped early, as the ant needs more than --memory 32M\n"
+    expect has_line(result, "fate     highway, with period 1 and drift (0, 1)")
+    expect has_line(result, "began    step 0, at (0, 0)")
+  })
+}
+
+test "an ant whose ground really doesn't fit is stopped, with no fate" with scenarios {
+  set_time_limit(120s)
+  with_tool(() => {
+    result = run_command("run '{samples.scribbler().name()}' --steps 1e9 --memory 32M -w 0")
+    expect result.exit_code == 3
+    expect result.stderr == "ants: stopped early, as the ant needs more than --memory 32M\n"
+    expect has_line(result, "fate     unknown, as memory ran out")
+    expect not result.stdout.contains("began")
+  })
+}
+
+// ---- Stand-ins for main ----
+// Some ways of running out of memory take too many steps to reach under 32M. So each of these reads
+// the options and prints as main does, but gives its own ants next to no memory.
+
+fn run_with_no_room_to_search() -> u8 {
+  options = cli.read<Run>("ants") catch e { return cli.report(e) }
+  rule = Rule.of_turns([:right, :right])
+  finish_run(study(rule, options.steps.count, samples.no_room_to_search), options)
+}
+
 fn survey_with_tiny_budget() -> u8 {
   options = cli.read<Survey>("ants") catch e { return cli.report(e) }
   tiny = Budget { max_period: 1000, grid_bytes: 10_000, watch_bytes: 1 << 20 }
@@ -623,6 +625,24 @@ fn survey_with_tiny_budget() -> u8 {
       deliver([sighted(rule, 1 << 40, tiny)])
     },
   )
+}
+
+fn survey_with_no_room_to_search() -> u8 {
+  options = cli.read<Survey>("ants") catch e { return cli.report(e) }
+  print_survey(options, deliver => deliver([
+    sighted(Rule.of_turns([:right, :right]), 10_000, samples.no_room_to_search),
+    sighted(Rule.of_turns([:right, :left]), 20_000),
+  ]))
+}
+
+test "with no room to find the beginning, the fate stands, and run says why" with scenarios {
+  scenarios.run(run_with_no_room_to_search, autostart: false, () => {
+    result = run_command("-m 32M")
+    expect result.exit_code == 3
+    expect result.stderr == "ants: finding when the repeat began needs more than --memory 32M\n"
+    expect has_line(result, "fate     loop, with period 8")
+    expect has_line(result, "began    unknown, as memory ran out")
+  })
 }
 
 test "a survey with an ant that's too big goes on, exits with 3 and says why" with scenarios {
@@ -647,14 +667,6 @@ test "a survey with an ant that's too big goes on, exits with 3 and says why" wi
     expect run_command("-c 2 -m 32M")
       == CommandResult { exit_code: 3, stdout: rows, stderr: errors }
   })
-}
-
-fn survey_with_no_room_to_search() -> u8 {
-  options = cli.read<Survey>("ants") catch e { return cli.report(e) }
-  print_survey(options, deliver => deliver([
-    sighted(Rule.of_turns([:right, :right]), 10_000, samples.no_room_to_search),
-    sighted(Rule.of_turns([:right, :left]), 20_000),
-  ]))
 }
 
 test "a survey shows ? for a beginning that it had no room to find, and says why" with scenarios {
