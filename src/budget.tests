@@ -82,12 +82,26 @@ test "the longest trace fits in what's set aside for it" {
   expect size == window
 }
 
-test "a grid has the same room as ever, and gives some up only for a trace in a small share" {
-  expect Budget.alone(min_limit).grid_bytes == 9_633_792
-  expect Budget.alone(1 << 30).grid_bytes == 905_576_448
+// These decide the step at which an ant is stopped.
+test "each share is exact, even where the limit doesn't divide evenly" {
+  (limit, ants, grid_bytes, watch_bytes) = each<(Limit, Int, Int, Int)>(
+    (min_limit, 1, 9_633_792, 9_240_576),
+    (1 << 30, 1, 905_576_448, 153_485_312),
+    (64 << 20, 4, 5_505_024, 3_670_016),
+    (64 << 20, 3, 9_175_040, 4_805_973),
+    (100_000_003, 3, 18_318_609, 6_626_117),
+    (100_000_003, 6, 6_181_952, 3_668_971),
+    (1 << 30, 23, 20_943_026, 20_088_208),
+    (1 << 50, 7, 125_344_318_881_792, 35_498_518_361_819),
+  )
 
-  quarter = Budget.shared(64 << 20, 4)
-  expect quarter.grid_bytes == 5_505_024
+  expected = Budget { max_period: 1000, grid_bytes, watch_bytes }
+  expect Budget.shared(limit, ants, 1000) == expected
+  if ants == 1 { expect Budget.alone(limit, 1000) == expected }
+}
+
+test "a grid gives up room only for a trace that doesn't fit in a small share" {
+  quarter = Budget.shared(64 << 20, 4, default_max_period)
   expect quarter.with_trace(trace.bytes_for(256, 2 * quarter.max_period)) == quarter
   expect quarter.with_trace(quarter.watch_bytes + 9).grid_bytes == quarter.grid_bytes - 9
 }
