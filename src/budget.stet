@@ -1,4 +1,13 @@
-// How the memory limit is shared out.
+// How the memory limit is shared out. First two parts are set aside, and the rest is the pool:
+//
+//     the limit = the program + scratch + the pool
+//
+// The ants that are followed at once get equal parts of the pool, and each part is split again:
+//
+//     an ant's part = its walker + room for a trace + room for a lap + its grid
+//
+// An ant is watched in its rooms for a trace and a lap, and in its part of the scratch. The sizes
+// here decide the step at which an ant is stopped, so they show in the answers.
 import ./trace
 
 pub const min_limit = 32 << 20
@@ -9,12 +18,20 @@ pub type Limit = Int where it >= min_limit
 // ranking.
 const program_bytes = 9 << 20
 
-// No grid may use this much more. It's for watching ants, and then for drawing a run's pictures.
+// This is for watching ants, and then for drawing a run's pictures. No grid may use it.
 const scratch_bytes = 7 << 20
 
 // What a walker holds besides its grid: the memo, the leaps, the bench, the moves of the largest
 // rule, and a few hundred pages that are waiting to be swept.
 const walker_bytes = 5 << 20
+
+// Each ant's room for a trace is a 64th of the limit. It grows with the limit, as a larger one
+// allows a longer `max_period`.
+const trace_bytes_per_kilobyte = 16
+
+// An eighth of what an ant has left, after its walker and its trace, is for the cells of a lap
+// that's being verified. The other seven are for its grid.
+const lap_divisor = 8
 
 pub const default_max_period = 1 << 20
 
@@ -50,7 +67,7 @@ pub fn Budget.with_trace(self, trace_bytes: Int) -> Budget {
   Budget { ..self, grid_bytes: @bytes() - watch_bytes, watch_bytes }
 }
 
-pub fn Budget.alone(limit: Limit, max_period: Int = default_max_period) -> Budget {
+pub fn Budget.alone(limit: Limit, max_period: Int) -> Budget {
   require allows_period(limit, max_period)
   claim result.fits(1, limit) and result.max_period == max_period
 
@@ -61,7 +78,7 @@ pub fn Budget.alone(limit: Limit, max_period: Int = default_max_period) -> Budge
 }
 
 // Returns each ant's budget, when this many are followed at once.
-pub fn Budget.shared(limit: Limit, ants: Int, max_period: Int = default_max_period) -> Budget {
+pub fn Budget.shared(limit: Limit, ants: Int, max_period: Int) -> Budget {
   require 1 <= ants <= max_ants(limit), allows_period(limit, max_period)
   claim result.fits(ants, limit)
   claim result.grid_bytes >= 4 << 20 and result.watch_bytes > 0
@@ -69,12 +86,16 @@ pub fn Budget.shared(limit: Limit, ants: Int, max_period: Int = default_max_peri
   // However many share the limit, they look for the same periods.
   claim result.max_period == max_period
 
-  spare = (limit - program_bytes - scratch_bytes) / ants - fixed_bytes(limit)
-  grid_bytes = spare - spare / 8
+  pool = pool_bytes(limit)
+  spare = pool / ants - walker_bytes - trace_room(limit)
+  lap_room = spare / lap_divisor
+
+  // The few bytes of the pool that don't divide evenly are shared out with the scratch.
+  scratch = (scratch_bytes + pool % ants) / ants
   Budget {
     max_period,
-    grid_bytes,
-    watch_bytes: (limit - program_bytes) / ants - walker_bytes - grid_bytes,
+    grid_bytes: spare - lap_room,
+    watch_bytes: trace_room(limit) + lap_room + scratch,
   }
 }
 
@@ -92,13 +113,14 @@ pub proof fn only_room_depends_on_the_limit(
     == Budget { ..Budget.shared(b, b_ants, period), grid_bytes: 0, watch_bytes: 0 }
 }
 
-// Returns how many ants can be followed at once, leaving each as much again as its fixed needs.
+// Returns how many ants can be followed at once, if each is to have at least half of its part of
+// the pool for its grid and a lap.
 pub fn max_ants(limit: Limit) -> Int {
   claim result >= 1
 
-  (limit - program_bytes - scratch_bytes) / (2 * fixed_bytes(limit))
+  pool_bytes(limit) / (2 * (walker_bytes + trace_room(limit)))
 }
 
-// What any ant is given, however little it paints: its walker, and 16 bytes toward watching it for
-// each step of period that the limit pays for.
-fn fixed_bytes(limit: Limit) -> Int { walker_bytes + 16 * (limit / bytes_per_period) }
+fn pool_bytes(limit: Limit) -> Int { limit - program_bytes - scratch_bytes }
+
+fn trace_room(limit: Limit) -> Int { (limit / 1024) * trace_bytes_per_kilobyte }

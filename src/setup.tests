@@ -1,5 +1,5 @@
 // Budgets, walkers and sightings for the tests of other modules.
-import ./budget { Budget, default_max_period }
+import ./budget { Budget, Limit, default_max_period }
 import ./picture { Picture }
 import ./rule { Rule }
 import ./sighting { Sighting }
@@ -11,6 +11,11 @@ pub const plenty = 1 << 30
 
 pub const roomy_budget = Budget.alone(plenty, default_max_period)
 pub const smallest_budget = Budget.alone(budget.min_limit, default_max_period)
+
+// Returns one ant's budget, when this many share the limit.
+pub fn share_of(limit: Limit, ants: Int) -> Budget {
+  Budget.shared(limit, ants, default_max_period)
+}
 
 // Returns a walker that has taken these steps, and has plenty of room for more.
 pub fn walked(take rule: Rule, steps: Int) -> Walker {

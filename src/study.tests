@@ -2,7 +2,7 @@ import bytes
 import ./ant { Point }
 import ./plain { Plain }
 import ./samples { Recipe }
-import ./setup { roomy_budget, sighted, smallest_budget }
+import ./setup { roomy_budget, share_of, sighted, smallest_budget }
 
 fn studied(rule: Str, steps: Size) -> Study { study(Rule.parse(rule), steps, roomy_budget) }
 
@@ -66,13 +66,13 @@ test "an ant that fits is reported alike under any limit, however that's shared"
   set_time_limit(120s)
   limit = budget.min_limit << (doublings % 8)
   ants = 1 + sharers % budget.max_ants(limit)
-  expect_same_as_by_default(recipe.rule(), 1_500_000, Budget.shared(limit, ants))
+  expect_same_as_by_default(recipe.rule(), 1_500_000, share_of(limit, ants))
 }
 
 test "and so is an orderly one, whose grid is swept sooner when it has less room" {
   set_time_limit(120s)
   rule = Rule.parse(each("URRR", "LRRRRRLLR", "RRLLLRLLLRRR", "LRRRRRLLR".repeat(8)))
-  tight = each(smallest_budget, Budget.shared(64 << 20, 4))
+  tight = each(smallest_budget, share_of(64 << 20, 4))
   expect_same_as_by_default(rule, 5_000_000, tight)
 }
 

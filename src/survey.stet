@@ -22,13 +22,7 @@ const max_batch_actions = 1 << 16
 // A sighting that's ready waits at most this long to be delivered.
 const delivery_pause = 200ms
 
-pub data Plan {
-  family: Family,
-  steps: Size,
-  max_period: Int = budget.default_max_period,
-  memory: Limit,
-  has_pictures: Bool,
-}
+pub data Plan { family: Family, steps: Size, max_period: Int, memory: Limit, has_pictures: Bool }
 
 locked port Desk = Agenda
 locked port Workers = cores.Crew<Crew>

@@ -1,6 +1,16 @@
 import tasks
 import ./samples { scribbler }
-import ./setup { plenty, sighted }
+import ./setup { plenty, share_of, sighted }
+
+fn plan_of(steps: Size, memory: Limit) -> Plan {
+  Plan {
+    family: Family { colors: 2, states: none, has_all_turns: false },
+    steps,
+    max_period: budget.default_max_period,
+    memory,
+    has_pictures: true,
+  }
+}
 
 fn Plan.sight_alone(self, rule: Rule) -> Sighting {
   @sight(rule, Budget.alone(@memory, @max_period))
@@ -26,7 +36,7 @@ fn Plan.sight_batch(self, rules: [Rule], ants: Int) -> List<Sighting> {
 
 test "several cores find what each rule's own study does, in order" {
   family = Family { colors: 8, states: none, has_all_turns: false }
-  plan = Plan { family, steps: 2000, memory: plenty, has_pictures: false }
+  plan = Plan { ..plan_of(2000, plenty), family, has_pictures: false }
   var expected = List<Sighting>()
   family.each_rule(rule => expected.push(sighted(rule, plan.steps)))
   found = plan.sight_family(each(1, 3))
@@ -36,7 +46,7 @@ test "several cores find what each rule's own study does, in order" {
 test "and they do in whatever order they get to the agenda" {
   set_time_limit(120s)
   family = Family { colors: 7, states: none, has_all_turns: false }
-  plan = Plan { family, steps: 600, memory: plenty, has_pictures: false }
+  plan = Plan { ..plan_of(600, plenty), family, has_pictures: false }
   var expected = List<Sighting>()
   family.each_rule(rule => expected.push(plan.sight_alone(rule)))
   simulate(only: [], () => { expect plan.sight_family(3) == expected })
@@ -47,15 +57,6 @@ test "and so do just a few rules, which can be tried in many more orders" {
   rules = ["RL", "RR", "RLR", "N", "RRL"].map(name => Rule.parse(name))
   expected = rules.map(rule => plan.sight_alone(rule))
   simulate(only: [], () => { expect plan.sight_all(rules, 2) == expected })
-}
-
-fn plan_of(steps: Size, memory: Limit) -> Plan {
-  Plan {
-    family: Family { colors: 2, states: none, has_all_turns: false },
-    steps,
-    memory,
-    has_pictures: true,
-  }
 }
 
 test "a few rules get a core each, and share all of the memory" {
@@ -83,7 +84,7 @@ test "the strings that begin with a prefix end up just as they would alone" {
 test "an ant that outgrows its share is tried again alone" {
   set_time_limit(120s)
   plan = plan_of(4_000_000, 64 << 20)
-  expect plan.sight(scribbler(), Budget.shared(plan.memory, 4)).fate is :out_of_memory
+  expect plan.sight(scribbler(), share_of(plan.memory, 4)).fate is :out_of_memory
 
   rules = [scribbler(), Rule.parse("RL"), Rule.parse("RR"), Rule.parse("RRL")]
   sightings = plan.sight_all(rules, 4)
