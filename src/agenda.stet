@@ -2,12 +2,8 @@
 // their turn. A core signs on, takes tasks until there are none for it, and signs off.
 import tasks
 import ./rule { Rule }
+import ./seating { Seating }
 import ./sighting { Sighting }
-
-// How many cores are at work, and how many ants each follows at once.
-pub data Crew { cores: Int, ants_each: Int } where cores >= 1, 1 <= ants_each <= 2
-
-pub fn Crew.seats(self) -> Int { @cores * @ants_each }
 
 // A rule, and its place in the survey.
 pub data Task { number: Size, rule: Rule }
@@ -22,7 +18,7 @@ const many_rows = 32
 // core's. While any is put off, only `grace` more rules are begun. `waiting` has a place for each
 // task that has been begun, from number `delivered` on.
 pub port type Agenda {
-  crew: Crew = Crew { cores: 1, ants_each: 1 },
+  seating: Seating = Seating { cores: 1, seats_each: 1 },
   at_work: Size = 0,
   fresh: Deque<Rule> = Deque(),
   cramped: Deque<Task> = Deque(),
@@ -31,14 +27,14 @@ pub port type Agenda {
   waiting: Deque<Sighting?> = Deque(),
   delivered: Size = 0,
 }
-  claim @at_work <= @crew.cores
+  claim @at_work <= @seating.cores
 
 pub fn Agenda.new() -> Agenda { Agenda {} }
 
-pub fn Agenda.add(edit self, take rules: List<Rule>, crew: Crew) {
-  require @at_work == 0 or crew == @crew
+pub fn Agenda.add(edit self, take rules: List<Rule>, seating: Seating) {
+  require @at_work == 0 or seating == @seating
 
-  @crew = crew
+  @seating = seating
   for rule in take rules { @fresh.push_back(rule) }
 }
 
@@ -56,7 +52,7 @@ pub fn Agenda.sign_on(edit self) -> Bool {
   claim @at_work == old @at_work + Int(result)
 
   has_work = @can_begin() or not @cramped.is_empty()
-  if @at_work >= @crew.cores or not has_work { return false }
+  if @at_work >= @seating.cores or not has_work { return false }
   @at_work += 1
   true
 }
@@ -92,7 +88,7 @@ pub fn Agenda.next_cramped(edit self) -> Task? { @cramped.pop_front() }
 // Cores stand idle while the last of them finishes. So they first go on a little, in case there are
 // others to put off too.
 pub fn Agenda.put_off(edit self, take task: Task) {
-  if @put_off.is_empty() { @grace = @crew.seats() }
+  if @put_off.is_empty() { @grace = @seating.seats() }
   @put_off.insert(@put_off.partition_point(other => other.number < task.number), task)
 }
 

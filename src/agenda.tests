@@ -20,7 +20,7 @@ fn sighting_for(number: Size) -> Sighting {
 // `busy` has the tasks of each core that's at work.
 type Play {
   agenda: Agenda = Agenda.new(),
-  crew: Crew,
+  seating: Seating,
   busy: List<List<Task>> = [],
   added: Int = 0,
   known: Set<Int> = Set(),
@@ -35,7 +35,7 @@ fn Play.settle(edit self, task: Task) {
 fn Play.make(edit self, move: Move) {
   match move {
     :add(count) => {
-      @agenda.add(List.filled(count % 12, Rule.of_turns([:right])), @crew)
+      @agenda.add(List.filled(count % 12, Rule.of_turns([:right])), @seating)
       @added += count % 12
     }
     :sign_on => if @agenda.sign_on() { @busy.push([]) }
@@ -53,7 +53,7 @@ fn Play.make(edit self, move: Move) {
       }
     }
     _ if @busy.is_empty() => {}
-    :begin(core) => if @busy[core % @busy.size].size < @crew.ants_each {
+    :begin(core) => if @busy[core % @busy.size].size < @seating.seats_each {
       task = @agenda.next_cramped() else @agenda.next_task() else return
       @busy[core % @busy.size].push(task)
     }
@@ -71,7 +71,7 @@ fn Play.make(edit self, move: Move) {
     }
   }
 
-  expect @busy.size <= @crew.cores and @agenda.backlog() == @added - @delivered
+  expect @busy.size <= @seating.cores and @agenda.backlog() == @added - @delivered
 }
 
 test "however cores overlap, each sighting comes once, in order, as soon as it's ready" (
@@ -79,7 +79,7 @@ test "however cores overlap, each sighting comes once, in order, as soon as it's
   has_pairs: Bool,
   moves: List<Move>,
 ) {
-  var play = Play { crew: Crew { cores, ants_each: if has_pairs { 2 } else { 1 } } }
+  var play = Play { seating: Seating { cores, seats_each: if has_pairs { 2 } else { 1 } } }
   for move in [Move.add(11), :sign_on, :sign_on, :begin(0), :begin(1)] + moves { play.make(move) }
 
   // From wherever that has left it, the work can be finished.
@@ -100,7 +100,7 @@ test "however cores overlap, each sighting comes once, in order, as soon as it's
 
 test "once an ant is put off, the cores get one more task for each seat, and then it has its turn" {
   var agenda = Agenda.new()
-  agenda.add(List.filled(20, Rule.of_turns([:right])), Crew { cores: 2, ants_each: 2 })
+  agenda.add(List.filled(20, Rule.of_turns([:right])), Seating { cores: 2, seats_each: 2 })
   expect agenda.sign_on()
   agenda.put_off(agenda.next_task() else panic("there are 20"))
   for _ in 0..4 { expect agenda.next_task() is not none }

@@ -212,7 +212,7 @@ fn conduct(plan: Plan, core_count: Int, options: Survey) -> u8 {
   claim result == not_saved or is_all_written()
 
   // No more rules are taken on once a row has been lost.
-  claim before survey.Plan.add_batch(_, _, _, _, _) { is_all_written() }
+  claim before survey.Desk.add(_, _) { is_all_written() }
 
   print_survey(options, deliver => plan.carry_out(core_count, deliver))
 }

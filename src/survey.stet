@@ -1,13 +1,14 @@
 // Studies every rule of a family, on several cores, within one memory limit. This thread deals out
 // the rules and delivers the sightings, while others follow the ants.
 import cores
-import ./agenda { Agenda, Crew, Task }
+import ./agenda { Agenda, Task }
 import ./budget { Budget, Limit }
 import ./census { Census }
 import ./family { Family }
 import ./pairs
 import ./picture { Picture }
 import ./rule { Rule }
+import ./seating { Seating }
 import ./sighting { Sighting }
 import ./study { Study, study }
 
@@ -25,14 +26,14 @@ const delivery_pause = 200ms
 pub data Plan { family: Family, steps: Size, max_period: Int, memory: Limit, has_pictures: Bool }
 
 locked port Desk = Agenda
-locked port Workers = cores.Crew<Crew>
+locked port Workers = cores.Crew<Seating>
 
 default Desk = Agenda.new()
-default Workers = cores.Crew<Crew>.new()
+default Workers = cores.Crew<Seating>.new()
 
 // Runs `body` on this thread, with others standing by to follow the plan's ants.
 pub fn Plan.with_workers<R: Copy + Owned>(self, body: concurrent fn() -> R) -> R {
-  cores.with_threads(Workers, body, crew => @work(crew))
+  cores.with_threads(Workers, body, seating => @work(seating))
 }
 
 // Passes the sightings to `deliver` as they become known, in the family's order, until it fails.
@@ -41,44 +42,47 @@ pub fn Plan.carry_out<E>(self, core_count: Int, deliver: fn([Sighting]) fails E)
   // Ants are only followed on a core's share of the memory, or when no core is at work.
   claim never uses study.Inquiry.new except [Plan.work, Plan.sight_put_off, deliver]
 
-  ants = min(core_count, budget.max_ants(@memory))
-  full_crew = @crew_for(Size.max_items(), ants)
+  usable_cores = min(core_count, budget.max_ants(@memory))
+  full_seating = @seating_for(Size.max_items(), usable_cores)
   var batch = List<Rule>(), is_first = true
   @family.each_rule(rule => {
     batch.push(rule)
-    if batch.size >= ants * rules_per_core or batch.size * rule.actions.size >= max_batch_actions {
-      left = batches_ahead * batch.size
-      @add_batch(batch.take(), full_crew, left, deliver)
+    if is_full(batch, usable_cores) {
+      backlog = batches_ahead * batch.size
+      Desk.add(batch.take(), full_seating)
+      @deliver_down_to(backlog, full_seating, deliver)
       is_first = false
     }
   })
 
-  crew = if is_first { @crew_for(batch.size, ants) } else { full_crew }
-  @add_batch(batch, crew, 0, deliver)
+  seating = if is_first { @seating_for(batch.size, usable_cores) } else { full_seating }
+  Desk.add(batch, seating)
+  @deliver_down_to(0, seating, deliver)
 }
 
-// Each of `ants` cores takes two ants at once if there's room. A few rules get a smaller crew, so
-// that a lone one has all of the memory from the start, as a run does.
-fn Plan.crew_for(self, rule_count: Int, ants: Int) -> Crew {
-  has_pairs = rule_count > ants and 2 * ants <= budget.max_ants(@memory)
-  Crew { cores: min(ants, max(rule_count, 1)), ants_each: if has_pairs { 2 } else { 1 } }
+fn is_full(batch: [Rule], usable_cores: Int) -> Bool {
+  batch.size >= usable_cores * rules_per_core
+    or batch.size * batch[0].actions.size >= max_batch_actions
 }
 
-// Adds the rules to the agenda, and keeps the crew at it until at most `left` are undelivered.
-fn Plan.add_batch<E>(
-  self,
-  take rules: List<Rule>,
-  crew: Crew,
-  left: Int,
-  deliver: fn([Sighting]) fails E,
-) {
-  Desk.add(rules, crew)
+// Each core has two seats if there's room. A few rules get fewer cores, so that a lone one has all
+// of the memory from the start, as a run does.
+fn Plan.seating_for(self, rule_count: Int, usable_cores: Int) -> Seating {
+  has_pairs = rule_count > usable_cores and 2 * usable_cores <= budget.max_ants(@memory)
+  Seating {
+    cores: min(usable_cores, max(rule_count, 1)),
+    seats_each: if has_pairs { 2 } else { 1 },
+  }
+}
+
+// Keeps the cores at work and delivers their sightings, until at most `backlog` are still to come.
+fn Plan.deliver_down_to<E>(self, backlog: Int, seating: Seating, deliver: fn([Sighting]) fails E) {
   loop {
     while Desk.sign_on() {
-      if not Workers.start(crew) { @work(crew) }
+      if not Workers.start(seating) { @work(seating) }
     }
 
-    if Desk.backlog() <= left { return }
+    if Desk.backlog() <= backlog { return }
     _ = agenda.news.wait_until(delivery_pause, () => Desk.has_news())
     deliver(Desk.take_ready()) catch e {
       Desk.give_up()
@@ -91,36 +95,36 @@ fn Plan.add_batch<E>(
 
 // Does the work of a core that has signed on. An ant that outgrows its share gets the core's to
 // itself, and then all of the memory, so that the results don't depend on the number of cores.
-fn Plan.work(self, crew: Crew) {
+fn Plan.work(self, seating: Seating) {
   claim never uses Console
   claim before pairs.study_each(seats, _, given, _, _) {
-    given.fits(crew.cores * seats, @memory) and given.max_period == @max_period
+    given.fits(seating.cores * seats, @memory) and given.max_period == @max_period
   }
 
   claim before Plan.sight(_, _, given) {
-    given.fits(crew.cores, @memory) and given.max_period == @max_period
+    given.fits(seating.cores, @memory) and given.max_period == @max_period
   }
 
-  per_ant = Budget.shared(@memory, crew.seats(), @max_period)
-  per_core = Budget.shared(@memory, crew.cores, @max_period)
+  per_ant = Budget.shared(@memory, seating.seats(), @max_period)
+  per_core = Budget.shared(@memory, seating.cores, @max_period)
   loop {
     while Desk.next_cramped() is some(task) {
-      hand_in(task.number, @sight(task.rule, per_core), crew)
+      hand_in(task.number, @sight(task.rule, per_core), seating)
     }
 
     var has_cramped = false
     pairs.study_each(
-      crew.ants_each,
+      seating.seats_each,
       @steps,
       per_ant,
       () => Desk.next_task(),
       (number, take found) => {
         sighting = @sighting_of(take found)
-        if crew.ants_each > 1 and sighting.lacks_room() {
+        if seating.seats_each > 1 and sighting.lacks_room() {
           Desk.add_cramped(Task { number, rule: sighting.rule })
           has_cramped = true
         } else {
-          hand_in(number, sighting, crew)
+          hand_in(number, sighting, seating)
         }
 
         not has_cramped
@@ -132,8 +136,8 @@ fn Plan.work(self, crew: Crew) {
 }
 
 // The ant has had all of a core's share.
-fn hand_in(number: Size, take sighting: Sighting, crew: Crew) {
-  if crew.cores > 1 and sighting.lacks_room() {
+fn hand_in(number: Size, take sighting: Sighting, seating: Seating) {
+  if seating.cores > 1 and sighting.lacks_room() {
     Desk.put_off(Task { number, rule: sighting.rule })
   } else {
     Desk.hand_in(number, sighting)

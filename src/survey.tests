@@ -24,13 +24,15 @@ fn Plan.sight_family(self, core_count: Int) -> List<Sighting> {
   })
 }
 
-fn Plan.sight_all(self, rules: [Rule], ants: Int) -> List<Sighting> {
-  @with_workers(() => @sight_batch(rules, ants))
+fn Plan.sight_all(self, rules: [Rule], core_count: Int) -> List<Sighting> {
+  @with_workers(() => @sight_batch(rules, core_count))
 }
 
-fn Plan.sight_batch(self, rules: [Rule], ants: Int) -> List<Sighting> {
+fn Plan.sight_batch(self, rules: [Rule], core_count: Int) -> List<Sighting> {
   var found = List<Sighting>()
-  @add_batch(copy rules, @crew_for(rules.size, ants), 0, ready => found.extend(ready))
+  seating = @seating_for(rules.size, core_count)
+  Desk.add(copy rules, seating)
+  @deliver_down_to(0, seating, ready => found.extend(ready))
   found
 }
 
@@ -62,11 +64,11 @@ test "and so do just a few rules, which can be tried in many more orders" {
 test "a few rules get a core each, and share all of the memory" {
   plan = plan_of(1000, plenty)
   for count in 1..=4 {
-    expect plan.crew_for(count, 4) == Crew { cores: count, ants_each: 1 }
+    expect plan.seating_for(count, 4) == Seating { cores: count, seats_each: 1 }
   }
 
-  expect plan.crew_for(5, 4) == Crew { cores: 4, ants_each: 2 }
-  expect plan_of(1000, 64 << 20).crew_for(5, 4) == Crew { cores: 4, ants_each: 1 }
+  expect plan.seating_for(5, 4) == Seating { cores: 4, seats_each: 2 }
+  expect plan_of(1000, 64 << 20).seating_for(5, 4) == Seating { cores: 4, seats_each: 1 }
   expect plan.sight_all([], 4).is_empty()
 }
 
@@ -99,9 +101,9 @@ test "so is one whose beginning there was no room to find" {
   first = plan.sight(rule, samples.no_room_to_search)
   expect first.lacks_beginning()
 
-  crew = Crew { cores: 2, ants_each: 1 }
-  Desk.add([rule], crew)
-  hand_in(Desk.next_task()?.number else panic("it was just added"), first, crew)
+  seating = Seating { cores: 2, seats_each: 1 }
+  Desk.add([rule], seating)
+  hand_in(Desk.next_task()?.number else panic("it was just added"), first, seating)
   expect Desk.take_ready().is_empty()
   plan.sight_put_off()
   sightings = Desk.take_ready()
