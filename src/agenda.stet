@@ -2,7 +2,7 @@
 // their turn. A core signs on, takes tasks until there are none for it, and signs off.
 import tasks
 import ./rule { Rule }
-import ./seating { Seating }
+import ./seating { Seating, Share }
 import ./sighting { Sighting }
 
 // A rule, and its place in the survey.
@@ -14,15 +14,15 @@ pub const news = tasks.Notify.new()
 // So many quick rows are worth printing at once, to make room for more rules.
 const many_rows = 32
 
-// A `cramped` task needs all of a core's share of the memory, and one that's `put_off` needs every
-// core's. While any is put off, only `grace` more rules are begun. `waiting` has a place for each
-// task that has been begun, from number `delivered` on.
+// Tasks wait for their first try in `fresh`, for a core's share of the memory in `for_core`, and
+// for all of it in `for_all`. While any is in `for_all`, only `grace` more rules are begun.
+// `waiting` has a place for each task that has been begun, from number `delivered` on.
 pub port type Agenda {
   seating: Seating = Seating { cores: 1, seats_each: 1 },
   at_work: Size = 0,
   fresh: Deque<Rule> = Deque(),
-  cramped: Deque<Task> = Deque(),
-  put_off: List<Task> = [],
+  for_core: Deque<Task> = Deque(),
+  for_all: List<Task> = [],
   grace: Size = 0,
   waiting: Deque<Sighting?> = Deque(),
   delivered: Size = 0,
@@ -41,7 +41,7 @@ pub fn Agenda.add(edit self, take rules: List<Rule>, seating: Seating) {
 // Drops the work that hasn't been begun.
 pub fn Agenda.give_up(edit self) {
   @fresh.clear()
-  @cramped.clear()
+  @for_core.clear()
 }
 
 // Returns how many rules have been added, and not yet delivered.
@@ -51,7 +51,7 @@ pub fn Agenda.backlog(self) -> Int { @fresh.size + @waiting.size }
 pub fn Agenda.sign_on(edit self) -> Bool {
   claim @at_work == old @at_work + Int(result)
 
-  has_work = @can_begin() or not @cramped.is_empty()
+  has_work = @can_begin() or not @for_core.is_empty()
   if @at_work >= @seating.cores or not has_work { return false }
   @at_work += 1
   true
@@ -67,7 +67,7 @@ pub fn Agenda.has_news(self) -> Bool {
 }
 
 fn Agenda.can_begin(self) -> Bool {
-  not @fresh.is_empty() and (@put_off.is_empty() or @grace > 0)
+  not @fresh.is_empty() and (@for_all.is_empty() or @grace > 0)
 }
 
 pub fn Agenda.next_task(edit self) -> Task? {
@@ -82,21 +82,25 @@ pub fn Agenda.hand_in(edit self, number: Size, take sighting: Sighting) {
   if @has_news() { news.wake_all() }
 }
 
-pub fn Agenda.add_cramped(edit self, take task: Task) { @cramped.push_back(task) }
-pub fn Agenda.next_cramped(edit self) -> Task? { @cramped.pop_front() }
+// Has the task wait for another try, on this share.
+pub fn Agenda.retry(edit self, take task: Task, share: Share) {
+  require share is not :seat
 
-// Cores stand idle while the last of them finishes. So they first go on a little, in case there are
-// others to put off too.
-pub fn Agenda.put_off(edit self, take task: Task) {
-  if @put_off.is_empty() { @grace = @seating.seats() }
-  @put_off.insert(@put_off.partition_point(other => other.number < task.number), task)
+  if share is :core { return @for_core.push_back(task) }
+
+  // Cores stand idle while the last of them finishes. So they first go on a little, in case other
+  // ants need all of the memory too.
+  if @for_all.is_empty() { @grace = @seating.seats() }
+  @for_all.insert(@for_all.partition_point(other => other.number < task.number), task)
 }
 
-// Returns the first task that was put off, unless any core is still using its share of the memory.
-pub fn Agenda.next_put_off(edit self) -> Task? {
+pub fn Agenda.next_for_core(edit self) -> Task? { @for_core.pop_front() }
+
+// Returns the first task that needs all of the memory, unless any core is still using its share.
+pub fn Agenda.next_for_all(edit self) -> Task? {
   claim if result is not none { @at_work == 0 }
 
-  if @at_work > 0 or @put_off.is_empty() { none } else { @put_off.remove(0) }
+  if @at_work > 0 or @for_all.is_empty() { none } else { @for_all.remove(0) }
 }
 
 // Takes out the sightings that are known, along with all before them.

@@ -9,7 +9,7 @@ type Move =
   | sign_off(core: u8)
   | deliver
 
-type Outcome = known | cramped | too_big
+type Outcome = known | needs_core | needs_all
 type FewCores = Int where 1 <= it <= 3
 
 // This stands for task `number`'s sighting, which is told by its steps.
@@ -47,22 +47,22 @@ fn Play.make(edit self, move: Move) {
 
       // Nothing that's ready is held back.
       expect not @known.has(@delivered)
-      if @agenda.next_put_off() is some(task) {
+      if @agenda.next_for_all() is some(task) {
         expect @busy.is_empty()
         @settle(task)
       }
     }
     _ if @busy.is_empty() => {}
     :begin(core) => if @busy[core % @busy.size].size < @seating.seats_each {
-      task = @agenda.next_cramped() else @agenda.next_task() else return
+      task = @agenda.next_for_core() else @agenda.next_task() else return
       @busy[core % @busy.size].push(task)
     }
     :finish(core, outcome) => {
       task = @busy[core % @busy.size].pop() else return
       match outcome {
         :known => @settle(task)
-        :cramped => @agenda.add_cramped(task)
-        :too_big => @agenda.put_off(task)
+        :needs_core => @agenda.retry(task, :core)
+        :needs_all => @agenda.retry(task, :all)
       }
     }
     :sign_off(core) => if @busy[core % @busy.size].is_empty() {
@@ -98,16 +98,16 @@ test "however cores overlap, each sighting comes once, in order, as soon as it's
   expect play.delivered == play.added
 }
 
-test "once an ant is put off, the cores get one more task for each seat, and then it has its turn" {
+test "an ant that needs all of the memory has its turn after one more task for each seat" {
   var agenda = Agenda.new()
   agenda.add(List.filled(20, Rule.of_turns([:right])), Seating { cores: 2, seats_each: 2 })
   expect agenda.sign_on()
-  agenda.put_off(agenda.next_task() else panic("there are 20"))
+  agenda.retry(agenda.next_task() else panic("there are 20"), :all)
   for _ in 0..4 { expect agenda.next_task() is not none }
   expect agenda.next_task() is none and not agenda.sign_on()
 
-  expect agenda.next_put_off() is none
+  expect agenda.next_for_all() is none
   agenda.sign_off()
-  expect agenda.next_put_off()?.number == 0
+  expect agenda.next_for_all()?.number == 0
   expect agenda.next_task()?.number == 5
 }

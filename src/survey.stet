@@ -1,5 +1,6 @@
 // Studies every rule of a family, on several cores, within one memory limit. This thread deals out
-// the rules and delivers the sightings, while others follow the ants.
+// the rules and delivers the sightings, while others follow the ants. src/seating.stet says how an
+// ant that lacks room is tried again.
 import cores
 import ./agenda { Agenda, Task }
 import ./budget { Budget, Limit }
@@ -8,7 +9,7 @@ import ./family { Family }
 import ./pairs
 import ./picture { Picture }
 import ./rule { Rule }
-import ./seating { Seating }
+import ./seating { Seating, Share }
 import ./sighting { Sighting }
 import ./study { Study, study }
 
@@ -40,7 +41,7 @@ pub fn Plan.with_workers<R: Copy + Owned>(self, body: concurrent fn() -> R) -> R
 // Outside `with_workers`, this thread has to follow all the ants itself.
 pub fn Plan.carry_out<E>(self, core_count: Int, deliver: fn([Sighting]) fails E) {
   // Ants are only followed on a core's share of the memory, or when no core is at work.
-  claim never uses study.Inquiry.new except [Plan.work, Plan.sight_put_off, deliver]
+  claim never uses study.Inquiry.new except [Plan.work, Plan.retry_on_all, deliver]
 
   usable_cores = min(core_count, budget.max_ants(@memory))
   full_seating = @seating_for(Size.max_items(), usable_cores)
@@ -89,12 +90,11 @@ fn Plan.deliver_down_to<E>(self, backlog: Int, seating: Seating, deliver: fn([Si
       fail e
     }
 
-    @sight_put_off()
+    @retry_on_all(seating)
   }
 }
 
-// Does the work of a core that has signed on. An ant that outgrows its share gets the core's to
-// itself, and then all of the memory, so that the results don't depend on the number of cores.
+// Does the work of a core that has signed on. Its seats are empty whenever it tries an ant again.
 fn Plan.work(self, seating: Seating) {
   claim never uses Console
   claim before pairs.study_each(seats, _, given, _, _) {
@@ -105,26 +105,18 @@ fn Plan.work(self, seating: Seating) {
     given.fits(seating.cores, @memory) and given.max_period == @max_period
   }
 
-  per_ant = Budget.shared(@memory, seating.seats(), @max_period)
-  per_core = Budget.shared(@memory, seating.cores, @max_period)
   loop {
-    while Desk.next_cramped() is some(task) {
-      hand_in(task.number, @sight(task.rule, per_core), seating)
-    }
+    while Desk.next_for_core() is some(task) { @retry(task, seating, :core) }
 
     var has_cramped = false
     pairs.study_each(
       seating.seats_each,
       @steps,
-      per_ant,
+      @budget_for(seating, :seat),
       () => Desk.next_task(),
       (number, take found) => {
-        sighting = @sighting_of(take found)
-        if seating.seats_each > 1 and sighting.lacks_room() {
-          Desk.add_cramped(Task { number, rule: sighting.rule })
+        if hand_in_or_retry(number, @sighting_of(take found), seating, :seat) == :core {
           has_cramped = true
-        } else {
-          hand_in(number, sighting, seating)
         }
 
         not has_cramped
@@ -135,29 +127,42 @@ fn Plan.work(self, seating: Seating) {
   }
 }
 
-// The ant has had all of a core's share.
-fn hand_in(number: Size, take sighting: Sighting, seating: Seating) {
-  if seating.cores > 1 and sighting.lacks_room() {
-    Desk.put_off(Task { number, rule: sighting.rule })
-  } else {
-    Desk.hand_in(number, sighting)
-  }
-}
-
 // Only this thread signs cores on, so none is at work until this returns.
-fn Plan.sight_put_off(self) {
+fn Plan.retry_on_all(self, seating: Seating) {
   claim before Plan.sight(_, _, given) {
-    last Desk.next_put_off returned some(_)
+    last Desk.next_for_all returned some(_)
       and given.fits(1, @memory)
       and given.max_period == @max_period
   }
 
-  task = Desk.next_put_off() else return
-  Desk.hand_in(task.number, @sight(task.rule, Budget.alone(@memory, @max_period)))
+  if Desk.next_for_all() is some(task) { @retry(task, seating, :all) }
 }
 
-fn Plan.sight(self, rule: Rule, share: Budget) -> Sighting {
-  @sighting_of(study(rule, @steps, share))
+fn Plan.retry(self, task: Task, seating: Seating, share: Share) {
+  sighting = @sight(task.rule, @budget_for(seating, share))
+  _ = hand_in_or_retry(task.number, sighting, seating, share)
+}
+
+// Every try ends here. If a larger share might tell more, the ant waits for that, and it's
+// returned.
+fn hand_in_or_retry(number: Size, take sighting: Sighting, seating: Seating, had: Share) -> Share? {
+  if sighting.lacks_room() and seating.larger_than(had) is some(larger) {
+    Desk.retry(Task { number, rule: sighting.rule }, larger)
+    return larger
+  }
+
+  Desk.hand_in(number, sighting)
+  none
+}
+
+fn Plan.budget_for(self, seating: Seating, share: Share) -> Budget {
+  claim result.fits(seating.count_of(share), @memory) and result.max_period == @max_period
+
+  Budget.shared(@memory, seating.count_of(share), @max_period)
+}
+
+fn Plan.sight(self, rule: Rule, room: Budget) -> Sighting {
+  @sighting_of(study(rule, @steps, room))
 }
 
 fn Plan.sighting_of(self, take found: Study) -> Sighting {

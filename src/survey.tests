@@ -103,9 +103,10 @@ test "so is one whose beginning there was no room to find" {
 
   seating = Seating { cores: 2, seats_each: 1 }
   Desk.add([rule], seating)
-  hand_in(Desk.next_task()?.number else panic("it was just added"), first, seating)
+  task = Desk.next_task() else panic("it was just added")
+  expect hand_in_or_retry(task.number, first, seating, :seat) == :all
   expect Desk.take_ready().is_empty()
-  plan.sight_put_off()
+  plan.retry_on_all(seating)
   sightings = Desk.take_ready()
   expect sightings[0] == plan.sight_alone(rule)
   expect sightings[0].beginning?.steps == 0
