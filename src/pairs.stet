@@ -6,73 +6,89 @@ import ./study { Inquiry, Study }
 // `waited` counts the steps that other ants have taken, while this one had nobody to stroll with.
 type Case { number: Size, inquiry: Inquiry, waited: Int = 0 }
 
-type Core { seats: Int, open: List<Case> = [], wants_more: Bool = true }
-  claim @open.size <= @seats
+// A study that has ended, and its task's number.
+pub data Ended { number: Size, found: Study }
 
-// Follows up to `seats` ants at once, and passes each study to `close` with its task's number. It
-// ends when it has no ant and `next` has no task. Once `close` returns false, it begins no more.
-pub fn study_each(
-  seats: Int,
+// Each ant gets `budget`. The first `paused` of the open cases are waiting to stroll.
+pub type Core {
+  pub readonly seats: Int,
+  pub readonly budget: Budget,
   steps: Size,
-  budget: Budget,
-  next: fn() -> Task?,
-  close: fn(Size, take Study) -> Bool,
-) {
+  open: List<Case> = [],
+  paused: Size = 0,
+}
+  claim @paused <= @open.size <= @seats
+
+pub fn Core.new(seats: Int, steps: Size, budget: Budget) -> Core {
   require 1 <= seats <= 2
-  claim before Inquiry.new(_, _, given) { given == budget } except [next, close]
+  claim result.seats == seats and result.budget == budget and result.ants() == 0
+
+  Core { seats, budget, steps }
+}
+
+pub fn Core.ants(self) -> Int { @open.size }
+
+// How many more ants have been begun than ended.
+pub spec fn under_way() -> Int { Inquiry.new.calls.size - Inquiry.ended.calls.size }
+
+// Follows the core's ants until a study ends, and fills free seats from `next` meanwhile. Returns
+// none when it has no ant and `next` has no task.
+pub fn Core.next_study(edit self, next: fn() -> Task?) -> Ended? {
+  claim @seats == old @seats and @budget == old @budget
+  claim before Inquiry.new(_, _, given) { given == old @budget } except [next]
 
   // An ant is only begun if there's a seat for it, and every one that's begun is ended.
-  claim before Inquiry.new(_, _, _) { under_way() < seats } except [next, close]
-  claim under_way() == 0 except [next, close]
+  claim before Inquiry.new(_, _, _) { old @ants() + under_way() < old @seats } except [next]
+  claim @ants() == old @ants() + under_way() except [next]
+  claim if result is none { @ants() == 0 }
 
-  var core = Core { seats }
   loop {
-    invariant core.seats == seats and under_way() == core.open.size
+    invariant @seats == old @seats and @budget == old @budget
+    invariant @ants() == old @ants() + under_way()
 
-    if core.is_ready_for_more(steps) and next() is some(task) {
-      core.begin(task.number, Inquiry.new(task.rule, steps, budget), close)
-    } else if core.open.is_empty() {
-      return
+    if @paused < @open.size {
+      if @advance() is some(ended) { return ended }
+    } else if @is_ready_for_more() and next() is some(task) {
+      if @begin(task) is some(ended) { return ended }
+    } else if @open.is_empty() {
+      return none
     } else {
-      core.stroll(close)
+      @stroll()
     }
   }
 }
 
-spec fn under_way() -> Int { Inquiry.new.calls.size - Inquiry.ended.calls.size }
-
 // An ant holds up all the later rows, so it waits for company only about as long as a run takes.
-fn Core.is_ready_for_more(self, steps: Size) -> Bool {
-  @wants_more and @open.size < @seats and @open.all(case => case.waited < steps)
+fn Core.is_ready_for_more(self) -> Bool {
+  @open.size < @seats and @open.all(case => case.waited < @steps)
 }
 
-fn Core.begin(edit self, number: Size, take inquiry: Inquiry, close: fn(Size, take Study) -> Bool) {
+fn Core.begin(edit self, take task: Task) -> Ended? {
   proved require @open.size < @seats
 
-  fate = inquiry.advance() else return @open.push(Case { number, inquiry })
-  found = inquiry.ended(fate)
-  for edit case in @open { case.waited += found.walker.steps }
-  if not close(number, found) { @wants_more = false }
+  @open.push(Case { number: task.number, inquiry: Inquiry.new(task.rule, @steps, @budget) })
+  ended = try @advance()
+  for edit case in @open { case.waited += ended.found.walker.steps }
+  ended
 }
 
-fn Core.stroll(edit self, close: fn(Size, take Study) -> Bool) {
-  claim @open.size + Inquiry.ended.calls.size == old @open.size except [close]
+// Takes the first ant that hasn't paused on to its next stroll, or else to the end of its study.
+fn Core.advance(edit self) -> Ended? {
+  fate = @open[@paused].inquiry.advance() else {
+    @paused += 1
+    return none
+  }
 
+  Case { number, inquiry, .. } = @open.remove(@paused)
+  Ended { number, found: inquiry.ended(fate) }
+}
+
+fn Core.stroll(edit self) {
   if @open.size == 1 {
     @open[0].inquiry.stroll_alone()
   } else {
     @open.edit_two(0, 1, (edit one, edit other) => one.inquiry.stroll_with(edit other.inquiry))
   }
 
-  for done, case in take @open.take() {
-    invariant @open.size + Inquiry.ended.calls.size == done
-
-    var going = case
-    if going.inquiry.advance() is some(fate) {
-      Case { number, inquiry, .. } = take going
-      if not close(number, inquiry.ended(fate)) { @wants_more = false }
-    } else {
-      @open.push(going)
-    }
-  }
+  @paused = 0
 }

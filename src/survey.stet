@@ -6,7 +6,7 @@ import ./agenda { Agenda, Task }
 import ./budget { Budget, Limit }
 import ./census { Census }
 import ./family { Family }
-import ./pairs
+import ./pairs { Core, Ended }
 import ./picture { Picture }
 import ./rule { Rule }
 import ./seating { Seating, Share }
@@ -97,33 +97,34 @@ fn Plan.deliver_down_to<E>(self, backlog: Int, seating: Seating, deliver: fn([Si
 // Does the work of a core that has signed on. Its seats are empty whenever it tries an ant again.
 fn Plan.work(self, seating: Seating) {
   claim never uses Console
-  claim before pairs.study_each(seats, _, given, _, _) {
-    given.fits(seating.cores * seats, @memory) and given.max_period == @max_period
-  }
-
   claim before Plan.sight(_, _, given) {
     given.fits(seating.cores, @memory) and given.max_period == @max_period
   }
 
   loop {
     while Desk.next_for_core() is some(task) { @retry(task, seating, :core) }
+    if not @fill_seats(seating) { return Desk.sign_off() }
+  }
+}
 
-    var has_cramped = false
-    pairs.study_each(
-      seating.seats_each,
-      @steps,
-      @budget_for(seating, :seat),
-      () => Desk.next_task(),
-      (number, take found) => {
-        if hand_in_or_retry(number, @sighting_of(take found), seating, :seat) == :core {
-          has_cramped = true
-        }
+// Gives new rules their first try, until there are no more or an ant needs a whole core. Then it
+// finishes those that it has begun, and returns whether one does.
+fn Plan.fill_seats(self, seating: Seating) -> Bool {
+  claim before Core.new(seats, _, given) {
+    given.fits(seating.cores * seats, @memory) and given.max_period == @max_period
+  }
 
-        not has_cramped
-      },
-    )
+  claim pairs.under_way() == 0
 
-    if not has_cramped { return Desk.sign_off() }
+  var core = Core.new(seating.seats_each, @steps, @budget_for(seating, :seat))
+  var is_core_needed = false
+  loop {
+    invariant pairs.under_way() == core.ants()
+
+    ended = core.next_study(() => if is_core_needed { none } else { Desk.next_task() })
+    some(Ended { number, found }) = take ended else return is_core_needed
+    retry = hand_in_or_retry(number, @sighting_of(take found), seating, :seat)
+    if retry == :core { is_core_needed = true }
   }
 }
 
