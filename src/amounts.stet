@@ -9,17 +9,34 @@ Steps is Shown {
 }
 
 pub Steps is FromText {
-  misfit = "must be a whole number such as 50000, 2,000,000 or 2.5e9, up to 7e16"
+  misfit = count_misfit
 
-  fn read(text: Str) -> Steps? {
-    plain = text.replace("_", "")
-    count = match plain.cut('e') {
-      (number, some(exponent)) => read_scaled(number, try exponent.parse_digits(10))
-      (number, none) => read_grouped(number)
-    }
+  fn read(text: Str) -> Steps? { Steps { count: try read_count(text) } }
+}
 
-    Steps { count: try Size.of(try count) }
+// A period is written as steps are.
+pub data Period { length: Size }
+
+Period is Shown {
+  fn text(self) -> Text { @length.with_commas() }
+}
+
+pub Period is FromText {
+  misfit = count_misfit
+
+  fn read(text: Str) -> Period? { Period { length: try read_count(text) } }
+}
+
+const count_misfit = "must be a whole number such as 50000, 2,000,000 or 2.5e9, up to 7e16"
+
+fn read_count(text: Str) -> Size? {
+  plain = text.replace("_", "")
+  count = match plain.cut('e') {
+    (number, some(exponent)) => read_scaled(number, try exponent.parse_digits(10))
+    (number, none) => read_grouped(number)
   }
+
+  Size.of(try count)
 }
 
 // Reads a number that may have a comma before each three digits.

@@ -1,12 +1,12 @@
-// The command line. This is the only module that prints, or touches a file.
+// Carries out a command. This is the only module that prints, or touches a file.
 import cli
 import cores
 import io
 import system
-import ./amounts { Memory, Steps }
+import ./amounts { Memory, Period }
 import ./budget { Budget }
 import ./census { Census }
-import ./family { Family }
+import ./command { Command, Run, Survey }
 import ./grid { OutOfMemory }
 import ./picture { Picture }
 import ./png
@@ -17,65 +17,13 @@ import ./sighting { Sighting }
 import ./study { Study, longest_period, study }
 import ./survey { Plan }
 
-// A field guide to grid ants. A RULE is a string of turns, such as RL or LLRR, or a table such as
-// '{{{1,8,1},{1,8,1}},{{1,2,1},{0,1,0}}}'.
-type Command =
-  | run(rule: Text, Run)  // follow one ant
-  | survey(Survey)        // follow every ant of a family, listing mirror images once
-
-Command is cli.Cli
-
-data Run {
-  steps: Steps = Steps { count: 10_000_000 },  // how far to follow it, such as 2e9
-  max_period: Steps = default_max_period,      // the longest period to look for
-  keep_going: Bool,                            // take all the steps, even once its fate is proved
-  width: Width = 78,                           // the most columns for the picture, or 0 for none
-  png: cli.File?,                              // also save a larger picture here
-  memory: Memory = Memory { bytes: 1 << 30 },  // the memory limit
-}
-
-Run is cli.Cli {
-  steps as "-n --steps N",
-  max_period as "--max-period N",
-  width as "-w --width N",
-  memory as "-m --memory SIZE"
-}
-
-data Survey {
-  colors: rule.Count,  // how many colors each rule has
-  // go through the full tables with this many states, and not strings of turns
-  states: rule.Count?,
-  all_turns: Bool,  // include N (no turn) and U (U-turn), as well as R and L
-  starts_with: Text?,  // follow only the strings that begin with these turns, such as RRL
-  steps: Steps = Steps { count: 1_000_000 },  // how far to follow each ant
-  max_period: Steps = default_max_period,  // the longest period to look for
-  pictures: Bool,  // print a small picture of each
-  latest: ranking.Places?,  // list only the N highways and loops that began latest
-  memory: Memory = Memory { bytes: 1 << 30 },  // the memory limit for the whole survey
-}
-
-Survey is cli.Cli {
-  colors as "-c --colors N",
-  states as "-s --states N",
-  starts_with as "--starts-with TURNS",
-  steps as "-n --steps N",
-  max_period as "--max-period N",
-  latest as "--latest N",
-  memory as "-m --memory SIZE"
-}
-
-// The widest picture, in color, has to fit in the memory that's set aside for pictures.
-type Width = Int where 0 <= it <= 400
-
-const default_max_period = Steps { count: budget.default_max_period }
-
 const not_saved: u8 = 1
 const bad_usage: u8 = 2
 const out_of_memory: u8 = 3
 
 fn main() -> u8 {
-  command = cli.read<Command>("ants") catch e { return cli.report(e) }
-  match command {
+  asked = cli.read<Command>("ants") catch e { return cli.report(e) }
+  match asked {
     :run(rule, options) => run(rule, options)
     :survey(options) => run_survey(options)
   }
@@ -89,7 +37,7 @@ spec fn is_all_written() -> Bool {
 fn run(rule_text: Str, options: Run) -> u8 {
   claim result == not_saved or is_all_written()
   claim before study(_, _, budget) {
-    budget.fits(1, options.memory.bytes) and budget.max_period == options.max_period.count
+    budget.fits(1, options.memory.bytes) and budget.max_period == options.max_period.length
   }
 
   // The study that's printed is of the rule that was asked for.
@@ -106,15 +54,15 @@ fn run(rule_text: Str, options: Run) -> u8 {
     check_place(file.path()) catch e { return io.report(not_saved, "ants: {e}") }
   }
 
-  share = Budget.alone(options.memory.bytes, options.max_period.count)
+  share = Budget.alone(options.memory.bytes, options.max_period.length)
   finish_run(study(rule, options.steps.count, share), options)
 }
 
-fn why_refused(max_period: Steps, memory: Memory) -> Text? {
-  if budget.allows_period(memory.bytes, max_period.count) { return none }
-  if max_period.count < 1 { return "--max-period must be at least 1" }
+fn why_refused(max_period: Period, memory: Memory) -> Text? {
+  if budget.allows_period(memory.bytes, max_period.length) { return none }
+  if max_period.length < 1 { return "--max-period must be at least 1" }
 
-  megabytes = max_period.count.ceil_div((1 << 20) / budget.bytes_per_period)
+  megabytes = max_period.length.ceil_div((1 << 20) / budget.bytes_per_period)
   "--max-period {max_period} needs --memory of at least 1,024 times that, such as {megabytes}M"
 }
 
@@ -198,7 +146,7 @@ fn run_survey(options: Survey) -> u8 {
       return complain(bad_usage, "--starts-with {problem.message}")
     },
     steps: options.steps.count,
-    max_period: options.max_period.count,
+    max_period: options.max_period.length,
     memory: options.memory.bytes,
     has_pictures: options.pictures,
   }
@@ -215,11 +163,6 @@ fn conduct(plan: Plan, core_count: Int, options: Survey) -> u8 {
   claim before survey.Desk.add(_, _) { is_all_written() }
 
   print_survey(options, deliver => plan.carry_out(core_count, deliver))
-}
-
-fn Survey.family(self) -> Family {
-  whole = Family { colors: @colors, states: @states, has_all_turns: @all_turns }
-  if @starts_with is some(turns) { whole.starting_with(turns) } else { whole }
 }
 
 // Prints the sightings that `carry_out` passes to its argument, and returns the exit code.
@@ -259,7 +202,7 @@ fn print_survey(
   flush() catch lost { return report_loss(lost) }
   io.print_error(report.summary(counts))
   if has_guess {
-    io.print_error(report.caveat(longest_period(options.steps.count, options.max_period.count)))
+    io.print_error(report.caveat(longest_period(options.steps.count, options.max_period.length)))
   }
 
   var exit_code: u8 = 0
