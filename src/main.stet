@@ -2,7 +2,7 @@
 import cli
 import cores
 import io
-import system
+import system { FsError }
 import ./amounts { Memory, Period }
 import ./budget { Budget }
 import ./census { Census }
@@ -14,8 +14,9 @@ import ./ranking { Ranking }
 import ./report
 import ./rule { Rule }
 import ./sighting { Sighting }
-import ./study { Study, longest_period, study }
+import ./study { Study, study }
 import ./survey { Plan }
+import ./tally { Tally }
 
 const not_saved: u8 = 1
 const bad_usage: u8 = 2
@@ -41,7 +42,7 @@ fn run(rule_text: Str, options: Run) -> u8 {
   }
 
   // The study that's printed is of the rule that was asked for.
-  claim before report.entry(shown, _, _) {
+  claim before report.entry(shown, _) {
     any Rule.parse(text) returned asked { text == rule_text and shown.rule == asked }
   }
 
@@ -108,10 +109,9 @@ fn finish_run(take found: Study, options: Run) -> u8 {
   }
 
   large = options.png.map(_ => picture.draw(grid, colors, census.bounds, png.side))
-  longest = longest_period(options.steps.count, found.budget.max_period)
   sighting = Sighting.of(take found, small)
 
-  Console.print(report.entry(sighting, census, longest))
+  Console.print(report.entry(sighting, census))
   if sighting.picture is some(drawing) {
     Console.print("scale    1:{drawing.scale}\n\n{drawing.text(is_color_wanted())}")
   }
@@ -166,55 +166,56 @@ fn conduct(plan: Plan, core_count: Int, options: Survey) -> u8 {
 }
 
 // Prints the sightings that `carry_out` passes to its argument, and returns the exit code.
-fn print_survey(
-  options: Survey,
-  carry_out: fn(fn([Sighting]) fails system.FsError) fails system.FsError,
-) -> u8 {
-  in_color = is_color_wanted()
-  var counts = Map<Text, Int>(), has_guess = false, is_cut_short = false, lacks_beginning = false
-  var latest = options.latest.map(places => Ranking.new(places))
-  Console.print(report.heading())
-  flush() catch lost { return report_loss(lost) }
-  carry_out(ready => {
-    for sighting in ready {
-      if edit latest is some(ranked) {
-        ranked.offer(sighting)
-        if report.why_unranked(sighting) is some(reason) { io.print_error("ants: {reason}") }
-      } else {
-        print_row(report.row(sighting), sighting.picture, in_color)
-      }
-
-      counts.increment(report.label(sighting.fate))
-      if sighting.fate is :open(_) { has_guess = true }
-      if sighting.fate is :out_of_memory { is_cut_short = true }
-      if sighting.lacks_beginning() { lacks_beginning = true }
-    }
-
-    flush()
-  }) catch lost {
-    return report_loss(lost)
-  }
-
-  if latest is some(ranked) {
-    ranked.each_row((row, drawing) => print_row(row, drawing, in_color))
-  }
-
-  flush() catch lost { return report_loss(lost) }
-  io.print_error(report.summary(counts))
-  if has_guess {
-    io.print_error(report.caveat(longest_period(options.steps.count, options.max_period.length)))
-  }
+fn print_survey(options: Survey, carry_out: fn(fn([Sighting]) fails FsError) fails FsError) -> u8 {
+  tally = print_rows(options.latest, carry_out) catch lost { return report_loss(lost) }
+  io.print_error(report.summary(tally.counts))
+  if tally.guesses_up_to is some(period) { io.print_error(report.caveat(period)) }
 
   var exit_code: u8 = 0
-  if is_cut_short {
+  if tally.has_too_big {
     exit_code = ask_for_memory("the ants marked too-big need", options.memory)
   }
 
-  if lacks_beginning {
+  if tally.lacks_beginning {
     exit_code = ask_for_memory("finding when some of the repeats began needs", options.memory)
   }
 
   exit_code
+}
+
+// Prints each row as it comes, or with `latest` the ranked ones at the end. Fails if any was lost.
+fn print_rows(
+  latest: ranking.Places?,
+  carry_out: fn(fn([Sighting]) fails FsError) fails FsError,
+) -> Tally {
+  in_color = is_color_wanted()
+  var tally = Tally.new(), leaders = latest.map(places => Ranking.new(places))
+  Console.print(report.heading())
+  flush()
+  carry_out(ready => {
+    for sighting in ready {
+      tally.add(sighting)
+      if edit leaders is some(ranked) {
+        rank(edit ranked, sighting)
+      } else {
+        print_row(report.row(sighting), sighting.picture, in_color)
+      }
+    }
+
+    flush()
+  })
+
+  if leaders is some(ranked) {
+    ranked.each_row((row, drawing) => print_row(row, drawing, in_color))
+  }
+
+  flush()
+  tally
+}
+
+fn rank(edit ranked: Ranking, sighting: Sighting) {
+  ranked.offer(sighting)
+  if report.why_unranked(sighting) is some(reason) { io.print_error("ants: {reason}") }
 }
 
 fn print_row(row: Str, drawing: Picture?, in_color: Bool) {
@@ -227,7 +228,7 @@ fn flush() {
   if Stdout.flush() is :failed(reason) { fail reason }
 }
 
-fn report_loss(reason: system.FsError) -> u8 {
+fn report_loss(reason: FsError) -> u8 {
   claim result == not_saved
 
   io.report(not_saved, "ants: output was lost: {reason}")

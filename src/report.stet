@@ -4,9 +4,9 @@ import ./census { Census }
 import ./sighting { Sighting }
 import ./study { Fate }
 
-// Describes one ant in full. No period above `longest_period` was looked for.
-pub fn entry(sighting: Sighting, census: Census, longest_period: Int) -> Text {
-  Sighting { rule, fate, steps, recalled_steps, ant: last, .. } = sighting
+// Describes one ant in full.
+pub fn entry(sighting: Sighting, census: Census) -> Text {
+  Sighting { rule, fate, longest_period, steps, recalled_steps, ant: last, .. } = sighting
   bounds = census.bounds
   state = if rule.states > 1 { ", in state {last.state}" } else { "" }
   began = if fate is :repeats(_) { "\nbegan    {beginning_text(sighting)}" } else { "" }

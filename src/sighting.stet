@@ -8,6 +8,7 @@ import ./study { Fate, Study }
 pub type Sighting {
   pub readonly rule: Rule,
   pub readonly fate: Fate,
+  pub readonly longest_period: Int,  // No longer one was looked for.
   // Every highway or loop has one, unless there was no room to find it.
   pub readonly beginning: Milestone?,
   pub readonly steps: Int,
@@ -25,10 +26,12 @@ pub type Sighting {
 pub fn Sighting.of(take done: Study, take picture: Picture?) -> Sighting {
   claim result.rule == done.walker.rule and result.fate == done.fate
   claim result.steps == done.walker.steps and result.ant == done.walker.ant
+  claim result.longest_period == done.longest_period
 
   var sighting = Sighting {
     rule: done.walker.rule,
     fate: done.fate,
+    longest_period: done.longest_period,
     beginning: none,
     steps: done.walker.steps,
     recalled_steps: done.walker.recalled_steps,

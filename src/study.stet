@@ -24,6 +24,7 @@ pub type Study {
   pub readonly fate: Fate,
   pub readonly settled: Milestone,
   pub readonly budget: Budget,
+  pub readonly longest_period: Int,  // No longer one was looked for.
 }
   // The grid and the ant are just as single steps would leave them, even if memory ran out.
   claim @walker.is_true()
@@ -104,9 +105,11 @@ pub fn Inquiry.advance(edit self) -> Fate? {
 pub fn Inquiry.ended(take self, fate: Fate) -> Study {
   proved require @can_end_with(fate)
   claim result.walker.rule == @walker.rule
+  claim result.longest_period == longest_period(@steps, @budget.max_period)
 
   settled = Milestone { steps: @walker.steps, at: @walker.ant.at }
-  Study { walker: take @walker, fate, settled, budget: @budget }
+  longest = longest_period(@steps, @budget.max_period)
+  Study { walker: take @walker, fate, settled, budget: @budget, longest_period: longest }
 }
 
 pub fn Inquiry.stroll_alone(edit self) {
