@@ -5,11 +5,11 @@ import io
 import system { FsError }
 import ./amounts { Memory, Period }
 import ./budget { Budget }
-import ./census { Census }
 import ./command { Command, Run, Survey }
 import ./grid { OutOfMemory }
 import ./picture { Picture }
 import ./png
+import ./portrait { Portrait }
 import ./ranking { Ranking }
 import ./report
 import ./rule { Rule }
@@ -21,6 +21,13 @@ import ./tally { Tally }
 const not_saved: u8 = 1
 const bad_usage: u8 = 2
 const out_of_memory: u8 = 3
+
+// A PNG or some output that was lost outranks a lack of memory.
+table exit_code(has_loss: Bool, lacks_memory: Bool) -> u8 {
+  true  | _     => not_saved
+  false | true  => out_of_memory
+  false | false => 0
+}
 
 fn main() -> u8 {
   asked = cli.read<Command>("ants") catch e { return cli.report(e) }
@@ -94,46 +101,59 @@ fn finish_run(take found: Study, options: Run) -> u8 {
     if seen.lacks_beginning() { ask_for_memory called }
   }
 
-  var is_cut_short = found.fate is :out_of_memory
-  if options.keep_going and not is_cut_short {
-    found.walk_to(options.steps.count) catch OutOfMemory(_) { is_cut_short = true }
+  is_cut_short = found.fate is :out_of_memory
+    or options.keep_going and not walk_on(edit found, options.steps.count)
+  portrait = Portrait.of(take found, options.width, has_poster: options.png is not none)
+  print_portrait(portrait)
+
+  // Each thing that went wrong is said.
+  is_saved = save_png(portrait, options)
+  is_written = confirm_output()
+  lacks_beginning = portrait.sighting.lacks_beginning()
+  if is_cut_short {
+    ask_for_memory("stopped early, as the ant needs", options.memory)
   }
 
-  // The grid is counted and drawn first, as it's freed to make room for finding the beginning.
-  census = Census.of(found.walker.grid)
-  (grid, colors) = (found.walker.grid, found.walker.rule.colors)
-  small: Picture? = if options.width > 0 {
-    picture.draw(grid, colors, census.bounds, options.width)
-  } else {
-    none
+  if lacks_beginning {
+    ask_for_memory("finding when the repeat began needs", options.memory)
   }
 
-  large = options.png.map(_ => picture.draw(grid, colors, census.bounds, png.side))
-  sighting = Sighting.of(take found, small)
+  exit_code(has_loss: not (is_saved and is_written), lacks_memory: is_cut_short or lacks_beginning)
+}
 
-  Console.print(report.entry(sighting, census))
-  if sighting.picture is some(drawing) {
+// Takes the rest of the steps, or returns false if memory runs out first.
+fn walk_on(edit found: Study, steps: Size) -> Bool {
+  found.walk_to(steps) catch OutOfMemory(_) { return false }
+  true
+}
+
+fn print_portrait(portrait: Portrait) {
+  Console.print(report.entry(portrait.sighting, portrait.census))
+  if portrait.sighting.picture is some(drawing) {
     Console.print("scale    1:{drawing.scale}\n\n{drawing.text(is_color_wanted())}")
   }
+}
 
-  // Each thing that went wrong is said, but the exit code for a loss outranks the one for memory.
-  var loss_code: u8? = none, exit_code: u8 = 0
-  if options.png is some(file) and large is some(drawing) {
-    io.save(file.path(), png.encode(drawing)) catch e {
-      loss_code = io.report(not_saved, "ants: {e}")
-    }
+// Saves the PNG if one was asked for. If that fails, it says so and returns false.
+fn save_png(portrait: Portrait, options: Run) -> Bool {
+  file = options.png else return true
+  poster = portrait.poster else panic("a run with --png has a poster")
+  io.save(file.path(), png.encode(poster)) catch e {
+    Log.line("ants: {e}")
+    return false
   }
 
-  flush() catch lost { loss_code = report_loss(lost) }
-  if is_cut_short {
-    exit_code = ask_for_memory("stopped early, as the ant needs", options.memory)
+  true
+}
+
+// If any output was lost, it says so and returns false.
+fn confirm_output() -> Bool {
+  flush() catch lost {
+    _ = report_loss(lost)
+    return false
   }
 
-  if sighting.lacks_beginning() {
-    exit_code = ask_for_memory("finding when the repeat began needs", options.memory)
-  }
-
-  loss_code else exit_code
+  true
 }
 
 fn run_survey(options: Survey) -> u8 {
@@ -170,17 +190,15 @@ fn print_survey(options: Survey, carry_out: fn(fn([Sighting]) fails FsError) fai
   tally = print_rows(options.latest, carry_out) catch lost { return report_loss(lost) }
   io.print_error(report.summary(tally.counts))
   if tally.guesses_up_to is some(period) { io.print_error(report.caveat(period)) }
-
-  var exit_code: u8 = 0
   if tally.has_too_big {
-    exit_code = ask_for_memory("the ants marked too-big need", options.memory)
+    ask_for_memory("the ants marked too-big need", options.memory)
   }
 
   if tally.lacks_beginning {
-    exit_code = ask_for_memory("finding when some of the repeats began needs", options.memory)
+    ask_for_memory("finding when some of the repeats began needs", options.memory)
   }
 
-  exit_code
+  exit_code(has_loss: false, lacks_memory: tally.has_too_big or tally.lacks_beginning)
 }
 
 // Prints each row as it comes, or with `latest` the ranked ones at the end. Fails if any was lost.
@@ -239,10 +257,10 @@ fn is_color_wanted() -> Bool {
   Terminal.is_terminal(:output)
 }
 
-fn ask_for_memory(what_needs: Str, limit: Memory) -> u8 {
-  complain(out_of_memory, "{what_needs} more than --memory {limit}")
+fn ask_for_memory(what_needs: Str, limit: Memory) {
+  _ = complain(out_of_memory, "{what_needs} more than --memory {limit}")
 }
 
-fn complain(exit_code: u8, message: Str) -> u8 {
-  io.report(exit_code, "ants: {system.unquoted_line(message)}")
+fn complain(code: u8, message: Str) -> u8 {
+  io.report(code, "ants: {system.unquoted_line(message)}")
 }
