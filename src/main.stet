@@ -3,7 +3,7 @@ import cli
 import cores
 import io
 import system { FsError }
-import ./amounts { Memory, Period }
+import ./amounts { Memory }
 import ./budget { Budget }
 import ./command { Command, Run, Survey }
 import ./grid { OutOfMemory }
@@ -11,7 +11,7 @@ import ./picture { Picture }
 import ./png
 import ./portrait { Portrait }
 import ./ranking { Ranking }
-import ./report
+import ./report { Shortage }
 import ./rule { Rule }
 import ./sighting { Sighting }
 import ./study { Study, study }
@@ -37,10 +37,7 @@ fn main() -> u8 {
   }
 }
 
-// Whether all that has been printed is known to have been written out.
-spec fn is_all_written() -> Bool {
-  after Console.print(_) returned _ { Stdout.flush returned :done }
-}
+// ---- A run ----
 
 fn run(rule_text: Str, options: Run) -> u8 {
   claim result == not_saved or is_all_written()
@@ -53,25 +50,20 @@ fn run(rule_text: Str, options: Run) -> u8 {
     any Rule.parse(text) returned asked { text == rule_text and shown.rule == asked }
   }
 
-  rule = Rule.parse(rule_text) catch problem { return complain(bad_usage, problem.message) }
-  if why_refused(options.max_period, options.memory) is some(reason) {
-    return complain(bad_usage, reason)
+  rule = Rule.parse(rule_text) catch problem {
+    return io.report(bad_usage, report.complaint(problem.message))
+  }
+
+  if not budget.allows_period(options.memory.bytes, options.max_period.length) {
+    return io.report(bad_usage, report.bad_period(options.max_period))
   }
 
   if options.png is some(file) {
-    check_place(file.path()) catch e { return io.report(not_saved, "ants: {e}") }
+    check_place(file.path()) catch e { return io.report(not_saved, report.bad_png(e)) }
   }
 
   share = Budget.alone(options.memory.bytes, options.max_period.length)
   finish_run(study(rule, options.steps.count, share), options)
-}
-
-fn why_refused(max_period: Period, memory: Memory) -> Text? {
-  if budget.allows_period(memory.bytes, max_period.length) { return none }
-  if max_period.length < 1 { return "--max-period must be at least 1" }
-
-  megabytes = max_period.length.ceil_div((1 << 20) / budget.bytes_per_period)
-  "--max-period {max_period} needs --memory of at least 1,024 times that, such as {megabytes}M"
 }
 
 data OnlyTrying {}
@@ -110,14 +102,8 @@ fn finish_run(take found: Study, options: Run) -> u8 {
   is_saved = save_png(portrait, options)
   is_written = confirm_output()
   lacks_beginning = portrait.sighting.lacks_beginning()
-  if is_cut_short {
-    ask_for_memory("stopped early, as the ant needs", options.memory)
-  }
-
-  if lacks_beginning {
-    ask_for_memory("finding when the repeat began needs", options.memory)
-  }
-
+  if is_cut_short { ask_for_memory(:run_ant, options.memory) }
+  if lacks_beginning { ask_for_memory(:run_beginning, options.memory) }
   exit_code(has_loss: not (is_saved and is_written), lacks_memory: is_cut_short or lacks_beginning)
 }
 
@@ -130,7 +116,7 @@ fn walk_on(edit found: Study, steps: Size) -> Bool {
 fn print_portrait(portrait: Portrait) {
   Console.print(report.entry(portrait.sighting, portrait.census))
   if portrait.sighting.picture is some(drawing) {
-    Console.print("scale    1:{drawing.scale}\n\n{drawing.text(is_color_wanted())}")
+    Console.print(report.scaled(drawing, is_color_wanted()))
   }
 }
 
@@ -139,31 +125,23 @@ fn save_png(portrait: Portrait, options: Run) -> Bool {
   file = options.png else return true
   poster = portrait.poster else panic("a run with --png has a poster")
   io.save(file.path(), png.encode(poster)) catch e {
-    Log.line("ants: {e}")
+    Log.line(report.bad_png(e))
     return false
   }
 
   true
 }
 
-// If any output was lost, it says so and returns false.
-fn confirm_output() -> Bool {
-  flush() catch lost {
-    _ = report_loss(lost)
-    return false
-  }
-
-  true
-}
+// ---- A survey ----
 
 fn run_survey(options: Survey) -> u8 {
-  if why_refused(options.max_period, options.memory) is some(reason) {
-    return complain(bad_usage, reason)
+  if not budget.allows_period(options.memory.bytes, options.max_period.length) {
+    return io.report(bad_usage, report.bad_period(options.max_period))
   }
 
   plan = Plan {
     family: options.family() catch problem {
-      return complain(bad_usage, "--starts-with {problem.message}")
+      return io.report(bad_usage, report.bad_prefix(problem))
     },
     steps: options.steps.count,
     max_period: options.max_period.length,
@@ -190,14 +168,8 @@ fn print_survey(options: Survey, carry_out: fn(fn([Sighting]) fails FsError) fai
   tally = print_rows(options.latest, carry_out) catch lost { return report_loss(lost) }
   io.print_error(report.summary(tally.counts))
   if tally.guesses_up_to is some(period) { io.print_error(report.caveat(period)) }
-  if tally.has_too_big {
-    ask_for_memory("the ants marked too-big need", options.memory)
-  }
-
-  if tally.lacks_beginning {
-    ask_for_memory("finding when some of the repeats began needs", options.memory)
-  }
-
+  if tally.has_too_big { ask_for_memory(:survey_ants, options.memory) }
+  if tally.lacks_beginning { ask_for_memory(:survey_beginnings, options.memory) }
   exit_code(has_loss: false, lacks_memory: tally.has_too_big or tally.lacks_beginning)
 }
 
@@ -233,7 +205,7 @@ fn print_rows(
 
 fn rank(edit ranked: Ranking, sighting: Sighting) {
   ranked.offer(sighting)
-  if report.why_unranked(sighting) is some(reason) { io.print_error("ants: {reason}") }
+  if report.why_unranked(sighting) is some(reason) { io.print_error(reason) }
 }
 
 fn print_row(row: Str, drawing: Picture?, in_color: Bool) {
@@ -241,15 +213,32 @@ fn print_row(row: Str, drawing: Picture?, in_color: Bool) {
   if drawing is some(one) { Console.print("{one.text(in_color)}\n") }
 }
 
+// ---- Output ----
+
+// Whether all that has been printed is known to have been written out.
+spec fn is_all_written() -> Bool {
+  after Console.print(_) returned _ { Stdout.flush returned :done }
+}
+
 // Fails if anything that has been printed was lost, as on a full disk.
 fn flush() {
   if Stdout.flush() is :failed(reason) { fail reason }
 }
 
+// If any output was lost, it says so and returns false.
+fn confirm_output() -> Bool {
+  flush() catch lost {
+    _ = report_loss(lost)
+    return false
+  }
+
+  true
+}
+
 fn report_loss(reason: FsError) -> u8 {
   claim result == not_saved
 
-  io.report(not_saved, "ants: output was lost: {reason}")
+  io.report(not_saved, report.lost_output(reason))
 }
 
 fn is_color_wanted() -> Bool {
@@ -257,10 +246,6 @@ fn is_color_wanted() -> Bool {
   Terminal.is_terminal(:output)
 }
 
-fn ask_for_memory(what_needs: Str, limit: Memory) {
-  _ = complain(out_of_memory, "{what_needs} more than --memory {limit}")
-}
-
-fn complain(code: u8, message: Str) -> u8 {
-  io.report(code, "ants: {system.unquoted_line(message)}")
+fn ask_for_memory(shortage: Shortage, limit: Memory) {
+  Log.line(report.lack_of_memory(shortage, limit))
 }

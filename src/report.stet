@@ -1,8 +1,16 @@
-// Puts the results into words.
+// Puts the results, and whatever goes wrong, into words.
+import io
+import system
+import ./amounts { Memory, Period }
 import ./ant { Point }
+import ./budget
 import ./census { Census }
+import ./family { BadPrefix }
+import ./picture { Picture }
 import ./sighting { Sighting }
 import ./study { Fate }
+
+// ---- Results ----
 
 // Describes one ant in full.
 pub fn entry(sighting: Sighting, census: Census) -> Text {
@@ -17,6 +25,11 @@ pub fn entry(sighting: Sighting, census: Census) -> Text {
     ant      at {point_text(last.at)}, facing {last.heading}{state}
     painted  {census.painted.with_noun("cell")}, from {point_text(bounds.low)} to {point_text(bounds.high)}
     """
+}
+
+// Follows a run's entry.
+pub fn scaled(drawing: Picture, in_color: Bool) -> Text {
+  "scale    1:{drawing.scale}\n\n{drawing.text(in_color)}"
 }
 
 pub fn heading() -> Text {
@@ -43,16 +56,6 @@ pub fn figures(sighting: Sighting) -> Text {
 
 fn columns(fate: Str, period: Str, drift: Str, began: Str, steps: Str) -> Text {
   "{fate.pad_end(9)} {period.pad_start(7)} {drift.pad_start(9)} {began.pad_start(11)} {steps.pad_start(11)}"
-}
-
-// Names an ant that might have been ranked, if memory hadn't run out.
-pub fn why_unranked(sighting: Sighting) -> Text? {
-  if sighting.fate is :out_of_memory {
-    return "{sighting.rule.name()} is too-big, and isn't ranked"
-  }
-
-  if not sighting.lacks_beginning() { return none }
-  "{sighting.rule.name()} isn't ranked, as memory ran out before its beginning was found"
 }
 
 // `counts` has the number of tables with each label.
@@ -94,4 +97,47 @@ fn point_text(point: Point) -> Text { "({point.x}, {point.y})" }
 
 fn percent(part: Int, whole: Int) -> Int {
   if whole == 0 { 0 } else { part * 100 / whole }
+}
+
+// ---- Complaints ----
+
+pub fn complaint(message: Str) -> LogLine { "ants: {system.unquoted_line(message)}" }
+
+pub fn bad_prefix(problem: BadPrefix) -> LogLine { complaint("--starts-with {problem.message}") }
+
+// Says why the budget doesn't allow this period.
+pub fn bad_period(max_period: Period) -> LogLine {
+  if max_period.length < 1 { return complaint("--max-period must be at least 1") }
+
+  factor = budget.bytes_per_period.with_commas()
+  megabytes = max_period.length.ceil_div((1 << 20) / budget.bytes_per_period)
+  complaint(
+    "--max-period {max_period} needs --memory of at least {factor} times that, such as {megabytes}M"
+  )
+}
+
+pub fn bad_png(problem: io.Error) -> LogLine { "ants: {problem}" }
+
+pub fn lost_output(reason: system.FsError) -> LogLine { "ants: output was lost: {reason}" }
+
+// What there wasn't enough memory for.
+pub table Shortage  | what_needs: Str {
+  run_ant           | "stopped early, as the ant needs"
+  run_beginning     | "finding when the repeat began needs"
+  survey_ants       | "the ants marked too-big need"
+  survey_beginnings | "finding when some of the repeats began needs"
+}
+
+pub fn lack_of_memory(shortage: Shortage, limit: Memory) -> LogLine {
+  complaint("{shortage.what_needs} more than --memory {limit}")
+}
+
+// Names an ant that might have been ranked, if memory hadn't run out.
+pub fn why_unranked(sighting: Sighting) -> Text? {
+  if sighting.fate is :out_of_memory {
+    return "ants: {sighting.rule.name()} is too-big, and isn't ranked"
+  }
+
+  if not sighting.lacks_beginning() { return none }
+  "ants: {sighting.rule.name()} isn't ranked, as memory ran out before its beginning was found"
 }
