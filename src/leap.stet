@@ -90,7 +90,7 @@ pub inline fn Leaps.enter(edit self, era: Era) {
   @known.clear()
 }
 
-// Sets when every level is next tried.
+// Sets when every level is next tried. Only tests call this, to force leaps or to rule them out.
 pub fn Leaps.rest_until(edit self, recalled_steps: Int) {
   @accounts.fill(Account { rests_until: recalled_steps })
 }

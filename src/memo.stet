@@ -124,7 +124,8 @@ fn Memo.start_larger(edit self) {
   @losses += 1
 }
 
-// Any odd numbers with well-mixed bits would do.
+// These are odd numbers with well-mixed bits. Others would hash as well, but would change the
+// answers.
 const factors: [u64; 4] = [
   0x9e37_79b9_7f4a_7c15,
   0xc2b2_ae3d_27d4_eb4f,

@@ -60,6 +60,7 @@ pub inline fn Layout.color(self, tile: Tile, x: Int, y: Int) -> u8 {
   u8((tile >> @offset(x, y)) & @mask())
 }
 
+// Only tests call this, to paint one cell. The ant paints on the bench, in unpacked cells.
 pub inline fn Layout.painted(self, tile: Tile, x: Int, y: Int, color: u8) -> Tile {
   require u64(color) <= @mask()
 
