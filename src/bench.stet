@@ -403,12 +403,7 @@ pub inline fn Bench.wall_off(edit self, start: Spot, width: Int, height: Int) {
   claim is_walled_off(start, width, height, @cells(), old @cells())
 
   edit cells = @surface.value.cells[start..start + (height - 1) * side + width]
-  spec before = cells
   for y in 0..height {
-    invariant every i in 0..cells.size {
-      cells[i] == if i / side < y and i % side < width { wall } else { before[i] }
-    }
-
     for x in 0..width { cells[y * side + x] = wall }
   }
 }

@@ -432,10 +432,7 @@ inline fn Grid.replace_part(edit self, socket: Socket, id: Id) {
 
   spec before = @tree()
   socket.fill(edit @nodes, id)
-  proof {
-    tree.settled_part_is_linked(before, Tree { ..before, nodes: @nodes }, at, id)
-    owned_parts_stay(before, Tree { ..before, nodes: @nodes }, at, id)
-  }
+  proof tree.settled_part_is_linked(before, Tree { ..before, nodes: @nodes }, at, id)
 }
 
 // Saves memory, if the grid has grown enough for that to be worth the time.
@@ -483,7 +480,6 @@ fn Grid.sweep(edit self) {
 
   spec before = @tree()
   var pages = @pages.marks(), nodes = @nodes.marks()
-  proof nothing_is_closed(before, Marked { pages, nodes })
   for quadrant, root in @roots {
     // Whatever is marked has all of its parts marked, so marking the roots is enough.
     invariant Marked { pages, nodes }.is_closed(before, @height)
@@ -662,7 +658,6 @@ simd fn Grid.fetch_page(edit self, place: Point) -> Id {
     @count_page(place)
     cells = page.cells_of(@layout, place, page.side)
     @extent = @extent.including(cells.low).including(cells.high)
-    prove is_page_within(@layout, cell_of(place), @extent)
   }
 
   spec before = @tree()

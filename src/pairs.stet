@@ -43,7 +43,6 @@ pub fn Core.next_study(edit self, next: fn() -> Task?) -> Ended? {
   claim if result is none { @ants() == 0 }
 
   loop {
-    invariant @seats == old @seats and @budget == old @budget
     invariant @ants() == old @ants() + under_way()
 
     if @paused < @open.size {

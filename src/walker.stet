@@ -203,8 +203,6 @@ pub fn Walker.jump_on(edit self, edit lookout: Lookout) -> Outing? {
   claim if fails { @grid.bytes_left() < 0 }
 
   loop {
-    invariant @is_true() and @follows(old self)
-
     @grid.check_room()
     @grid.tidy()
     @enter_era()

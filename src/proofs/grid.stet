@@ -75,15 +75,6 @@ spec fn Grid.has_shared(self, earlier: Grid, at: Address) -> Bool {
     }
 }
 
-proof fn nothing_is_closed(trees: Tree, marked: Marked) {
-  require trees.is_sound()
-  require every id: Id {
-    marked.has(0, id) == (id == nothing) and marked.has(1, id) == (id == nothing)
-  }
-
-  claim marked.is_closed(trees, trees.height)
-}
-
 // `begun` is `before` with the node marked, and `after` has all of its parts marked too.
 proof fn node_is_closed(trees: Tree, at: Address, before: Marked, begun: Marked, after: Marked) {
   spec node = trees.id_at(at)
@@ -103,16 +94,6 @@ proof fn node_is_closed(trees: Tree, at: Address, before: Marked, begun: Marked,
 // Whether the page is the part at this address, or is one of its parts.
 spec fn is_page_of(at: Address, place: Cell) -> Bool {
   page_address(place) == at or page_address(place).parent() == at
-}
-
-proof fn owned_parts_stay(before: Tree, after: Tree, at: Address, id: Id) {
-  require before.is_sound(), not is_owned(before.id_at(at)), at.level <= before.height
-  require after.height == before.height
-  require every other: Address {
-    after.id_at(other) == before.relinked_id(before, at, id, other)
-  }
-
-  claim after.keeps_owned(before)
 }
 
 // The first tile of a part on level 0 or 1, and how many it has on a side.

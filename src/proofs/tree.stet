@@ -170,7 +170,6 @@ proof fn id_after_relinking(before: Tree, after: Tree, at: Address, id: Id, othe
   if 0 <= other.level < before.height {
     parent = other.parent()
     id_after_relinking(before, after, at, id, parent)
-    if parent != at { other_part_stays(before, after, at, id, parent) }
   }
 }
 
